@@ -1,0 +1,102 @@
+// One term's academic calendar: its teaching weeks, its days off and its landmarks.
+import time
+
+// A count of days from January 1, 1970, which was a Thursday.
+pub type Day = time.DayNumber
+
+pub const weekday_names: [Str; 7] = [
+  "Monday",
+  "Tuesday",
+  "Wednesday",
+  "Thursday",
+  "Friday",
+  "Saturday",
+  "Sunday",
+]
+
+// Monday is 0.
+pub type Weekday = Int where 0 <= it < 7
+
+pub fn weekday_of(day: Day) -> Weekday { (day + 3).floor_mod(7) }
+
+pub fn is_weekend(day: Day) -> Bool { weekday_of(day) >= 5 }
+
+// Weeks run from Monday to Sunday. Week 0 holds day 0.
+pub type Week = Int where -102_790 <= it <= 418_985
+
+pub fn week_of(day: Day) -> Week { (day + 3).floor_div(7) }
+
+// Gives a day as in "Mon 2027-01-18".
+pub fn describe(day: Day) -> Text {
+  "{weekday_names[weekday_of(day)].first_bytes(3)} {time.Date.from_day_number(day)}"
+}
+
+// Both ends are included.
+pub data Span { first: Day, last: Day } where first <= last
+
+pub fn Span.has(self, day: Day) -> Bool { @first <= day <= @last }
+
+pub fn Span.overlaps(self, other: Span) -> Bool { @first <= other.last and other.first <= @last }
+
+pub data DaysOff { span: Span, reason: Text }
+
+// The days without classes. The center is shut on a closure day, and open during a recess.
+pub data TimeOff {
+  closures: List<DaysOff> = [],
+  closed_weekdays: List<Weekday> = [],
+  recesses: List<DaysOff> = [],
+}
+
+pub spec fn is_closed(time_off: TimeOff, day: Day) -> Bool {
+  time_off.closed_weekdays.has(weekday_of(day))
+    or any closure in time_off.closures { closure.span.first <= day <= closure.span.last }
+}
+
+// Returns why the center is closed on this day, or none if it's open.
+pub fn TimeOff.closure_on(self, day: Day) -> Text? {
+  claim (result is not none) == is_closed(self, day)
+
+  if @closures.first_where(closure => closure.span.has(day)) is some(closure) {
+    return closure.reason
+  }
+
+  weekday = weekday_of(day)
+  if @closed_weekdays.has(weekday) { "every {weekday_names[weekday]}" } else { none }
+}
+
+pub fn TimeOff.recess_on(self, day: Day) -> Text? {
+  @recesses.first_where(recess => recess.span.has(day))?.reason
+}
+
+// A teaching week is one that has classes on at least one day from Monday to Friday.
+pub fn find_teaching_weeks(classes: Span, time_off: TimeOff) -> List<Week> {
+  var weeks = List<Week>()
+  for day in classes.first..=classes.last {
+    if is_weekend(day) or weeks.last() == week_of(day) { continue }
+    if time_off.closure_on(day) is none and time_off.recess_on(day) is none {
+      weeks.push(week_of(day))
+    }
+  }
+
+  weeks
+}
+
+pub type TeachingWeeks = List<Week>
+  where it.size > 0,
+    every i in 0..it.size {
+      every j in 0..i { it[j] < it[i] }
+    }
+
+pub data Calendar {
+  name: Text,
+  term: Span,  // all the days that the term's folders cover, with or without classes
+  teaching_weeks: TeachingWeeks,
+  time_off: TimeOff,
+  landmarks: Map<Text, Day>,  // by `unicode.name_key`
+}
+
+test "weekdays and weeks agree with the civil calendar" (day: Day) {
+  date = time.Date.from_day_number(day)
+  expect weekday_of(day) + 1 == date.weekday()
+  expect week_of(day) * 7 - 3 == day - (date.weekday() - 1)
+}

@@ -1,0 +1,137 @@
+// Reads a calendar from its text. README.md has the format.
+import time
+import unicode
+import ./calendar { Calendar, Day, DaysOff, Span, TeachingWeeks, TimeOff, Weekday }
+
+// The line is none if the mistake is in the calendar as a whole.
+pub data BadCalendar { line: Int?, message: Text }
+
+data BadLine { message: Text }
+
+table Keyword | needs_name: Bool {
+  term        | true
+  classes     | false
+  closed      | false
+  recess      | false
+  landmark    | true
+}
+
+// A line such as "closed 2026-11-26 to 2026-11-27 Thanksgiving".
+data DatedLine { number: Int, keyword: Keyword, span: Span, name: Text }
+
+pub fn parse(text: Str) -> Calendar {
+  var lines = List<DatedLine>(), closed_weekdays = List<Weekday>()
+  for index, line in text.trim_prefix("\u{feff}").lines() {
+    words = line.words().list()
+    if words.is_empty() or words[0].starts_with("#") { continue }
+    {
+      if words is ["closed", "every", ..] {
+        closed_weekdays.append(parse_weekdays(words[2..]))
+      } else {
+        lines.push(parse_dated_line(index + 1, words))
+      }
+    } catch BadLine(bad) {
+      fail BadCalendar { line: index + 1, message: bad.message }
+    }
+  }
+
+  assemble(lines, closed_weekdays)
+}
+
+fn parse_weekdays(words: [Str]) -> List<Weekday> {
+  names = words.filter(word => word != "and")
+  if names.is_empty() {
+    fail BadLine { message: "expected a weekday, such as Friday" }
+  }
+
+  names.map(word => {
+    name = word.trim_suffix(",")
+    calendar.weekday_names.find_where(known => known.equals_no_case_ascii(name))
+      else fail BadLine { message: "expected a weekday, such as Friday, but found \"{name}\"" }
+  })
+}
+
+fn parse_day(word: Str?) -> Day {
+  date = time.Date.parse(word else "")
+    else fail BadLine { message: "expected a real date, written as in 2026-09-07" }
+  date.day_number()
+}
+
+fn parse_dated_line(number: Int, words: [Str]) -> DatedLine {
+  require words.size > 0
+
+  keyword = Keyword.from_name(words[0])
+    else fail BadLine { message: "expected term, classes, closed, recess or landmark" }
+  first = parse_day(words.get(1))
+  is_range = words.get(2) == "to"
+  last = if is_range { parse_day(words.get(3)) } else { first }
+  if last < first { fail BadLine { message: "the last day is before the first" } }
+
+  name = words[if is_range { 4 } else { 2 }..]
+  if looks_like_more_days(name) {
+    fail BadLine { message: "write several days as in 2026-11-26 to 2026-11-27" }
+  }
+
+  if keyword.needs_name and not name.any(word => word.chars.any(unicode.is_letter)) {
+    fail BadLine { message: "expected the {keyword.name}'s name after the date" }
+  }
+
+  DatedLine { number, keyword, span: Span { first, last }, name: name.join(" ") }
+}
+
+// If the end of a range were taken for a name, its other days would silently stay open.
+fn looks_like_more_days(name: [Str]) -> Bool {
+  name is ["-" | "–" | "&" | "and" | "through" | "thru" | "until", ..]
+    or name.any(word => time.Date.parse(word.trim_chars(punctuation)) is not none)
+}
+
+const punctuation = ascii_set("-,.;:()")
+
+fn only_line(lines: [DatedLine], keyword: Keyword) -> DatedLine {
+  found = lines.filter(line => line.keyword == keyword)
+  if found.get(1) is some(second) {
+    fail BadCalendar { line: second.number, message: "there's already a {keyword.name} line" }
+  }
+
+  found.first() else fail BadCalendar { line: none, message: "there's no {keyword.name} line" }
+}
+
+fn assemble(lines: [DatedLine], take closed_weekdays: List<Weekday>) -> Calendar {
+  term = only_line(lines, :term)
+  classes = only_line(lines, :classes)
+  var time_off = TimeOff { closed_weekdays }, landmarks = Map<Text, Day>()
+  for line in lines {
+    if misfit(line, term.span) is some(message) { fail BadCalendar { line: line.number, message } }
+    match line.keyword {
+      :term | :classes => {}
+      :closed => time_off.closures.push(DaysOff { span: line.span, reason: line.name })
+      :recess => time_off.recesses.push(DaysOff { span: line.span, reason: line.name })
+      :landmark => {
+        key = unicode.name_key(line.name)
+        if landmarks.has(key) {
+          fail BadCalendar { line: line.number, message: "there's already a landmark of this name" }
+        }
+
+        landmarks[key] = line.span.first
+      }
+    }
+  }
+
+  teaching_weeks = TeachingWeeks.of(calendar.find_teaching_weeks(classes.span, time_off))
+    else fail BadCalendar { line: classes.number, message: "no weekday has any classes" }
+  Calendar { name: term.name, term: term.span, teaching_weeks, time_off, landmarks }
+}
+
+// A closure outside the term usually has the wrong year, which would leave the real day open.
+fn misfit(line: DatedLine, term: Span) -> Str? {
+  if line.keyword is :landmark and line.span.first != line.span.last {
+    return "a landmark is a single day"
+  }
+
+  fits = match line.keyword {
+    :closed | :recess => term.overlaps(line.span)
+    :term | :classes | :landmark => term.has(line.span.first) and term.has(line.span.last)
+  }
+
+  if fits { none } else { "this is outside the days on the term line" }
+}

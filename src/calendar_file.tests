@@ -1,0 +1,61 @@
+import ./samples { day, fall, spring }
+
+test "a week that's all days off isn't a teaching week" {
+  weeks = fall().teaching_weeks
+  expect weeks.size == 16
+  expect weeks[0] == calendar.week_of(day("2026-08-24"))
+  expect weeks[12] == calendar.week_of(day("2026-11-16"))
+  expect weeks[13] == calendar.week_of(day("2026-11-30"))
+  expect spring().teaching_weeks.size == 15
+}
+
+test "closures include both ends, and a recess isn't one" {
+  time_off = fall().time_off
+  expect time_off.closure_on(day(each("2026-11-26", "2026-11-28"))) == "Thanksgiving"
+  expect time_off.closure_on(day("2026-11-29")) == "every Sunday"
+  expect time_off.closure_on(day("2026-11-25")) is none
+  expect time_off.recess_on(day("2026-11-25")) == "Thanksgiving recess"
+}
+
+const start = "term 2026-08-10 to 2026-12-23 Fall\nclasses 2026-08-24 to 2026-12-18\n"
+
+test "a file from Windows, with comments and several closed weekdays" {
+  text = "\u{feff}# Ours\n\n{start}closed every friday, Saturday and Sunday\n"
+  expect parse(text.replace("\n", "\r\n")).time_off.closed_weekdays == [4, 5, 6]
+}
+
+fn complaint(text: Str) -> Text {
+  _ = parse(text) catch bad {
+    return if bad.line is some(line) { "{line}: {bad.message}" } else { bad.message }
+  }
+
+  "accepted"
+}
+
+fn third_line(line: Str) -> Text { complaint("{start}{line}") }
+
+test third_line {
+  "closed 2026-09-07"                   => "accepted"
+  "closed 2026-12-20 to 2027-01-03"     => "accepted"
+  "holiday 2026-09-07"                  => "3: expected term, classes, closed, recess or landmark"
+  "closed"                              => "3: expected a real date, written as in 2026-09-07"
+  "closed 2026-09-31"                   => "3: expected a real date, written as in 2026-09-07"
+  "closed 2026-11-26 to 27"             => "3: expected a real date, written as in 2026-09-07"
+  "closed 2026-11-26 - 27"              => "3: write several days as in 2026-11-26 to 2026-11-27"
+  "closed 2026-11-26 2026-11-27"        => "3: write several days as in 2026-11-26 to 2026-11-27"
+  "closed 2026-11-27 to 2026-11-26"     => "3: the last day is before the first"
+  "closed 2025-09-07 Labor Day"         => "3: this is outside the days on the term line"
+  "closed every"                        => "3: expected a weekday, such as Friday"
+  "closed every day"                    => "3: expected a weekday, such as Friday, but found \"day\""
+  "landmark 2026-11-02"                 => "3: expected the landmark's name after the date"
+  "landmark 2026-11-02 to 2026-11-03 x" => "3: a landmark is a single day"
+  "classes 2026-09-01"                  => "3: there's already a classes line"
+  "recess 2026-08-10 to 2026-12-23"     => "2: no weekday has any classes"
+}
+
+test "a calendar needs its term and classes, and names each landmark once" {
+  expect complaint("") == "there's no term line"
+  expect complaint("term 2026-08-10 Fall") == "there's no classes line"
+  expect third_line("landmark 2026-11-02 Census\nlandmark 2026-11-03 census")
+    == "4: there's already a landmark of this name"
+}

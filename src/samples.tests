@@ -1,0 +1,15 @@
+// The calendars that the tests share. Fall has 16 teaching weeks, and spring has 15.
+import time
+import ./calendar { Calendar, Day }
+import ./calendar_file
+
+pub const fall_text: Str = embed "../examples/fall-2026.calendar"
+pub const spring_text: Str = embed "../examples/spring-2027.calendar"
+
+pub fn fall() -> Calendar { calendar_file.parse(fall_text) }
+
+pub fn spring() -> Calendar { calendar_file.parse(spring_text) }
+
+pub fn day(date: Str) -> Day {
+  (time.Date.parse(date) else panic("not a date")).day_number()
+}
