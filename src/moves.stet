@@ -1,0 +1,118 @@
+// Finds a date's day in the new term, and whatever a person should check about it.
+import ./calendar { Calendar, Day, TeachingWeeks, Week, is_weekend, week_of, weekday_of }
+
+pub data Terms { from: Calendar, to: Calendar }
+
+// A landmark is given by its day in each term.
+pub type Rule = by_week | from_landmark(Day, Day)
+
+// A reason why a date needs a decision.
+pub type Concern =
+  | outside_old_term
+  | outside_new_term
+  | lands_on_closure(Text)
+  | lands_in_recess(Text)
+  | lands_on_weekend
+  | was_closure(Text)
+  | was_in_week_off
+  | week_is_missing(Int)  // counted from 1
+
+// `to` is none if the date stays as it was.
+pub data Move { from: Day, to: Day?, concerns: List<Concern> }
+
+// Where a week stands in a term. Teaching weeks are counted from 0.
+type Place =
+  | before_classes(weeks: Int)
+  | teaching(index: Int)
+  | week_off(next_teaching: Int)
+  | after_classes(weeks: Int)
+
+fn place_of(week: Week, weeks: TeachingWeeks) -> Place {
+  if week < weeks[0] { return :before_classes(weeks[0] - week) }
+  index = weeks.find_where(teaching => teaching >= week)
+    else return :after_classes(week - weeks[weeks.size - 1])
+  if weeks[index] == week { :teaching(index) } else { :week_off(index) }
+}
+
+// Returns the week at this place, or else the nearest one and a concern.
+fn week_at(place: Place, weeks: TeachingWeeks) -> (Int, Concern?) {
+  last = weeks.size - 1
+  match place {
+    :before_classes(count) => (weeks[0] - count, none)
+    :teaching(index) if index <= last => (weeks[index], none)
+    :teaching(index) => (weeks[last], :week_is_missing(index + 1))
+    :week_off(next) => (weeks[min(next, last)], :was_in_week_off)
+    :after_classes(count) => (weeks[last] + count, none)
+  }
+}
+
+fn apply(rule: Rule, day: Day, terms: Terms) -> (Int, Concern?) {
+  match rule {
+    :from_landmark(old_day, new_day) => (new_day + (day - old_day), none)
+    :by_week => {
+      place = place_of(week_of(day), terms.from.teaching_weeks)
+      (week, concern) = week_at(place, terms.to.teaching_weeks)
+      (day + 7 * (week - week_of(day)), concern)
+    }
+  }
+}
+
+fn concerns_about(from: Day, to: Day, terms: Terms) -> List<Concern> {
+  var concerns = List<Concern>()
+  if terms.to.time_off.closure_on(to) is some(reason) {
+    concerns.push(:lands_on_closure(reason))
+  } else if terms.to.time_off.recess_on(to) is some(reason) {
+    concerns.push(:lands_in_recess(reason))
+  } else if is_weekend(to) and not is_weekend(from) {
+    concerns.push(:lands_on_weekend)
+  }
+
+  if not terms.to.term.has(to) { concerns.push(:outside_new_term) }
+
+  // Such an item is often about the holiday itself, like a sign for the door.
+  if terms.from.time_off.closure_on(from) is some(reason) { concerns.push(:was_closure(reason)) }
+  concerns
+}
+
+pub fn move_day(day: Day, rule: Rule, terms: Terms) -> Move {
+  claim result.from == day
+
+  // A date that lands on a closure day is flagged for that, and so is one that isn't moved.
+  claim if result.to is some(to) {
+    calendar.is_closed(terms.to.time_off, to)
+      == any concern in result.concerns { concern is :lands_on_closure(_) }
+  } else {
+    result.concerns.size > 0
+  }
+
+  // One that isn't flagged is a day of the new term on which the center is open.
+  claim if result.concerns.is_empty() {
+    result.to is some(to)
+      and terms.to.term.has(to)
+      and not calendar.is_closed(terms.to.time_off, to)
+  }
+
+  claim if result.to is some(to) { keeps_its_place(day, to, rule, terms) }
+
+  if not terms.from.term.has(day) {
+    return Move { from: day, to: none, concerns: [:outside_old_term] }
+  }
+
+  (number, doubt) = apply(rule, day, terms)
+  to = Day.of(number) else return Move { from: day, to: none, concerns: [:outside_new_term] }
+  var concerns = concerns_about(day, to, terms)
+  if doubt is some(concern) { concerns.push(concern) }
+  Move { from: day, to, concerns }
+}
+
+spec fn keeps_its_place(from: Day, to: Day, rule: Rule, terms: Terms) -> Bool {
+  old_weeks = terms.from.teaching_weeks
+  new_weeks = terms.to.teaching_weeks
+  match rule {
+    :from_landmark(old_day, new_day) => to - new_day == from - old_day
+    :by_week => weekday_of(to) == weekday_of(from)
+      and every n in 0..min(old_weeks.size, new_weeks.size) {
+        if week_of(from) == old_weeks[n] { week_of(to) == new_weeks[n] }
+      }
+  }
+}
