@@ -1,4 +1,3 @@
-import time
 import ./calendar_file
 import ./samples { day, fall, spring }
 

@@ -1,0 +1,228 @@
+// Recognizes the ways that people write a date in a name.
+import time
+import ./words { Word }
+
+// What one word of a date stands for.
+pub type Part = year | month | day | ordinal | filler | year_month_day | month_day_year
+
+// The numbers as they were written, which may not make a real date.
+pub data Reading { year: Int?, month: Int, day: Int? }
+
+pub type Certainty =
+  | sure
+  | unclear   // a date, but rewriting it could change its meaning, as with "Sep 14-18"
+  | possible  // perhaps not a date at all, as with "9-15", or only a month
+
+// There's a part for each word, from the first that `read` was asked about.
+pub data WrittenDate { parts: List<Part>, reading: Reading, certainty: Certainty = :sure }
+
+// Returns the date that starts at `words[at]`. `short_year` is the old term's year in two digits.
+pub fn read(words: [Word], at: Int, short_year: Int) -> WrittenDate? {
+  rest = words[at..]
+  var date = read_compact(rest)
+    else read_year_first(rest)
+    else read_numbers(rest)
+    else read_month_first(rest)
+    else read_day_first(rest)
+    else return read_possible(rest)
+
+  after = rest[date.parts.size..]
+  if not is_real(date.reading) or has_other_meaning(date, words[..at], rest[0], after, short_year) {
+    date.certainty = :unclear
+  }
+
+  date
+}
+
+fn is_real(reading: Reading) -> Bool {
+  any_leap_year = 2000
+  reading.day is some(day)
+    and time.Date.of(reading.year else any_leap_year, reading.month, day) is not none
+}
+
+fn full_year(word: Word) -> Int? {
+  year = try word.number(4, 4)
+  if 1900 <= year <= 2099 { year } else { none }
+}
+
+fn small_number(word: Word) -> Int? { word.number(1, 2) }
+
+fn month_name(word: Word) -> Int? {
+  if word.is_one_of(["Sept"]) { return 9 }
+  1 + try time.month_names.find_where(name => word.is_one_of([name, name.first_bytes(3)]))
+}
+
+fn is_ordinal(word: Word) -> Bool { word.gap == "" and word.is_one_of(["st", "nd", "rd", "th"]) }
+
+pub fn is_separator(gap: Str) -> Bool { gap is "-" | "_" | "." | " " }
+
+// Next to a month's name, people also write "Sep15", "Sept. 15" and "15, 2026".
+fn is_loose_separator(gap: Str) -> Bool { is_separator(gap) or gap is "" | ". " | ", " | "," }
+
+// 20260915 or 09152026.
+fn read_compact(words: [Word]) -> WrittenDate? {
+  n = try words[0].number(8, 8)
+  year_first = Reading { year: n / 10_000, month: n / 100 % 100, day: n % 100 }
+  year_last = Reading { year: n % 10_000, month: n / 1_000_000, day: n / 10_000 % 100 }
+  for (reading, part) in [(year_first, Part.year_month_day), (year_last, Part.month_day_year)] {
+    if reading.year is some(1900..=2099) and is_real(reading) {
+      return WrittenDate { parts: [part], reading }
+    }
+  }
+
+  none
+}
+
+// 2026-09-15 or 2026-Sep-15.
+fn read_year_first(words: [Word]) -> WrittenDate? {
+  [year, month, day, ..] = words else return none
+  if not is_separator(month.gap) or day.gap != month.gap { return none }
+  reading = Reading {
+    year: try full_year(year),
+    month: try (small_number(month) else month_name(month)),
+    day: try small_number(day),
+  }
+
+  has_ordinal = words.get(3) is some(word) and is_ordinal(word)
+  parts: List<Part> = if has_ordinal {
+    [:year, :month, :day, :ordinal]
+  } else {
+    [:year, :month, :day]
+  }
+
+  WrittenDate { parts, reading }
+}
+
+// 9-15-2026 or 09.15.26.
+fn read_numbers(words: [Word]) -> WrittenDate? {
+  [month, day, year, ..] = words else return none
+  if not is_separator(day.gap) or year.gap != day.gap { return none }
+  short = if year.gap == " " { none } else { year.number(2, 2).map(n => 2000 + n) }
+  reading = Reading {
+    year: try (full_year(year) else short),
+    month: try small_number(month),
+    day: try small_number(day),
+  }
+
+  WrittenDate { parts: [:month, :day, :year], reading }
+}
+
+fn year_at(words: [Word], at: Int) -> Int? {
+  word = try words.get(at)
+  if is_loose_separator(word.gap) { full_year(word) } else { none }
+}
+
+// Sep 15, or September 15th, 2026.
+fn read_month_first(words: [Word]) -> WrittenDate? {
+  [month, day, ..] = words else return none
+  if not is_loose_separator(day.gap) { return none }
+  var reading = Reading { year: none, month: try month_name(month), day: try small_number(day) }
+  var parts: List<Part> = [:month, :day]
+  if words.get(2) is some(word) and is_ordinal(word) { parts.push(:ordinal) }
+
+  // In "Sep 15 2026-10-01" the year belongs to the next date, but "Sep_15_2026_10_30" has a time.
+  rest = words[parts.size..]
+  starts_next_date = read_year_first(rest) is not none and rest[0].gap != rest[1].gap
+  if not starts_next_date and year_at(rest, 0) is some(year) {
+    reading.year = year
+    parts.push(:year)
+  }
+
+  WrittenDate { parts, reading }
+}
+
+// 15 Sep 2026, or 15th of September. "15 Sep" isn't enough, because of "Week 3 September".
+fn read_day_first(words: [Word]) -> WrittenDate? {
+  day = try small_number(words[0])
+  var parts: List<Part> = [:day]
+  if words.get(1) is some(word) and is_ordinal(word) { parts.push(:ordinal) }
+  if words.get(parts.size) is some(word) and word.is_one_of(["of"]) { parts.push(:filler) }
+  name = try words.get(parts.size)
+  month = try month_name(name)
+  if not is_loose_separator(name.gap) or read_month_first(words[parts.size..]) is not none {
+    return none
+  }
+
+  parts.push(:month)
+  year = year_at(words, parts.size)
+  if year is not none { parts.push(:year) } else if not parts.has(:ordinal) { return none }
+  WrittenDate { parts, reading: Reading { year, month, day } }
+}
+
+// September, Sep 2026, 2026-09, 9-15 or 091526.
+fn read_possible(words: [Word]) -> WrittenDate? {
+  first = words[0]
+  if month_name(first) is some(month) and first.text != "may" {
+    return possible([:month], Reading { year: year_at(words, 1), month, day: none })
+  }
+
+  if first.number(6, 6) is some(n) {
+    month_first = Reading { year: 2000 + n % 100, month: n / 10_000, day: n / 100 % 100 }
+    year_first = Reading { year: 2000 + n / 10_000, month: n / 100 % 100, day: n % 100 }
+    return possible([:filler], if is_real(month_first) { month_first } else { year_first })
+  }
+
+  second = try words.get(1)
+  if second.gap is not ("-" | "_" | ".") { return none }
+  number = try small_number(second)
+  if full_year(first) is some(year) {
+    return possible([:year, :month], Reading { year, month: number, day: none })
+  }
+
+  possible([:month, :day], Reading { year: none, month: try small_number(first), day: number })
+}
+
+fn possible(take parts: List<Part>, reading: Reading) -> WrittenDate? {
+  if not 1 <= reading.month <= 12 { return none }
+  WrittenDate { parts, reading, certainty: :possible }
+}
+
+fn joins_days(gap: Str) -> Bool { gap.trim() is "-" | "–" | "&" | "+" | "," }
+
+fn is_joining_word(word: Word) -> Bool { word.is_one_of(["to", "and", "or", "thru", "through"]) }
+
+// Whether the words around a date suggest that it's more, or less, than the one day.
+fn has_other_meaning(
+  date: WrittenDate,
+  before: [Word],
+  first: Word,
+  after: [Word],
+  short_year: Int,
+) -> Bool {
+  follows_number = before.last() is some(word) and small_number(word) is not none
+
+  // 14-18 Sep 2026
+  if date.parts[0] is :day { return follows_number and joins_days(first.gap) }
+  if date.parts.last() is not some(:day | :ordinal) { return false }
+
+  if date.reading.year is none {
+    // 15 Sep 26, and Sep 15 '26
+    if follows_number and date.reading.day == short_year { return true }
+    if after.first()?.number(2, 2) == short_year { return true }
+
+    // May 3D printing, and October 2 pm
+    if after.first() is some(word)
+        and (is_am_or_pm(word) or (word.gap == "" and word.text.size <= 2)) {
+      return true
+    }
+  }
+
+  starts_with_another_day(after, date.reading)
+}
+
+fn is_am_or_pm(word: Word) -> Bool { word.is_one_of(["am", "pm"]) }
+
+// The "-18" of "Sep 14-18", or the "to 2" of "Sep 28 to 2", but not a time or a whole date.
+fn starts_with_another_day(after: [Word], reading: Reading) -> Bool {
+  next = after.first() else return false
+  if not is_joining_word(next) and not joins_days(next.gap) { return false }
+  rest = if is_joining_word(next) { after[1..] } else { after }
+  number = rest.first()?.number(1, 2) else return false
+  if read_numbers(rest) is not none or (rest.get(1) is some(word) and is_am_or_pm(word)) {
+    return false
+  }
+
+  // After a date in full, a smaller number is usually a count, as in "2026-09-15-01".
+  is_count = reading.year is not none and reading.day is some(day) and number <= day
+  1 <= number <= 31 and not is_count
+}
