@@ -26,9 +26,11 @@ pub type Week = Int where -102_790 <= it <= 418_985
 
 pub fn week_of(day: Day) -> Week { (day + 3).floor_div(7) }
 
+pub fn date_of(day: Day) -> time.Date { time.Date.from_day_number(day) }
+
 // Gives a day as in "Mon 2027-01-18".
 pub fn describe(day: Day) -> Text {
-  "{weekday_names[weekday_of(day)].first_bytes(3)} {time.Date.from_day_number(day)}"
+  "{weekday_names[weekday_of(day)].first_bytes(3)} {date_of(day)}"
 }
 
 // Both ends are included.

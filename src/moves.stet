@@ -16,6 +16,8 @@ pub type Concern =
   | was_closure(Text)
   | was_in_week_off
   | week_is_missing(Int)  // counted from 1
+  | unclear
+  | names_old_weekday(Text)
 
 // `to` is none if the date stays as it was.
 pub data Move { from: Day, to: Day?, concerns: List<Concern> }

@@ -1,0 +1,101 @@
+import ./calendar_file
+import ./samples { day, fall, spring }
+
+fn shown(name: Str, rule: Rule) -> Text {
+  renaming = rename(name, rule, Terms { from: fall(), to: spring() })
+  concerns = renaming.dates.flat_map(date => date.concerns)
+  if concerns.is_empty() { renaming.name } else { "{renaming.name} {concerns}" }
+}
+
+fn by_week(name: Str) -> Text { shown(name, :by_week) }
+
+test by_week {
+  "2026-09-15 Resumes.docx"   => "2027-02-09 Resumes.docx"
+  "scan_20260915.pdf"         => "scan_20270209.pdf"
+  "09152026"                  => "02092027"
+  "9-15-26"                   => "2-9-27"
+  "10.15.2026"                => "03.11.2027"
+  "Sept. 15th, 2026"          => "Feb. 9th, 2027"
+  "8TH OF SEPTEMBER"          => "2ND OF FEBRUARY"
+  "sep08"                     => "feb02"
+  "Tue Sep 15"                => "Tue Feb 9"
+  "Sep 29 - Oct 2 (café)"     => "Feb 23 - Feb 26 (café)"
+  "2-9.15.2026"               => `2-9.15.2026 [unclear]`
+  "7-9.15.2026"               => "7-2.9.2027"
+  "Fall 2026 Sep 15"          => "Spring 2027 Feb 9"
+  "Fall 2026-09-15"           => "Fall 2027-02-09"
+  "FALL2026 and fall_2026"    => "SPRING2027 and spring_2027"
+  "Fall 2025, Waterfall 2026" => "Fall 2025, Waterfall 2026"
+  "Chapters 6-7"              => "Chapters 6-7"
+  "Minutes, October 2019"     => "Minutes, October 2019"
+  "Chapters 9-15"             => "Chapters 9-15 [unclear]"
+  "October"                   => "October [unclear]"
+  "Sep 14-18"                 => "Sep 14-18 [unclear]"
+  "Policy 2019-03-01"         => "Policy 2019-03-01 [outside_old_term]"
+  "Made early for Jan 18"     => "Made early for Jan 18 [outside_old_term]"
+  "Made early for 1-18"       => "Made early for 1-18 [unclear]"
+  "Sep 21"                    => `Feb 15 [lands_on_closure("Presidents' Day")]`
+}
+
+test "a weekday that's no longer right is flagged" {
+  rule: Rule = :from_landmark(day("2026-11-02"), day("2027-04-07"))
+  expect shown("Drop-in Nov 3", rule) == "Drop-in Apr 8"
+  expect shown("Tues drop-in Nov 3", rule) == `Tues drop-in Apr 8 [names_old_weekday("Tues")]`
+}
+
+test "a date with no year takes the one that puts it in the term" {
+  winter =
+    calendar_file.parse("term 2026-12-01 to 2027-12-14 Winter\nclasses 2026-12-28 to 2027-01-15")
+  terms = Terms { from: winter, to: spring() }
+  expect rename("Dec 29, Jan 5", :by_week, terms).name == "Jan 19, Jan 26"
+  expect rename("Dec 2", :by_week, terms).dates[0].concerns == [:unclear]
+}
+
+// Each style is written here on its own, so that the test shares nothing with the code.
+type Style = iso | compact | american | short_name | long_name | day_first
+
+fn written(style: Style, date: time.Date) -> Text {
+  month = time.month_names[date.month - 1]
+  match style {
+    :iso => "{date}"
+    :compact => "{date}".replace("-", "")
+    :american => "{date.month.zero_pad(2)}_{date.day.zero_pad(2)}_{date.year - 2000}"
+    :short_name => "{month.first_bytes(3)} {date.day}"
+    :long_name => "{month} {date.day}, {date.year}"
+    :day_first => "{date.day} {month.first_bytes(3)} {date.year}"
+  }
+}
+
+test "in every style, the name shows the day that was checked against the calendar" {
+  terms = Terms { from: fall(), to: spring() }
+  style = each(Style.all)
+  for from in terms.from.term.first..=terms.from.term.last {
+    move = moves.move_day(from, :by_week, terms)
+    to = date_of(move.to else panic("every day of this term moves"))
+    renaming = rename("Lab {written(style, date_of(from))} sheet.pdf", :by_week, terms)
+    expect renaming.name == "Lab {written(style, to)} sheet.pdf"
+    expect renaming.dates.map(date => date.concerns) == [move.concerns]
+  }
+}
+
+table Piece  | text: Str {
+  year       | "2026"
+  short_year | "26"
+  nine       | "9"
+  fifteen    | "15"
+  month      | "Sep"
+  ordinal    | "th"
+  of         | "of"
+  term       | "Fall"
+  dash       | "-"
+  dot        | "."
+  space      | " "
+}
+
+test "a name changes only where it has a date or the term" (pieces: List<Piece>) {
+  name = pieces.map(piece => piece.text).join("")
+  renaming = rename(name, :by_week, Terms { from: fall(), to: spring() })
+  if not name.contains("Fall") and renaming.dates.all(date => date.to is none) {
+    expect renaming.name == name
+  }
+}
