@@ -1,0 +1,77 @@
+// A mark is a small file in a folder that says what to do with the folder. It goes along when the
+// folder is moved or renamed, and is written again in the new term.
+
+pub const file_name = ".rollover"
+
+pub type Treatment = carry | empty | student
+
+pub type Dating = by_week | from_landmark(Text)
+
+// What a mark leaves out comes from the folder above. A folder with no mark has neither.
+pub data Mark { treatment: Treatment? = none, dating: Dating? = none }
+
+pub fn Mark.is_student(self) -> Bool { @treatment is some(:student) }
+
+pub data BadMark { message: Text }
+
+// Anything that isn't understood is refused, since it may be a misspelling of "student".
+pub fn parse(text: Str) -> Mark {
+  var mark = Mark {}
+  for line in text.trim_prefix("\u{feff}").lines() {
+    if line.is_blank() { continue }
+    (keyword, rest) = first_word(line)
+    if keyword == "dates" {
+      if mark.dating is not none { fail BadMark { message: "there are two lines about dates" } }
+      mark.dating = parse_dating(rest)
+    } else {
+      treatment = parse_treatment(keyword, rest)
+      if mark.treatment is not none {
+        fail BadMark { message: "a folder can have only one of {choices}" }
+      }
+
+      mark.treatment = treatment
+    }
+  }
+
+  if mark == Mark {} { fail BadMark { message: "the mark is blank" } }
+  mark
+}
+
+const choices = "carry, empty or student"
+
+// Returns the first word in small letters, and the rest of the line.
+fn first_word(line: Str) -> (Text, Str) {
+  (word, rest) = line.trim().cut(' ')
+  (word.lower_ascii(), (rest else "").trim())
+}
+
+fn parse_treatment(keyword: Str, rest: Str) -> Treatment {
+  match (keyword, rest) {
+    ("carry", "") => :carry
+    ("empty", "") => :empty
+    ("student", "") => :student
+    else => fail BadMark { message: "expected {choices}, or a line about dates" }
+  }
+}
+
+fn parse_dating(text: Str) -> Dating {
+  (keyword, rest) = first_word(text)
+  if keyword == "by" and rest.equals_no_case_ascii("week") { return :by_week }
+  if keyword == "from" and rest != "" { return :from_landmark(rest.words().list().join(" ")) }
+  fail BadMark { message: "expected \"dates by week\" or \"dates from LANDMARK\"" }
+}
+
+pub fn Mark.text(self) -> Text {
+  treatment = if @treatment is some(given) { "{given.name}\n" } else { "" }
+  treatment + match @dating {
+    none => ""
+    some(:by_week) => "dates by week\n"
+    some(:from_landmark(name)) => "dates from {name}\n"
+  }
+}
+
+// Whether a file was probably meant as a mark, like the ".rollover.txt" that Notepad saves.
+pub fn is_misnamed(name: Str) -> Bool {
+  lower = name.lower_ascii()
+  name != file_name and (lower.starts_with(file_name) or lower is "rollover" | "rollover.txt")
+}

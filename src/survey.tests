@@ -1,0 +1,30 @@
+import system { FakeDisk }
+
+with Fs, Disk, FileInfo, FileControl = FakeDisk.new()
+
+fn survey_of(files: [(Str, Str)]) -> Survey {
+  for (path, text) in files { Fs.files["old/{path}"] = copy text.bytes }
+  survey(io.Folder.open_to_read("old"))
+}
+
+test "a student folder isn't read, whatever is marked inside it" {
+  found = survey_of([
+    ("a.txt", "a"),
+    ("Cases/.rollover", "student"),
+    ("Cases/Ana/.rollover", "carry"),
+    ("Cases/Ana/plan.txt", "private"),
+  ])
+  expect found.top.entries.map(entry => entry.name) == ["Cases", "a.txt"]
+  expect found.top.entries[0].item is :folder(cases) and cases.entries.is_empty()
+  expect found.names_seen.size == 1
+}
+
+test "a mark that's misspelled or misnamed stops the survey" {
+  (name, text) = each((".rollover", "studnet"), (".rollover.txt", "student"))
+  expect survey_of([("Cases/{name}", text)]) fails MarkError { .. }
+}
+
+test "a mark that can't be read isn't taken for no mark" {
+  Fs.denied = ["old/Cases/.rollover"]
+  expect survey_of([("Cases/.rollover", "student")]) fails io.Error { reason: :denied, .. }
+}
