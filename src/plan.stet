@@ -1,0 +1,153 @@
+// Decides what goes into the new term, and under what name. It touches no file.
+import unicode
+import ./clashes
+import ./marks { Mark }
+import ./moves { Rule, Terms }
+import ./renaming { DateChange, Renaming }
+import ./survey { Entry, Folder, MarkError, Survey }
+
+pub const report_name = "Rollover report.txt"
+
+pub type Action = make_folder(Mark) | copy_file(survey.File)
+
+// One item of the new term. Its paths are relative to the tops of the two terms.
+pub data Step {
+  from: Text,
+  to: Text,
+  action: Action,
+  dates: List<DateChange>,  // those in its own name
+  contested_name: Text?,    // the name that it wanted, if another item wanted it too
+}
+
+pub fn Step.needs_decision(self) -> Bool {
+  @contested_name is not none or @dates.any(date => not date.concerns.is_empty())
+}
+
+// Why something isn't carried over.
+pub type Reason = student_material | emptied | hard_link | special_file | old_report
+
+pub data LeftBehind { path: Text, reason: Reason }
+
+// A folder's step comes before the steps for what's in it.
+pub data Plan { top_mark: Mark, steps: List<Step> = [], left_behind: List<LeftBehind> = [] }
+
+// A folder's paths, and what it passes down to its entries.
+data Scope { from: Text, to: Text, rule: Rule, is_emptied: Bool }
+
+data Candidate { entry: read Entry, action: Action, rule: Rule, renaming: Renaming }
+
+pub fn make(found: Survey, terms: Terms) -> Plan {
+  mark = found.top.mark
+  if mark.treatment is not (none | some(:carry)) {
+    fail MarkError { path: marks.file_name, message: "the whole term can only be marked carry" }
+  }
+
+  var plan = Plan { top_mark: mark }
+  scope = Scope { from: "", to: "", rule: rule_for(mark, "", :by_week, terms), is_emptied: false }
+  plan.add_entries(found.top, scope, found, terms)
+  plan
+}
+
+pub fn join(folder: Str, name: Str) -> Text {
+  if folder == "" { name } else { "{folder}/{name}" }
+}
+
+fn Plan.add_entries(edit self, folder: Folder, scope: Scope, found: Survey, terms: Terms) {
+  var candidates = List<Candidate>()
+  for entry in folder.entries {
+    if scope.is_emptied and not survives_emptying(entry) { continue }
+    path = join(scope.from, entry.name)
+    match fate_of(entry, path, found) {
+      :left(reason) => @left_behind.push(LeftBehind { path, reason })
+      :kept(action) => {
+        rule = if entry.item is :folder(inner) {
+          rule_for(inner.mark, path, scope.rule, terms)
+        } else {
+          scope.rule
+        }
+
+        renamed = renaming.rename(entry.name, rule, terms)
+        candidates.push(Candidate { entry, action, rule, renaming: renamed })
+      }
+    }
+  }
+
+  // An item whose date is certain has the first claim on a name.
+  candidates.sort_by(candidate => candidate.renaming.needs_decision())
+  wanted = candidates.map(candidate => candidate.renaming.name)
+  names = clashes.distinct_names(wanted)
+  var demand = Map<Text, Int>()
+  for name in wanted { demand.increment(name) }
+
+  for index, candidate in candidates {
+    (from, to) = (join(scope.from, candidate.entry.name), join(scope.to, names[index]))
+    contested_name: Text? = if demand.get(wanted[index]) == 1 { none } else { wanted[index] }
+    @steps.push(Step {
+      from,
+      to,
+      action: candidate.action,
+      dates: candidate.renaming.dates,
+      contested_name,
+    })
+
+    :folder(inner) = candidate.entry.item else continue
+    is_emptied = match inner.mark.treatment {
+      none => scope.is_emptied
+      some(:carry) => false
+      some(:empty | :student) => true
+    }
+
+    if inner.mark.treatment is some(:empty | :student) {
+      @left_behind.push(LeftBehind {
+        path: from,
+        reason: if inner.mark.is_student() { :student_material } else { :emptied },
+      })
+    }
+
+    @add_entries(inner, Scope { from, to, rule: candidate.rule, is_emptied }, found, terms)
+  }
+}
+
+// An emptied folder keeps only the folders that have a treatment of their own, and those that lead
+// to them.
+fn survives_emptying(entry: Entry) -> Bool {
+  entry.item is :folder(folder)
+    and (folder.mark.treatment is not none or folder.entries.any(survives_emptying))
+}
+
+type Fate = kept(Action) | left(Reason)
+
+fn fate_of(entry: Entry, path: Str, found: Survey) -> Fate {
+  // A file is copied only if every one of its names was seen outside the student folders.
+  claim if result is :kept(:copy_file(file)) { found.names_seen.get(file) == file.name_count }
+
+  // Any other file is copied, apart from last term's report.
+  claim if entry.item is :file(file) and found.names_seen.get(file) == file.name_count {
+    path == report_name or result == :kept(:copy_file(file))
+  }
+
+  if path == report_name { return :left(:old_report) }
+  match entry.item {
+    :folder(folder) => :kept(:make_folder(folder.mark))
+    :file(file) if found.names_seen.get(file) == file.name_count => :kept(:copy_file(file))
+    :file(_) => :left(:hard_link)
+    :special => :left(:special_file)
+  }
+}
+
+fn rule_for(mark: Mark, folder: Str, inherited: Rule, terms: Terms) -> Rule {
+  match mark.dating {
+    none => inherited
+    some(:by_week) => :by_week
+    some(:from_landmark(name)) => {
+      days = [terms.from, terms.to].map(term => {
+        term.landmarks.get(unicode.name_key(name)) else fail MarkError {
+          path: join(folder, marks.file_name),
+          message: "the calendar for {term.name} has no landmark named \"{name}\"",
+        }
+      })
+
+      :from_landmark(days[0], days[1])
+    }
+  }
+}

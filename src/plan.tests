@@ -1,0 +1,70 @@
+import file_details
+import io
+import system { FakeDisk }
+import ./samples { fall, spring }
+
+with Fs, Disk, FileInfo, FileControl = FakeDisk.new()
+
+fn put(path: Str, text: Str = "") { Fs.files["old/{path}"] = copy text.bytes }
+
+fn planned() -> Plan {
+  make(survey.survey(io.Folder.open_to_read("old")), Terms { from: fall(), to: spring() })
+}
+
+fn new_paths() -> Text { planned().steps.map(step => step.to).sorted().join(", ") }
+
+test "a folder's rule for dates covers its own name and what's below it" {
+  put("Sep 15/Oct 27.txt")
+  put("Drop-in Oct 27/.rollover", "dates from Registration")
+  put("Drop-in Oct 27/a/Oct 27.txt")
+  put("Drop-in Oct 27/b/.rollover", "dates by week")
+  put("Drop-in Oct 27/b/Oct 27.txt")
+  expect new_paths()
+    == "Drop-in Apr 1, Drop-in Apr 1/a, Drop-in Apr 1/a/Apr 1.txt, Drop-in Apr 1/b, "
+      + "Drop-in Apr 1/b/Mar 30.txt, Feb 9, Feb 9/Mar 30.txt"
+}
+
+test "a landmark has to be in the calendars" {
+  put("a/.rollover", "dates from census")
+  expect planned() fails MarkError { path: "a/.rollover", .. }
+}
+
+test "an emptied folder keeps only what's marked below it" {
+  put("Sheets/.rollover", "empty")
+  put("Sheets/full.txt")
+  put("Sheets/Old/full.txt")
+  put("Sheets/Forms/full.txt")
+  put("Sheets/Forms/Blank/.rollover", "carry")
+  put("Sheets/Forms/Blank/blank.txt")
+  put("Sheets/Cases/.rollover", "student")
+  put("Sheets/Cases/Ana/.rollover", "carry")
+  expect new_paths()
+    == "Sheets, Sheets/Cases, Sheets/Forms, Sheets/Forms/Blank, Sheets/Forms/Blank/blank.txt"
+}
+
+test "a term that's all student material is refused" {
+  put(".rollover", each("student", "empty"))
+  expect planned() fails MarkError { path: ".rollover", .. }
+}
+
+test "two dates that become one are both kept and flagged, and the certain one gets the name" {
+  put("Dec 15.txt")
+  put("Dec 8.txt")
+  steps = planned().steps
+  expect steps.map(step => "{step.from} > {step.to}")
+    == ["Dec 8.txt > May 4.txt", "Dec 15.txt > May 4 (2).txt"]
+  expect steps.all(step => step.contested_name == "May 4.txt")
+}
+
+test "a file with a hard link is copied only if all its names are outside student folders" {
+  put("Cases/.rollover", "student")
+  put("Cases/ana.txt")
+  put("guide.txt")
+  Fs.files["elsewhere.txt"] = []
+  file_details.make_hard_link("old/Cases/ana.txt", "old/example.txt")
+  file_details.make_hard_link("old/guide.txt", "old/guide too.txt")
+  file_details.make_hard_link("elsewhere.txt", "old/unknown.txt")
+  expect new_paths() == "Cases, guide too.txt, guide.txt"
+  expect planned().left_behind.filter(left => left.reason is :hard_link).map(left => left.path)
+    == ["example.txt", "unknown.txt"]
+}
