@@ -4,7 +4,7 @@ import ./clashes
 import ./marks { Mark }
 import ./moves { Rule, Terms }
 import ./renaming { DateChange, Renaming }
-import ./survey { Entry, Folder, MarkError, Survey }
+import ./survey { Entry, Folder, MarkError, Survey, join }
 
 pub const report_name = "Rollover report.txt"
 
@@ -46,10 +46,6 @@ pub fn make(found: Survey, terms: Terms) -> Plan {
   scope = Scope { from: "", to: "", rule: rule_for(mark, "", :by_week, terms), is_emptied: false }
   plan.add_entries(found.top, scope, found, terms)
   plan
-}
-
-pub fn join(folder: Str, name: Str) -> Text {
-  if folder == "" { name } else { "{folder}/{name}" }
 }
 
 fn Plan.add_entries(edit self, folder: Folder, scope: Scope, found: Survey, terms: Terms) {

@@ -22,17 +22,21 @@ pub fn File.of(metadata: unix.Metadata) -> File {
 // `names_seen` counts each file's names outside student folders.
 pub data Survey { top: Folder, names_seen: Map<File, Int> }
 
-// A mark can't be used. `path` is the mark's own.
+// A mark can't be used. `path` is the mark's own, from the top of the old term.
 pub data MarkError { path: Text, message: Text }
 
 pub fn survey(top: io.Folder) -> Survey {
   var names_seen = Map<File, Int>()
-  folder = read_folder(top, edit names_seen)
+  folder = read_folder(top, "", edit names_seen)
   Survey { top: folder, names_seen }
 }
 
-fn read_folder(folder: io.Folder, edit names_seen: Map<File, Int>) -> Folder {
-  mark = read_mark(folder)
+pub fn join(folder: Str, name: Str) -> Text {
+  if folder == "" { name } else { "{folder}/{name}" }
+}
+
+fn read_folder(folder: io.Folder, path: Str, edit names_seen: Map<File, Int>) -> Folder {
+  mark = read_mark(folder, path)
   if mark.is_student() { return Folder { mark, entries: [] } }
 
   var entries = List<Entry>()
@@ -40,14 +44,14 @@ fn read_folder(folder: io.Folder, edit names_seen: Map<File, Int>) -> Folder {
     if name == marks.file_name { continue }
     if mark == Mark {} and marks.is_misnamed(name) {
       fail MarkError {
-        path: folder.name_of(name),
+        path: join(path, name),
         message: "if this is a mark, name it {marks.file_name}, and if not, add one",
       }
     }
 
     metadata = file_details.metadata_in(folder, name) else fail folder.error(name, :changed)
     item: Item = match metadata.kind {
-      :folder => :folder(read_folder(folder.subfolder(name), edit names_seen))
+      :folder => :folder(read_folder(folder.subfolder(name), join(path, name), edit names_seen))
       :file => {
         names_seen.increment(File.of(metadata))
         :file(File.of(metadata))
@@ -61,12 +65,12 @@ fn read_folder(folder: io.Folder, edit names_seen: Map<File, Int>) -> Folder {
   Folder { mark, entries }
 }
 
-fn read_mark(folder: io.Folder) -> Mark {
+fn read_mark(folder: io.Folder, path: Str) -> Mark {
   text = folder.read_text(marks.file_name) catch io.Error { reason: :missing, .. } {
     return Mark {}
   }
 
   marks.parse(text) catch bad {
-    fail MarkError { path: folder.name_of(marks.file_name), message: bad.message }
+    fail MarkError { path: join(path, marks.file_name), message: bad.message }
   }
 }
