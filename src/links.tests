@@ -1,0 +1,79 @@
+import system { FakeDisk }
+
+with Fs, Disk, FileInfo, FileControl = FakeDisk.new()
+
+fn put(path: Str, text: Str = "") { Fs.files[path] = copy text.bytes }
+
+fn link(at: Str, target: Str) { file_details.make_symlink(on_disk(target), on_disk(at)) }
+
+fn fill_disk() {
+  put("library/guide.txt")
+  put("past/Cases/.rollover", "student")
+  put("past/Cases/Ana/plan.txt")
+  put("past/Forms/blank.txt")
+  put("scans/ana.pdf")
+  link("past/Cases/Scans", "/here/scans")
+}
+
+fn verdict(target: Str) -> Text {
+  var tracer = Tracer.new()
+  { tracer.clear(tracer.resolve("/here", target)).path } catch Hazard(hazard) { "{hazard}" }
+}
+
+test "a link is followed to its real path" {
+  fill_disk()
+  link("first", "past/../second/.")
+  link("second", "/here/library/")
+  expect verdict("first/guide.txt") == "/here/library/guide.txt"
+  expect verdict("past/Forms") == "/here/past/Forms"
+}
+
+test "a link can't lead to, into, through or above a student folder" {
+  fill_disk()
+  link("hop", "past/Cases/Ana")
+  target = each(
+    "past/Cases",
+    "past/Cases/Ana/plan.txt",
+    "past/Cases/Scans/ana.pdf",
+    "past",
+    "hop/plan.txt",
+    "/",
+  )
+  expect verdict(target) == "student_material"
+}
+
+test "nor can a link that's in the original, however many links away" {
+  fill_disk()
+  link("library/forms", "../past/Forms")
+  link("past/Forms/back", "../../library")
+  expect verdict("library") == "/here/library"
+  link("past/Forms/example", "../Cases/Ana/plan.txt")
+  expect verdict("library") == "student_material"
+}
+
+test "every name of a file in the original has to be found there" {
+  fill_disk()
+  file_details.make_hard_link("library/guide.txt", "library/copy.txt")
+  expect verdict("library") == "/here/library"
+  file_details.make_hard_link("past/Cases/Ana/plan.txt", "library/example.txt")
+  link("library/counted twice", "example.txt")
+  expect verdict(each("library", "library/example.txt")) == `hard_link("/here/library/example.txt")`
+}
+
+test "a link that leads nowhere is broken" {
+  fill_disk()
+  link("loop", "loop")
+  expect verdict(each("loop", "missing", "library/guide.txt/more")) == "broken"
+}
+
+test "what can't be checked isn't allowed" {
+  fill_disk()
+  match each(0..4) {
+    0 => link("library/later", "../spring/../past/Cases")
+    1 => put("library/.rollover", "studnet")
+    2 => put("library/.rollover.txt", "student")
+    else => file_details.chmod("library", 0)
+  }
+
+  expect verdict("library").starts_with("unchecked(\"/here/library/")
+}
