@@ -2,6 +2,9 @@
 // so that it appears whole or not at all.
 import file_details
 import io
+import system
+import unix
+import ./links { Original }
 import ./marks { Mark }
 import ./plan { Plan }
 import ./survey
@@ -46,6 +49,10 @@ fn fill(rollover: Plan, report: Str, old_top: io.Folder, new_top: io.Folder) {
         write_mark(mark, step.to, new_top)
       }
       :copy_file(file) => copy_file(file, old_top.open(step.from), new_top, step.to)
+      :link_in_term(target) => {
+        file_details.make_symlink_below(new_top, step.to, relative_path(step.to, target))
+      }
+      :link_to_original(original) => link_to(original, new_top, step.to)
     }
   }
 
@@ -66,4 +73,33 @@ fn copy_file(surveyed: survey.File, source: io.File, new_top: io.Folder, path: S
   source.fail_if_changed(() => source.read_with(piece => target.add(piece)))
   file_details.set_metadata(target, modified: metadata.modified)
   target.close()
+}
+
+// Returns what a link at `link` has to hold to reach `target`. Both start from the same folder.
+fn relative_path(link: Str, target: Str) -> Text {
+  var folders = link.split('/').list()
+  _ = folders.pop()
+  names = target.split('/').filter(name => name != "")
+  var common = 0
+  while common < folders.size and names.get(common) == folders[common] { common += 1 }
+  path = "../".repeat(folders.size - common) + names[common..].join("/")
+  if path == "" { "." } else { path.trim_suffix("/") }
+}
+
+test relative_path {
+  "link", "a/b"       => "a/b"
+  "a/b/link", "a/c/d" => "../c/d"
+  "a/b/link", "a/b"   => "."
+  "a/b/link", ""      => "../.."
+  "a/link", "ab/a"    => "../ab/a"
+}
+
+fn link_to(original: Original, new_top: io.Folder, path: Str) {
+  target = system.raw_name_bytes(original.path)
+  new_top.with_parent(path, (parent, name) => {
+    match FileControl.any_link_in(target, parent.handle, system.raw_name_bytes(name)) {
+      :done => {}
+      :failed(reason) => fail reason
+    }
+  })
 }

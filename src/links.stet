@@ -46,8 +46,8 @@ fn metadata(path: Str) -> unix.Metadata? {
 fn read_mark(folder: Str) -> marks.Mark? {
   path = child(folder, marks.file_name)
   if (try metadata(path)).kind is not :file { fail Hazard.unchecked(path, "it isn't a plain file") }
-  text = if_permitted(path, () => io.read(on_disk(path))).utf8_lossy()
-  marks.parse(text) catch bad { fail Hazard.unchecked(path, bad.message) }
+  bytes = if_permitted(path, () => io.read(on_disk(path)))
+  marks.parse(bytes) catch bad { fail Hazard.unchecked(path, bad.message) }
 }
 
 fn Tracer.is_student_folder(edit self, folder: Str) -> Bool {

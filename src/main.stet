@@ -5,6 +5,7 @@ import system
 import ./build
 import ./calendar { Calendar }
 import ./calendar_file
+import ./links
 import ./moves { Terms }
 import ./plan
 import ./report
@@ -68,7 +69,7 @@ fn roll_over(options: Options) -> Text {
   old_top = io.Folder.open_to_read(options.old_term.path())
   name = check_destination(options.old_term, options.new_term)
   parent = io.Folder.open_to_edit("{options.new_term.setting().parent_folder()}")
-  rollover = plan.make(survey.survey(old_top), terms)
+  rollover = plan.make(survey.survey(old_top, io.real_path(options.old_term.path())), terms)
   if not options.dry_run {
     build.create(
       rollover,
@@ -99,6 +100,12 @@ fn main() -> u8 {
       Refusal(refusal) => complain(2, refusal.message)
       build.AlreadyExists(_) => complain(2, "{options.new_term.text()} already exists")
       survey.MarkError(mark) => complain(2, "{options.old_term.text()}/{mark.path}: {mark.message}")
+      links.Hazard(hazard) => {
+        complain(
+          2,
+          "{options.old_term.text()} can't be rolled over. {report.explain_hazard(hazard)}",
+        )
+      }
       io.Error(e) => complain(1, e.unquoted())
     }
   }

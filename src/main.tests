@@ -141,3 +141,10 @@ test "two runs at once act as if one ran after the other" with scenarios {
     )
   })
 }
+
+test "a term inside a student folder is refused" with scenarios {
+  with_term([(".rollover", "student"), ("Ana/plan.txt", "private")], () => {
+    expect run_command("fall/Ana spring --from fall.calendar --to spring.calendar")
+      == refusal(2, "fall/Ana can't be rolled over. It leads to student material.")
+  })
+}

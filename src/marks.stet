@@ -1,9 +1,11 @@
 // A mark is a small file in a folder that says what to do with the folder. It goes along when the
 // folder is moved or renamed, and is written again in the new term.
+import system
 
 pub const file_name = ".rollover"
 
-pub type Treatment = carry | empty | student
+// A link's path is absolute, or else starts from the marked folder.
+pub type Treatment = carry | empty | student | link(original: Text)
 
 pub type Dating = by_week | from_landmark(Text)
 
@@ -15,7 +17,8 @@ pub fn Mark.is_student(self) -> Bool { @treatment is some(:student) }
 pub data BadMark { message: Text }
 
 // Anything that isn't understood is refused, since it may be a misspelling of "student".
-pub fn parse(text: Str) -> Mark {
+pub fn parse(bytes: [u8]) -> Mark {
+  text = system.decode_file_name(bytes)  // A link's path needn't be UTF-8.
   var mark = Mark {}
   for line in text.trim_prefix("\u{feff}").lines() {
     if line.is_blank() { continue }
@@ -37,7 +40,7 @@ pub fn parse(text: Str) -> Mark {
   mark
 }
 
-const choices = "carry, empty or student"
+const choices = "carry, empty, student or link PATH"
 
 // Returns the first word in small letters, and the rest of the line.
 fn first_word(line: Str) -> (Text, Str) {
@@ -50,6 +53,7 @@ fn parse_treatment(keyword: Str, rest: Str) -> Treatment {
     ("carry", "") => :carry
     ("empty", "") => :empty
     ("student", "") => :student
+    ("link", path) if path != "" => :link(path)
     else => fail BadMark { message: "expected {choices}, or a line about dates" }
   }
 }
@@ -62,7 +66,14 @@ fn parse_dating(text: Str) -> Dating {
 }
 
 pub fn Mark.text(self) -> Text {
-  treatment = if @treatment is some(given) { "{given.name}\n" } else { "" }
+  treatment = match @treatment {
+    none => ""
+    some(:carry) => "carry\n"
+    some(:empty) => "empty\n"
+    some(:student) => "student\n"
+    some(:link(original)) => "link {original}\n"
+  }
+
   treatment + match @dating {
     none => ""
     some(:by_week) => "dates by week\n"

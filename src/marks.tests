@@ -7,6 +7,8 @@ test rewritten {
   "\u{feff} Student \r\n\r\n"          => "student\n"
   "dates from  priority  day\nempty\n" => "empty\ndates from priority day\n"
   "carry\nDates by week"               => "carry\ndates by week\n"
+  "LINK ../Our  Handouts"              => "link ../Our  Handouts\n"
+  "link"                               => "refused: expected {choices}, or a line about dates"
   ""                                   => "refused: the mark is blank"
   "students"                           => "refused: expected {choices}, or a line about dates"
   "empty student"                      => "refused: expected {choices}, or a line about dates"

@@ -1,6 +1,7 @@
 // Decides what goes into the new term, and under what name. It touches no file.
 import unicode
 import ./clashes
+import ./links { Hazard, Original }
 import ./marks { Mark }
 import ./moves { Rule, Terms }
 import ./renaming { DateChange, Renaming }
@@ -8,7 +9,11 @@ import ./survey { Entry, Folder, MarkError, Survey, join }
 
 pub const report_name = "Rollover report.txt"
 
-pub type Action = make_folder(Mark) | copy_file(survey.File)
+pub type Action =
+  | make_folder(Mark)
+  | copy_file(survey.File)
+  | link_in_term(target: Text)  // from the top of the new term, once the plan is finished
+  | link_to_original(Original)
 
 // One item of the new term. Its paths are relative to the tops of the two terms.
 pub data Step {
@@ -24,7 +29,15 @@ pub fn Step.needs_decision(self) -> Bool {
 }
 
 // Why something isn't carried over.
-pub type Reason = student_material | emptied | hard_link | special_file | old_report
+pub type Reason =
+  | student_material
+  | emptied
+  | linked(Original)
+  | hard_link
+  | refused_link(Hazard)
+  | target_left_behind
+  | special_file
+  | old_report
 
 pub data LeftBehind { path: Text, reason: Reason }
 
@@ -45,7 +58,23 @@ pub fn make(found: Survey, terms: Terms) -> Plan {
   var plan = Plan { top_mark: mark }
   scope = Scope { from: "", to: "", rule: rule_for(mark, "", :by_week, terms), is_emptied: false }
   plan.add_entries(found.top, scope, found, terms)
+  plan.retarget_links()
   plan
+}
+
+// Points each link within the term at its target's new name, or drops it if there isn't one.
+fn Plan.retarget_links(edit self) {
+  var new_paths = Map.of(@steps, step => (step.from, step.to))
+  new_paths[""] = ""
+  for step in replace(edit @steps, []) {
+    if step.action is not :link_in_term(old_target) {
+      @steps.push(step)
+    } else if new_paths.get(old_target) is some(target) {
+      @steps.push(Step { ..step, action: :link_in_term(target) })
+    } else {
+      @left_behind.push(LeftBehind { path: step.from, reason: :target_left_behind })
+    }
+  }
 }
 
 fn Plan.add_entries(edit self, folder: Folder, scope: Scope, found: Survey, terms: Terms) {
@@ -56,12 +85,7 @@ fn Plan.add_entries(edit self, folder: Folder, scope: Scope, found: Survey, term
     match fate_of(entry, path, found) {
       :left(reason) => @left_behind.push(LeftBehind { path, reason })
       :kept(action) => {
-        rule = if entry.item is :folder(inner) {
-          rule_for(inner.mark, path, scope.rule, terms)
-        } else {
-          scope.rule
-        }
-
+        rule = rule_for(mark_of(entry), path, scope.rule, terms)
         renamed = renaming.rename(entry.name, rule, terms)
         candidates.push(Candidate { entry, action, rule, renaming: renamed })
       }
@@ -86,29 +110,43 @@ fn Plan.add_entries(edit self, folder: Folder, scope: Scope, found: Survey, term
       contested_name,
     })
 
+    if why_contents_stay(candidate.entry) is some(reason) {
+      @left_behind.push(LeftBehind { path: from, reason })
+    }
+
     :folder(inner) = candidate.entry.item else continue
     is_emptied = match inner.mark.treatment {
       none => scope.is_emptied
       some(:carry) => false
-      some(:empty | :student) => true
-    }
-
-    if inner.mark.treatment is some(:empty | :student) {
-      @left_behind.push(LeftBehind {
-        path: from,
-        reason: if inner.mark.is_student() { :student_material } else { :emptied },
-      })
+      some(:empty | :student | :link(_)) => true
     }
 
     @add_entries(inner, Scope { from, to, rule: candidate.rule, is_emptied }, found, terms)
   }
 }
 
+fn mark_of(entry: Entry) -> Mark {
+  match entry.item {
+    :folder(folder) => folder.mark
+    :link(_, mark) => mark
+    :file(_) | :special => Mark {}
+  }
+}
+
+fn why_contents_stay(entry: Entry) -> Reason? {
+  match (mark_of(entry).treatment, entry.item) {
+    (some(:student), _) => :student_material
+    (some(:empty), _) => :emptied
+    (some(:link(_)), :link(:original(original), _)) => :linked(original)
+    else => none
+  }
+}
+
 // An emptied folder keeps only the folders that have a treatment of their own, and those that lead
 // to them.
 fn survives_emptying(entry: Entry) -> Bool {
-  entry.item is :folder(folder)
-    and (folder.mark.treatment is not none or folder.entries.any(survives_emptying))
+  mark_of(entry).treatment is not none
+    or (entry.item is :folder(folder) and folder.entries.any(survives_emptying))
 }
 
 type Fate = kept(Action) | left(Reason)
@@ -127,6 +165,9 @@ fn fate_of(entry: Entry, path: Str, found: Survey) -> Fate {
     :folder(folder) => :kept(:make_folder(folder.mark))
     :file(file) if found.names_seen.get(file) == file.name_count => :kept(:copy_file(file))
     :file(_) => :left(:hard_link)
+    :link(:in_term(target), _) => :kept(:link_in_term(target))
+    :link(:original(original), _) => :kept(:link_to_original(original))
+    :link(:refused(hazard), _) => :left(:refused_link(hazard))
     :special => :left(:special_file)
   }
 }

@@ -8,7 +8,10 @@ with Fs, Disk, FileInfo, FileControl = FakeDisk.new()
 fn put(path: Str, text: Str = "") { Fs.files["old/{path}"] = copy text.bytes }
 
 fn planned() -> Plan {
-  make(survey.survey(io.Folder.open_to_read("old")), Terms { from: fall(), to: spring() })
+  make(survey.survey(io.Folder.open_to_read("old"), "/here/old"), Terms {
+    from: fall(),
+    to: spring(),
+  })
 }
 
 fn new_paths() -> Text { planned().steps.map(step => step.to).sorted().join(", ") }

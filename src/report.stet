@@ -1,6 +1,7 @@
 // Words a plan for the person who has to act on it.
 import printf
 import ./calendar
+import ./links { Hazard }
 import ./moves { Concern, Terms }
 import ./plan { Plan, Reason, Step }
 import ./renaming { DateChange }
@@ -86,7 +87,19 @@ fn explain_reason(reason: Reason) -> Text {
     :student_material => "Student material. The folder starts empty."
     :emptied => "The folder was emptied."
     :hard_link => "This file has another name (a hard link), which may be in a student folder."
-    :special_file => "This isn't a file or a folder."
+    :linked(original) => "The folder is now a link to {original.path}."
+    :refused_link(hazard) => "No link was made. {explain_hazard(hazard)}"
+    :target_left_behind => "No link was made. What it leads to was left behind."
+    :special_file => "This isn't a file, a folder or a link."
     :old_report => "The new report takes this name."
+  }
+}
+
+pub fn explain_hazard(hazard: Hazard) -> Text {
+  match hazard {
+    :student_material => "It leads to student material."
+    :broken => "What it leads to is missing."
+    :hard_link(path) => "{path} has another name (a hard link), which may be in a student folder."
+    :unchecked(path, why) => "{path} can't be checked for student material: {why}."
   }
 }

@@ -1,7 +1,8 @@
-// Reads the old term's folders and marks. It follows no link, and doesn't look in student folders.
+// Reads the old term's folders and marks. It doesn't look in student folders.
 import file_details
 import io
 import unix
+import ./links { Hazard, Original, Tracer }
 import ./marks { Mark }
 
 pub type Folder { pub readonly mark: Mark, pub readonly entries: List<Entry> }
@@ -10,7 +11,10 @@ pub type Folder { pub readonly mark: Mark, pub readonly entries: List<Entry> }
 
 pub data Entry { name: Text, item: Item }
 
-pub type Item = folder(Folder) | file(File) | special
+// A link is either a symbolic link, whose mark is blank, or a folder that's marked to become one.
+pub type Item = folder(Folder) | file(File) | link(Target, Mark) | special
+
+pub type Target = in_term(path: Text) | original(Original) | refused(Hazard)
 
 // A file's identity, and how many names (hard links) it has on its disk.
 pub data File { device: Int, inode: Int, name_count: Int }
@@ -25,38 +29,33 @@ pub data Survey { top: Folder, names_seen: Map<File, Int> }
 // A mark can't be used. `path` is the mark's own, from the top of the old term.
 pub data MarkError { path: Text, message: Text }
 
-pub fn survey(top: io.Folder) -> Survey {
-  var names_seen = Map<File, Int>()
-  folder = read_folder(top, "", edit names_seen)
-  Survey { top: folder, names_seen }
+// `real_path` is where `top` is, from the root and without links. This fails with a Hazard only if
+// the old term itself may be inside a student folder.
+pub fn survey(top: io.Folder, real_path: Str) -> Survey {
+  var surveyor = Surveyor { top_path: real_path }
+  _ = surveyor.tracer.resolve("/", real_path)
+  folder = surveyor.read_folder(top, "", read_mark(top, ""))
+  Survey { top: folder, names_seen: surveyor.names_seen }
 }
 
 pub fn join(folder: Str, name: Str) -> Text {
   if folder == "" { name } else { "{folder}/{name}" }
 }
 
-fn read_folder(folder: io.Folder, path: Str, edit names_seen: Map<File, Int>) -> Folder {
-  mark = read_mark(folder, path)
+type Surveyor { top_path: Text, tracer: Tracer = Tracer.new(), names_seen: Map<File, Int> = Map() }
+
+fn Surveyor.read_folder(edit self, folder: io.Folder, path: Str, mark: Mark) -> Folder {
   if mark.is_student() { return Folder { mark, entries: [] } }
 
   var entries = List<Entry>()
   for name in folder.list_names() {
     if name == marks.file_name { continue }
-    if mark == Mark {} and marks.is_misnamed(name) {
+    item = @read_item(folder, path, name)
+    if mark == Mark {} and marks.is_misnamed(name) and item is not :folder(_) {
       fail MarkError {
         path: join(path, name),
         message: "if this is a mark, name it {marks.file_name}, and if not, add one",
       }
-    }
-
-    metadata = file_details.metadata_in(folder, name) else fail folder.error(name, :changed)
-    item: Item = match metadata.kind {
-      :folder => :folder(read_folder(folder.subfolder(name), join(path, name), edit names_seen))
-      :file => {
-        names_seen.increment(File.of(metadata))
-        :file(File.of(metadata))
-      }
-      else => :special
     }
 
     entries.push(Entry { name, item })
@@ -65,12 +64,56 @@ fn read_folder(folder: io.Folder, path: Str, edit names_seen: Map<File, Int>) ->
   Folder { mark, entries }
 }
 
-fn read_mark(folder: io.Folder, path: Str) -> Mark {
-  text = folder.read_text(marks.file_name) catch io.Error { reason: :missing, .. } {
-    return Mark {}
-  }
+fn Surveyor.read_item(edit self, parent: io.Folder, parent_path: Str, name: Str) -> Item {
+  metadata = file_details.metadata_in(parent, name) else fail parent.error(name, :changed)
+  match metadata.kind {
+    :folder => {
+      (folder, path) = (parent.subfolder(name), join(parent_path, name))
+      mark = read_mark(folder, path)
+      if mark.treatment is some(:link(original)) {
+        return :link(@find_original(path, original), mark)
+      }
 
-  marks.parse(text) catch bad {
+      :folder(@read_folder(folder, path, mark))
+    }
+    :file => {
+      @names_seen.increment(File.of(metadata))
+      :file(File.of(metadata))
+    }
+    :link => :link(@follow_link(parent_path, name), Mark {})
+    else => :special
+  }
+}
+
+fn Surveyor.real_path(self, path: Str) -> Text {
+  if path == "" { @top_path } else { "{@top_path.trim_suffix("/")}/{path}" }
+}
+
+fn Surveyor.follow_link(edit self, folder: Str, name: Str) -> Target {
+  {
+    target = @tracer.resolve(@real_path(folder), name)
+    if target == @top_path { return :in_term("") }
+    if target.strip_prefix("{@top_path}/") is some(path) { return :in_term(path) }
+    :original(@tracer.clear(target))
+  } catch Hazard(hazard) {
+    :refused(hazard)
+  }
+}
+
+// A mark's original stays where it is, even if that's in the old term.
+fn Surveyor.find_original(edit self, folder: Str, original: Str) -> Target {
+  {
+    target = @tracer.resolve(@real_path(folder), original)
+    :original(@tracer.clear(target))
+  } catch Hazard(hazard) {
+    :refused(hazard)
+  }
+}
+
+fn read_mark(folder: io.Folder, path: Str) -> Mark {
+  bytes = folder.read(marks.file_name) catch io.Error { reason: :missing, .. } { return Mark {} }
+
+  marks.parse(bytes) catch bad {
     fail MarkError { path: join(path, marks.file_name), message: bad.message }
   }
 }

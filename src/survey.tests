@@ -4,7 +4,7 @@ with Fs, Disk, FileInfo, FileControl = FakeDisk.new()
 
 fn survey_of(files: [(Str, Str)]) -> Survey {
   for (path, text) in files { Fs.files["old/{path}"] = copy text.bytes }
-  survey(io.Folder.open_to_read("old"))
+  survey(io.Folder.open_to_read("old"), "/here/old")
 }
 
 test "a student folder isn't read, whatever is marked inside it" {
