@@ -6,15 +6,25 @@ import system
 import unix
 import ./links { Original }
 import ./marks { Mark }
-import ./plan { Plan }
+import ./moves { Terms }
+import ./permissions
+import ./plan { Plan, Step }
+import ./report
 import ./survey
 
 pub data AlreadyExists {}
 
 pub fn draft_name(name: Str) -> Text { ".{name}.rollover-draft" }
 
-// `name` is the new term's name in the folder `parent`.
-pub fn create(rollover: Plan, report: Str, old_top: io.Folder, parent: io.Folder, name: Str) {
+// `name` is the new term's name in the folder `parent`. Returns the items that couldn't keep their
+// group.
+pub fn create(
+  rollover: Plan,
+  terms: Terms,
+  old_top: io.Folder,
+  parent: io.Folder,
+  name: Str,
+) -> List<Text> {
   // The new term appears only after all of it, with its report, is safely on the disk.
   claim before io.Folder.rename_new(_, _, _, _, _) {
     fill returned _ and io.Folder.sync_tree returned _
@@ -28,9 +38,10 @@ pub fn create(rollover: Plan, report: Str, old_top: io.Folder, parent: io.Folder
 
   {
     parent.make_folders(draft, mode: 0o700, durable: false)
-    fill(rollover, report, old_top, parent.subfolder(draft))
+    regrouped = fill(rollover, terms, old_top, parent.subfolder(draft))
     parent.sync_tree(draft)
     parent.rename_new(draft, name)
+    regrouped
   } catch failure {
     // If this fails too, the next run removes the draft. The first failure is the one to report.
     parent.remove_tree(draft) catch _ {}
@@ -38,40 +49,67 @@ pub fn create(rollover: Plan, report: Str, old_top: io.Folder, parent: io.Folder
   }
 }
 
-fn fill(rollover: Plan, report: Str, old_top: io.Folder, new_top: io.Folder) {
-  write_mark(rollover.top_mark, "", new_top)
-  for step in rollover.steps {
-    match step.action {
-      :make_folder(mark) => {
-        // A disk that ignores case could take two planned names for one.
-        if new_top.exists(step.to) { fail new_top.error(step.to, :exists) }
-        new_top.make_folders(step.to, durable: false)
-        write_mark(mark, step.to, new_top)
-      }
-      :copy_file(file) => copy_file(file, old_top.open(step.from), new_top, step.to)
-      :link_in_term(target) => {
-        file_details.make_symlink_below(new_top, step.to, relative_path(step.to, target))
-      }
-      :link_to_original(original) => link_to(original, new_top, step.to)
+// The two terms' folders, and the new items that couldn't keep their group.
+type Copier { old_top: read io.Folder, new_top: read io.Folder, regrouped: List<Text> = [] }
+
+fn fill(rollover: Plan, terms: Terms, old_top: io.Folder, new_top: io.Folder) -> List<Text> {
+  var copier = Copier { old_top, new_top }
+  copier.write_mark(rollover.top_mark, "", "")
+  for step in rollover.steps { copier.take_step(step) }
+
+  // A folder is opened to others only once it's complete, and the top last of all.
+  for step in reverse rollover.steps {
+    if step.action is :make_folder(_) {
+      kept_group =
+        permissions.copy_to_folder(old_top.subfolder(step.from), new_top.subfolder(step.to))
+      if not kept_group { copier.regrouped.push(step.to) }
     }
   }
 
-  new_top.save_new(plan.report_name, report, durable: false)
+  report_file = new_top.create_new(plan.report_name, replacing: none)
+  if not permissions.copy_to_folder(old_top, new_top) { copier.regrouped.push(".") }
+  report_file.add(report.render(rollover, terms, copier.regrouped, lists_renames: true))
+  report_file.close()
+  copier.regrouped
 }
 
-fn write_mark(mark: Mark, folder: Str, new_top: io.Folder) {
+fn Copier.take_step(edit self, step: Step) {
+  match step.action {
+    :make_folder(mark) => {
+      // A disk that ignores case could take two planned names for one.
+      if @new_top.exists(step.to) { fail @new_top.error(step.to, :exists) }
+      @new_top.make_folders(step.to, mode: 0o700, durable: false)
+      @write_mark(mark, step.from, step.to)
+    }
+    :copy_file(file) => @copy_file(file, step.from, step.to)
+    :link_in_term(target) => {
+      file_details.make_symlink_below(@new_top, step.to, relative_path(step.to, target))
+    }
+    :link_to_original(original) => link_to(original, @new_top, step.to)
+  }
+}
+
+// The mark is written from what it means, so that no byte is copied out of a student folder.
+fn Copier.write_mark(edit self, mark: Mark, old_folder: Str, new_folder: Str) {
   if mark == Mark {} { return }
-  new_top.save_new(survey.join(folder, marks.file_name), mark.text(), durable: false)
+  path = survey.join(new_folder, marks.file_name)
+  target = @new_top.create_new(path, replacing: none, mode: 0o600)
+  target.add(mark.text())
+  source = @old_top.open(survey.join(old_folder, marks.file_name))
+  if not permissions.copy_to_file(source, target) { @regrouped.push(path) }
+  target.close()
 }
 
-fn copy_file(surveyed: survey.File, source: io.File, new_top: io.Folder, path: Str) {
+fn Copier.copy_file(edit self, surveyed: survey.File, from: Str, to: Str) {
   // Since the survey, someone may have put a student's file under this name.
+  source = @old_top.open(from)
   metadata = file_details.metadata_of(source)
   if survey.File.of(metadata) != surveyed { fail source.error(:changed) }
 
-  target = new_top.create_new(path, replacing: none)
+  target = @new_top.create_new(to, replacing: none, mode: 0o600)
   source.fail_if_changed(() => source.read_with(piece => target.add(piece)))
   file_details.set_metadata(target, modified: metadata.modified)
+  if not permissions.copy_to_file(source, target) { @regrouped.push(to) }
   target.close()
 }
 

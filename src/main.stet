@@ -70,23 +70,12 @@ fn roll_over(options: Options) -> Text {
   name = check_destination(options.old_term, options.new_term)
   parent = io.Folder.open_to_edit("{options.new_term.setting().parent_folder()}")
   rollover = plan.make(survey.survey(old_top, io.real_path(options.old_term.path())), terms)
-  if not options.dry_run {
-    build.create(
-      rollover,
-      report.render(rollover, terms, lists_renames: true),
-      old_top,
-      parent,
-      name,
-    )
+  if options.dry_run {
+    return "{report.render(rollover, terms, [], options.verbose)}Nothing was created.\n"
   }
 
-  outcome = if options.dry_run {
-    "Nothing was created."
-  } else {
-    "Created {options.new_term.text()}."
-  }
-
-  "{report.render(rollover, terms, lists_renames: options.verbose)}{outcome}\n"
+  regrouped = build.create(rollover, terms, old_top, parent, name)
+  "{report.render(rollover, terms, regrouped, options.verbose)}Created {options.new_term.text()}.\n"
 }
 
 fn complain(exit_code: u8, message: Str) -> u8 {

@@ -6,8 +6,9 @@ import ./moves { Concern, Terms }
 import ./plan { Plan, Reason, Step }
 import ./renaming { DateChange }
 
-// The list of everything that was renamed is long, so it's optional.
-pub fn render(rollover: Plan, terms: Terms, lists_renames: Bool) -> Text {
+// The list of everything that was renamed is long, so it's optional. `regrouped` has the new items
+// that couldn't keep their group.
+pub fn render(rollover: Plan, terms: Terms, regrouped: [Text], lists_renames: Bool) -> Text {
   steps = rollover.steps.sorted_by(step => step.to[..])
   undecided = steps.filter(step => step.needs_decision())
   left_behind = rollover.left_behind.sorted_by(left => left.path[..])
@@ -19,6 +20,9 @@ pub fn render(rollover: Plan, terms: Terms, lists_renames: Bool) -> Text {
     left.path,
     "  {explain_reason(left.reason)}",
   ])))
+  lines.append(
+    section("Check who can use these, since you aren't in their old group", regrouped.sorted())
+  )
   if lists_renames {
     lines.append(section("Renamed", renamed.flat_map(step => [step.to, "  was {step.from}"])))
   }
