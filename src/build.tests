@@ -1,4 +1,5 @@
 import system { FakeDisk }
+import time
 import ./samples { fall, spring }
 
 with Fs, Disk, FileInfo, FileControl = FakeDisk.new()
@@ -55,4 +56,108 @@ test "a group that can't be kept gives nobody more access, and is reported" {
   expect mode_of("new/shared.txt") == 0o644
   expect mode_of("new/Staff") == 0o700
   expect io.read_text("new/{plan.report_name}").contains("their old group\n  Staff\n  shared.txt\n")
+}
+
+// The next two tests judge the finished term by the rules in NOTES.md, and not by the plan.
+
+table Spot   | path: Str {
+  top        | "old"
+  forms      | "old/Forms"
+  sheets     | "old/Sheets"
+  cases      | "old/Cases"
+  ana        | "old/Cases/Ana"
+  library    | "library"
+  past       | "past"
+  past_cases | "past/Cases"
+}
+
+table Name | text: Str {
+  a        | "a"
+  b        | "b"
+}
+
+type Change =
+  | write(Spot, Name)
+  | link_to_folder(Spot, Name, target: Spot)
+  | link_to_name(Spot, Name, target: Spot, Name)
+  | hard_link(Spot, Name, target: Spot, Name)
+  | mark_as_link(target: Spot)
+
+fn real(spot: Spot, name: Name? = none) -> Path {
+  system.any_path("/here/{spot.path}/{name?.text else ""}")
+}
+
+fn apply(change: Change) {
+  match change {
+    :write(spot, name) => {
+      is_private = spot is :cases | :ana | :past_cases
+      io.create_new(real(spot, name), replacing: none)
+        .add(if is_private { "private" } else { "fine" })
+    }
+    :link_to_folder(spot, name, target) => file_details.make_symlink(real(target), real(spot, name))
+    :link_to_name(spot, name, target, other) => {
+      file_details.make_symlink(real(target, other), real(spot, name))
+    }
+    :hard_link(spot, name, target, other) => {
+      file_details.make_hard_link(real(target, other), real(spot, name))
+    }
+    :mark_as_link(target) => put("Handouts/.rollover", "link /here/{target.path}")
+  }
+}
+
+// Reads every file that a person could open from this folder, following all links.
+fn reachable_texts(top: Str) -> List<Text> {
+  var pending: List<Text> = [top], seen = Set<Int>(), texts = List<Text>()
+  while pending.pop() is some(text) {
+    path = system.any_path(text)
+    stat = io.stat(path) else panic("{text} is a broken link")
+    if seen.has(stat.inode) { continue }
+    seen.add(stat.inode)
+    if stat.kind is :folder {
+      pending.append(io.list_names(path).map(name => "{text}/{name}"))
+    } else {
+      texts.push(io.read_text(path))
+    }
+  }
+
+  texts
+}
+
+test "however things are linked, no student material can be reached" (changes: List<Change>) {
+  for spot in Spot.all { io.make_folders(real(spot)) }
+  for spot in [Spot.cases, :past_cases] { Fs.files["{spot.path}/.rollover"] = copy "student".bytes }
+  put("Sheets/.rollover", "empty")
+  put("Forms/guide", "guide")
+  for spot in [Spot.ana, :past_cases] { apply(:write(spot, :a)) }
+  for change in changes {
+    apply(change) catch io.Error { reason: :exists | :missing, .. } {}
+  }
+
+  _ = roll(() => {})
+  texts = reachable_texts("new")
+  expect texts.has("guide") and not texts.has("private")
+}
+
+test "with a file for every day, none is lost, and each on a closure day is reported" {
+  put(".rollover", each("dates by week", "dates from registration"))
+  dates = (time.Date.of(2026, 8, 1) else panic("a date")).through(
+    time.Date.of(2027, 1, 31) else panic("a date")
+  )
+  for date in dates { put("{date}", "{date}") }
+  _ = roll(() => {})
+
+  names = io.list_names("new").filter(name => name.starts_with("202"))
+  expect names.map(name => io.read_text("new/{name}")).sorted() == dates.map(date => "{date}")
+
+  decisions = io.read_text("new/{plan.report_name}").cut_text("\nRenamed\n").0
+  var closed = 0
+  for name in names {
+    date = time.Date.parse(name.first_bytes(10)) else panic("a date")
+    if date.weekday() == 7 or "{date}" is "2027-01-18" | "2027-02-15" {
+      expect decisions.contains("\n  {name}\n")
+      closed += 1
+    }
+  }
+
+  expect closed > 20
 }
