@@ -17,7 +17,7 @@ pub type Concern =
   | was_in_week_off
   | week_is_missing(Int)  // counted from 1
   | unclear
-  | names_old_weekday(Text)
+  | still_says(Text)  // a weekday or a year in the name that no longer fits the date
 
 // `to` is none if the date stays as it was.
 pub data Move { from: Day, to: Day?, concerns: List<Concern> }

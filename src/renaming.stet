@@ -27,7 +27,7 @@ pub fn rename(name: Str, rule: Rule, terms: Terms) -> Renaming {
   items = original.items
   old_term = words.split(terms.from.name).items
   short_year = date_of(terms.from.term.last).year % 100
-  var renamed = List<Word>(), dates = List<DateChange>(), at = 0
+  var renamed = List<Word>(), dates = List<DateChange>(), other_years = List<Int>(), at = 0
   while at < items.size {
     invariant every date in dates { is_open_or_flagged(date, terms) }
 
@@ -49,11 +49,22 @@ pub fn rename(name: Str, rule: Rule, terms: Terms) -> Renaming {
       }
     }
 
+    if written_dates.full_year(items[at]) is some(year) { other_years.push(year) }
     renamed.push(items[at])
     at += 1
   }
 
+  for edit date in dates { date.flag_stale_year(other_years) }
+
   Renaming { name: words.Words { items: renamed, tail: original.tail }.join(), dates }
+}
+
+// A year that stands apart, as in "Sep 15 (2026)", may belong to the date or may be a room.
+fn DateChange.flag_stale_year(edit self, years: [Int]) {
+  to = @to else return
+  if years.first_where(year => year != date_of(to).year) is some(year) {
+    @concerns.push(:still_says("{year}"))
+  }
 }
 
 // Returns none for what only looked like a date. `name` is all the words of the name.
@@ -82,7 +93,7 @@ fn change_of(
     else return DateChange { written: spelling, to: none, concerns: [:outside_old_term] }
   var move = moves.move_day(day, rule, terms)
   if move.to is some(to) and stale_weekday(name, day, to) is some(weekday) {
-    move.concerns.push(:names_old_weekday(weekday))
+    move.concerns.push(:still_says(weekday))
   }
 
   DateChange { written: spelling, to: move.to, concerns: move.concerns }

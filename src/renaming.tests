@@ -26,6 +26,8 @@ test by_week {
   "Fall 2026-09-15"           => "Fall 2027-02-09"
   "FALL2026 and fall_2026"    => "SPRING2027 and spring_2027"
   "Fall 2025, Waterfall 2026" => "Fall 2025, Waterfall 2026"
+  "Sep 15 (2026)"             => `Feb 9 (2026) [still_says("2026")]`
+  "2026-09-15_10-30-26.png"   => "2027-02-09_10-30-26.png [unclear]"
   "Chapters 6-7"              => "Chapters 6-7"
   "Minutes, October 2019"     => "Minutes, October 2019"
   "Chapters 9-15"             => "Chapters 9-15 [unclear]"
@@ -40,7 +42,7 @@ test by_week {
 test "a weekday that's no longer right is flagged" {
   rule: Rule = :from_landmark(day("2026-11-02"), day("2027-04-07"))
   expect shown("Drop-in Nov 3", rule) == "Drop-in Apr 8"
-  expect shown("Tues drop-in Nov 3", rule) == `Tues drop-in Apr 8 [names_old_weekday("Tues")]`
+  expect shown("Tues drop-in Nov 3", rule) == `Tues drop-in Apr 8 [still_says("Tues")]`
 }
 
 test "a date with no year takes the one that puts it in the term" {

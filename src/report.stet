@@ -78,7 +78,7 @@ fn explain(concern: Concern, terms: Terms) -> Text {
     :was_in_week_off => "a guess, since the old date wasn't in a teaching week."
     :week_is_missing(week) => "a guess, since {terms.to.name} has no week {week}."
     :unclear => "since it isn't clearly one day."
-    :names_old_weekday(word) => "but the name still says \"{word}\"."
+    :still_says(word) => "but the name still says \"{word}\"."
   }
 }
 

@@ -40,7 +40,7 @@ fn is_real(reading: Reading) -> Bool {
     and time.Date.of(reading.year else any_leap_year, reading.month, day) is not none
 }
 
-fn full_year(word: Word) -> Int? {
+pub fn full_year(word: Word) -> Int? {
   year = try word.number(4, 4)
   if 1900 <= year <= 2099 { year } else { none }
 }
@@ -149,7 +149,7 @@ fn read_day_first(words: [Word]) -> WrittenDate? {
   WrittenDate { parts, reading: Reading { year, month, day } }
 }
 
-// September, Sep 2026, 2026-09, 9-15 or 091526.
+// September, Sep 2026, 2026-09, 9-15, 091526, or 20260915103000 with a time.
 fn read_possible(words: [Word]) -> WrittenDate? {
   first = words[0]
   if month_name(first) is some(month) and first.text != "may" {
@@ -162,8 +162,13 @@ fn read_possible(words: [Word]) -> WrittenDate? {
     return possible([:filler], if is_real(month_first) { month_first } else { year_first })
   }
 
+  if first.number(10, 14) is not none {
+    return possible([:filler], try read_compact([Word { ..first, text: first.text[..8] }])?.reading)
+  }
+
   second = try words.get(1)
-  if second.gap is not ("-" | "_" | ".") { return none }
+  is_time = words.get(2) is some(third) and is_am_or_pm(third)
+  if is_time or not is_separator(second.gap) { return none }
   number = try small_number(second)
   if full_year(first) is some(year) {
     return possible([:year, :month], Reading { year, month: number, day: none })
@@ -190,6 +195,13 @@ fn has_other_meaning(
   short_year: Int,
 ) -> Bool {
   follows_number = before.last() is some(word) and small_number(word) is not none
+
+  // The time in 2026-09-15_10-30-26
+  if date.parts[0] is :month
+      and small_number(first) is not none
+      and date.reading.year == 2000 + short_year {
+    return read_year_first(before.last_items(3)) is not none
+  }
 
   // 14-18 Sep 2026
   if date.parts[0] is :day { return follows_number and joins_days(first.gap) }

@@ -41,6 +41,9 @@ test first_date {
   "Oct 2026"                    => "possible 2026/10/0 in Oct"
   "2026-10 counts"              => "possible 2026/10/0 in 2026-10"
   "091526"                      => "possible 2026/9/15 in 091526"
+  "20260915103000.pdf"          => "possible 2026/9/15 in 20260915103000"
+  "9 15 sign-up"                => "possible 0/9/15 in 9 15"
+  "Lab 10-11am"                 => "none"
   "Catalog 2026-27"             => "none"
   "Marketing 101, ID 12345678"  => "none"
   "What you may need, María 15" => "none"
