@@ -89,6 +89,12 @@ fn main() -> u8 {
       Refusal(refusal) => complain(2, refusal.message)
       build.AlreadyExists(_) => complain(2, "{options.new_term.text()} already exists")
       survey.MarkError(mark) => complain(2, "{options.old_term.text()}/{mark.path}: {mark.message}")
+      plan.NameTooLong(long) => {
+        complain(
+          2,
+          "{options.old_term.text()}/{long.path}: the new name is too long, so shorten this one",
+        )
+      }
       links.Hazard(hazard) => {
         complain(
           2,

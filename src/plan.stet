@@ -1,4 +1,5 @@
 // Decides what goes into the new term, and under what name. It touches no file.
+import system
 import unicode
 import ./clashes
 import ./links { Hazard, Original }
@@ -43,6 +44,11 @@ pub data LeftBehind { path: Text, reason: Reason }
 
 // A folder's step comes before the steps for what's in it.
 pub data Plan { top_mark: Mark, steps: List<Step> = [], left_behind: List<LeftBehind> = [] }
+
+// A name that grows, by a longer month or a number, can pass Linux's limit. `path` is the old one.
+pub data NameTooLong { path: Text }
+
+const max_name_bytes = 255
 
 // A folder's paths, and what it passes down to its entries.
 data Scope { from: Text, to: Text, rule: Rule, is_emptied: Bool }
@@ -101,6 +107,11 @@ fn Plan.add_entries(edit self, folder: Folder, scope: Scope, found: Survey, term
 
   for index, candidate in candidates {
     (from, to) = (join(scope.from, candidate.entry.name), join(scope.to, names[index]))
+    if names[index] != candidate.entry.name
+        and system.raw_name_bytes(names[index]).size > max_name_bytes {
+      fail NameTooLong { path: from }
+    }
+
     contested_name: Text? = if demand.get(wanted[index]) == 1 { none } else { wanted[index] }
     @steps.push(Step {
       from,

@@ -71,3 +71,11 @@ test "a file with a hard link is copied only if all its names are outside studen
   expect planned().left_behind.filter(left => left.reason is :hard_link).map(left => left.path)
     == ["example.txt", "unknown.txt"]
 }
+
+test "a name that would grow too long is refused before anything is made" {
+  padding = "x".repeat(249)
+  put("{padding} Dec 8")
+  expect new_paths() == "{padding} May 4"
+  put("{padding} Oct 1")
+  expect planned() fails NameTooLong { .. }
+}
