@@ -21,3 +21,37 @@ SPEC.md is a short brief, so these were decided without the owner.
 4. A date keeps its teaching week and weekday, or its distance from its landmark, or else I'm told.
 5. The old term is never changed, and neither is a new term that's already there.
 6. I get the whole new term, with its list of decisions, or none of it.
+
+## Other rules
+- A date before the first teaching week keeps its distance in weeks from that week, and one after
+  the last keeps its distance from the last.
+- A date in a week off goes to the next teaching week. One in a week that the new term lacks goes to
+  the last.
+- A date with no year takes the year that puts it in the old term. A two-digit year is in the 2000s.
+- Only names are read for dates, one name at a time. Contents aren't, nor is a date that's spread
+  over folders, as in `09/15`, nor are `0915` and `9:15`, which are usually rooms or times.
+- Among items that want one name, those with nothing else to decide come first, in order of old name.
+- A calendar is refused if a closure or a recess is wholly outside its term, since the year is
+  probably wrong.
+- A mark that's blank, misspelled or unreadable stops the run. So does a file such as
+  `.rollover.txt` in a folder that has no mark, and any folder or carried file that can't be read.
+- An old term that's inside a student folder is refused, as is one that's itself marked anything
+  but `carry`.
+- A link within the term points to its target's new name. If the target was left behind, so is the
+  link.
+- A link out of the term, and a `link` mark, become a link to the original's real, absolute path.
+  Names in an original aren't translated or checked against the calendar.
+- No link is made if its path goes through a student folder, in any term, or if the original holds
+  one, or holds a link to student material, a broken link, a file with a hard link elsewhere, or a
+  folder that can't be read. That's checked at the rollover, and not afterwards.
+- A copy of a student's file that someone put in a carried folder is carried. So is what's mounted
+  there, and what a student folder merely links to, if it's reached some other way.
+- Hard links within the term become separate files. Pipes, sockets and devices are left behind.
+- Files keep their modification times. Files and folders keep their modes, groups and ACLs, and
+  their owners if root runs it, but a folder's owner can always write to it. Other extended
+  attributes aren't kept.
+- If the user can't keep an item's group, access to it is narrowed, and the report lists it.
+- The saved report gets ordinary permissions, and names items from all carried folders. Last term's
+  report isn't carried.
+- A run that's killed leaves a hidden `.NAME.rollover-draft` beside the new term's place, which the
+  next run removes.
