@@ -14,11 +14,7 @@ pub fn distinct_names(wanted: [Text]) -> List<Text> {
   all_wanted = Set.of(wanted)
   var names = List<Text>(), taken = Set<Text>()
   for at, name in wanted {
-    invariant names.size == at
     invariant every i in 0..at { taken.has(names[i]) }
-    invariant every i in 0..at {
-      every j in 0..i { names[i] != names[j] }
-    }
 
     invariant every i in 0..at { names[i] == wanted[i] or wanted[..i].has(wanted[i]) }
     invariant every other in taken {

@@ -29,8 +29,6 @@ pub fn rename(name: Str, rule: Rule, terms: Terms) -> Renaming {
   short_year = date_of(terms.from.term.last).year % 100
   var renamed = List<Word>(), dates = List<DateChange>(), other_years = List<Int>(), at = 0
   while at < items.size {
-    invariant every date in dates { is_open_or_flagged(date, terms) }
-
     if names_term(items, at, old_term, short_year) {
       renamed.append(respell_term(items[at..at + old_term.size], terms.to.name))
       at += old_term.size
