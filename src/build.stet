@@ -26,8 +26,9 @@ pub fn create(
   name: Str,
 ) -> List<Text> {
   // The new term appears only after all of it, with its report, is safely on the disk.
-  claim before io.Folder.rename_new(_, _, _, _, _) {
-    fill returned _ and io.Folder.sync_tree returned _
+  claim before io.Folder.sync_tree(_, _) { fill returned _ }
+  claim before io.Folder.rename_new(_, renamed, _, _, _) {
+    io.Folder.sync_tree(path: renamed) returned _
   }
 
   // Runs take turns, so a draft that's found here was left by one that died.
