@@ -33,6 +33,10 @@ SPEC.md is a short brief, so these were decided without the owner.
 - Among items that want one name, those with nothing else to decide come first, in order of old name.
 - A calendar is refused if a closure or a recess is wholly outside its term, since the year is
   probably wrong.
+- It's also refused if what follows a line's dates may be more days: if it starts with a dash, `&`,
+  `+` or a word such as `through`, or has a date in full. A `closed`, `recess` or `classes` line also
+  can't have a number that reads as another day, as in `19 Staff days` or `Staff days, March 18-19`.
+  Days that a reason gives only in words, as in `Thursday and Friday`, aren't noticed.
 - A mark that's blank, misspelled or unreadable stops the run. So does a file such as
   `.rollover.txt` in a folder that has no mark, and any folder or carried file that can't be read.
 - An old term that's inside a student folder is refused, as is one that's itself marked anything

@@ -2,6 +2,8 @@
 import time
 import unicode
 import ./calendar { Calendar, Day, DaysOff, Span, TeachingWeeks, TimeOff, Weekday }
+import ./words { Word }
+import ./written_dates
 
 // The line is none if the mistake is in the calendar as a whole.
 pub data BadCalendar { line: Int?, message: Text }
@@ -22,13 +24,13 @@ data DatedLine { number: Int, keyword: Keyword, span: Span, name: Text }
 pub fn parse(text: Str) -> Calendar {
   var lines = List<DatedLine>(), closed_weekdays = List<Weekday>()
   for index, line in text.trim_prefix("\u{feff}").lines() {
-    words = line.words().list()
-    if words.is_empty() or words[0].starts_with("#") { continue }
+    fields = line.words().list()
+    if fields.is_empty() or fields[0].starts_with("#") { continue }
     {
-      if words is ["closed", "every", ..] {
-        closed_weekdays.append(parse_weekdays(words[2..]))
+      if fields is ["closed", "every", ..] {
+        closed_weekdays.append(parse_weekdays(fields[2..]))
       } else {
-        lines.push(parse_dated_line(index + 1, words))
+        lines.push(parse_dated_line(index + 1, fields))
       }
     } catch BadLine(bad) {
       fail BadCalendar { line: index + 1, message: bad.message }
@@ -38,8 +40,8 @@ pub fn parse(text: Str) -> Calendar {
   assemble(lines, closed_weekdays)
 }
 
-fn parse_weekdays(words: [Str]) -> List<Weekday> {
-  names = words.filter(word => word != "and")
+fn parse_weekdays(fields: [Str]) -> List<Weekday> {
+  names = fields.filter(word => word != "and")
   if names.is_empty() {
     fail BadLine { message: "expected a weekday, such as Friday" }
   }
@@ -57,35 +59,72 @@ fn parse_day(word: Str?) -> Day {
   date.day_number()
 }
 
-fn parse_dated_line(number: Int, words: [Str]) -> DatedLine {
-  require words.size > 0
+fn parse_dated_line(number: Int, fields: [Str]) -> DatedLine {
+  require fields.size > 0
 
-  keyword = Keyword.from_name(words[0])
+  keyword = Keyword.from_name(fields[0])
     else fail BadLine { message: "expected term, classes, closed, recess or landmark" }
-  first = parse_day(words.get(1))
-  is_range = words.get(2) == "to"
-  last = if is_range { parse_day(words.get(3)) } else { first }
+  first = parse_day(fields.get(1))
+  is_range = fields.get(2) == "to"
+  last = if is_range { parse_day(fields.get(3)) } else { first }
   if last < first { fail BadLine { message: "the last day is before the first" } }
 
-  name = words[if is_range { 4 } else { 2 }..]
-  if looks_like_more_days(name) {
-    fail BadLine { message: "write several days as in 2026-11-26 to 2026-11-27" }
+  name = fields[if is_range { 4 } else { 2 }..]
+  if looks_like_more_days(name) { fail BadLine { message: range_advice } }
+
+  // A term or a landmark may well be named with a number, as "10th day census" is.
+  span = Span { first, last }
+  if not keyword.needs_name and other_day_in(name.join(" "), span) is some(number_text) {
+    fail BadLine {
+      message: "\"{number_text}\" may be another day, so reword it, or {range_advice}",
+    }
   }
 
   if keyword.needs_name and not name.any(word => word.chars.any(unicode.is_letter)) {
     fail BadLine { message: "expected the {keyword.name}'s name after the date" }
   }
 
-  DatedLine { number, keyword, span: Span { first, last }, name: name.join(" ") }
+  DatedLine { number, keyword, span, name: name.join(" ") }
 }
+
+const range_advice = "write several days as in 2026-11-26 to 2026-11-27"
 
 // If the end of a range were taken for a name, its other days would silently stay open.
 fn looks_like_more_days(name: [Str]) -> Bool {
-  name is ["-" | "–" | "&" | "and" | "through" | "thru" | "until", ..]
+  first = name.first() else return false
+  first.chars.first() is some('-' | '\u{2010}'..='\u{2015}' | '\u{2212}' | '&' | '+')
+    or joining_words.has(first.lower_ascii())
     or name.any(word => time.Date.parse(word.trim_chars(punctuation)) is not none)
 }
 
+const joining_words: [Str; 6] = ["and", "through", "thru", "till", "to", "until"]
+
 const punctuation = ascii_set("-,.;:()")
+
+// Finds a number in a reason that reads as a day outside the line's span, like the 19 of
+// "Staff days, March 18-19". The 2 of "Staff day 2" doesn't read as a day.
+fn other_day_in(reason: Str, span: Span) -> Text? {
+  own_days = [span.first, span.last].map(day => Int(calendar.date_of(day).day))
+  items = words.split(reason).items
+  for at, word in items {
+    if word.number(1, 2) is some(number)
+        and 1 <= number <= 31
+        and not own_days.has(number)
+        and (at == 0 or leads_to_a_day(items[at - 1])) {
+      return word.text
+    }
+  }
+
+  none
+}
+
+fn leads_to_a_day(word: Word) -> Bool {
+  word.text.to_int() is not none
+    or written_dates.month_name(word) is not none
+    or word.is_one_of(joining_words)
+    or word.is_one_of(["the", "st", "nd", "rd", "th"])
+    or calendar.weekday_names.any(name => word.is_one_of([name, name.first_bytes(3)]))
+}
 
 fn only_line(lines: [DatedLine], keyword: Keyword) -> DatedLine {
   found = lines.filter(line => line.keyword == keyword)

@@ -53,6 +53,48 @@ test third_line {
   "recess 2026-08-10 to 2026-12-23"     => "2: no weekday has any classes"
 }
 
+test "a range that's written some other way is refused, and never cut down to its first day" {
+  keyword = each("closed", "recess")
+  rest = each(
+    "-19 Staff days",
+    "–19 Staff days",
+    "— 19 Staff days",
+    "-Fri Staff days",
+    "-11-19",
+    "&19",
+    "+1",
+    "/19 Staff days",
+    ", 19 Staff days",
+    "..19",
+    "19 Staff days",
+    "19th Staff days",
+    "to19",
+    "TO 19",
+    "to\u{a0}2026-11-19",
+    "Through Friday",
+    "till the 19th",
+    "11/19",
+    "Nov 19",
+    "Thu 19",
+    "Staff days (18-19)",
+    "Staff days, 18th & 19th",
+    "Staff days through Nov 19",
+    "to 2026-11-19 -20 Staff days",
+  )
+  expect third_line("{keyword} 2026-11-18 {rest}").ends_with(range_advice)
+}
+
+test "so is a range of classes, and the complaint names the number" {
+  expect complaint("term 2026-08-10 to 2026-12-23 Fall\nclasses 2026-08-24 12/18")
+    == "2: \"12\" may be another day, so reword it, or {range_advice}"
+}
+
+test "a reason may have a number that isn't another day" {
+  reason = each("Staff day 2", "COVID-19 cleaning", "(Nov 18)", "18th Founders' Day", "2026 audit")
+  expect parse("{start}closed 2026-11-18 {reason}").time_off.closure_on(day("2026-11-18")) == reason
+  expect third_line("landmark 2026-09-04 10th day census") == "accepted"
+}
+
 test "a calendar needs its term and classes, and names each landmark once" {
   expect complaint("") == "there's no term line"
   expect complaint("term 2026-08-10 Fall") == "there's no classes line"

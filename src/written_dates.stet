@@ -47,7 +47,7 @@ pub fn full_year(word: Word) -> Int? {
 
 fn small_number(word: Word) -> Int? { word.number(1, 2) }
 
-fn month_name(word: Word) -> Int? {
+pub fn month_name(word: Word) -> Int? {
   if word.is_one_of(["Sept"]) { return 9 }
   1 + try time.month_names.find_where(name => word.is_one_of([name, name.first_bytes(3)]))
 }
