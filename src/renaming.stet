@@ -182,7 +182,8 @@ fn names_term(name: [Word], at: Int, term: [Word], short_year: Int) -> Bool {
 }
 
 fn respell_term(written: [Word], new_name: Str) -> List<Word> {
-  var term = words.split(new_name).items
+  // A slash, as in "Winter 2026/27", would put the item in another folder.
+  var term = words.split(new_name.replace("/", "-")).items
   for index, edit word in term {
     word.text = written[0].lend_case(word.text)
     if written.get(index) is some(old_word) { word.gap = old_word.gap }

@@ -53,6 +53,14 @@ test "a date with no year takes the one that puts it in the term" {
   expect rename("Dec 2", :by_week, terms).dates[0].concerns == [:unclear]
 }
 
+test "a slash in a term's name is a dash in an item's name" {
+  winter = calendar.Calendar { ..spring(), name: "Winter 2026/27" }
+  expect rename("Fall 2026.txt", :by_week, Terms { from: fall(), to: winter }).name
+    == "Winter 2026-27.txt"
+  expect rename("Winter 2026-27.txt", :by_week, Terms { from: winter, to: fall() }).name
+    == "Fall 2026.txt"
+}
+
 // Each style is written here on its own, so that the test shares nothing with the code.
 type Style = iso | compact | american | short_name | long_name | day_first
 
