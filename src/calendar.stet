@@ -17,14 +17,27 @@ pub const weekday_names: [Str; 7] = [
 // Monday is 0.
 pub type Weekday = Int where 0 <= it < 7
 
-pub fn weekday_of(day: Day) -> Weekday { (day + 3).floor_mod(7) }
+pub fn weekday_of(day: Day) -> Weekday {
+  // It agrees with std's civil calendar, where Monday is 1.
+  claim result + 1 == time.Date.from_day_number(day).weekday()
+
+  proof time.date_round_trip_from_day(day)
+  (day + 3).floor_mod(7)
+}
 
 pub fn is_weekend(day: Day) -> Bool { weekday_of(day) >= 5 }
 
 // Weeks run from Monday to Sunday. Week 0 holds day 0.
 pub type Week = Int where -102_790 <= it <= 418_985
 
-pub fn week_of(day: Day) -> Week { (day + 3).floor_div(7) }
+pub fn week_of(day: Day) -> Week {
+  claim day == day_at(result, weekday_of(day))
+
+  (day + 3).floor_div(7)
+}
+
+// Day -3 was a Monday.
+pub spec fn day_at(week: Int, weekday: Int) -> Int { 7 * week - 3 + weekday }
 
 pub fn date_of(day: Day) -> time.Date { time.Date.from_day_number(day) }
 
@@ -66,14 +79,56 @@ pub fn TimeOff.closure_on(self, day: Day) -> Text? {
   if @closed_weekdays.has(weekday) { "every {weekday_names[weekday]}" } else { none }
 }
 
+pub spec fn is_in_recess(time_off: TimeOff, day: Day) -> Bool {
+  any recess in time_off.recesses { recess.span.first <= day <= recess.span.last }
+}
+
 pub fn TimeOff.recess_on(self, day: Day) -> Text? {
+  claim (result is not none) == is_in_recess(self, day)
+
   @recesses.first_where(recess => recess.span.has(day))?.reason
 }
 
+pub spec fn has_classes(day: Day, classes: Span, time_off: TimeOff) -> Bool {
+  classes.first <= day <= classes.last
+    and weekday_of(day) < 5
+    and not is_closed(time_off, day)
+    and not is_in_recess(time_off, day)
+}
+
 // A teaching week is one that has classes on at least one day from Monday to Friday.
+pub spec fn are_teaching_weeks(weeks: [Week], classes: Span, time_off: TimeOff) -> Bool {
+  (every day: Day {
+    if has_classes(day, classes, time_off) { weeks.has(week_of(day)) }
+  })
+    and (every week in weeks {
+      any day: Day { has_classes(day, classes, time_off) and week_of(day) == week }
+    })
+}
+
 pub fn find_teaching_weeks(classes: Span, time_off: TimeOff) -> List<Week> {
+  claim are_teaching_weeks(result, classes, time_off)
+  claim every i in 0..result.size {
+    every j in 0..i { result[j] < result[i] }
+  }
+
   var weeks = List<Week>()
-  for day in classes.first..=classes.last {
+  for day in classes.first..classes.last + 1 {
+    invariant every earlier: Day {
+      if earlier < day and has_classes(earlier, classes, time_off) { weeks.has(week_of(earlier)) }
+    }
+
+    invariant every week in weeks {
+      any earlier: Day {
+        has_classes(earlier, classes, time_off) and week_of(earlier) == week
+      }
+    }
+
+    invariant every week in weeks { day_at(week, 0) < day }
+    invariant every i in 0..weeks.size {
+      every j in 0..i { weeks[j] < weeks[i] }
+    }
+
     if is_weekend(day) or weeks.last() == week_of(day) { continue }
     if time_off.closure_on(day) is none and time_off.recess_on(day) is none {
       weeks.push(week_of(day))

@@ -135,11 +135,52 @@ fn only_line(lines: [DatedLine], keyword: Keyword) -> DatedLine {
   found.first() else fail BadCalendar { line: none, message: "there's no {keyword.name} line" }
 }
 
+spec fn is_on_a_line(day: Day, keyword: Keyword, lines: [DatedLine]) -> Bool {
+  any line in lines {
+    line.keyword == keyword and line.span.first <= day <= line.span.last
+  }
+}
+
 fn assemble(lines: [DatedLine], take closed_weekdays: List<Weekday>) -> Calendar {
+  // Every day of every closed line is a closure day, and no other day is but the closed weekdays.
+  claim if succeeds {
+    every day: Day {
+      calendar.is_closed(result.time_off, day)
+        == (closed_weekdays.has(calendar.weekday_of(day)) or is_on_a_line(day, :closed, lines))
+    }
+  }
+
+  claim if succeeds {
+    every day: Day {
+      calendar.is_in_recess(result.time_off, day) == is_on_a_line(day, :recess, lines)
+    }
+  }
+
+  claim if succeeds {
+    any line in lines { line.keyword is :term and result.term == line.span }
+  }
+
+  claim if succeeds {
+    any line in lines {
+      line.keyword is :classes
+        and calendar.are_teaching_weeks(result.teaching_weeks, line.span, result.time_off)
+    }
+  }
+
   term = only_line(lines, :term)
   classes = only_line(lines, :classes)
   var time_off = TimeOff { closed_weekdays }, landmarks = Map<Text, Day>()
-  for line in lines {
+  for at, line in lines {
+    invariant time_off.closed_weekdays == old closed_weekdays
+    invariant every day: Day {
+      (any closure in time_off.closures { closure.span.first <= day <= closure.span.last })
+        == is_on_a_line(day, :closed, lines[..at])
+    }
+
+    invariant every day: Day {
+      calendar.is_in_recess(time_off, day) == is_on_a_line(day, :recess, lines[..at])
+    }
+
     if misfit(line, term.span) is some(message) { fail BadCalendar { line: line.number, message } }
     match line.keyword {
       :term | :classes => {}
