@@ -96,6 +96,37 @@ pub fn move_day(day: Day, rule: Rule, terms: Terms) -> Move {
 
   claim if result.to is some(to) { keeps_its_place(day, to, rule, terms) }
 
+  // A date keeps its place in the calendar, or else it's flagged.
+  claim if result.concerns.is_empty() {
+    result.to is some(to) and is_same_place(day, to, rule, terms)
+  }
+
+  // If a date of the old term has a place in the new calendar, it's moved there. Then it's flagged
+  // only if there's something wrong with one of the two days.
+  claim every to: Day {
+    if terms.from.term.has(day) and is_same_place(day, to, rule, terms) {
+      result.to == to and result.concerns.is_empty() == is_plain_move(day, to, terms)
+    }
+  }
+
+  // A date from a week off, or from a week that the new term lacks, is flagged for that, and goes
+  // to the next teaching week or else the last.
+  claim if rule is :by_week and result.to is some(to) {
+    old_weeks = terms.from.teaching_weeks
+    new_weeks = terms.to.teaching_weeks
+    last = new_weeks.size - 1
+    (every n in 1..old_weeks.size {
+      if old_weeks[n - 1] < week_of(day) < old_weeks[n] {
+        result.concerns.has(:was_in_week_off) and week_of(to) == new_weeks[min(n, last)]
+      }
+    })
+      and (every n in new_weeks.size..old_weeks.size {
+        if week_of(day) == old_weeks[n] {
+          result.concerns.has(:week_is_missing(n + 1)) and week_of(to) == new_weeks[last]
+        }
+      })
+  }
+
   if not terms.from.term.has(day) {
     return Move { from: day, to: none, concerns: [:outside_old_term] }
   }
@@ -117,4 +148,41 @@ spec fn keeps_its_place(from: Day, to: Day, rule: Rule, terms: Terms) -> Bool {
         if week_of(from) == old_weeks[n] { week_of(to) == new_weeks[n] }
       }
   }
+}
+
+// Whether `to` stands in the new calendar where `from` stands in the old one.
+pub spec fn is_same_place(from: Day, to: Day, rule: Rule, terms: Terms) -> Bool {
+  match rule {
+    :from_landmark(old_day, new_day) => to - new_day == from - old_day
+    :by_week => weekday_of(to) == weekday_of(from)
+      and is_same_week(
+        week_of(from),
+        week_of(to),
+        terms.from.teaching_weeks,
+        terms.to.teaching_weeks,
+      )
+  }
+}
+
+// They're the same teaching week, or as far before the first, or as far after the last.
+spec fn is_same_week(
+  from: Week,
+  to: Week,
+  old_weeks: TeachingWeeks,
+  new_weeks: TeachingWeeks,
+) -> Bool {
+  weeks_before = old_weeks[0] - from
+  weeks_after = from - old_weeks[old_weeks.size - 1]
+  (any n in 0..min(old_weeks.size, new_weeks.size) { from == old_weeks[n] and to == new_weeks[n] })
+    or (weeks_before > 0 and to == new_weeks[0] - weeks_before)
+    or (weeks_after > 0 and to == new_weeks[new_weeks.size - 1] + weeks_after)
+}
+
+// Whether there's nothing about either day that a person should check.
+pub spec fn is_plain_move(from: Day, to: Day, terms: Terms) -> Bool {
+  terms.to.term.has(to)
+    and not calendar.is_closed(terms.to.time_off, to)
+    and not calendar.is_in_recess(terms.to.time_off, to)
+    and not calendar.is_closed(terms.from.time_off, from)
+    and (weekday_of(to) < 5 or weekday_of(from) >= 5)
 }

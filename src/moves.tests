@@ -60,3 +60,84 @@ test "a date that isn't flagged comes back when the terms are swapped" {
   // and two holidays in each term.
   expect unflagged == 136 - 19 - 12 - 4
 }
+
+// The rest compares `move_day` with a model that knows only the text of a calendar's lines, and
+// counts weeks by walking through them.
+
+type Offset = Int where 0 <= it < 70
+type Length = Int where 0 <= it < 14
+
+data Break { start: Offset, length: Length, is_closure: Bool }
+type Breaks = List<Break> where it.size <= 4
+
+// Offsets count from the Monday on which the term starts. The term lasts 16 weeks.
+data Sketch { first_class: Length, class_days: Offset, breaks: Breaks }
+
+const term_days = 112
+
+fn Sketch.text(self, monday: Day) -> Text {
+  var text = "term {span_text(monday, term_days - 1)} Term\n"
+  text.add("classes {span_text(monday + @first_class, @class_days)}\n")
+  for each_break in @breaks {
+    keyword = if each_break.is_closure { "closed" } else { "recess" }
+    text.add("{keyword} {span_text(monday + each_break.start, each_break.length)}\n")
+  }
+
+  text
+}
+
+fn span_text(first: Day, length: Int) -> Text {
+  "{calendar.date_of(first)} to {calendar.date_of(first + length)}"
+}
+
+fn Sketch.breaks_on(self, offset: Int) -> List<Break> {
+  @breaks.filter(off => off.start <= offset <= off.start + off.length)
+}
+
+fn Sketch.teaching_weeks(self) -> List<Int> {
+  var weeks = List<Int>()
+  for offset in @first_class..=@first_class + @class_days {
+    if offset % 7 < 5 and @breaks_on(offset).is_empty() { weeks.push_unique(offset / 7) }
+  }
+
+  weeks
+}
+
+// Returns none if the day has no place in the new term, or if it needs a decision there.
+fn model_move(offset: Int, from: Sketch, to: Sketch) -> Int? {
+  (old_weeks, new_weeks) = (from.teaching_weeks(), to.teaching_weeks())
+  shift = if offset / 7 < old_weeks[0] {
+    new_weeks[0] - old_weeks[0]
+  } else if offset / 7 > try old_weeks.last() {
+    (try new_weeks.last()) - (try old_weeks.last())
+  } else {
+    (try new_weeks.get(try old_weeks.find(offset / 7))) - offset / 7
+  }
+
+  moved = offset + 7 * shift
+  was_closed = from.breaks_on(offset).any(off => off.is_closure)
+  if was_closed or not 0 <= moved < term_days or not to.breaks_on(moved).is_empty() { return none }
+  moved
+}
+
+test "between any two calendars, the unflagged dates are the model's" (from: Sketch, to: Sketch) {
+  (old_monday, new_monday) = (day("2026-08-10"), day("2027-12-20"))
+  terms = Terms {
+    from: calendar_file.parse(from.text(old_monday)),
+    to: calendar_file.parse(to.text(new_monday)),
+  } catch _ {
+    expect from.teaching_weeks().is_empty() or to.teaching_weeks().is_empty()
+    return
+  }
+
+  for offset in 0..term_days {
+    move = move_day(old_monday + offset, :by_week, terms)
+    unflagged = if move.concerns.is_empty() {
+      move.to.map(moved => moved - new_monday)
+    } else {
+      none
+    }
+
+    expect unflagged == model_move(offset, from, to)
+  }
+}
