@@ -24,64 +24,69 @@ pub fn rename(name: Str, rule: Rule, terms: Terms) -> Renaming {
   claim every date in result.dates { is_open_or_flagged(date, terms) }
 
   original = words.split(name)
-  items = original.items
-  old_term = words.split(terms.from.name).items
-  short_year = date_of(terms.from.term.last).year % 100
-  var renamed = List<Word>(), dates = List<DateChange>(), other_years = List<Int>(), at = 0
-  while at < items.size {
-    if names_term(items, at, old_term, short_year) {
-      renamed.append(respell_term(items[at..at + old_term.size], terms.to.name))
-      at += old_term.size
-      continue
-    }
-
-    if written_dates.read(items, at, short_year) is some(date) {
-      written = items[at..at + date.parts.size]
-      if change_of(date, written, items, rule, terms) is some(change) {
-        renamed.append(
-          if change.to is some(to) { respell_date(written, date.parts, to) } else { written }
-        )
+  phrases = find_phrases(original.items, terms)
+  var renamed = "", dates = List<DateChange>()
+  for phrase in phrases {
+    match phrase.meaning {
+      :term => renamed.add(words.join(respell_term(phrase.words, terms.to.name)))
+      :date(date) => {
+        change = change_of(date, phrase.words, phrases, rule, terms)
+        renamed.add(spell(phrase.words, date.parts, change.to))
         dates.push(change)
-        at += written.size
-        continue
       }
+      :year(_) | :other => renamed.add(words.join(phrase.words))
     }
-
-    if written_dates.full_year(items[at]) is some(year) { other_years.push(year) }
-    renamed.push(items[at])
-    at += 1
   }
 
-  for edit date in dates { date.flag_stale_year(other_years) }
-
-  Renaming { name: words.Words { items: renamed, tail: original.tail }.join(), dates }
+  Renaming { name: renamed + original.tail, dates }
 }
 
 // A year that stands apart, as in "Sep 15 (2026)", may belong to the date or may be a room.
-fn DateChange.flag_stale_year(edit self, years: [Int]) {
-  to = @to else return
-  if years.first_where(year => year != date_of(to).year) is some(year) {
-    @concerns.push(:still_says("{year}"))
+type Meaning = term | date(WrittenDate) | year(Int) | other
+
+// One word of a name, or several that belong together.
+data Phrase { words: List<Word>, meaning: Meaning }
+
+fn find_phrases(name: [Word], terms: Terms) -> List<Phrase> {
+  old_term = words.split(terms.from.name).items
+  short_year = date_of(terms.from.term.last).year % 100
+  var phrases = List<Phrase>(), at = 0
+  while at < name.size {
+    (size, meaning) = if names_term(name, at, old_term, short_year) {
+      (old_term.size, Meaning.term)
+    } else if written_dates.read(name, at, short_year) is some(date) and is_likely(date, terms) {
+      (date.parts.size, Meaning.date(date))
+    } else if written_dates.full_year(name[at]) is some(year) {
+      (1, Meaning.year(year))
+    } else {
+      (1, Meaning.other)
+    }
+
+    phrases.push(Phrase { words: name[at..at + size], meaning })
+    at += size
   }
+
+  phrases
 }
 
-// Returns none for what only looked like a date. `name` is all the words of the name.
+// What's only possibly a date, such as "6-7", is taken for one if it falls in either term.
+fn is_likely(date: WrittenDate, terms: Terms) -> Bool {
+  date.certainty is not :possible
+    or not days_in(terms.from.term, date.reading).is_empty()
+    or not days_in(terms.to.term, date.reading).is_empty()
+}
+
+// `name` is all the phrases of the name.
 fn change_of(
   date: WrittenDate,
   written: [Word],
-  name: [Word],
+  name: [Phrase],
   rule: Rule,
   terms: Terms,
-) -> DateChange? {
-  claim if result is some(change) { is_open_or_flagged(change, terms) }
+) -> DateChange {
+  claim is_open_or_flagged(result, terms)
 
   days = days_in(terms.from.term, date.reading)
-  if date.certainty is :possible
-      and days.is_empty()
-      and days_in(terms.to.term, date.reading).is_empty() {
-    return none
-  }
-
   spelling = words.spelling(written)
   if date.certainty is not :sure or days.size > 1 {
     return DateChange { written: spelling, to: none, concerns: [:unclear] }
@@ -90,8 +95,9 @@ fn change_of(
   day = days.first()
     else return DateChange { written: spelling, to: none, concerns: [:outside_old_term] }
   var move = moves.move_day(day, rule, terms)
-  if move.to is some(to) and stale_weekday(name, day, to) is some(weekday) {
-    move.concerns.push(:still_says(weekday))
+  if move.to is some(to) {
+    if stale_weekday(name, day, to) is some(weekday) { move.concerns.push(:still_says(weekday)) }
+    if stale_year(name, to) is some(year) { move.concerns.push(:still_says("{year}")) }
   }
 
   DateChange { written: spelling, to: move.to, concerns: move.concerns }
@@ -111,14 +117,35 @@ fn days_in(term: Span, reading: Reading) -> List<Day> {
   days
 }
 
+fn stale_year(name: [Phrase], to: Day) -> Int? {
+  for phrase in name {
+    if phrase.meaning is :year(year) and year != date_of(to).year { return year }
+  }
+
+  none
+}
+
 // Finds a word, such as "Tues", that names the weekday which the date no longer falls on. It's
 // flagged and not rewritten, since "SAT prep" on a Saturday looks the same.
-fn stale_weekday(name: [Word], from: Day, to: Day) -> Text? {
+fn stale_weekday(name: [Phrase], from: Day, to: Day) -> Text? {
   if calendar.weekday_of(from) == calendar.weekday_of(to) { return none }
-  weekday = calendar.weekday_names[calendar.weekday_of(from)].lower_ascii()
-  name.first_where(
-    word => word.text.size >= 3 and weekday.starts_with(word.text.lower_ascii())
-  )?.text
+  for phrase in name {
+    for word in phrase.words {
+      if names_weekday(word, from) { return word.text }
+    }
+  }
+
+  none
+}
+
+fn names_weekday(word: Word, day: Day) -> Bool {
+  weekday = calendar.weekday_names[calendar.weekday_of(day)].lower_ascii()
+  word.text.size >= 3 and weekday.starts_with(word.text.lower_ascii())
+}
+
+// Returns a date's words with its new day in them, or as they were if it has none.
+fn spell(written: [Word], parts: [Part], to: Day?) -> Text {
+  if to is some(day) { words.join(respell_date(written, parts, day)) } else { words.join(written) }
 }
 
 fn respell_date(written: [Word], parts: [Part], day: Day) -> List<Word> {

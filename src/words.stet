@@ -42,13 +42,13 @@ pub fn split(name: Str) -> Words {
   Words { items, tail: gap }
 }
 
-pub fn Words.join(self) -> Text { @items.map(word => word.gap + word.text).join("") + @tail }
+pub fn join(words: [Word]) -> Text { words.map(word => word.gap + word.text).join("") }
 
 // Returns the words as they were written, without the gap before the first.
 pub fn spelling(words: [Word]) -> Text {
   require words.size > 0
 
-  words[0].text + words[1..].map(word => word.gap + word.text).join("")
+  words[0].text + join(words[1..])
 }
 
 // Returns the word's value, if it's a number with this many digits.
@@ -76,4 +76,7 @@ pub fn Word.lend_case(self, text: Str) -> Text {
 expect split("_HowTo Sep15th, año.PDF~").items.map(word => word.text).join("|")
   == "How|To|Sep|15|th|año|PDF"
 
-test "joining the words gives the name back" (name: Text) { expect split(name).join() == name }
+test "joining the words gives the name back" (name: Text) {
+  words = split(name)
+  expect join(words.items) + words.tail == name
+}
