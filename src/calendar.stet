@@ -41,6 +41,15 @@ pub spec fn day_at(week: Int, weekday: Int) -> Int { 7 * week - 3 + weekday }
 
 pub fn date_of(day: Day) -> time.Date { time.Date.from_day_number(day) }
 
+pub proof fn dates_are_in_order(earlier: Day, later: Day) {
+  require earlier <= later
+  claim date_of(earlier).year <= date_of(later).year
+
+  time.date_round_trip_from_day(earlier)
+  time.date_round_trip_from_day(later)
+  time.epoch_day_is_monotonic(date_of(earlier), date_of(later))
+}
+
 // Gives a day as in "Mon 2027-01-18".
 pub fn describe(day: Day) -> Text {
   "{weekday_names[weekday_of(day)].first_bytes(3)} {date_of(day)}"

@@ -1,6 +1,6 @@
 // Rewrites the dates and the term in one name, each in the style that it was written in.
 import time
-import ./calendar { Day, Span, date_of }
+import ./calendar { Day, Span, date_of, weekday_of }
 import ./moves { Concern, Rule, Terms }
 import ./words { Word }
 import ./written_dates { Part, Reading, WrittenDate }
@@ -20,13 +20,93 @@ spec fn is_open_or_flagged(date: DateChange, terms: Terms) -> Bool {
       and not calendar.is_closed(terms.to.time_off, to))
 }
 
+// Whether a written date could be this day.
+spec fn could_mean(reading: Reading, day: Day) -> Bool {
+  date = date_of(day)
+  reading.month == date.month
+    and (reading.year is none or reading.year == date.year)
+    and (reading.day is none or reading.day == date.day)
+}
+
+// Whether a written date is clearly this day of the term, and no other.
+spec fn is_clearly(date: WrittenDate, day: Day, term: Span) -> Bool {
+  date.certainty is :sure and term.has(day) and could_mean(date.reading, day) and every other: Day {
+    if term.has(other) and could_mean(date.reading, other) { other == day }
+  }
+}
+
+// Whether the name has a year or a weekday that won't fit the date once it's moved.
+spec fn would_be_stale(name: [Phrase], from: Day, to: Day) -> Bool {
+  has_other_year(name, to) or (weekday_of(from) != weekday_of(to) and has_weekday(name, from))
+}
+
+spec fn has_other_year(name: [Phrase], day: Day) -> Bool {
+  any phrase in name { phrase.meaning is :year(year) and year != date_of(day).year }
+}
+
+spec fn has_weekday(name: [Phrase], day: Day) -> Bool {
+  any phrase in name {
+    any word in phrase.words { names_weekday(word, day) }
+  }
+}
+
+// A clear date that has a place in the new calendar is moved there, and is flagged just when
+// there's something to check. Every other date is flagged.
+spec fn is_outcome(
+  change: DateChange,
+  date: WrittenDate,
+  name: [Phrase],
+  rule: Rule,
+  terms: Terms,
+) -> Bool {
+  (every from: Day {
+    every to: Day {
+      if is_clearly(date, from, terms.from.term) and moves.is_same_place(from, to, rule, terms) {
+        change.to == to
+          and change.concerns.is_empty()
+            == (moves.is_plain_move(from, to, terms) and not would_be_stale(name, from, to))
+      }
+    }
+  })
+    and if change.concerns.is_empty() {
+      change.to is some(to) and any from: Day {
+        is_clearly(date, from, terms.from.term) and moves.is_same_place(from, to, rule, terms)
+      }
+    }
+}
+
 pub fn rename(name: Str, rule: Rule, terms: Terms) -> Renaming {
+  spec found = find_phrases(words.split(name).items, terms)
   claim every date in result.dates { is_open_or_flagged(date, terms) }
+
+  // Each date that's found is dealt with as it should be, and the new name shows the outcome.
+  claim every phrase in found {
+    if phrase.meaning is :date(date) {
+      any change in result.dates {
+        is_outcome(change, date, found, rule, terms)
+          and result.name.contains(spell(phrase.words, date.parts, change.to))
+      }
+    }
+  }
+
+  // Nothing else is moved or flagged.
+  claim result.dates.size == found.count(phrase => phrase.meaning is :date(_))
 
   original = words.split(name)
   phrases = find_phrases(original.items, terms)
   var renamed = "", dates = List<DateChange>()
-  for phrase in phrases {
+  for at, phrase in phrases {
+    invariant every date in dates { is_open_or_flagged(date, terms) }
+    invariant dates.size == phrases[..at].count(done => done.meaning is :date(_))
+    invariant every done in phrases[..at] {
+      if done.meaning is :date(date) {
+        any change in dates {
+          is_outcome(change, date, phrases, rule, terms)
+            and renamed.contains(spell(done.words, date.parts, change.to))
+        }
+      }
+    }
+
     match phrase.meaning {
       :term => renamed.add(words.join(respell_term(phrase.words, terms.to.name)))
       :date(date) => {
@@ -85,6 +165,7 @@ fn change_of(
   terms: Terms,
 ) -> DateChange {
   claim is_open_or_flagged(result, terms)
+  claim is_outcome(result, date, name, rule, terms)
 
   days = days_in(terms.from.term, date.reading)
   spelling = words.spelling(written)
@@ -105,11 +186,38 @@ fn change_of(
 
 // Returns the days of the term that a reading could mean.
 fn days_in(term: Span, reading: Reading) -> List<Day> {
+  claim every day: Day {
+    result.has(day) == (term.has(day) and could_mean(reading, day))
+  }
+
+  claim every i in 0..result.size {
+    every j in 0..i { result[j] != result[i] }
+  }
+
+  prove every day: Day {
+    if term.has(day) {
+      date_of(term.first).year <= date_of(day).year <= date_of(term.last).year
+    }
+  } by {
+    calendar.dates_are_in_order(term.first, day)
+    calendar.dates_are_in_order(day, term.last)
+  }
+
+  prove every day: Day { date_of(day).day_number() == day } by {
+    time.date_round_trip_from_day(day)
+  }
+
+  first_year = reading.year else date_of(term.first).year
+  last_year = reading.year else date_of(term.last).year
   var days = List<Day>()
-  for year in (reading.year else date_of(term.first).year)..=(reading.year
-      else date_of(term.last).year) {
-    for day in (reading.day else 1)..=(reading.day else 31) {
-      date = time.Date.of(year, reading.month, day) else continue
+  for year in first_year..last_year + 1 {
+    invariant are_days_before(days, term, reading, year, 0)
+
+    for number in (reading.day else 1)..(reading.day else 31) + 1 {
+      invariant are_days_before(days, term, reading, year, number)
+
+      date = time.Date.of(year, reading.month, number) else continue
+      proof time.epoch_day_round_trip(date)
       if term.has(date.day_number()) { days.push(date.day_number()) }
     }
   }
@@ -117,7 +225,20 @@ fn days_in(term: Span, reading: Reading) -> List<Day> {
   days
 }
 
+// Whether `days` has, once each, the days that a reading could mean, up to this year and number.
+spec fn are_days_before(days: [Day], term: Span, reading: Reading, year: Int, number: Int) -> Bool {
+  days.all_distinct(day => day) and every day: Day {
+    date = date_of(day)
+    days.has(day)
+      == (term.has(day)
+        and could_mean(reading, day)
+        and (date.year < year or (date.year == year and date.day < number)))
+  }
+}
+
 fn stale_year(name: [Phrase], to: Day) -> Int? {
+  claim (result is not none) == has_other_year(name, to)
+
   for phrase in name {
     if phrase.meaning is :year(year) and year != date_of(to).year { return year }
   }
@@ -128,7 +249,9 @@ fn stale_year(name: [Phrase], to: Day) -> Int? {
 // Finds a word, such as "Tues", that names the weekday which the date no longer falls on. It's
 // flagged and not rewritten, since "SAT prep" on a Saturday looks the same.
 fn stale_weekday(name: [Phrase], from: Day, to: Day) -> Text? {
-  if calendar.weekday_of(from) == calendar.weekday_of(to) { return none }
+  claim (result is not none) == (weekday_of(from) != weekday_of(to) and has_weekday(name, from))
+
+  if weekday_of(from) == weekday_of(to) { return none }
   for phrase in name {
     for word in phrase.words {
       if names_weekday(word, from) { return word.text }
@@ -139,7 +262,7 @@ fn stale_weekday(name: [Phrase], from: Day, to: Day) -> Text? {
 }
 
 fn names_weekday(word: Word, day: Day) -> Bool {
-  weekday = calendar.weekday_names[calendar.weekday_of(day)].lower_ascii()
+  weekday = calendar.weekday_names[weekday_of(day)].lower_ascii()
   word.text.size >= 3 and weekday.starts_with(word.text.lower_ascii())
 }
 
