@@ -271,7 +271,29 @@ fn spell(written: [Word], parts: [Part], to: Day?) -> Text {
   if to is some(day) { words.join(respell_date(written, parts, day)) } else { words.join(written) }
 }
 
+// Whether a word, read as this part of a date, agrees with the date.
+spec fn shows(text: Str, part: Part, date: time.Date) -> Bool {
+  number = text.to_int()
+  match part {
+    :year => number == date.year or number == date.year % 100
+    :month => number == date.month or names_month(text, date.month)
+    :day => number == date.day
+    :year_month_day => number == date.year * 10_000 + date.month * 100 + date.day
+    :month_day_year => number == date.month * 1_000_000 + date.day * 10_000 + date.year
+    :ordinal | :filler => true
+  }
+}
+
+spec fn names_month(text: Str, month: time.Month) -> Bool {
+  name = time.month_names[month - 1]
+  text.equals_no_case_ascii(name) or text.equals_no_case_ascii(name.first_bytes(3))
+}
+
 fn respell_date(written: [Word], parts: [Part], day: Day) -> List<Word> {
+  // The name shows the day that was checked against the calendar.
+  claim result.size == written.size
+  claim every index, word in result { shows(word.text, parts[index], date_of(day)) }
+
   date = date_of(day)
 
   // "10-15" doesn't show whether its writer pads numbers, but it's the style that sorts well.

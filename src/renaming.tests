@@ -109,3 +109,43 @@ test "a name changes only where it has a date or the term" (pieces: List<Piece>)
     expect renaming.name == name
   }
 }
+
+// Pieces of dates, which are joined by a gap, so that most names have one or nearly do.
+table Token  | text: Str {
+  september  | "Sep"
+  november   | "November"
+  first      | "1"
+  nine       | "9"
+  padded     | "09"
+  eleven     | "11"
+  twenty_one | "21"
+  ordinal    | "21st"
+  short_year | "26"
+  year       | "2026"
+  iso        | "2026-09-21"
+  named      | "Sep 20"
+  term       | "Fall 2026"
+  word       | "lab"
+}
+
+table Gap    | text: Str {
+  space      | " "
+  dash       | "-"
+  underscore | "_"
+  comma      | ", "
+}
+
+type Tokens = List<(Token, Gap)> where it.size <= 5
+
+test "a name that isn't flagged shows no closure day when it's read again" (tokens: Tokens) {
+  name = tokens.map(((token, gap)) => "{token.text}{gap.text}").join("")
+  renaming = rename(name, :by_week, Terms { from: fall(), to: spring() })
+  if not renaming.needs_decision() {
+    again = rename(renaming.name, :by_week, Terms { from: spring(), to: spring() })
+
+    // A run of numbers may divide up differently now, as "21-9-1-26" does, so its days may differ.
+    for date in again.dates {
+      expect not date.concerns.any(concern => concern is :lands_on_closure(_))
+    }
+  }
+}
