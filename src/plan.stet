@@ -61,9 +61,8 @@ pub fn make(found: Survey, terms: Terms) -> Plan {
     fail MarkError { path: marks.file_name, message: "the whole term can only be marked carry" }
   }
 
-  var plan = Plan { top_mark: mark }
   scope = Scope { from: "", to: "", rule: rule_for(mark, "", :by_week, terms), is_emptied: false }
-  plan.add_entries(found.top, scope, found, terms)
+  var plan = plan_folder(found.top, scope, found, terms)
   plan.retarget_links()
   plan
 }
@@ -83,13 +82,48 @@ fn Plan.retarget_links(edit self) {
   }
 }
 
-fn Plan.add_entries(edit self, folder: Folder, scope: Scope, found: Survey, terms: Terms) {
+// Plans all that's below a folder.
+fn plan_folder(folder: Folder, scope: Scope, found: Survey, terms: Terms) -> Plan {
+  var plan = Plan { top_mark: folder.mark }
+  candidates = find_candidates(folder, scope, found, terms, edit plan.left_behind)
+  steps = steps_for(candidates, scope)
+  for index, candidate in candidates {
+    step = steps[index]
+    plan.steps.push(step)
+    if why_contents_stay(candidate.entry) is some(reason) {
+      plan.left_behind.push(LeftBehind { path: step.from, reason })
+    }
+
+    :folder(inner) = candidate.entry.item else continue
+    is_emptied = match inner.mark.treatment {
+      none => scope.is_emptied
+      some(:carry) => false
+      some(:empty | :student | :link(_)) => true
+    }
+
+    inner_scope = Scope { from: step.from, to: step.to, rule: candidate.rule, is_emptied }
+    below = plan_folder(inner, inner_scope, found, terms)
+    plan.steps.append(take below.steps)
+    plan.left_behind.append(take below.left_behind)
+  }
+
+  plan
+}
+
+// Returns the entries that are carried over, in the order in which they may choose their names.
+fn find_candidates(
+  folder: Folder,
+  scope: Scope,
+  found: Survey,
+  terms: Terms,
+  edit left_behind: List<LeftBehind>,
+) -> List<Candidate> {
   var candidates = List<Candidate>()
   for entry in folder.entries {
     if scope.is_emptied and not survives_emptying(entry) { continue }
     path = join(scope.from, entry.name)
     match fate_of(entry, path, found) {
-      :left(reason) => @left_behind.push(LeftBehind { path, reason })
+      :left(reason) => left_behind.push(LeftBehind { path, reason })
       :kept(action) => {
         rule = rule_for(mark_of(entry), path, scope.rule, terms)
         renamed = renaming.rename(entry.name, rule, terms)
@@ -100,11 +134,17 @@ fn Plan.add_entries(edit self, folder: Folder, scope: Scope, found: Survey, term
 
   // An item whose date is certain has the first claim on a name.
   candidates.sort_by(candidate => candidate.renaming.needs_decision())
+  candidates
+}
+
+// Returns a step for each of one folder's candidates.
+fn steps_for(candidates: [Candidate], scope: Scope) -> List<Step> {
   wanted = candidates.map(candidate => candidate.renaming.name)
   names = clashes.distinct_names(wanted)
   var demand = Map<Text, Int>()
   for name in wanted { demand.increment(name) }
 
+  var steps = List<Step>()
   for index, candidate in candidates {
     (from, to) = (join(scope.from, candidate.entry.name), join(scope.to, names[index]))
     if names[index] != candidate.entry.name
@@ -113,27 +153,16 @@ fn Plan.add_entries(edit self, folder: Folder, scope: Scope, found: Survey, term
     }
 
     contested_name: Text? = if demand.get(wanted[index]) == 1 { none } else { wanted[index] }
-    @steps.push(Step {
+    steps.push(Step {
       from,
       to,
       action: candidate.action,
       dates: candidate.renaming.dates,
       contested_name,
     })
-
-    if why_contents_stay(candidate.entry) is some(reason) {
-      @left_behind.push(LeftBehind { path: from, reason })
-    }
-
-    :folder(inner) = candidate.entry.item else continue
-    is_emptied = match inner.mark.treatment {
-      none => scope.is_emptied
-      some(:carry) => false
-      some(:empty | :student | :link(_)) => true
-    }
-
-    @add_entries(inner, Scope { from, to, rule: candidate.rule, is_emptied }, found, terms)
   }
+
+  steps
 }
 
 fn mark_of(entry: Entry) -> Mark {
