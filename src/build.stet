@@ -11,6 +11,7 @@ import ./permissions
 import ./plan { Plan, Step }
 import ./report
 import ./survey
+import ./term_paths { join }
 
 pub data AlreadyExists {}
 
@@ -93,10 +94,10 @@ fn Copier.take_step(edit self, step: Step) {
 // The mark is written from what it means, so that no byte is copied out of a student folder.
 fn Copier.write_mark(edit self, mark: Mark, old_folder: Str, new_folder: Str) {
   if mark == Mark {} { return }
-  path = survey.join(new_folder, marks.file_name)
+  path = join(new_folder, marks.file_name)
   target = @new_top.create_new(path, replacing: none, mode: 0o600)
   target.add(mark.text())
-  source = @old_top.open(survey.join(old_folder, marks.file_name))
+  source = @old_top.open(join(old_folder, marks.file_name))
   if not permissions.copy_to_file(source, target) { @regrouped.push(path) }
   target.close()
 }

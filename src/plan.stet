@@ -6,7 +6,8 @@ import ./links { Hazard, Original }
 import ./marks { Mark }
 import ./moves { Rule, Terms }
 import ./renaming { DateChange, Renaming }
-import ./survey { Entry, Folder, MarkError, Survey, join }
+import ./survey { Entry, Folder, MarkError, Survey }
+import ./term_paths { Name, is_below, is_within, join, joined }
 
 pub const report_name = "Rollover report.txt"
 
@@ -55,7 +56,12 @@ data Scope { from: Text, to: Text, rule: Rule, is_emptied: Bool }
 
 data Candidate { entry: read Entry, action: Action, rule: Rule, renaming: Renaming }
 
+spec fn has_distinct_paths(steps: [Step]) -> Bool { steps.all_distinct(step => step.to) }
+
 pub fn make(found: Survey, terms: Terms) -> Plan {
+  // No two items of the new term have the same path.
+  claim if succeeds { has_distinct_paths(result.steps) }
+
   mark = found.top.mark
   if mark.treatment is not (none | some(:carry)) {
     fail MarkError { path: marks.file_name, message: "the whole term can only be marked carry" }
@@ -69,9 +75,17 @@ pub fn make(found: Survey, terms: Terms) -> Plan {
 
 // Points each link within the term at its target's new name, or drops it if there isn't one.
 fn Plan.retarget_links(edit self) {
+  claim if has_distinct_paths(old @steps) { has_distinct_paths(@steps) }
+
   var new_paths = Map.of(@steps, step => (step.from, step.to))
   new_paths[""] = ""
-  for step in replace(edit @steps, []) {
+  planned = replace(edit @steps, [])
+  for at, step in planned {
+    invariant if has_distinct_paths(planned) { has_distinct_paths(@steps) }
+    invariant every kept in @steps {
+      any earlier in planned[..at] { earlier.to == kept.to }
+    }
+
     if step.action is not :link_in_term(old_target) {
       @steps.push(step)
     } else if new_paths.get(old_target) is some(target) {
@@ -84,11 +98,23 @@ fn Plan.retarget_links(edit self) {
 
 // Plans all that's below a folder.
 fn plan_folder(folder: Folder, scope: Scope, found: Survey, terms: Terms) -> Plan {
+  claim if succeeds { has_distinct_paths(result.steps) }
+  claim if succeeds {
+    every step in result.steps { is_below(step.to, scope.to) }
+  }
+
   var plan = Plan { top_mark: folder.mark }
   candidates = find_candidates(folder, scope, found, terms, edit plan.left_behind)
   steps = steps_for(candidates, scope)
   for index, candidate in candidates {
+    invariant has_distinct_paths(plan.steps)
+    invariant every done in plan.steps { is_below(done.to, scope.to) }
+    invariant every done in plan.steps {
+      any sibling in steps[..index] { is_within(done.to, sibling.to) }
+    }
+
     step = steps[index]
+    prove every done in plan.steps { not is_within(done.to, step.to) }
     plan.steps.push(step)
     if why_contents_stay(candidate.entry) is some(reason) {
       plan.left_behind.push(LeftBehind { path: step.from, reason })
@@ -137,8 +163,19 @@ fn find_candidates(
   candidates
 }
 
+// Whether the steps are all inside this folder, and no path can be within two of them.
+spec fn are_branches(steps: [Step], folder: [u8]) -> Bool {
+  (every step in steps {
+    any name: Name { step.to == joined(folder, name) }
+  }) and has_distinct_paths(steps)
+}
+
 // Returns a step for each of one folder's candidates.
 fn steps_for(candidates: [Candidate], scope: Scope) -> List<Step> {
+  claim if succeeds {
+    result.size == candidates.size and are_branches(result, scope.to)
+  }
+
   wanted = candidates.map(candidate => candidate.renaming.name)
   names = clashes.distinct_names(wanted)
   var demand = Map<Text, Int>()
@@ -146,9 +183,14 @@ fn steps_for(candidates: [Candidate], scope: Scope) -> List<Step> {
 
   var steps = List<Step>()
   for index, candidate in candidates {
-    (from, to) = (join(scope.from, candidate.entry.name), join(scope.to, names[index]))
-    if names[index] != candidate.entry.name
-        and system.raw_name_bytes(names[index]).size > max_name_bytes {
+    invariant steps.size == index
+    invariant every i in 0..index {
+      Name.of(names[i]) is some(name) and steps[i].to == joined(scope.to, name)
+    }
+
+    name = Name.of(names[index]) else panic("a new name is blank or has a slash")
+    (from, to) = (join(scope.from, candidate.entry.name), join(scope.to, name))
+    if name != candidate.entry.name and system.raw_name_bytes(name).size > max_name_bytes {
       fail NameTooLong { path: from }
     }
 

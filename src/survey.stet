@@ -4,6 +4,7 @@ import io
 import unix
 import ./links { Hazard, Original, Tracer }
 import ./marks { Mark }
+import ./term_paths { join }
 
 pub type Folder { pub readonly mark: Mark, pub readonly entries: List<Entry> }
   // Not even the names in a student folder are known to the rest of the program.
@@ -36,10 +37,6 @@ pub fn survey(top: io.Folder, real_path: Str) -> Survey {
   _ = surveyor.tracer.resolve("/", real_path)
   folder = surveyor.read_folder(top, "", read_mark(top, ""))
   Survey { top: folder, names_seen: surveyor.names_seen }
-}
-
-pub fn join(folder: Str, name: Str) -> Text {
-  if folder == "" { name } else { "{folder}/{name}" }
 }
 
 type Surveyor { top_path: Text, tracer: Tracer = Tracer.new(), names_seen: Map<File, Int> = Map() }

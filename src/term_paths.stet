@@ -1,0 +1,35 @@
+// Paths from the top of a term, whose own path is "".
+
+// The name of one item in a folder.
+pub type Name = Text where it.size > 0, not it.has('/')
+
+pub spec fn joined(folder: [u8], name: [u8]) -> [u8] {
+  if folder.size == 0 { name } else { folder + "/" + name }
+}
+
+pub fn join(folder: Str, name: Str) -> Text {
+  claim result == joined(folder, name)
+
+  if folder == "" { name } else { "{folder}/{name}" }
+}
+
+// Whether a path is inside this folder, at any depth.
+pub spec fn is_below(path: [u8], folder: [u8]) -> Bool {
+  path.size > folder.size
+    and (folder.size == 0 or (path[..folder.size] == folder and path[folder.size] == '/'))
+}
+
+pub spec fn is_within(path: [u8], folder: [u8]) -> Bool { path == folder or is_below(path, folder) }
+
+pub proof fn stays_below(path: [u8], folder: [u8], name: Name) {
+  about is_within(path, joined(folder, name))
+  claim if is_within(path, joined(folder, name)) { is_below(path, folder) }
+}
+
+// Two items of a folder, with all that's in them, have no path in common.
+pub proof fn branches_are_apart(path: [u8], folder: [u8], one: Name, other: Name) {
+  about is_within(path, joined(folder, one)), joined(folder, other)
+  claim if is_within(path, joined(folder, one)) and is_within(path, joined(folder, other)) {
+    one == other
+  }
+}
