@@ -9,6 +9,8 @@ import ./renaming { DateChange, Renaming }
 import ./survey { Entry, Folder, MarkError, Survey }
 import ./term_paths { Name, is_below, is_within, join, joined }
 
+part plan_rules, plan_proofs
+
 pub const report_name = "Rollover report.txt"
 
 pub type Action =
@@ -56,9 +58,25 @@ data Scope { from: Text, to: Text, rule: Rule, is_emptied: Bool }
 
 data Candidate { entry: read Entry, action: Action, rule: Rule, renaming: Renaming }
 
-spec fn has_distinct_paths(steps: [Step]) -> Bool { steps.all_distinct(step => step.to) }
-
 pub fn make(found: Survey, terms: Terms) -> Plan {
+  // Each item that may be carried has a step, with its flags, and the others are listed as left
+  // behind. A link within the term is listed too if it's dropped.
+  claim if succeeds {
+    every source in sources_in_term(found, terms) {
+      accounts_for(result, source, found, terms)
+        or (source.entry.item is :link(:in_term(_), _) and lists(result.left_behind, source.path))
+    }
+  }
+
+  // There's no other step.
+  claim if succeeds {
+    every step in result.steps {
+      any source in sources_in_term(found, terms) {
+        may_be_carried(source, found) and carries(step, source, terms)
+      }
+    }
+  }
+
   // No two items of the new term have the same path.
   claim if succeeds { has_distinct_paths(result.steps) }
 
@@ -75,12 +93,24 @@ pub fn make(found: Survey, terms: Terms) -> Plan {
 
 // Points each link within the term at its target's new name, or drops it if there isn't one.
 fn Plan.retarget_links(edit self) {
+  claim every step in old @steps { is_retargeted(step, old @steps, self) }
+  claim every step in @steps {
+    any earlier in old @steps { is_same_item(earlier, step) }
+  }
+
+  claim every left in old @left_behind { lists(@left_behind, left.path) }
   claim if has_distinct_paths(old @steps) { has_distinct_paths(@steps) }
 
   var new_paths = Map.of(@steps, step => (step.from, step.to))
   new_paths[""] = ""
   planned = replace(edit @steps, [])
   for at, step in planned {
+    invariant every done in planned[..at] { is_retargeted(done, planned, self) }
+    invariant every kept in @steps {
+      any earlier in planned[..at] { is_same_item(earlier, kept) }
+    }
+
+    invariant every left in old @left_behind { lists(@left_behind, left.path) }
     invariant if has_distinct_paths(planned) { has_distinct_paths(@steps) }
     invariant every kept in @steps {
       any earlier in planned[..at] { earlier.to == kept.to }
@@ -98,6 +128,19 @@ fn Plan.retarget_links(edit self) {
 
 // Plans all that's below a folder.
 fn plan_folder(folder: Folder, scope: Scope, found: Survey, terms: Terms) -> Plan {
+  spec wanted = sources(folder, scope.from, scope.rule, scope.is_emptied, terms)
+  claim if succeeds {
+    every source in wanted { accounts_for(result, source, found, terms) }
+  }
+
+  claim if succeeds {
+    every step in result.steps {
+      any source in wanted {
+        may_be_carried(source, found) and carries(step, source, terms)
+      }
+    }
+  }
+
   claim if succeeds { has_distinct_paths(result.steps) }
   claim if succeeds {
     every step in result.steps { is_below(step.to, scope.to) }
@@ -106,7 +149,25 @@ fn plan_folder(folder: Folder, scope: Scope, found: Survey, terms: Terms) -> Pla
   var plan = Plan { top_mark: folder.mark }
   candidates = find_candidates(folder, scope, found, terms, edit plan.left_behind)
   steps = steps_for(candidates, scope)
+  proof sources_by_branch(folder, scope, terms)
   for index, candidate in candidates {
+    invariant every entry in folder.entries {
+      source = source_of(entry, scope, terms)
+      if is_looked_at(entry, scope) and not may_be_carried(source, found) {
+        lists(plan.left_behind, source.path)
+      }
+    }
+
+    invariant every done in candidates[..index] {
+      every source in branch(done.entry, scope, terms) { accounts_for(plan, source, found, terms) }
+    }
+
+    invariant every done in plan.steps {
+      any source in wanted {
+        may_be_carried(source, found) and carries(done, source, terms)
+      }
+    }
+
     invariant has_distinct_paths(plan.steps)
     invariant every done in plan.steps { is_below(done.to, scope.to) }
     invariant every done in plan.steps {
@@ -144,8 +205,42 @@ fn find_candidates(
   terms: Terms,
   edit left_behind: List<LeftBehind>,
 ) -> List<Candidate> {
+  claim if succeeds {
+    every entry in folder.entries {
+      source = source_of(entry, scope, terms)
+      if is_looked_at(entry, scope) {
+        if may_be_carried(source, found) {
+          any candidate in result { identical(candidate.entry, entry) }
+        } else {
+          lists(left_behind, source.path)
+        }
+      }
+    }
+  }
+
+  claim if succeeds {
+    every candidate in result {
+      any entry in folder.entries { is_candidate(candidate, entry, scope, found, terms) }
+    }
+  }
+
   var candidates = List<Candidate>()
-  for entry in folder.entries {
+  for at, entry in folder.entries {
+    invariant every done in folder.entries[..at] {
+      source = source_of(done, scope, terms)
+      if is_looked_at(done, scope) {
+        if may_be_carried(source, found) {
+          any candidate in candidates { identical(candidate.entry, done) }
+        } else {
+          lists(left_behind, source.path)
+        }
+      }
+    }
+
+    invariant every candidate in candidates {
+      any done in folder.entries { is_candidate(candidate, done, scope, found, terms) }
+    }
+
     if scope.is_emptied and not survives_emptying(entry) { continue }
     path = join(scope.from, entry.name)
     match fate_of(entry, path, found) {
@@ -163,27 +258,36 @@ fn find_candidates(
   candidates
 }
 
-// Whether the steps are all inside this folder, and no path can be within two of them.
-spec fn are_branches(steps: [Step], folder: [u8]) -> Bool {
-  (every step in steps {
-    any name: Name { step.to == joined(folder, name) }
-  }) and has_distinct_paths(steps)
-}
-
 // Returns a step for each of one folder's candidates.
 fn steps_for(candidates: [Candidate], scope: Scope) -> List<Step> {
   claim if succeeds {
     result.size == candidates.size and are_branches(result, scope.to)
   }
 
+  claim if succeeds {
+    every index, step in result { is_step_for(step, candidates[index], scope) }
+  }
+
+  // All the items that want one name are flagged for that, and no others are.
+  spec wanted_names = candidates.map(candidate => candidate.renaming.name)
+  claim if succeeds {
+    every index, step in result { is_flagged_if_contested(step, wanted_names, index) }
+  }
+
   wanted = candidates.map(candidate => candidate.renaming.name)
   names = clashes.distinct_names(wanted)
   var demand = Map<Text, Int>()
-  for name in wanted { demand.increment(name) }
+  for at, name in wanted {
+    invariant every other: Text { (demand.get(other) else 0) == wanted[..at].count_of(other) }
+
+    demand.increment(name)
+  }
 
   var steps = List<Step>()
   for index, candidate in candidates {
     invariant steps.size == index
+    invariant every i in 0..index { is_flagged_if_contested(steps[i], wanted, i) }
+    invariant every i in 0..index { is_step_for(steps[i], candidates[i], scope) }
     invariant every i in 0..index {
       Name.of(names[i]) is some(name) and steps[i].to == joined(scope.to, name)
     }
@@ -208,6 +312,10 @@ fn steps_for(candidates: [Candidate], scope: Scope) -> List<Step> {
 }
 
 fn mark_of(entry: Entry) -> Mark {
+  claim if entry.item is :folder(folder) { result == folder.mark }
+  claim if entry.item is :link(_, mark) { result == mark }
+  claim if entry.item is :file(_) | :special { result.treatment is none and result.dating is none }
+
   match entry.item {
     :folder(folder) => folder.mark
     :link(_, mark) => mark
@@ -227,6 +335,8 @@ fn why_contents_stay(entry: Entry) -> Reason? {
 // An emptied folder keeps only the folders that have a treatment of their own, and those that lead
 // to them.
 fn survives_emptying(entry: Entry) -> Bool {
+  claim result == leads_to_a_treatment(entry)
+
   mark_of(entry).treatment is not none
     or (entry.item is :folder(folder) and folder.entries.any(survives_emptying))
 }
@@ -255,6 +365,8 @@ fn fate_of(entry: Entry, path: Str, found: Survey) -> Fate {
 }
 
 fn rule_for(mark: Mark, folder: Str, inherited: Rule, terms: Terms) -> Rule {
+  claim if succeeds { result == rule_under(mark, inherited, terms) }
+
   match mark.dating {
     none => inherited
     some(:by_week) => :by_week

@@ -1,0 +1,102 @@
+// What the functions that `make` calls promise each other.
+part of plan
+
+// Whether the steps differ at most in a link's target.
+spec fn is_same_item(before: Step, after: Step) -> Bool {
+  after == Step { ..before, action: after.action }
+    and (after.action == before.action
+      or (before.action is :link_in_term(_) and after.action is :link_in_term(_)))
+}
+
+// A step is dropped only if it's a link to something that has no step.
+spec fn is_retargeted(step: Step, planned: [Step], plan: Plan) -> Bool {
+  if step.action is :link_in_term(target)
+      and target != ""
+      and every other in planned { other.from != target } {
+    lists(plan.left_behind, step.from)
+  } else {
+    any kept in plan.steps { is_same_item(step, kept) }
+  }
+}
+
+spec fn source_of(entry: Entry, scope: Scope, terms: Terms) -> Source {
+  Source {
+    path: joined(scope.from, entry.name),
+    entry,
+    rule: rule_under(mark_of(entry), scope.rule, terms),
+  }
+}
+
+spec fn is_looked_at(entry: Entry, scope: Scope) -> Bool {
+  not scope.is_emptied or leads_to_a_treatment(entry)
+}
+
+// One entry, and all the sources below it.
+spec fn branch(entry: Entry, scope: Scope, terms: Terms) -> [Source] {
+  source = source_of(entry, scope, terms)
+  if entry.item is :folder(inner) and source.path != report_name {
+    [source] + sources(
+      inner,
+      source.path,
+      source.rule,
+      is_emptied_under(inner.mark, scope.is_emptied),
+      terms,
+    )
+  } else {
+    [source]
+  }
+}
+
+proof fn sources_by_branch(folder: Folder, scope: Scope, terms: Terms) {
+  spec all = sources(folder, scope.from, scope.rule, scope.is_emptied, terms)
+  claim every source in all {
+    any entry in folder.entries {
+      is_looked_at(entry, scope)
+        and any other in branch(entry, scope, terms) { identical(other, source) }
+    }
+  }
+
+  claim every entry in folder.entries {
+    if is_looked_at(entry, scope) {
+      every source in branch(entry, scope, terms) {
+        any other in all { identical(other, source) }
+      }
+    }
+  }
+}
+
+spec fn is_candidate(
+  candidate: Candidate,
+  entry: Entry,
+  scope: Scope,
+  found: Survey,
+  terms: Terms,
+) -> Bool {
+  source = source_of(entry, scope, terms)
+  identical(candidate.entry, entry)
+    and is_looked_at(entry, scope)
+    and may_be_carried(source, found)
+    and makes_the_same(candidate.action, entry.item)
+    and candidate.rule == source.rule
+    and renaming.rename(entry.name, source.rule, terms) returns _
+    and candidate.renaming == renaming.rename(entry.name, source.rule, terms)
+}
+
+// Whether the steps are different items of this folder.
+spec fn are_branches(steps: [Step], folder: [u8]) -> Bool {
+  (every step in steps {
+    any name: Name { step.to == joined(folder, name) }
+  }) and has_distinct_paths(steps)
+}
+
+spec fn is_step_for(step: Step, candidate: Candidate, scope: Scope) -> Bool {
+  step.from == joined(scope.from, candidate.entry.name)
+    and step.action == candidate.action
+    and step.dates == candidate.renaming.dates
+    and is_named(step, candidate.renaming.name)
+}
+
+spec fn is_flagged_if_contested(step: Step, wanted: [Text], index: Int) -> Bool {
+  0 <= index < wanted.size
+    and (step.contested_name is not none) == (wanted.count_of(wanted[index]) > 1)
+}

@@ -1,0 +1,100 @@
+// The terms of the claims on `make`. They say again, apart from the code, what a plan has to hold.
+part of plan
+
+spec fn has_distinct_paths(steps: [Step]) -> Bool { steps.all_distinct(step => step.to) }
+
+// An item of the old term that the marks don't empty out, and the rule for the dates in its name.
+spec data Source { path: [u8], entry: Entry, rule: Rule }
+
+// All the sources below a folder. The other arguments say what holds inside it.
+spec fn sources(
+  folder: Folder,
+  path: [u8],
+  rule: Rule,
+  is_emptied: Bool,
+  terms: Terms,
+) -> [Source] {
+  folder.entries.flat_map(entry => {
+    source = Source {
+      path: joined(path, entry.name),
+      entry,
+      rule: rule_under(mark_of(entry), rule, terms),
+    }
+
+    if is_emptied and not leads_to_a_treatment(entry) {
+      []
+    } else if entry.item is :folder(inner) and source.path != report_name {
+      [source]
+        + sources(inner, source.path, source.rule, is_emptied_under(inner.mark, is_emptied), terms)
+    } else {
+      [source]
+    }
+  })
+}
+
+spec fn sources_in_term(found: Survey, terms: Terms) -> [Source] {
+  sources(found.top, "", rule_under(found.top.mark, :by_week, terms), false, terms)
+}
+
+spec fn leads_to_a_treatment(entry: Entry) -> Bool {
+  mark_of(entry).treatment is not none
+    or (entry.item is :folder(folder)
+      and any inner in folder.entries { leads_to_a_treatment(inner) })
+}
+
+spec fn is_emptied_under(mark: Mark, inherited: Bool) -> Bool {
+  if mark.treatment is some(treatment) { treatment is not :carry } else { inherited }
+}
+
+spec fn rule_under(mark: Mark, inherited: Rule, terms: Terms) -> Rule {
+  if mark.dating is none { return inherited }
+  if mark.dating is some(:from_landmark(name))
+      and terms.from.landmarks.get(unicode.name_key(name)) is some(old_day)
+      and terms.to.landmarks.get(unicode.name_key(name)) is some(new_day) {
+    :from_landmark(old_day, new_day)
+  } else {
+    :by_week
+  }
+}
+
+spec fn may_be_carried(source: Source, found: Survey) -> Bool {
+  source.path != report_name and match source.entry.item {
+    :file(file) => found.names_seen.get(file) == file.name_count
+    :folder(_) | :link(:in_term(_) | :original(_), _) => true
+    :link(:refused(_), _) | :special => false
+  }
+}
+
+spec fn makes_the_same(action: Action, item: survey.Item) -> Bool {
+  match action {
+    :make_folder(mark) => item is :folder(folder) and folder.mark == mark
+    :copy_file(file) => item is :file(surveyed) and surveyed == file
+    :link_in_term(_) => item is :link(:in_term(_), _)
+    :link_to_original(original) => item is :link(:original(cleared), _) and cleared == original
+  }
+}
+
+// The step has all the flags that `rename` raises, and its name unless that's contested.
+spec fn carries(step: Step, source: Source, terms: Terms) -> Bool {
+  step.from == source.path
+    and makes_the_same(step.action, source.entry.item)
+    and renaming.rename(source.entry.name, source.rule, terms) returns _
+    and step.dates == renaming.rename(source.entry.name, source.rule, terms).dates
+    and is_named(step, renaming.rename(source.entry.name, source.rule, terms).name)
+}
+
+spec fn is_named(step: Step, name: Text) -> Bool {
+  step.contested_name == name or (step.contested_name is none and step.to.ends_with(name))
+}
+
+spec fn lists(left_behind: [LeftBehind], path: [u8]) -> Bool {
+  any left in left_behind { left.path == path }
+}
+
+spec fn accounts_for(plan: Plan, source: Source, found: Survey, terms: Terms) -> Bool {
+  if may_be_carried(source, found) {
+    any step in plan.steps { carries(step, source, terms) }
+  } else {
+    lists(plan.left_behind, source.path)
+  }
+}
