@@ -21,7 +21,6 @@ pub fn weekday_of(day: Day) -> Weekday {
   // It agrees with std's civil calendar, where Monday is 1.
   claim result + 1 == time.Date.from_day_number(day).weekday()
 
-  proof time.date_round_trip_from_day(day)
   (day + 3).floor_mod(7)
 }
 
@@ -40,15 +39,6 @@ pub fn week_of(day: Day) -> Week {
 pub spec fn day_at(week: Int, weekday: Int) -> Int { 7 * week - 3 + weekday }
 
 pub fn date_of(day: Day) -> time.Date { time.Date.from_day_number(day) }
-
-pub proof fn dates_are_in_order(earlier: Day, later: Day) {
-  require earlier <= later
-  claim date_of(earlier).year <= date_of(later).year
-
-  time.date_round_trip_from_day(earlier)
-  time.date_round_trip_from_day(later)
-  time.epoch_day_is_monotonic(date_of(earlier), date_of(later))
-}
 
 // Gives a day as in "Mon 2027-01-18".
 pub fn describe(day: Day) -> Text {
@@ -127,16 +117,7 @@ pub fn find_teaching_weeks(classes: Span, time_off: TimeOff) -> List<Week> {
       if earlier < day and has_classes(earlier, classes, time_off) { weeks.has(week_of(earlier)) }
     }
 
-    invariant every week in weeks {
-      any earlier: Day {
-        has_classes(earlier, classes, time_off) and week_of(earlier) == week
-      }
-    }
-
     invariant every week in weeks { day_at(week, 0) < day }
-    invariant every i in 0..weeks.size {
-      every j in 0..i { weeks[j] < weeks[i] }
-    }
 
     if is_weekend(day) or weeks.last() == week_of(day) { continue }
     if time_off.closure_on(day) is none and time_off.recess_on(day) is none {

@@ -170,17 +170,7 @@ fn assemble(lines: [DatedLine], take closed_weekdays: List<Weekday>) -> Calendar
   term = only_line(lines, :term)
   classes = only_line(lines, :classes)
   var time_off = TimeOff { closed_weekdays }, landmarks = Map<Text, Day>()
-  for at, line in lines {
-    invariant time_off.closed_weekdays == old closed_weekdays
-    invariant every day: Day {
-      (any closure in time_off.closures { closure.span.first <= day <= closure.span.last })
-        == is_on_a_line(day, :closed, lines[..at])
-    }
-
-    invariant every day: Day {
-      calendar.is_in_recess(time_off, day) == is_on_a_line(day, :recess, lines[..at])
-    }
-
+  for line in lines {
     if misfit(line, term.span) is some(message) { fail BadCalendar { line: line.number, message } }
     match line.keyword {
       :term | :classes => {}

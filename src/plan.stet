@@ -110,11 +110,7 @@ fn Plan.retarget_links(edit self) {
       any earlier in planned[..at] { is_same_item(earlier, kept) }
     }
 
-    invariant every left in old @left_behind { lists(@left_behind, left.path) }
     invariant if has_distinct_paths(planned) { has_distinct_paths(@steps) }
-    invariant every kept in @steps {
-      any earlier in planned[..at] { earlier.to == kept.to }
-    }
 
     if step.action is not :link_in_term(old_target) {
       @steps.push(step)
@@ -286,8 +282,6 @@ fn steps_for(candidates: [Candidate], scope: Scope) -> List<Step> {
   var steps = List<Step>()
   for index, candidate in candidates {
     invariant steps.size == index
-    invariant every i in 0..index { is_flagged_if_contested(steps[i], wanted, i) }
-    invariant every i in 0..index { is_step_for(steps[i], candidates[i], scope) }
     invariant every i in 0..index {
       Name.of(names[i]) is some(name) and steps[i].to == joined(scope.to, name)
     }

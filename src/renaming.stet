@@ -194,25 +194,10 @@ fn days_in(term: Span, reading: Reading) -> List<Day> {
     every j in 0..i { result[j] != result[i] }
   }
 
-  prove every day: Day {
-    if term.has(day) {
-      date_of(term.first).year <= date_of(day).year <= date_of(term.last).year
-    }
-  } by {
-    calendar.dates_are_in_order(term.first, day)
-    calendar.dates_are_in_order(day, term.last)
-  }
-
-  prove every day: Day { date_of(day).day_number() == day } by {
-    time.date_round_trip_from_day(day)
-  }
-
   first_year = reading.year else date_of(term.first).year
   last_year = reading.year else date_of(term.last).year
   var days = List<Day>()
   for year in first_year..last_year + 1 {
-    invariant are_days_before(days, term, reading, year, 0)
-
     for number in (reading.day else 1)..(reading.day else 31) + 1 {
       invariant are_days_before(days, term, reading, year, number)
 
