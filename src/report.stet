@@ -9,54 +9,114 @@ import ./renaming { DateChange }
 // The list of everything that was renamed is long, so it's optional. `regrouped` has the new items
 // that couldn't keep their group.
 pub fn render(rollover: Plan, terms: Terms, regrouped: [Text], lists_renames: Bool) -> Text {
-  steps = rollover.steps.sorted_by(step => step.to[..])
-  undecided = steps.filter(step => step.needs_decision())
-  left_behind = rollover.left_behind.sorted_by(left => left.path[..])
-  renamed = steps.filter(step => last_name(step.from) != last_name(step.to))
+  claim result.contains(decision_list(rollover.steps, terms))
 
-  var lines: List<Text> = ["{terms.from.name} to {terms.to.name}"]
-  lines.append(section("Needs a decision", undecided.flat_map(step => decision_lines(step, terms))))
-  lines.append(section("Left behind", left_behind.flat_map(left => [
+  steps = rollover.steps
+  left_behind = rollover.left_behind.sorted_by(left => left.path[..])
+  var renamed = steps.filter(step => last_name(step.from) != last_name(step.to))
+  renamed.sort_by(step => step.to[..])
+
+  var parts: List<Text> = [
+    line("{terms.from.name} to {terms.to.name}"),
+    decision_list(steps, terms),
+  ]
+  parts.push(section("Left behind", left_behind.flat_map(left => [
     left.path,
     "  {explain_reason(left.reason)}",
   ])))
-  lines.append(
+  parts.push(
     section("Check who can use these, since you aren't in their old group", regrouped.sorted())
   )
   if lists_renames {
-    lines.append(section("Renamed", renamed.flat_map(step => [step.to, "  was {step.from}"])))
+    parts.push(section("Renamed", renamed.flat_map(step => [step.to, "  was {step.from}"])))
   }
 
-  lines.push("")
-  lines.push(
-    "{steps.size.with_noun("item", "items")}, {renamed.size.with_commas()} renamed, "
-      + "{undecided.size.with_commas()} to decide"
+  parts.push(
+    "\n{steps.size.with_noun("item", "items")}, {renamed.size.with_commas()} renamed, "
+      + "{steps.count(step => step.needs_decision()).with_commas()} to decide\n"
   )
-
-  // A name could otherwise add lines of its own, or hide some on a terminal.
-  lines.map(line => printf.replace_control_chars(line) + "\n").join("")
+  concatenate(parts)
 }
+
+fn concatenate(parts: [Text]) -> Text {
+  claim every part in parts { result.contains(part) }
+  claim if parts.size > 0 { result.starts_with(parts[0]) }
+
+  var text = ""
+  for at, part in parts {
+    invariant every done in parts[..at] { text.contains(done) }
+    invariant if at == 0 { text == "" } else { text.starts_with(parts[0]) }
+
+    text.add(part)
+  }
+
+  text
+}
+
+// A name could otherwise add lines of its own, or hide some on a terminal.
+fn line(text: Str) -> Text { printf.replace_control_chars(text) + "\n" }
 
 fn last_name(path: Str) -> Str { path.cut_last('/').1 else path }
 
-fn section(title: Str, lines: [Text]) -> List<Text> {
-  if lines.is_empty() { return [] }
-  heading: List<Text> = ["", title]
-  heading + lines.map(line => "  {line}")
+fn section(title: Str, lines: [Text]) -> Text {
+  if lines.is_empty() { return "" }
+  "\n{title}\n" + lines.map(text => line("  {text}")).join("")
 }
 
-fn decision_lines(step: Step, terms: Terms) -> List<Text> {
-  var lines: List<Text> = [step.to]
-  if step.from != step.to { lines.push("  was {step.from}") }
-  for date in step.dates {
-    for concern in date.concerns { lines.push("  {subject(date)} {explain(concern, terms)}") }
+spec fn is_flagged(step: Step) -> Bool {
+  step.contested_name is not none or any date in step.dates { date.concerns.size > 0 }
+}
+
+fn decision_list(steps: [Step], terms: Terms) -> Text {
+  // Every flagged item is under this heading, which is there only if some item is flagged.
+  claim every step in steps {
+    if is_flagged(step) { result.contains(decision(step, terms)) }
   }
 
-  if step.contested_name is some(name) {
-    lines.push("  More than one item became \"{name}\". All were kept.")
+  claim if any step in steps { is_flagged(step) } {
+    result.starts_with("\nNeeds a decision\n")
+  } else {
+    result == ""
   }
 
-  lines
+  var undecided = steps.filter(step => step.needs_decision())
+  if undecided.is_empty() { return "" }
+  undecided.sort_by(step => step.to[..])
+  var parts: List<Text> = ["\nNeeds a decision\n"]
+  parts.append(undecided.map(step => decision(step, terms)))
+  concatenate(parts)
+}
+
+fn decision(step: Step, terms: Terms) -> Text {
+  // It gives the item's new path, and then a line for each of its flags.
+  claim result.starts_with(line("  {step.to}"))
+  claim every date in step.dates {
+    every concern in date.concerns { result.contains(concern_line(date, concern, terms)) }
+  }
+
+  claim if step.contested_name is some(name) { result.contains(clash_line(name)) }
+
+  var lines: List<Text> = [line("  {step.to}")]
+  if step.from != step.to { lines.push(line("    was {step.from}")) }
+  for at, date in step.dates {
+    invariant lines.first() == line("  {step.to}")
+    invariant every done in step.dates[..at] {
+      every concern in done.concerns { lines.has(concern_line(done, concern, terms)) }
+    }
+
+    lines.append(date.concerns.map(concern => concern_line(date, concern, terms)))
+  }
+
+  if step.contested_name is some(name) { lines.push(clash_line(name)) }
+  concatenate(lines)
+}
+
+fn concern_line(date: DateChange, concern: Concern, terms: Terms) -> Text {
+  line("    {subject(date)} {explain(concern, terms)}")
+}
+
+fn clash_line(name: Str) -> Text {
+  line("    More than one item became \"{name}\". All were kept.")
 }
 
 fn subject(date: DateChange) -> Text {
