@@ -32,6 +32,25 @@ pub fn create(
     io.Folder.sync_tree(path: renamed) returned _
   }
 
+  // It succeeds only by making this plan's term, under this name.
+  claim before fill(filled, filled_terms, _, _) {
+    identical(filled, rollover) and identical(filled_terms, terms)
+  }
+
+  claim if succeeds { io.Folder.rename_new(to: name) returned _ }
+
+  // It removes nothing but its own draft, and has no way to replace a term that's there.
+  claim before io.Folder.remove_tree(_, removed, _) { removed == ".{name}.rollover-draft" }
+  claim never uses files except [
+    files.read,
+    io.Folder.lock,
+    io.Folder.make_folders,
+    io.Folder.remove_tree,
+    io.Folder.rename_new,
+    io.Folder.sync_tree,
+    fill,
+  ]
+
   // Runs take turns, so a draft that's found here was left by one that died.
   _lock = parent.lock()
   draft = draft_name(name)
@@ -55,6 +74,31 @@ pub fn create(
 type Copier { old_top: read io.Folder, new_top: read io.Folder, regrouped: List<Text> = [] }
 
 fn fill(rollover: Plan, terms: Terms, old_top: io.Folder, new_top: io.Folder) -> List<Text> {
+  // No step is skipped, and the report on them is written.
+  claim if succeeds {
+    every step in rollover.steps { Copier.take_step(step: step) returned _ }
+  }
+
+  claim if succeeds {
+    any io.File.add(_, bytes) returned _ {
+      bytes == report.render(rollover, terms, result, true).bytes
+    }
+  }
+
+  // Every file is a new one, so nothing is overwritten.
+  claim never uses files except [
+    files.read,
+    io.Folder.create_new,
+    io.Folder.make_folders,
+    io.File.add,
+    io.File.close,
+    file_details.make_symlink_below,
+    file_details.set_metadata,
+    link_to,
+    permissions.copy_to_file,
+    permissions.copy_to_folder,
+  ]
+
   var copier = Copier { old_top, new_top }
   copier.write_mark(rollover.top_mark, "", "")
   for step in rollover.steps { copier.take_step(step) }
@@ -76,6 +120,17 @@ fn fill(rollover: Plan, terms: Terms, old_top: io.Folder, new_top: io.Folder) ->
 }
 
 fn Copier.take_step(edit self, step: Step) {
+  // Each item is made at its planned path.
+  claim if succeeds {
+    match step.action {
+      :make_folder(_) => io.Folder.make_folders(path: step.to) returned _
+      :copy_file(_) => io.Folder.open(path: step.from) returned _
+        and io.Folder.create_new(path: step.to) returned _
+      :link_in_term(_) => file_details.make_symlink_below(_, step.to, _) returned _
+      :link_to_original(original) => link_to(original, _, step.to) returned _
+    }
+  }
+
   match step.action {
     :make_folder(mark) => {
       // A disk that ignores case could take two planned names for one.

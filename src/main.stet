@@ -65,6 +65,21 @@ fn roll_over(options: Options) -> Text {
   claim if options.dry_run { build.create never called }
   claim never uses files except [files.read, io.Folder.open_to_edit, build.create]
 
+  // The report that's printed, and the term that's made, both come from the plan.
+  claim if succeeds {
+    any plan.make(_, terms) returned rollover {
+      if options.dry_run {
+        result.starts_with(report.render(rollover, terms, [], options.verbose))
+      } else {
+        any build.create(built, built_terms, _, _, _) returned regrouped {
+          identical(built, rollover)
+            and identical(built_terms, terms)
+            and result.starts_with(report.render(rollover, terms, regrouped, options.verbose))
+        }
+      }
+    }
+  }
+
   terms = Terms { from: read_calendar(options.from), to: read_calendar(options.to) }
   old_top = io.Folder.open_to_read(options.old_term.path())
   name = check_destination(options.old_term, options.new_term)
