@@ -18,10 +18,16 @@ pub data BadMark { message: Text }
 
 // Anything that isn't understood is refused, since it may be a misspelling of "student".
 pub fn parse(bytes: [u8]) -> Mark {
-  text = system.decode_file_name(bytes)  // A link's path needn't be UTF-8.
+  // If any line says "student", no other line can undo that.
+  claim if succeeds {
+    result.is_student() == any line in lines_of(bytes) { first_word(line).0 == "student" }
+  }
+
   var mark = Mark {}
-  for line in text.trim_prefix("\u{feff}").lines() {
-    if line.is_blank() { continue }
+  lines = lines_of(bytes)
+  for at, line in lines {
+    invariant mark.is_student() == any done in lines[..at] { first_word(done).0 == "student" }
+
     (keyword, rest) = first_word(line)
     if keyword == "dates" {
       if mark.dating is not none { fail BadMark { message: "there are two lines about dates" } }
@@ -38,6 +44,12 @@ pub fn parse(bytes: [u8]) -> Mark {
 
   if mark == Mark {} { fail BadMark { message: "the mark is blank" } }
   mark
+}
+
+// Leaves out the blank ones.
+fn lines_of(bytes: [u8]) -> List<Text> {
+  text = system.decode_file_name(bytes)  // A link's path needn't be UTF-8.
+  text.trim_prefix("\u{feff}").lines().filter(line => not line.is_blank()).map(line => "{line}")
 }
 
 const choices = "carry, empty, student or link PATH"

@@ -24,3 +24,21 @@ test is_misnamed {
   "rollover.txt"        => true
   "Rollover report.txt" => false
 }
+
+table Line | text: Str {
+  carry    | "carry"
+  empty    | "EMPTY"
+  student  | " Student\r"
+  link     | "link ../student"
+  by_week  | "dates by week"
+  landmark | "dates from student day"
+  blank    | ""
+}
+
+type Lines = List<Line> where it.size <= 3
+
+test "the mark that's written in the new term means what the old one did" (lines: Lines) {
+  mark = parse(lines.map(line => line.text).join("\n")) catch _ { return }
+  expect mark.is_student() == lines.has(:student)
+  expect parse(mark.text()) == mark
+}
