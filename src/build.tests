@@ -45,6 +45,37 @@ test "on a disk that ignores case, two names that it can't tell apart stop the r
   expect io.list_names(".") == ["old"]
 }
 
+test "a new term that appears after the survey is left as it is" {
+  put("a.txt")
+  is_empty = each(true, false)
+  expect roll(() => {
+    io.make_folders("new")
+    if not is_empty { io.save("new/a.txt", "theirs") }
+  }) fails AlreadyExists {}
+
+  expect io.list_names(".") == ["new", "old"]
+  expect if is_empty {
+    io.list_names("new").is_empty()
+  } else {
+    io.read_text("new/a.txt") == "theirs"
+  }
+}
+
+test "a draft that a dead run left is cleared, and what it links to isn't" {
+  put("a.txt", "a")
+  if each(true, false) {
+    Fs.files[".new.rollover-draft/stale.txt"] = []
+    file_details.make_symlink("../old", ".new.rollover-draft/link")
+  } else {
+    file_details.make_symlink("old", ".new.rollover-draft")
+  }
+
+  _ = roll(() => {})
+  expect io.list_names(".") == ["new", "old"]
+  expect io.list_names("new") == [plan.report_name, "a.txt"]
+  expect io.list_names("old") == ["a.txt"] and io.read_text("old/a.txt") == "a"
+}
+
 test "a group that can't be kept gives nobody more access, and is reported" {
   put("shared.txt")
   put("Staff/notes.txt")
@@ -58,7 +89,7 @@ test "a group that can't be kept gives nobody more access, and is reported" {
   expect io.read_text("new/{plan.report_name}").contains("their old group\n  Staff\n  shared.txt\n")
 }
 
-// The next two tests judge the finished term by the rules in NOTES.md, and not by the plan.
+// The remaining tests judge the finished term by the rules in NOTES.md, and not by the plan.
 
 table Spot   | path: Str {
   top        | "old"
@@ -160,4 +191,67 @@ test "with a file for every day, none is lost, and each on a closure day is repo
   }
 
   expect closed > 20
+}
+
+// The first three all want to be "May 4", and the fourth is what the second of those would be
+// given.
+table Label | text: Str {
+  dec_8     | "Dec 8"
+  dec_15    | "Dec 15"
+  may_4     | "May 4"
+  numbered  | "Dec 8 (2)"
+  sep_21    | "Sep 21"  // This becomes Feb 15, a closure day.
+  undated   | "x"
+}
+
+type Labels = List<Label> where 1 <= it.size <= 3
+
+// A file, and perhaps a link to it.
+data Planting { file: Labels, link: Labels? }
+
+fn path_of(labels: Labels) -> Text { labels.map(label => label.text).join("/") }
+
+// Makes the folders above a path in the old term. It's false if the path is taken or blocked.
+fn make_room(old_top: io.Folder, path: Str) -> Bool {
+  {
+    if path.cut_last('/') is (folder, some(_)) { old_top.make_folders(folder) }
+    not old_top.exists(path)
+  } catch io.Error { reason: :exists | :not_folder | :link, .. } {
+    false
+  }
+}
+
+test "in any tree of clashing names, every file and link arrives" (plantings: List<Planting>) {
+  old_top = io.Folder.open_or_create("old")
+  var texts = List<Text>()
+  for planting in plantings {
+    file = path_of(planting.file)
+    if not make_room(old_top, file) { continue }
+    old_top.save(file, file)
+    texts.push(file)
+    if planting.link.map(path_of) is some(link) and make_room(old_top, link) {
+      file_details.make_symlink(system.any_path("/here/old/{file}"), system.any_path("old/{link}"))
+      texts.push(file)
+    }
+  }
+
+  _ = roll(() => {})
+
+  // With the old term gone, a link works only if it leads to the new copy.
+  io.remove_tree("old")
+  decisions = io.read_text("new/{plan.report_name}").cut_text("\nRenamed\n").0
+  var arrived = List<Text>()
+  for entry in io.walk("new", _ => true) {
+    name = entry.name.cut_last('/').1 else entry.name
+    if name == plan.report_name { continue }
+    if name.starts_with("Feb 15") or name.ends_with("(3)") {
+      expect decisions.contains("\n  {entry.name}\n")
+    }
+
+    if entry.stat.kind is not :folder {
+      arrived.push(io.read_text(system.any_path("new/{entry.name}")))
+    }
+  }
+
+  expect arrived.sorted() == texts.sorted()
 }

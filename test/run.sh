@@ -14,6 +14,10 @@ echo private > fall/Cases/ana.txt
 ln fall/Cases/ana.txt fall/example.txt
 mkfifo fall/pipe
 
+# A change to a mode, an owner or a count of links would show in the time of the last change, %C@.
+snapshot() { find "$1" -printf '%p %y %m %s %T@ %C@\n' | LC_ALL=C sort; }
+snapshot fall > fall.before
+
 roll fall spring/ > report
 grep -q 'CLOSURE DAY' report
 cmp fall/Workshops/* "spring/Workshops/$latin1 2027-02-15.txt"
@@ -21,7 +25,26 @@ cmp fall/Workshops/* "spring/Workshops/$latin1 2027-02-15.txt"
 [ "$(LC_ALL=C ls -A spring | tr '\n' /)" = "Cases/Rollover report.txt/Workshops/" ]
 [ "$(ls -A spring/Cases)" = .rollover ]
 
+# Whatever has the new term's name is left alone.
+mkdir -p taken/empty
+cp -a spring taken/term
+touch taken/file
+ln -s missing taken/broken
+ln -s empty taken/link
+snapshot taken > taken.before
+for name in term empty file broken link; do
+  code=0
+  roll fall "taken/$name" 2> err || code=$?
+  [ "$code" = 2 ]
+  grep -q "taken/$name already exists" err
+done
+snapshot taken | cmp - taken.before
+
+# Nor can a link put the new term inside the old one.
+ln -s fall/Workshops shortcut
 code=0
-roll fall spring 2> err || code=$?
+roll fall shortcut/spring 2> err || code=$?
 [ "$code" = 2 ]
-grep -q 'spring already exists' err
+grep -q "can't be inside the old one" err
+
+snapshot fall | cmp - fall.before
