@@ -39,6 +39,9 @@ pub fn create(
 
   claim if succeeds { io.Folder.rename_new(to: name) returned _ }
 
+  // Each folder starts out private, so nobody sees in before it has the old one's permissions.
+  claim before io.Folder.make_folders(_, _, mode, _) { mode == 0o700 }
+
   // It removes nothing but its own draft, and has no way to replace a term that's there.
   claim before io.Folder.remove_tree(_, removed, _) { removed == ".{name}.rollover-draft" }
   claim never uses files except [

@@ -89,6 +89,12 @@ test "a group that can't be kept gives nobody more access, and is reported" {
   expect io.read_text("new/{plan.report_name}").contains("their old group\n  Staff\n  shared.txt\n")
 }
 
+test "the term's own mark is carried" {
+  put(".rollover", "dates from registration")
+  _ = roll(() => {})
+  expect io.read_text("new/.rollover") == "dates from registration\n"
+}
+
 // The remaining tests judge the finished term by the rules in NOTES.md, and not by the plan.
 
 table Spot   | path: Str {

@@ -24,6 +24,13 @@ test "a file from Windows, with comments and several closed weekdays" {
   expect parse(text.replace("\n", "\r\n")).time_off.closed_weekdays == [4, 5, 6]
 }
 
+test "every closed line counts, even one that starts before the term" {
+  lines = "closed every Friday\nclosed every Sunday\nclosed 2026-08-03 to 2026-08-11 Summer"
+  time_off = parse("{start}{lines}").time_off
+  expect time_off.closed_weekdays == [4, 6]
+  expect time_off.closure_on(day("2026-08-11")) == "Summer"
+}
+
 fn complaint(text: Str) -> Text {
   _ = parse(text) catch bad {
     return if bad.line is some(line) { "{line}: {bad.message}" } else { bad.message }

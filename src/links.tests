@@ -77,3 +77,24 @@ test "what can't be checked isn't allowed" {
 
   expect verdict("library").starts_with("unchecked(\"/here/library/")
 }
+
+test "a mark that's a link or a folder isn't taken for no mark" {
+  fill_disk()
+  if each(true, false) {
+    link("library/.rollover", "../past/Cases/.rollover")
+  } else {
+    put("library/.rollover/student")
+  }
+
+  expect verdict("library/guide.txt")
+    == `unchecked("/here/library/.rollover", "it isn't a plain file")`
+}
+
+test "a second link to the same place gets the same answer" {
+  fill_disk()
+  var tracer = Tracer.new()
+  for _ in 0..2 {
+    expect tracer.clear("/here/past") fails Hazard.student_material
+    expect tracer.clear("/here/library").path == "/here/library"
+  }
+}

@@ -72,6 +72,17 @@ test "a file with a hard link is copied only if all its names are outside studen
     == ["example.txt", "unknown.txt"]
 }
 
+test "a link follows its target to its new name, or is left behind with it" {
+  put("Sheets/.rollover", "empty")
+  put("Sheets/full.txt")
+  put("Sep 15.txt")
+  file_details.make_symlink("Sheets/full.txt", "old/dropped")
+  file_details.make_symlink("Sep 15.txt", "old/kept")
+  expect new_paths() == "Feb 9.txt, Sheets, kept"
+  expect planned().steps.any(step => step.action == :link_in_term("Feb 9.txt"))
+  expect planned().left_behind.has(LeftBehind { path: "dropped", reason: :target_left_behind })
+}
+
 test "a name that would grow too long is refused before anything is made" {
   padding = "x".repeat(249)
   put("{padding} Dec 8")

@@ -17,6 +17,8 @@ test by_week {
   "10.15.2026"                => "03.11.2027"
   "Sept. 15th, 2026"          => "Feb. 9th, 2027"
   "8TH OF SEPTEMBER"          => "2ND OF FEBRUARY"
+  "2026-Sep-8th"              => "2027-Feb-2nd"
+  "Oct 28th"                  => "Mar 31st"
   "sep08"                     => "feb02"
   "Tue Sep 15"                => "Tue Feb 9"
   "Sep 29 - Oct 2 (café)"     => "Feb 23 - Feb 26 (café)"

@@ -24,6 +24,12 @@ test "a mark that's misspelled or misnamed stops the survey" {
   expect survey_of([("Cases/{name}", text)]) fails MarkError { .. }
 }
 
+test "so does a link that's named almost like a mark" {
+  io.make_folders("old/Cases")
+  file_details.make_symlink("../../student", "old/Cases/.rollover.txt")
+  expect survey_of([]) fails MarkError { path: "Cases/.rollover.txt", .. }
+}
+
 test "a mark that can't be read isn't taken for no mark" {
   Fs.denied = ["old/Cases/.rollover"]
   expect survey_of([("Cases/.rollover", "student")]) fails io.Error { reason: :denied, .. }
