@@ -253,6 +253,10 @@ fn names_weekday(word: Word, day: Day) -> Bool {
 
 // Returns a date's words with its new day in them, or as they were if it has none.
 fn spell(written: [Word], parts: [Part], to: Day?) -> Text {
+  // The claims on `rename` call this function, so they'd miss a slip in it.
+  claim if to is some(day) { result == words.join(respell_date(written, parts, day)) }
+  claim if to is none { result == words.join(written) }
+
   if to is some(day) { words.join(respell_date(written, parts, day)) } else { words.join(written) }
 }
 
