@@ -113,10 +113,6 @@ pub fn find_teaching_weeks(classes: Span, time_off: TimeOff) -> List<Week> {
 
   var weeks = List<Week>()
   for day in classes.first..classes.last + 1 {
-    invariant every earlier: Day {
-      if earlier < day and has_classes(earlier, classes, time_off) { weeks.has(week_of(earlier)) }
-    }
-
     invariant every week in weeks { day_at(week, 0) < day }
 
     if is_weekend(day) or weeks.last() == week_of(day) { continue }

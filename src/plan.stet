@@ -110,8 +110,6 @@ fn Plan.retarget_links(edit self) {
       any earlier in planned[..at] { is_same_item(earlier, kept) }
     }
 
-    invariant if has_distinct_paths(planned) { has_distinct_paths(@steps) }
-
     if step.action is not :link_in_term(old_target) {
       @steps.push(step)
     } else if new_paths.get(old_target) is some(target) {

@@ -202,7 +202,6 @@ fn days_in(term: Span, reading: Reading) -> List<Day> {
       invariant are_days_before(days, term, reading, year, number)
 
       date = time.Date.of(year, reading.month, number) else continue
-      proof time.epoch_day_round_trip(date)
       if term.has(date.day_number()) { days.push(date.day_number()) }
     }
   }

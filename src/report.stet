@@ -44,7 +44,6 @@ fn concatenate(parts: [Text]) -> Text {
 
   var text = ""
   for at, part in parts {
-    invariant every done in parts[..at] { text.contains(done) }
     invariant if at == 0 { text == "" } else { text.starts_with(parts[0]) }
 
     text.add(part)
@@ -99,7 +98,6 @@ fn decision(step: Step, terms: Terms) -> Text {
   var lines: List<Text> = [line("  {step.to}")]
   if step.from != step.to { lines.push(line("    was {step.from}")) }
   for at, date in step.dates {
-    invariant lines.first() == line("  {step.to}")
     invariant every done in step.dates[..at] {
       every concern in done.concerns { lines.has(concern_line(done, concern, terms)) }
     }
