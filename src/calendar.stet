@@ -48,7 +48,12 @@ pub fn describe(day: Day) -> Text {
 // Both ends are included.
 pub data Span { first: Day, last: Day } where first <= last
 
-pub fn Span.has(self, day: Day) -> Bool { @first <= day <= @last }
+pub fn Span.has(self, day: Day) -> Bool {
+  // Other claims call this to say what's in a term.
+  claim result == not (day < @first or day > @last)
+
+  @first <= day <= @last
+}
 
 pub fn Span.overlaps(self, other: Span) -> Bool { @first <= other.last and other.first <= @last }
 
