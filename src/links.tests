@@ -78,6 +78,13 @@ test "what can't be checked isn't allowed" {
   expect verdict("library").starts_with("unchecked(\"/here/library/")
 }
 
+test "a student mark under the wrong name stops a link to what's in its folder" {
+  fill_disk()
+  put("library/.rollover.txt", "student")
+  expect verdict("library/guide.txt")
+    == `unchecked("/here/library/.rollover.txt", "it looks like a misnamed mark")`
+}
+
 test "a mark that's a link or a folder isn't taken for no mark" {
   fill_disk()
   if each(true, false) {

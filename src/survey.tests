@@ -24,6 +24,13 @@ test "a mark that's misspelled or misnamed stops the survey" {
   expect survey_of([("Cases/{name}", text)]) fails MarkError { .. }
 }
 
+test "so does a misnamed student mark beside another mark" {
+  expect survey_of([
+    ("Cases/.rollover", "dates by week"),
+    ("Cases/.rollover.txt", "student"),
+  ]) fails MarkError { path: "Cases/.rollover.txt", .. }
+}
+
 test "so does a link that's named almost like a mark" {
   io.make_folders("old/Cases")
   file_details.make_symlink("../../student", "old/Cases/.rollover.txt")
