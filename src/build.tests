@@ -160,19 +160,55 @@ fn reachable_texts(top: Str) -> List<Text> {
   texts
 }
 
-test "however things are linked, no student material can be reached" (changes: List<Change>) {
+// Makes a tree with two student folders, which are still to be marked.
+fn tangle(changes: [Change]) {
   for spot in Spot.all { io.make_folders(real(spot)) }
-  for spot in [Spot.cases, :past_cases] { Fs.files["{spot.path}/.rollover"] = copy "student".bytes }
   put("Sheets/.rollover", "empty")
   put("Forms/guide", "guide")
   for spot in [Spot.ana, :past_cases] { apply(:write(spot, :a)) }
   for change in changes {
     apply(change) catch io.Error { reason: :exists | :missing, .. } {}
   }
+}
 
+fn mark(spot: Spot, name: Str, text: Str) { Fs.files["{spot.path}/{name}"] = copy text.bytes }
+
+fn expect_a_term_without_student_material() {
   _ = roll(() => {})
   texts = reachable_texts("new")
   expect texts.has("guide") and not texts.has("private")
+}
+
+test "however things are linked, no student material can be reached" (changes: List<Change>) {
+  tangle(changes)
+  for spot in [Spot.cases, :past_cases] { mark(spot, ".rollover", "student") }
+  expect_a_term_without_student_material()
+}
+
+table Misnomer | text: Str {
+  notepad      | ".rollover.txt"
+  capital      | ".Rollover"
+  undotted     | "rollover"
+}
+
+data Mishap { name: Misnomer, has_older_mark: Bool, is_in_old_term: Bool }
+
+test "nor if a student mark has the wrong name" (changes: List<Change>, mishap: Mishap) {
+  tangle(changes)
+  (misnamed, other): (Spot, Spot) = if mishap.is_in_old_term {
+    (:cases, :past_cases)
+  } else {
+    (:past_cases, :cases)
+  }
+
+  mark(other, ".rollover", "student")
+  mark(misnamed, mishap.name.text, "student")
+  if mishap.has_older_mark { mark(misnamed, ".rollover", "carry") }
+  if mishap.is_in_old_term {
+    expect roll(() => {}) fails survey.MarkError { .. }
+  } else {
+    expect_a_term_without_student_material()
+  }
 }
 
 test "with a file for every day, none is lost, and each on a closure day is reported" {
