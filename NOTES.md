@@ -40,6 +40,8 @@ SPEC.md is a short brief, so these were decided without the owner.
   Days that a reason gives only in words, as in `Thursday and Friday`, aren't noticed.
 - A mark that's blank, misspelled or unreadable stops the run. So does a file such as
   `.rollover.txt` in a folder that has no mark, and any folder or carried file that can't be read.
+- A file such as `.rollover.txt` that says `student` stops the run even beside a mark, and no link is
+  made through its folder. In a folder that can't be listed, only that one name is tried.
 - An old term that's inside a student folder is refused, as is one that's itself marked anything
   but `carry`.
 - A link within the term points to its target's new name. If the target was left behind, so is the

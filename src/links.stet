@@ -43,15 +43,37 @@ fn metadata(path: Str) -> unix.Metadata? {
   if_permitted(path, () => file_details.metadata(on_disk(path), follow: false))
 }
 
+fn read_file(path: Str) -> List<u8> { if_permitted(path, () => io.read(on_disk(path))) }
+
 fn read_mark(folder: Str) -> marks.Mark? {
   path = child(folder, marks.file_name)
   if (try metadata(path)).kind is not :file { fail Hazard.unchecked(path, "it isn't a plain file") }
-  bytes = if_permitted(path, () => io.read(on_disk(path)))
+  bytes = read_file(path)
   marks.parse(bytes) catch bad { fail Hazard.unchecked(path, bad.message) }
 }
 
+const misnamed_mark = "it looks like a misnamed mark"
+
+fn check_for_misnamed_student_mark(folder: Str) {
+  // A folder on the way needn't let anyone list it. Then only the likeliest name is tried.
+  names = io.list_names(on_disk(folder)) catch io.Error { reason: :denied | :not_folder, .. } {
+    ["{marks.file_name}.txt"]
+  }
+
+  for name in names.filter(name => marks.is_misnamed(name)) {
+    path = child(folder, name)
+    if marks.is_student_mark(metadata(path), () => read_file(path)) {
+      fail Hazard.unchecked(path, misnamed_mark)
+    }
+  }
+}
+
 fn Tracer.is_student_folder(edit self, folder: Str) -> Bool {
-  @student_folders.get_or_insert_by(folder, () => read_mark(folder)?.is_student() == true)
+  @student_folders.get_or_insert_by(folder, () => {
+    if read_mark(folder)?.is_student() == true { return true }
+    check_for_misnamed_student_mark(folder)
+    false
+  })
 }
 
 // Returns the real path that `target` names from `folder`, which has to be a real path itself.
@@ -138,9 +160,7 @@ fn Tracer.list(edit self, folder: Str) -> List<Text> {
   if not names.has(marks.file_name) {
     for name in names.filter(name => marks.is_misnamed(name)) {
       path = child(folder, name)
-      if metadata(path)?.kind != :folder {
-        fail Hazard.unchecked(path, "it looks like a misnamed mark")
-      }
+      if metadata(path)?.kind != :folder { fail Hazard.unchecked(path, misnamed_mark) }
     }
   }
 

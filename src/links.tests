@@ -85,6 +85,13 @@ test "a student mark under the wrong name stops a link to what's in its folder" 
     == `unchecked("/here/library/.rollover.txt", "it looks like a misnamed mark")`
 }
 
+test "another file of such a name doesn't, and nor does a folder that can't be listed" {
+  fill_disk()
+  put("library/rollover", each("#!/bin/sh", "carry", "student\nadvice for students"))
+  file_details.chmod("library", each(0o755, 0o111))
+  expect verdict("library/guide.txt") == "/here/library/guide.txt"
+}
+
 test "a mark that's a link or a folder isn't taken for no mark" {
   fill_disk()
   if each(true, false) {

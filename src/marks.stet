@@ -1,6 +1,7 @@
 // A mark is a small file in a folder that says what to do with the folder. It goes along when the
 // folder is moved or renamed, and is written again in the new term.
 import system
+import unix
 
 pub const file_name = ".rollover"
 
@@ -98,3 +99,13 @@ pub fn is_misnamed(name: Str) -> Bool {
   lower = name.lower_ascii()
   name != file_name and (lower.starts_with(file_name) or lower is "rollover" | "rollover.txt")
 }
+
+// A marked folder, or one that's only passed through, may well hold something else of such a name,
+// like an editor's backup or this program. So there it counts only if it's a student mark.
+pub fn is_student_mark<E>(file: unix.Metadata?, read: fn() -> List<u8> fails E) -> Bool {
+  found = file else return false
+  if found.kind is not :file or found.size > max_mark_bytes { return false }
+  parse(read()).is_student() catch BadMark(_) { false }
+}
+
+const max_mark_bytes = 4096

@@ -48,17 +48,23 @@ fn Surveyor.read_folder(edit self, folder: io.Folder, path: Str, mark: Mark) -> 
   for name in folder.list_names() {
     if name == marks.file_name { continue }
     item = @read_item(folder, path, name)
-    if mark == Mark {} and marks.is_misnamed(name) and item is not :folder(_) {
-      fail MarkError {
-        path: join(path, name),
-        message: "if this is a mark, name it {marks.file_name}, and if not, add one",
-      }
+    if marks.is_misnamed(name) and item is not :folder(_) {
+      check_misnamed(folder, name, mark, join(path, name))
     }
 
     entries.push(Entry { name, item })
   }
 
   Folder { mark, entries }
+}
+
+// Fails if a file that's named almost like a mark may have been meant to replace `mark`.
+fn check_misnamed(folder: io.Folder, name: Str, mark: Mark, path: Str) {
+  advice = "if this is a mark, name it {marks.file_name}, and if not,"
+  if mark == Mark {} { fail MarkError { path, message: "{advice} add one" } }
+  if marks.is_student_mark(file_details.metadata_in(folder, name), () => folder.read(name)) {
+    fail MarkError { path, message: "{advice} remove it, since it says student" }
+  }
 }
 
 fn Surveyor.read_item(edit self, parent: io.Folder, parent_path: Str, name: Str) -> Item {

@@ -31,7 +31,11 @@ test "so does a misnamed student mark beside another mark" {
   ]) fails MarkError { path: "Cases/.rollover.txt", .. }
 }
 
-test "so does a link that's named almost like a mark" {
+test "an editor's backup of another mark is just a file" {
+  expect survey_of([(".rollover", "carry"), (".rollover~", "empty")]).top.entries.size == 1
+}
+
+test "a link that's named almost like a mark stops the survey" {
   io.make_folders("old/Cases")
   file_details.make_symlink("../../student", "old/Cases/.rollover.txt")
   expect survey_of([]) fails MarkError { path: "Cases/.rollover.txt", .. }
