@@ -45,6 +45,7 @@ test "a weekday that's no longer right is flagged" {
   rule: Rule = :from_landmark(day("2026-11-02"), day("2027-04-07"))
   expect shown("Drop-in Nov 3", rule) == "Drop-in Apr 8"
   expect shown("Tues drop-in Nov 3", rule) == `Tues drop-in Apr 8 [still_says("Tues")]`
+  expect shown("Weds Nov 4", rule) == `Weds Apr 9 [still_says("Weds")]`
 }
 
 test "a date with no year takes the one that puts it in the term" {
