@@ -48,6 +48,28 @@ test "a weekday that's no longer right is flagged" {
   expect shown("Weds Nov 4", rule) == `Weds Apr 9 [still_says("Weds")]`
 }
 
+test "so is each way to write each weekday, and no other word" {
+  rule: Rule = :from_landmark(day("2026-11-02"), day("2027-04-07"))
+  spellings = [
+    "Mon Monday Mondays",
+    "Tue Tues Tuesday Tuesdays",
+    "Wed Weds Wednesday Wednesdays",
+    "Thu Thur Thurs Thursday Thursdays",
+    "Fri Friday Fridays",
+    "Sat Saturday Saturdays",
+    "Sun Sunday Sundays",
+    "We Money Wedding Thus Fries SATs",
+  ]
+  weekday = each(0..7)
+  for row, line in spellings {
+    for spelling in line.words() {
+      for word in ["{spelling}", spelling.upper_ascii(), spelling.lower_ascii()] {
+        expect shown("{word} Nov {2 + weekday}", rule).contains("still_says") == (row == weekday)
+      }
+    }
+  }
+}
+
 test "a date with no year takes the one that puts it in the term" {
   winter =
     calendar_file.parse("term 2026-12-01 to 2027-12-14 Winter\nclasses 2026-12-28 to 2027-01-15")
