@@ -30,6 +30,7 @@ SPEC.md is a short brief, so these were decided without the owner.
 - A date with no year takes the year that puts it in the old term. A two-digit year is in the 2000s.
 - Only names are read for dates, one name at a time. Contents aren't, nor is a date that's spread
   over folders, as in `09/15`, nor are `0915` and `9:15`, which are usually rooms or times.
+- A weekday in a name is noticed if it has at least three letters, so `Tu` and `MW` aren't.
 - A slash in the new term's name, as in `Winter 2026/27`, becomes a dash in an item's name.
 - Among items that want one name, those with nothing else to decide come first, in order of old name.
 - A calendar is refused if a closure or a recess is wholly outside its term, since the year is

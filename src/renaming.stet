@@ -246,8 +246,7 @@ fn stale_weekday(name: [Phrase], from: Day, to: Day) -> Text? {
 }
 
 fn names_weekday(word: Word, day: Day) -> Bool {
-  weekday = calendar.weekday_names[weekday_of(day)].lower_ascii()
-  word.text.size >= 3 and weekday.starts_with(word.text.lower_ascii())
+  written_dates.weekday_name(word) == weekday_of(day)
 }
 
 // Returns a date's words with its new day in them, or as they were if it has none.

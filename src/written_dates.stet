@@ -1,5 +1,6 @@
 // Recognizes the ways that people write a date in a name.
 import time
+import ./calendar { Weekday }
 import ./words { Word }
 
 // What one word of a date stands for.
@@ -50,6 +51,12 @@ fn small_number(word: Word) -> Int? { word.number(1, 2) }
 pub fn month_name(word: Word) -> Int? {
   if word.is_one_of(["Sept"]) { return 9 }
   1 + try time.month_names.find_where(name => word.is_one_of([name, name.first_bytes(3)]))
+}
+
+pub fn weekday_name(word: Word) -> Weekday? {
+  if word.is_one_of(["Weds"]) { return 2 }
+  if word.text.size < 3 { return none }
+  calendar.weekday_names.find_where(name => word.is_one_of(["{name}s".first_bytes(word.text.size)]))
 }
 
 fn is_ordinal(word: Word) -> Bool { word.gap == "" and word.is_one_of(["st", "nd", "rd", "th"]) }
