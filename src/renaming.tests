@@ -35,6 +35,9 @@ test by_week {
   "Chapters 9-15"             => "Chapters 9-15 [unclear]"
   "October"                   => "October [unclear]"
   "Sep 14-18"                 => "Sep 14-18 [unclear]"
+  "21st & 22nd September"     => "21st & 22nd September [unclear]"
+  "Mon Sep 14 - Fri 18"       => "Mon Sep 14 - Fri 18 [unclear]"
+  "9-14-2026 & 21"            => "9-14-2026 & 21 [unclear]"
   "Policy 2019-03-01"         => "Policy 2019-03-01 [outside_old_term]"
   "Made early for Jan 18"     => "Made early for Jan 18 [outside_old_term]"
   "Made early for 1-18"       => "Made early for 1-18 [unclear]"
