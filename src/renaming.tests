@@ -177,3 +177,61 @@ test "a name that isn't flagged shows no closure day when it's read again" (toke
     }
   }
 }
+
+table Joiner  | text: Str {
+  dash        | "-"
+  spaced_dash | " - "
+  en_dash     | "–"
+  em_dash     | " — "
+  tilde       | "~"
+  dots        | ".."
+  colon       | ":"
+  underscore  | "_"
+  space       | " "
+  comma       | ", "
+  ampersand   | " & "
+  plus        | "+"
+  also        | ", and "
+  either      | " or "
+  to          | " to "
+  to_the      | " to the "
+  thru        | " THRU "
+  until       | " until "
+  weekday     | " - Fri "
+  weekdays    | " (Mon) & Wed "
+}
+
+table Ending | text: Str {
+  bare       | ""
+  extension  | ".pdf"
+  title      | " sign-up"
+  hour       | " 2pm"
+  morning    | " AM session"
+}
+
+type September = Int where 1 <= it <= 30
+
+// Two days of a month, one written in full and the other as a number.
+data TwoDays { one: September, other: September, style: Style, joiner: Joiner, has_ordinal: Bool }
+
+test "one of two days isn't moved without the other" (days: TwoDays, ending: Ending) {
+  (first, last) = (min(days.one, days.other), max(days.one, days.other))
+
+  // "Sep 8 - 10 AM" is a time.
+  if first == last or (ending is :morning and last <= 12) { return }
+  (full, short) = if days.style is :day_first { (last, first) } else { (first, last) }
+  date = written(days.style, time.Date.of(2026, 9, full) else panic("a date"))
+  number = if days.has_ordinal { "{short}{ordinal_suffix(short)}" } else { "{short}" }
+  parts: List<Text> = if days.style is :day_first { [number, date] } else { [date, number] }
+  name = "Lab {parts.join(days.joiner.text)}{ending.text}"
+  renaming = rename(name, :by_week, Terms { from: fall(), to: spring() })
+  expect renaming.name == name and renaming.needs_decision()
+}
+
+test "a date is still moved beside a time, a count or another whole date" {
+  date = written(each(Style.all), time.Date.of(2026, 9, 1) else panic("a date"))
+  for rest in [" (2)", " #2", " 10am", " - 3pm", " 10:30", " 10-11am", " Tue", " to 4 Sep 2026"] {
+    expect not rename("{date}{rest}", :by_week, Terms { from: fall(), to: spring() })
+      .needs_decision()
+  }
+}
