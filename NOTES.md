@@ -30,6 +30,8 @@ SPEC.md is a short brief, so these were decided without the owner.
 - A date with no year takes the year that puts it in the old term. A two-digit year is in the 2000s.
 - Only names are read for dates, one name at a time. Contents aren't, nor is a date that's spread
   over folders, as in `09/15`, nor are `0915` and `9:15`, which are usually rooms or times.
+- A date isn't moved if a number beside it may be a second day, as in `14 to 18 Sep 2026` or
+  `Sep_14_21`. Times, `Week 3`, `(2)` and the count in `2026-09-15-01` aren't taken for days.
 - A weekday in a name is noticed if it has at least three letters, so `Tu` and `MW` aren't.
 - A slash in the new term's name, as in `Winter 2026/27`, becomes a dash in an item's name.
 - Among items that want one name, those with nothing else to decide come first, in order of old name.

@@ -3,7 +3,7 @@ import time
 import unicode
 import ./calendar { Calendar, Day, DaysOff, Span, TeachingWeeks, TimeOff, Weekday }
 import ./words { Word }
-import ./written_dates
+import ./written_dates { joining_words }
 
 // The line is none if the mistake is in the calendar as a whole.
 pub data BadCalendar { line: Int?, message: Text }
@@ -96,8 +96,6 @@ fn looks_like_more_days(name: [Str]) -> Bool {
     or joining_words.has(first.lower_ascii())
     or name.any(word => time.Date.parse(word.trim_chars(punctuation)) is not none)
 }
-
-const joining_words: [Str; 6] = ["and", "through", "thru", "till", "to", "until"]
 
 const punctuation = ascii_set("-,.;:()")
 

@@ -20,19 +20,22 @@ pub data WrittenDate { parts: List<Part>, reading: Reading, certainty: Certainty
 // Returns the date that starts at `words[at]`. `short_year` is the old term's year in two digits.
 pub fn read(words: [Word], at: Int, short_year: Int) -> WrittenDate? {
   rest = words[at..]
-  var date = read_compact(rest)
-    else read_year_first(rest)
-    else read_numbers(rest)
-    else read_month_first(rest)
-    else read_day_first(rest)
-    else return read_possible(rest)
-
+  var date = read_whole(rest) else return read_possible(rest)
   after = rest[date.parts.size..]
   if not is_real(date.reading) or has_other_meaning(date, words[..at], rest[0], after, short_year) {
     date.certainty = :unclear
   }
 
   date
+}
+
+// Reads a date that has a month and a day, whatever is around it.
+fn read_whole(words: [Word]) -> WrittenDate? {
+  read_compact(words)
+    else read_year_first(words)
+    else read_numbers(words)
+    else read_month_first(words)
+    else read_day_first(words)
 }
 
 fn is_real(reading: Reading) -> Bool {
@@ -189,10 +192,6 @@ fn possible(take parts: List<Part>, reading: Reading) -> WrittenDate? {
   WrittenDate { parts, reading, certainty: :possible }
 }
 
-fn joins_days(gap: Str) -> Bool { gap.trim() is "-" | "–" | "&" | "+" | "," }
-
-fn is_joining_word(word: Word) -> Bool { word.is_one_of(["to", "and", "or", "thru", "through"]) }
-
 // Whether the words around a date suggest that it's more, or less, than the one day.
 fn has_other_meaning(
   date: WrittenDate,
@@ -201,6 +200,7 @@ fn has_other_meaning(
   after: [Word],
   short_year: Int,
 ) -> Bool {
+  if has_day_after(after, date.reading) { return true }
   follows_number = before.last() is some(word) and small_number(word) is not none
 
   // The time in 2026-09-15_10-30-26
@@ -210,8 +210,7 @@ fn has_other_meaning(
     return read_year_first(before.last_items(3)) is not none
   }
 
-  // 14-18 Sep 2026
-  if date.parts[0] is :day { return follows_number and joins_days(first.gap) }
+  if date.parts[0] is :day { return has_day_before(before, first) }
   if date.parts.last() is not some(:day | :ordinal) { return false }
 
   if date.reading.year is none {
@@ -226,22 +225,107 @@ fn has_other_meaning(
     }
   }
 
-  starts_with_another_day(after, date.reading)
+  false
 }
 
 fn is_am_or_pm(word: Word) -> Bool { word.is_one_of(["am", "pm"]) }
 
-// The "-18" of "Sep 14-18", or the "to 2" of "Sep 28 to 2", but not a time or a whole date.
-fn starts_with_another_day(after: [Word], reading: Reading) -> Bool {
-  next = after.first() else return false
-  if not is_joining_word(next) and not joins_days(next.gap) { return false }
-  rest = if is_joining_word(next) { after[1..] } else { after }
-  number = rest.first()?.number(1, 2) else return false
-  if read_numbers(rest) is not none or (rest.get(1) is some(word) and is_am_or_pm(word)) {
-    return false
+pub const joining_words: [Str; 8] = ["and", "or", "through", "thru", "til", "till", "to", "until"]
+
+// What may stand between two days, as in "14 (Mon) to the 18th".
+fn is_between_days(word: Word) -> Bool {
+  word.is_one_of(joining_words) or word.is_one_of(["the"]) or weekday_name(word) is not none
+}
+
+// How a number is joined to a date.
+type Joint = space | punctuation | conjunction
+
+// `words` has those between the two, and then the first word of the second. Any punctuation that
+// isn't known to be harmless counts, since there are many ways to write a dash.
+fn joint_of(words: [Word]) -> Joint {
+  if words.any(word => word.is_one_of(joining_words) or word.gap.has('&') or word.gap.has('+')) {
+    return :conjunction
   }
 
-  // After a date in full, a smaller number is usually a count, as in "2026-09-15-01".
-  is_count = reading.year is not none and reading.day is some(day) and number <= day
-  1 <= number <= 31 and not is_count
+  harmless = ascii_set(" _.()[]#@")
+  is_spaced = words.all(word => word.gap.trim_chars(harmless) == "" and not word.gap.contains(".."))
+  if is_spaced { :space } else { :punctuation }
+}
+
+fn day_number(word: Word) -> Int? {
+  number = try small_number(word)
+  if 1 <= number <= 31 { number } else { none }
+}
+
+// The "-18" of "Sep 14-18", or the "to 2" of "Sep 28 to 2", but not a time or a whole date.
+fn has_day_after(after: [Word], reading: Reading) -> Bool {
+  at = after.find_where(word => not is_between_days(word)) else return false
+  rest = after[at..]
+  number = day_number(rest[0]) else return false
+  if read_whole(rest) is some(next) and is_real(next.reading) { return false }
+
+  is_later = reading.day is some(day) and number > day
+  has_year = reading.year is not none
+  match joint_of(after[..=at]) {
+    :conjunction => true
+
+    // After a date in full, a smaller number is usually a count, as in "2026-09-15-01".
+    :punctuation => (is_later or not has_year) and not is_time(rest)
+    :space => is_later
+      and not is_time(rest)
+      and not is_loose_time(rest, has_year)
+      and not rest[0].gap.has('(')
+      and not rest[0].gap.has('#')
+  }
+}
+
+// 3pm or 10:30.
+fn is_time(words: [Word]) -> Bool {
+  [hour, next, ..] = words else return false
+  (is_am_or_pm(next) and small_number(hour) is some(1..=12))
+    or (next.gap == ":" and hour.gap != ":" and next.number(2, 2) is not none)
+}
+
+// 10.30, 10-11am, or the end of 2026_09_15_16_30, but not the end of Sep_14_21_28.
+fn is_loose_time(words: [Word], follows_year: Bool) -> Bool {
+  [hour, next, ..] = words else return false
+  small_number(next) is not none
+    and next.gap is "." | "-" | "_"
+    and (follows_year or next.gap != hour.gap)
+}
+
+// The "14-" of "14-18 Sep 2026". `first` is the date's day.
+fn has_day_before(before: [Word], first: Word) -> Bool {
+  end = 1 + (before.find_last_where(word => not is_between_days(word)) else return false)
+  at = last_number_in(before[..end]) else return false
+  if ends_with_date(before[..end]) { return false }
+  match joint_of(before[end..] + [first]) {
+    :conjunction | :punctuation => true
+    :space => not is_week_number(before, at)
+      and day_number(before[at]) is some(number)
+      and small_number(first) is some(day)
+      and number < day
+  }
+}
+
+// If the words end with a number that could be a day, as "14" and "14th" do, returns where it is.
+fn last_number_in(words: [Word]) -> Int? {
+  at = words.size - if is_ordinal(try words.last()) { 2 } else { 1 }
+  _ = try day_number(try words.get(at))
+  at
+}
+
+fn is_week_number(words: [Word], at: Int) -> Bool {
+  words.get(at - 1) is some(word) and word.is_one_of(["week", "wk"])
+}
+
+// No date is longer than "15th of September 2026", in which "th" is a word.
+const max_date_words = 5
+
+fn ends_with_date(words: [Word]) -> Bool {
+  for size in 1..=min(words.size, max_date_words) {
+    if read_whole(words.last_items(size))?.parts.size == size { return true }
+  }
+
+  false
 }
