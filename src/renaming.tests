@@ -38,6 +38,8 @@ test by_week {
   "21st & 22nd September"     => "21st & 22nd September [unclear]"
   "Mon Sep 14 - Fri 18"       => "Mon Sep 14 - Fri 18 [unclear]"
   "9-14-2026 & 21"            => "9-14-2026 & 21 [unclear]"
+  "Minutes 15-Sep-25"         => "Minutes 15-Sep-25 [unclear]"
+  "Sep 15 '25"                => "Sep 15 '25 [unclear]"
   "Policy 2019-03-01"         => "Policy 2019-03-01 [outside_old_term]"
   "Made early for Jan 18"     => "Made early for Jan 18 [outside_old_term]"
   "Made early for 1-18"       => "Made early for 1-18 [unclear]"
