@@ -40,6 +40,9 @@ test by_week {
   "9-14-2026 & 21"            => "9-14-2026 & 21 [unclear]"
   "Minutes 15-Sep-25"         => "Minutes 15-Sep-25 [unclear]"
   "Sep 15 '25"                => "Sep 15 '25 [unclear]"
+  "Week 5 Sep 22"             => "Week 5 Feb 16"
+  "Lab 2 - Sep 22"            => "Lab 2 - Feb 16"
+  "Sep 15 Sep 22 16:30"       => "Feb 9 Feb 16 16:30"
   "Policy 2019-03-01"         => "Policy 2019-03-01 [outside_old_term]"
   "Made early for Jan 18"     => "Made early for Jan 18 [outside_old_term]"
   "Made early for 1-18"       => "Made early for 1-18 [unclear]"
@@ -235,5 +238,26 @@ test "a date is still moved beside a time, a count or another whole date" {
   for rest in [" (2)", " #2", " 10am", " - 3pm", " 10:30", " 10-11am", " Tue", " to 4 Sep 2026"] {
     expect not rename("{date}{rest}", :by_week, Terms { from: fall(), to: spring() })
       .needs_decision()
+  }
+}
+
+test "a date that may have a two-digit year is left and listed, whichever recent year that is" {
+  year = each(16..=27)
+  for number in 1..=30 {
+    nth = "{number}{ordinal_suffix(number)}"
+    names = [
+      "{number}-Sep-{year}",
+      "{number.zero_pad(2)}SEP{year}",
+      "{nth} Sept. {year}",
+      "{nth} of September '{year}",
+      "Sep {number} ’{year}",
+      "Sep_{number}_{year}",
+      "September {nth} {year}",
+    ]
+    for date in names {
+      name = "Minutes {date}.pdf"
+      renaming = rename(name, :by_week, Terms { from: fall(), to: spring() })
+      expect renaming.name == name and renaming.needs_decision()
+    }
   }
 }
