@@ -40,6 +40,7 @@ test by_week {
   "9-14-2026 & 21"            => "9-14-2026 & 21 [unclear]"
   "Minutes 15-Sep-25"         => "Minutes 15-Sep-25 [unclear]"
   "Sep 15 '25"                => "Sep 15 '25 [unclear]"
+  "Sep 15 '99"                => "Sep 15 '99 [unclear]"
   "Week 5 Sep 22"             => "Week 5 Feb 16"
   "Lab 2 - Sep 22"            => "Lab 2 - Feb 16"
   "Sep 15 Sep 22 16:30"       => "Feb 9 Feb 16 16:30"

@@ -21,8 +21,8 @@ pub data WrittenDate { parts: List<Part>, reading: Reading, certainty: Certainty
 pub fn read(words: [Word], at: Int, short_year: Int) -> WrittenDate? {
   rest = words[at..]
   var date = read_whole(rest) else return read_possible(rest)
-  after = rest[date.parts.size..]
-  if not is_real(date.reading) or has_other_meaning(date, words[..at], rest[0], after, short_year) {
+  (written, after) = (rest[..date.parts.size], rest[date.parts.size..])
+  if not is_real(date.reading) or has_other_meaning(date, words[..at], written, after, short_year) {
     date.certainty = :unclear
   }
 
@@ -196,12 +196,13 @@ fn possible(take parts: List<Part>, reading: Reading) -> WrittenDate? {
 fn has_other_meaning(
   date: WrittenDate,
   before: [Word],
-  first: Word,
+  written: [Word],
   after: [Word],
   short_year: Int,
 ) -> Bool {
+  first = written[0]
   if has_day_after(after, date.reading) { return true }
-  follows_number = before.last() is some(word) and small_number(word) is not none
+  if date.parts[0] is :day and has_day_before(before, first) { return true }
 
   // The time in 2026-09-15_10-30-26
   if date.parts[0] is :month
@@ -210,22 +211,38 @@ fn has_other_meaning(
     return read_year_first(before.last_items(3)) is not none
   }
 
-  if date.parts[0] is :day { return has_day_before(before, first) }
-  if date.parts.last() is not some(:day | :ordinal) { return false }
+  if date.reading.year is not none { return false }
+  if starts_with_short_year(after, short_year) { return true }
+  if date.parts[0] is :day { return false }
+  if day_may_be_a_year(before, written, short_year) { return true }
 
-  if date.reading.year is none {
-    // 15 Sep 26, and Sep 15 '26
-    if follows_number and date.reading.day == short_year { return true }
-    if after.first()?.number(2, 2) == short_year { return true }
+  // May 3D printing, and October 2 pm
+  after.first() is some(word) and (is_am_or_pm(word) or (word.gap == "" and word.text.size <= 2))
+}
 
-    // May 3D printing, and October 2 pm
-    if after.first() is some(word)
-        and (is_am_or_pm(word) or (word.gap == "" and word.text.size <= 2)) {
-      return true
-    }
-  }
+// A working folder keeps things for some years, and may have some that are made for the next.
+const years_back = 10
 
-  false
+fn is_recent_year(word: Word, short_year: Int) -> Bool {
+  word.number(2, 2) is some(year) and (short_year + 1 - year).floor_mod(100) <= years_back + 1
+}
+
+// The end of "Sep 15 '25" or "Sep_28_25".
+fn starts_with_short_year(after: [Word], short_year: Int) -> Bool {
+  word = after.first() else return false
+  if word.gap.ends_with("'") or word.gap.ends_with("’") { return word.number(2, 2) is not none }
+  is_recent_year(word, short_year) and not is_time(after)
+}
+
+// The "Sep-25" of "15-Sep-25".
+fn day_may_be_a_year(before: [Word], written: [Word], short_year: Int) -> Bool {
+  [month, day] = written else return false
+  at = last_number_in(before) else return false
+  if day.number(2, 2) == short_year { return true }
+  is_recent_year(day, short_year)
+    and (day.gap == month.gap or (month.gap == " " and day.gap is ". " | ", "))
+    and not is_week_number(before, at)
+    and not ends_with_date(before)
 }
 
 fn is_am_or_pm(word: Word) -> Bool { word.is_one_of(["am", "pm"]) }
