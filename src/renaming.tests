@@ -30,6 +30,7 @@ test by_week {
   "Fall 2025, Waterfall 2026" => "Fall 2025, Waterfall 2026"
   "Sep 15 (2026)"             => `Feb 9 (2026) [still_says("2026")]`
   "2026-09-15_10-30-26.png"   => "2027-02-09_10-30-26.png [unclear]"
+  "2026-09-15 at 10.30.26 AM" => "2027-02-09 at 10.30.26 AM [unclear]"
   "Chapters 6-7"              => "Chapters 6-7"
   "Minutes, October 2019"     => "Minutes, October 2019"
   "Chapters 9-15"             => "Chapters 9-15 [unclear]"
