@@ -31,6 +31,7 @@ test by_week {
   "Sep 15 (2026)"             => `Feb 9 (2026) [still_says("2026")]`
   "2026-09-15_10-30-26.png"   => "2027-02-09_10-30-26.png [unclear]"
   "2026-09-15 at 10.30.26 AM" => "2027-02-09 at 10.30.26 AM [unclear]"
+  "9.15.26 - 9.18.26"         => "2.9.27 - 2.12.27"
   "Chapters 6-7"              => "Chapters 6-7"
   "Minutes, October 2019"     => "Minutes, October 2019"
   "Chapters 9-15"             => "Chapters 9-15 [unclear]"
@@ -260,6 +261,18 @@ test "a date that may have a two-digit year is left and listed, whichever recent
       name = "Minutes {date}.pdf"
       renaming = rename(name, :by_week, Terms { from: fall(), to: spring() })
       expect renaming.name == name and renaming.needs_decision()
+    }
+  }
+}
+
+test "a time of day after a date stays as it is, even if it reads as a day of the term" {
+  style = each(Style.all)
+  (from, to) =
+    (written(style, date_of(day("2026-09-15"))), written(style, date_of(day("2027-02-09"))))
+  for gap in [" ", "_", " at ", "T"] {
+    for clock in ["10.30.26", "09-08-26", "11.05.26 AM"] {
+      name = rename("{from}{gap}{clock}", :by_week, Terms { from: fall(), to: spring() }).name
+      expect name == "{from}{gap}{clock}" or name == "{to}{gap}{clock}"
     }
   }
 }
