@@ -34,6 +34,8 @@ SPEC.md is a short brief, so these were decided without the owner.
   `Sep_14_21`. Times, `Week 3`, `(2)` and the count in `2026-09-15-01` aren't taken for days.
 - Nor is one that may have a two-digit year beside a month's name, as in `15-Sep-25` or `Sep 15 '25`.
   Without an apostrophe, that's a year from ten before the old term to one after it.
+- Three short numbers just after a date, as in `Sep 15 at 10.30.26`, may be a time, so they're left
+  and listed.
 - A weekday in a name is noticed if it has at least three letters, so `Tu` and `MW` aren't.
 - A slash in the new term's name, as in `Winter 2026/27`, becomes a dash in an item's name.
 - Among items that want one name, those with nothing else to decide come first, in order of old name.

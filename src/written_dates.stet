@@ -203,14 +203,7 @@ fn has_other_meaning(
   first = written[0]
   if has_day_after(after, date.reading) { return true }
   if date.parts[0] is :day and has_day_before(before, first) { return true }
-
-  // The time in 2026-09-15_10-30-26
-  if date.parts[0] is :month
-      and small_number(first) is not none
-      and date.reading.year == 2000 + short_year {
-    return read_year_first(before.last_items(3)) is not none
-  }
-
+  if may_be_a_time(before, written) { return true }
   if date.reading.year is not none { return false }
   if starts_with_short_year(after, short_year) { return true }
   if date.parts[0] is :day { return false }
@@ -218,6 +211,20 @@ fn has_other_meaning(
 
   // May 3D printing, and October 2 pm
   after.first() is some(word) and (is_am_or_pm(word) or (word.gap == "" and word.text.size <= 2))
+}
+
+// The end of "2026-09-15_10-30-26" or "Sep 15 at 10.30.26", but not of "9.15.26 - 9.18.26".
+fn may_be_a_time(before: [Word], written: [Word]) -> Bool {
+  [hour, minute, second] = written else return false
+  if read_numbers(written) is none or second.text.size != 2 { return false }
+  if before.last() is some(word) and word.is_one_of(["at", "T"]) {
+    return ends_with_date(before[..before.size - 1])
+  }
+
+  is_range = read_numbers(before.last_items(3)) is not none
+    and joint_of([hour]) is not :space
+    and hour.gap != minute.gap
+  ends_with_date(before) and not is_range
 }
 
 // A working folder keeps things for some years, and may have some that are made for the next.
