@@ -43,6 +43,7 @@ test by_week {
   "Minutes 15-Sep-25"         => "Minutes 15-Sep-25 [unclear]"
   "Sep 15 '25"                => "Sep 15 '25 [unclear]"
   "Sep 15 '99"                => "Sep 15 '99 [unclear]"
+  "Workshop 2 10-15-2026"     => "Workshop 2 03-11-2027"
   "Week 5 Sep 22"             => "Week 5 Feb 16"
   "Lab 2 - Sep 22"            => "Lab 2 - Feb 16"
   "Sep 15 Sep 22 16:30"       => "Feb 9 Feb 16 16:30"
