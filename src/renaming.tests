@@ -277,3 +277,12 @@ test "a time of day after a date stays as it is, even if it reads as a day of th
     }
   }
 }
+
+test "in every style, a week's number doesn't keep a date from moving" {
+  style = each(Style.all)
+  (from, to) =
+    (written(style, date_of(day("2026-09-15"))), written(style, date_of(day("2027-02-09"))))
+  for week in 1..=16 {
+    expect by_week("Week {week} {from}.pdf") == "Week {week} {to}.pdf"
+  }
+}
