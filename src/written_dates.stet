@@ -178,13 +178,22 @@ fn read_possible(words: [Word]) -> WrittenDate? {
 
   second = try words.get(1)
   is_time = words.get(2) is some(third) and is_am_or_pm(third)
-  if is_time or not is_separator(second.gap) { return none }
+  if is_time or not is_separator(second.gap) or starts_its_own_date(words[1..]) { return none }
   number = try small_number(second)
   if full_year(first) is some(year) {
     return possible([:year, :month], Reading { year, month: number, day: none })
   }
 
   possible([:month, :day], Reading { year: none, month: try small_number(first), day: number })
+}
+
+// Whether a date stands apart from the number before it, as in "Week 2 10-15-2026".
+fn starts_its_own_date(words: [Word]) -> Bool {
+  [first, second, ..] = words else return false
+  first.gap is " " | "_"
+    and read_whole(words) is some(date)
+    and is_real(date.reading)
+    and (date.parts[0] is :day or second.gap != first.gap)
 }
 
 fn possible(take parts: List<Part>, reading: Reading) -> WrittenDate? {
