@@ -32,6 +32,9 @@ test by_week {
   "2026-09-15_10-30-26.png"   => "2027-02-09_10-30-26.png [unclear]"
   "2026-09-15 at 10.30.26 AM" => "2027-02-09 at 10.30.26 AM [unclear]"
   "9.15.26 - 9.18.26"         => "2.9.27 - 2.12.27"
+  "Sign-up 9:21:2026"         => "Sign-up 9:21:2026 [unclear]"
+  "FAFSASep21"                => "FAFSASep21 [unclear]"
+  "counts_may_2027"           => "counts_may_2027 [unclear]"
   "Chapters 6-7"              => "Chapters 6-7"
   "Minutes, October 2019"     => "Minutes, October 2019"
   "Chapters 9-15"             => "Chapters 9-15 [unclear]"
