@@ -35,6 +35,7 @@ test by_week {
   "Sign-up 9:21:2026"         => "Sign-up 9:21:2026 [unclear]"
   "FAFSASep21"                => "FAFSASep21 [unclear]"
   "counts_may_2027"           => "counts_may_2027 [unclear]"
+  "Omar 3, 10:30:45, 60614"   => "Omar 3, 10:30:45, 60614"
   "Chapters 6-7"              => "Chapters 6-7"
   "Minutes, October 2019"     => "Minutes, October 2019"
   "Chapters 9-15"             => "Chapters 9-15 [unclear]"
@@ -287,5 +288,26 @@ test "in every style, a week's number doesn't keep a date from moving" {
     (written(style, date_of(day("2026-09-15"))), written(style, date_of(day("2027-02-09"))))
   for week in 1..=16 {
     expect by_week("Week {week} {from}.pdf") == "Week {week} {to}.pdf"
+  }
+}
+
+test "a day of the old term is never kept in silence, however it's punctuated" {
+  terms = Terms { from: fall(), to: spring() }
+  gap = each("", "-", " - ", "–", "\u{2011}", ":", "\u{ff0f}", ",", ", ", "+", "\u{a0}")
+  for from in terms.from.term.first..=terms.from.term.last by 3 {
+    date = date_of(from)
+    (month, number) = (time.month_names[date.month - 1], date.day.zero_pad(2))
+    names = [
+      "Lab 2026{gap}{date.month.zero_pad(2)}{gap}{number}",
+      "Lab {date.month}{gap}{number}{gap}2026",
+      "Lab {date.month}{gap}{number}{gap}26",
+      "Lab {month}{gap}{number}",
+      "FAFSA{month.first_bytes(3)}{number}{gap}x",
+      "signup{month.lower_ascii()}{date.day}{gap}x",
+    ]
+    for name in names {
+      renaming = rename(name, :by_week, terms)
+      expect renaming.name != name or renaming.needs_decision()
+    }
   }
 }
