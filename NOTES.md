@@ -37,6 +37,8 @@ SPEC.md is a short brief, so these were decided without the owner.
 - Three short numbers just after a date, as in `Sep 15 at 10.30.26`, may be a time, so they're left
   and listed.
 - A weekday in a name is noticed if it has at least three letters, so `Tu` and `MW` aren't.
+- What's only possibly a date, such as `6-7`, `92126`, `9:21:26` or `signupsep21`, is listed if it's
+  a day of either term, and is otherwise taken for something else.
 - A slash in the new term's name, as in `Winter 2026/27`, becomes a dash in an item's name.
 - Among items that want one name, those with nothing else to decide come first, in order of old name.
 - A calendar is refused if a closure or a recess is wholly outside its term, since the year is

@@ -162,29 +162,57 @@ fn read_day_first(words: [Word]) -> WrittenDate? {
 // September, Sep 2026, 2026-09, 9-15, 091526, or 20260915103000 with a time.
 fn read_possible(words: [Word]) -> WrittenDate? {
   first = words[0]
-  if month_name(first) is some(month) and first.text != "may" {
-    return possible([:month], Reading { year: year_at(words, 1), month, day: none })
+  if month_name(first) is some(month) {
+    year = year_at(words, 1)
+    if first.text == "may" and year is none { return none }
+    return possible([:month], Reading { year, month, day: none })
   }
 
-  if first.number(6, 6) is some(n) {
+  if first.number(5, 6) is some(n) {
     month_first = Reading { year: 2000 + n % 100, month: n / 10_000, day: n / 100 % 100 }
     year_first = Reading { year: 2000 + n / 10_000, month: n / 100 % 100, day: n % 100 }
     return possible([:filler], if is_real(month_first) { month_first } else { year_first })
   }
 
-  if first.number(10, 14) is not none {
-    return possible([:filler], try read_compact([Word { ..first, text: first.text[..8] }])?.reading)
+  if (first.number(7, 7) else first.number(10, 14)) is not none {
+    digits = Word { ..first, text: first.text.pad_start(8, '0').first_bytes(8) }
+    return possible([:filler], try read_compact([digits])?.reading)
   }
 
   second = try words.get(1)
-  is_time = words.get(2) is some(third) and is_am_or_pm(third)
-  if is_time or not is_separator(second.gap) or starts_its_own_date(words[1..]) { return none }
+  if second.gap == "" { return read_run_together(first, second) }
+  if not is_separator(second.gap) { return read_oddly_separated(words) }
+  is_hours = words.get(2) is some(third) and is_am_or_pm(third)
+  if is_hours or starts_its_own_date(words[1..]) { return none }
   number = try small_number(second)
   if full_year(first) is some(year) {
     return possible([:year, :month], Reading { year, month: number, day: none })
   }
 
   possible([:month, :day], Reading { year: none, month: try small_number(first), day: number })
+}
+
+// FAFSASep21 or signupsep2026, but also grammar10.
+fn read_run_together(word: Word, number: Word) -> WrittenDate? {
+  (year, day) = (full_year(number), small_number(number))
+  if year is none and day is none { return none }
+  for start in 1..word.text.size {
+    if word.text.slice(start, word.text.size) is some(text)
+        and month_name(Word { gap: "", text }) is some(month) {
+      return possible([:month], Reading { year, month, day })
+    }
+  }
+
+  none
+}
+
+// 2026–09–21, or 9:21:26, which is how a Mac stores 9/21/26.
+fn read_oddly_separated(words: [Word]) -> WrittenDate? {
+  [first, second, third, ..] = words else return none
+  if third.gap != second.gap { return none }
+  dashed = [first, second, third].map(word => Word { ..word, gap: "-" })
+  date = try (read_year_first(dashed) else read_numbers(dashed))
+  possible(date.parts, date.reading)
 }
 
 // Whether a date stands apart from the number before it, as in "Week 2 10-15-2026".

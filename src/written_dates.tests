@@ -42,6 +42,7 @@ test first_date {
   "2026-10 counts"              => "possible 2026/10/0 in 2026-10"
   "091526"                      => "possible 2026/9/15 in 091526"
   "20260915103000.pdf"          => "possible 2026/9/15 in 20260915103000"
+  "091520261030.pdf"            => "possible 2026/9/15 in 091520261030"
   "9 15 sign-up"                => "possible 0/9/15 in 9 15"
   "Lab 10-11am"                 => "none"
   "Catalog 2026-27"             => "none"
