@@ -56,10 +56,11 @@ fn is_extension(text: Str) -> Bool {
 }
 
 test numbered {
-  "May 4.docx", 2 => "May 4 (2).docx"
-  "5.4.27", 3     => "5.4.27 (3)"
-  "Feb. 9th", 2   => "Feb. 9th (2)"
-  ".may4", 2      => ".may4 (2)"
+  "May 4.docx", 2      => "May 4 (2).docx"
+  "5.4.27", 3          => "5.4.27 (3)"
+  "Feb. 9th", 2        => "Feb. 9th (2)"
+  "05.04.27-Finals", 2 => "05.04.27-Finals (2)"
+  ".may4", 2           => ".may4 (2)"
 }
 
 test "a number doesn't take the name that a later item wants" {
