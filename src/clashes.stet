@@ -63,6 +63,16 @@ test numbered {
   ".may4", 2           => ".may4 (2)"
 }
 
+test "a number goes after the whole of a dotted date, and before an extension" {
+  for date in ["5.4.27", "2027.05.04", "May.4th", "4.May.2027", "4th.May", "4.May2027"] {
+    for title in ["", "-Finals", "_finals", "Finals", " Finals"] {
+      for extension in ["", ".pdf", ".DOCX", ".mp4", ".7z"] {
+        expect numbered("{date}{title}{extension}", 2) == "{date}{title} (2){extension}"
+      }
+    }
+  }
+}
+
 test "a number doesn't take the name that a later item wants" {
   expect distinct_names(["a.pdf", "a.pdf", "a (2).pdf", "a.pdf", "b"])
     == ["a.pdf", "a (3).pdf", "a (2).pdf", "a (4).pdf", "b"]
