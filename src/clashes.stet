@@ -1,4 +1,6 @@
 // Keeps apart the items of one folder that want the same name.
+import ./words
+import ./written_dates
 
 // Returns a name for each item. The first to want a name gets it, and the others get a number.
 pub fn distinct_names(wanted: [Text]) -> List<Text> {
@@ -50,9 +52,11 @@ fn numbered(name: Str, number: Int) -> Text {
   }
 }
 
-// The ends of "9.15.26" and "Sept. 15th" aren't extensions.
+// The ends of "9.15.26-Finals", "Sept. 15th" and "15th.Sep" aren't extensions.
 fn is_extension(text: Str) -> Bool {
-  not text.has(' ') and text.bytes.any(byte => byte.is_letter())
+  first = words.split(text).items.first() else return false
+  is_word = first.text.to_int() is none and written_dates.month_name(first) is none
+  not text.has(' ') and (is_word or text.lower_ascii() is "7z" | "3gp")
 }
 
 test numbered {
