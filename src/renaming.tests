@@ -28,6 +28,7 @@ test by_week {
   "Fall 2026-09-15"           => "Fall 2027-02-09"
   "FALL2026 and fall_2026"    => "SPRING2027 and spring_2027"
   "Fall 2025, Waterfall 2026" => "Fall 2025, Waterfall 2026"
+  "Fall 2026-27 catalog"      => "Fall 2026-27 catalog [unclear]"
   "Sep 15 (2026)"             => `Feb 9 (2026) [still_says("2026")]`
   "2026-09-15_10-30-26.png"   => "2027-02-09_10-30-26.png [unclear]"
   "2026-09-15 at 10.30.26 AM" => "2027-02-09 at 10.30.26 AM [unclear]"
@@ -100,6 +101,12 @@ test "a slash in a term's name is a dash in an item's name" {
     == "Winter 2026-27.txt"
   expect rename("Winter 2026-27.txt", :by_week, Terms { from: winter, to: fall() }).name
     == "Fall 2026.txt"
+}
+
+test "a term's name keeps its brackets" {
+  summer = calendar.Calendar { ..spring(), name: "Summer 2027 (Session A)" }
+  expect rename("Fall 2026 hours.txt", :by_week, Terms { from: fall(), to: summer }).name
+    == "Summer 2027 (Session A) hours.txt"
 }
 
 // Each style is written here on its own, so that the test shares nothing with the code.
