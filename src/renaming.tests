@@ -109,6 +109,27 @@ test "a term's name keeps its brackets" {
     == "Summer 2027 (Session A) hours.txt"
 }
 
+test "one term's name becomes the other's, with nothing left over or cut off" {
+  names = ["Fall 2026", "Fall (A) 2026", "Summer 2027 (Session A)", "Winter 2026-27", "Term [B]"]
+  for from in names {
+    for to in names {
+      terms = Terms {
+        from: calendar.Calendar { ..fall(), name: from },
+        to: calendar.Calendar { ..spring(), name: to },
+      }
+
+      for (start, end) in [("", ""), ("Hours, ", ".txt"), ("Hours (", ") v2")] {
+        expect rename("{start}{from}{end}", :by_week, terms).name == "{start}{to}{end}"
+      }
+    }
+  }
+}
+
+test "an academic year isn't half replaced" {
+  name = "Fall 2026{each("-", "–", "_", ":", " - ")}{each("27", "2027")}.pdf"
+  expect by_week(name) == "{name} [unclear]"
+}
+
 // Each style is written here on its own, so that the test shares nothing with the code.
 type Style = iso | compact | american | short_name | long_name | day_first
 
