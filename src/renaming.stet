@@ -2,7 +2,7 @@
 import time
 import ./calendar { Day, Span, date_of, weekday_of }
 import ./moves { Concern, Rule, Terms }
-import ./words { Word }
+import ./words { Word, Words }
 import ./written_dates { Part, Reading, WrittenDate }
 
 // What became of one date in a name. `to` is none if it was left as it was written.
@@ -76,7 +76,7 @@ spec fn is_outcome(
 }
 
 pub fn rename(name: Str, rule: Rule, terms: Terms) -> Renaming {
-  spec found = find_phrases(words.split(name).items, terms)
+  spec found = find_phrases(words.split(name), terms)
   claim every date in result.dates { is_open_or_flagged(date, terms) }
 
   // Each date that's found is dealt with as it should be, and the new name shows the outcome.
@@ -92,8 +92,7 @@ pub fn rename(name: Str, rule: Rule, terms: Terms) -> Renaming {
   // Nothing else is moved or flagged.
   claim result.dates.size == found.count(phrase => phrase.meaning is :date(_))
 
-  original = words.split(name)
-  phrases = find_phrases(original.items, terms)
+  phrases = find_phrases(words.split(name), terms)
   var renamed = "", dates = List<DateChange>()
   for at, phrase in phrases {
     invariant every date in dates { is_open_or_flagged(date, terms) }
@@ -108,7 +107,7 @@ pub fn rename(name: Str, rule: Rule, terms: Terms) -> Renaming {
     }
 
     match phrase.meaning {
-      :term => renamed.add(words.join(respell_term(phrase.words, terms.to.name)))
+      :term => renamed.add(respell_term(phrase.words, terms.to.name))
       :date(date) => {
         change = change_of(date, phrase.words, phrases, rule, terms)
         renamed.add(spell(phrase.words, date.parts, change.to))
@@ -118,7 +117,7 @@ pub fn rename(name: Str, rule: Rule, terms: Terms) -> Renaming {
     }
   }
 
-  Renaming { name: renamed + original.tail, dates }
+  Renaming { name: renamed, dates }
 }
 
 // A year that stands apart, as in "Sep 15 (2026)", may belong to the date or may be a room.
@@ -127,13 +126,15 @@ type Meaning = term | date(WrittenDate) | year(Int) | other
 // One word of a name, or several that belong together.
 data Phrase { words: List<Word>, meaning: Meaning }
 
-fn find_phrases(name: [Word], terms: Terms) -> List<Phrase> {
-  old_term = words.split(terms.from.name).items
+// The last phrase is the punctuation that ends the name, if any.
+fn find_phrases(split: Words, terms: Terms) -> List<Phrase> {
+  name = split.items
+  old_term = words.split(terms.from.name)
   short_year = date_of(terms.from.term.last).year % 100
-  var phrases = List<Phrase>(), at = 0
+  var kept = name + [Word { gap: split.tail, text: "" }], phrases = List<Phrase>(), at = 0
   while at < name.size {
-    (size, meaning) = if names_term(name, at, old_term, short_year) {
-      (old_term.size, Meaning.term)
+    (size, meaning) = if names_term(name, at, old_term.items, short_year) {
+      term_or_academic_year(name[at..], old_term.items.size)
     } else if written_dates.read(name, at, short_year) is some(date) and is_likely(date, terms) {
       (date.parts.size, Meaning.date(date))
     } else if written_dates.full_year(name[at]) is some(year) {
@@ -142,11 +143,37 @@ fn find_phrases(name: [Word], terms: Terms) -> List<Phrase> {
       (1, Meaning.other)
     }
 
-    phrases.push(Phrase { words: name[at..at + size], meaning })
+    phrases.push(Phrase { words: kept[at..at + size], meaning })
+
+    // The last bracket of "Summer (A)" is replaced along with the term.
+    if meaning is :term and opens_a_bracket(name[at + 1..at + size]) {
+      kept[at + size].gap = kept[at + size].gap.trim_prefix(old_term.tail)
+    }
+
     at += size
   }
 
+  phrases.push(Phrase { words: kept[name.size..], meaning: :other })
   phrases
+}
+
+fn opens_a_bracket(term: [Word]) -> Bool {
+  term.any(word => word.gap.has('(') or word.gap.has('['))
+}
+
+// The words start with the term's name. Nothing says what the years of "Fall 2026-27" should
+// become.
+fn term_or_academic_year(name: [Word], term_size: Int) -> (Int, Meaning) {
+  if written_dates.full_year(name[term_size - 1]) is some(year)
+      and name.get(term_size) is some(next)
+      and next.gap != " "
+      and (next.number(4, 4) == year + 1 or next.number(2, 2) == (year + 1) % 100) {
+    parts = List.filled(term_size + 1, Part.filler)
+    reading = Reading { year, month: 1, day: none }
+    return (parts.size, :date(WrittenDate { parts, reading, certainty: :unclear }))
+  }
+
+  (term_size, :term)
 }
 
 // What's only possibly a date, such as "6-7", is taken for one if it falls in either term.
@@ -329,7 +356,7 @@ fn names_term(name: [Word], at: Int, term: [Word], short_year: Int) -> Bool {
   for index, expected in term {
     word = name[at + index]
     if not word.is_one_of([expected.text]) { return false }
-    is_joined = word.gap is "" or word.gap == expected.gap or written_dates.is_separator(word.gap)
+    is_joined = word.gap == expected.gap or is_plain_gap(word.gap)
     if index > 0 and not is_joined { return false }
   }
 
@@ -340,13 +367,18 @@ fn names_term(name: [Word], at: Int, term: [Word], short_year: Int) -> Bool {
     or name.get(last + 1)?.number(1, 2) is none
 }
 
-fn respell_term(written: [Word], new_name: Str) -> List<Word> {
+fn respell_term(written: [Word], new_name: Str) -> Text {
   // A slash, as in "Winter 2026/27", would put the item in another folder.
-  var term = words.split(new_name.replace("/", "-")).items
-  for index, edit word in term {
+  var term = words.split(new_name.replace("/", "-"))
+  for index, edit word in term.items {
     word.text = written[0].lend_case(word.text)
-    if written.get(index) is some(old_word) { word.gap = old_word.gap }
+    if written.get(index) is some(old_word)
+        and (index == 0 or (word.gap == " " and is_plain_gap(old_word.gap))) {
+      word.gap = old_word.gap
+    }
   }
 
-  term
+  words.join(term.items) + if opens_a_bracket(term.items) { term.tail } else { "" }
 }
+
+fn is_plain_gap(gap: Str) -> Bool { gap == "" or written_dates.is_separator(gap) }
