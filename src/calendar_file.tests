@@ -87,6 +87,8 @@ test "a range that's written some other way is refused, and never cut down to it
     "Staff days, 18th & 19th",
     "Staff days through Nov 19",
     "to 2026-11-19 -20 Staff days",
+    "Wednesday and Thursday",
+    "Staff days, also Dec 18",
   )
   expect third_line("{keyword} 2026-11-18 {rest}").ends_with(range_advice)
 }
