@@ -93,13 +93,47 @@ test "a range that's written some other way is refused, and never cut down to it
   expect third_line("{keyword} 2026-11-18 {rest}").ends_with(range_advice)
 }
 
-test "so is a range of classes, and the complaint names the number" {
+test "a reason may name a weekday or a month's day only if the line covers it" {
+  // November 18 is a Wednesday.
+  length = each(1..=8)
+  start_of_line = "closed 2026-11-18 to 2026-11-{17 + length} Staff days"
+  for offset in 0..7 {
+    name = calendar.weekday_names[(2 + offset) % 7]
+    short = name.first_bytes(3)
+    for rest in [
+      " and Black {name}",
+      " through {name}s",
+      " (Wed-{short})",
+      ", WED/{short.upper_ascii()}",
+    ] {
+      expect_accepted_only_if(offset < length, start_of_line + rest)
+    }
+  }
+
+  for month in time.month_names {
+    expect_accepted_only_if(month == "November", "{start_of_line}, {month} 18")
+  }
+}
+
+fn expect_accepted_only_if(is_covered: Bool, line: Str) {
+  answer = third_line(line)
+  expect if is_covered { answer == "accepted" } else { answer.ends_with(range_advice) }
+}
+
+test "a range of classes is refused too, and the complaint names the number" {
   expect complaint("term 2026-08-10 to 2026-12-23 Fall\nclasses 2026-08-24 12/18")
     == "2: \"12\" may be another day, so reword it, or {range_advice}"
 }
 
-test "a reason may have a number that isn't another day" {
-  reason = each("Staff day 2", "COVID-19 cleaning", "(Nov 18)", "18th Founders' Day", "2026 audit")
+test "a reason may have a number or a word that isn't another day" {
+  reason = each(
+    "Staff day 2",
+    "COVID-19 cleaning",
+    "(Nov 18)",
+    "18th Founders' Day",
+    "2026 audit",
+    "SAT day",
+  )
   expect parse("{start}closed 2026-11-18 {reason}").time_off.closure_on(day("2026-11-18")) == reason
   expect third_line("landmark 2026-09-04 10th day census") == "accepted"
 }
