@@ -46,8 +46,8 @@ SPEC.md is a short brief, so these were decided without the owner.
   probably wrong.
 - It's also refused if what follows a line's dates may be more days: if it starts with a dash, `&`,
   `+` or a word such as `through`, or has a date in full. A `closed`, `recess` or `classes` line also
-  can't have a number that reads as another day, as in `19 Staff days` or `Staff days, March 18-19`.
-  Days that a reason gives only in words, as in `Thursday and Friday`, aren't noticed.
+  can't have a number that reads as another day, as in `19 Staff days` or `Staff days, March 18-19`,
+  or name a weekday that it doesn't cover. Other wordings, such as `two days`, aren't noticed.
 - A mark that's blank, misspelled or unreadable stops the run. So does a file such as
   `.rollover.txt` in a folder that has no mark, and any folder or carried file that can't be read.
 - A file such as `.rollover.txt` that says `student` stops the run even beside a mark, and no link is

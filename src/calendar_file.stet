@@ -74,10 +74,8 @@ fn parse_dated_line(number: Int, fields: [Str]) -> DatedLine {
 
   // A term or a landmark may well be named with a number, as "10th day census" is.
   span = Span { first, last }
-  if not keyword.needs_name and other_day_in(name.join(" "), span) is some(number_text) {
-    fail BadLine {
-      message: "\"{number_text}\" may be another day, so reword it, or {range_advice}",
-    }
+  if not keyword.needs_name and other_day_in(name.join(" "), span) is some(day) {
+    fail BadLine { message: "\"{day}\" may be another day, so reword it, or {range_advice}" }
   }
 
   if keyword.needs_name and not name.any(word => word.chars.any(unicode.is_letter)) {
@@ -99,16 +97,22 @@ fn looks_like_more_days(name: [Str]) -> Bool {
 
 const punctuation = ascii_set("-,.;:()")
 
-// Finds a number in a reason that reads as a day outside the line's span, like the 19 of
-// "Staff days, March 18-19". The 2 of "Staff day 2" doesn't read as a day.
+// Finds a word in a reason that reads as a day outside the line's span, like the 19 of
+// "Staff days, March 18-19". The 2 of "Staff day 2" doesn't read as a day, nor does "SAT day".
 fn other_day_in(reason: Str, span: Span) -> Text? {
-  own_days = [span.first, span.last].map(day => Int(calendar.date_of(day).day))
   items = words.split(reason).items
   for at, word in items {
+    previous = items.get(at - 1)
+    if written_dates.weekday_name(word) is some(weekday)
+        and not has_weekday(span, weekday)
+        and (word.text != "SAT" or (previous is some(lead) and leads_to_a_day(lead))) {
+      return word.text
+    }
+
     if word.number(1, 2) is some(number)
         and 1 <= number <= 31
-        and not own_days.has(number)
-        and (at == 0 or leads_to_a_day(items[at - 1])) {
+        and not is_an_end(span, previous, number)
+        and (previous is not some(lead) or leads_to_a_day(lead)) {
       return word.text
     }
   }
@@ -116,12 +120,24 @@ fn other_day_in(reason: Str, span: Span) -> Text? {
   none
 }
 
+fn has_weekday(span: Span, weekday: Weekday) -> Bool {
+  (weekday - calendar.weekday_of(span.first)).floor_mod(7) <= span.last - span.first
+}
+
+// Whether a number, which may follow a month's name, gives the span's first or last day.
+fn is_an_end(span: Span, previous: read Word?, number: Int) -> Bool {
+  month = if previous is some(word) { written_dates.month_name(word) } else { none }
+  [span.first, span.last].map(calendar.date_of).any(date => {
+    date.day == number and (month is none or month == date.month)
+  })
+}
+
 fn leads_to_a_day(word: Word) -> Bool {
   word.text.to_int() is not none
     or written_dates.month_name(word) is not none
+    or written_dates.weekday_name(word) is not none
     or word.is_one_of(joining_words)
     or word.is_one_of(["the", "st", "nd", "rd", "th"])
-    or calendar.weekday_names.any(name => word.is_one_of([name, name.first_bytes(3)]))
 }
 
 fn only_line(lines: [DatedLine], keyword: Keyword) -> DatedLine {
