@@ -95,6 +95,23 @@ test "the term's own mark is carried" {
   expect io.read_text("new/.rollover") == "dates from registration\n"
 }
 
+// Rolls over the term that `roll` made, in place of the old one.
+fn roll_again() {
+  io.remove_tree("old")
+  io.rename("new", "old")
+  _ = roll(() => {})
+}
+
+test "a linked folder in an emptied one is still there a term later" {
+  Fs.files["library/blank.txt"] = copy "blank".bytes
+  put("Sheets/.rollover", "empty")
+  put("Sheets/Blank/.rollover", "link /here/library")
+  _ = roll(() => {})
+  roll_again()
+  expect io.list_names("new/Sheets") == [".rollover", "Blank"]
+  expect io.read_text(system.any_path("new/Sheets/Blank/blank.txt")) == "blank"
+}
+
 // The remaining tests judge the finished term by the rules in NOTES.md, and not by the plan.
 
 table Spot   | path: Str {
