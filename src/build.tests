@@ -314,3 +314,30 @@ test "in any tree of clashing names, every file and link arrives" (plantings: Li
 
   expect arrived.sorted() == texts.sorted()
 }
+
+table Marking    | text: Str {
+  carry          | "carry"
+  empty          | "empty"
+  student        | "student"
+  link_to_folder | "link /here/library"
+  link_to_file   | "link /here/library/guide"
+}
+
+type Place = List<Name> where 1 <= it.size <= 3
+
+fn paths_in_new_term() -> List<Text> { io.walk("new", _ => true).map(entry => entry.name) }
+
+test "what the marks keep in one term, they keep in the next" (marked: List<(Place, Marking)>) {
+  Fs.files["library/guide"] = []
+  put("schedule")
+  for (place, marking) in marked {
+    folder = place.map(name => name.text).join("/")
+    put("{folder}/.rollover", marking.text)
+    put("{folder}/sheet")
+  }
+
+  _ = roll(() => {})
+  first = paths_in_new_term()
+  roll_again()
+  expect paths_in_new_term() == first
+}
