@@ -57,6 +57,7 @@ SPEC.md is a short brief, so these were decided without the owner.
 - A link within the term points to its target's new name. If the target was left behind, so is the
   link.
 - A link out of the term, and a `link` mark, become a link to the original's real, absolute path.
+  The mark's link starts with `/./`, by which the next rollover knows it, even in an emptied folder.
   Names in an original aren't translated or checked against the calendar.
 - No link is made if its path goes through a student folder, in any term, or if the original holds
   one, or holds a link to student material, a broken link, a file with a hard link elsewhere, or a

@@ -130,7 +130,7 @@ fn Copier.take_step(edit self, step: Step) {
       :copy_file(_) => io.Folder.open(path: step.from) returned _
         and io.Folder.create_new(path: step.to) returned _
       :link_in_term(_) => file_details.make_symlink_below(_, step.to, _) returned _
-      :link_to_original(original) => link_to(original, _, step.to) returned _
+      :link_to_original(original, is_marked) => link_to(original, is_marked, _, step.to) returned _
     }
   }
 
@@ -145,7 +145,7 @@ fn Copier.take_step(edit self, step: Step) {
     :link_in_term(target) => {
       file_details.make_symlink_below(@new_top, step.to, relative_path(step.to, target))
     }
-    :link_to_original(original) => link_to(original, @new_top, step.to)
+    :link_to_original(original, is_marked) => link_to(original, is_marked, @new_top, step.to)
   }
 }
 
@@ -192,8 +192,9 @@ test relative_path {
   "a/link", "ab/a"    => "../ab/a"
 }
 
-fn link_to(original: Original, new_top: io.Folder, path: Str) {
-  target = system.raw_name_bytes(original.path)
+fn link_to(original: Original, is_marked: Bool, new_top: io.Folder, path: Str) {
+  prefix = if is_marked { marks.link_prefix } else { "" }
+  target = system.raw_name_bytes("{prefix}{original.path}")
   new_top.with_parent(path, (parent, name) => {
     match FileControl.any_link_in(target, parent.handle, system.raw_name_bytes(name)) {
       :done => {}

@@ -94,6 +94,15 @@ pub fn Mark.text(self) -> Text {
   }
 }
 
+// A link has nowhere to hold a mark. So one that's made from a `link` mark has this before its
+// absolute path, which changes nothing about where it leads, and is read as that mark next term.
+pub const link_prefix = "/."
+
+pub fn of_link(target: Str) -> Mark {
+  path = target.strip_prefix("{link_prefix}/") else return Mark {}
+  Mark { treatment: :link("/{path}") }
+}
+
 // Whether a file was probably meant as a mark, like the ".rollover.txt" that Notepad saves.
 pub fn is_misnamed(name: Str) -> Bool {
   lower = name.lower_ascii()

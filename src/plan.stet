@@ -17,7 +17,7 @@ pub type Action =
   | make_folder(Mark)
   | copy_file(survey.File)
   | link_in_term(target: Text)  // from the top of the new term, once the plan is finished
-  | link_to_original(Original)
+  | link_to_original(Original, is_marked: Bool)
 
 // One item of the new term. Its paths are relative to the tops of the two terms.
 pub data Step {
@@ -350,7 +350,8 @@ fn fate_of(entry: Entry, path: Str, found: Survey) -> Fate {
     :file(file) if found.names_seen.get(file) == file.name_count => :kept(:copy_file(file))
     :file(_) => :left(:hard_link)
     :link(:in_term(target), _) => :kept(:link_in_term(target))
-    :link(:original(original), _) => :kept(:link_to_original(original))
+    :link(:original(original), mark) =>
+      :kept(:link_to_original(original, mark.treatment is not none))
     :link(:refused(hazard), _) => :left(:refused_link(hazard))
     :special => :left(:special_file)
   }

@@ -45,6 +45,13 @@ test "an emptied folder keeps only what's marked below it" {
     == "Sheets, Sheets/Cases, Sheets/Forms, Sheets/Forms/Blank, Sheets/Forms/Blank/blank.txt"
 }
 
+test "it doesn't keep a link to an original that no mark made" {
+  Fs.files["library/guide.txt"] = []
+  put("Sheets/.rollover", "empty")
+  file_details.make_symlink("/here/library", "old/Sheets/plain")
+  expect new_paths() == "Sheets"
+}
+
 test "a term that's all student material is refused" {
   put(".rollover", each("student", "empty"))
   expect planned() fails MarkError { path: ".rollover", .. }

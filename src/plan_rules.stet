@@ -70,7 +70,9 @@ spec fn makes_the_same(action: Action, item: survey.Item) -> Bool {
     :make_folder(mark) => item is :folder(folder) and folder.mark == mark
     :copy_file(file) => item is :file(surveyed) and surveyed == file
     :link_in_term(_) => item is :link(:in_term(_), _)
-    :link_to_original(original) => item is :link(:original(cleared), _) and cleared == original
+    :link_to_original(original, is_marked) => item is :link(:original(cleared), mark)
+      and cleared == original
+      and is_marked == (mark.treatment is not none)
   }
 }
 

@@ -1,6 +1,7 @@
 // Reads the old term's folders and marks. It doesn't look in student folders.
 import file_details
 import io
+import system
 import unix
 import ./links { Hazard, Original, Tracer }
 import ./marks { Mark }
@@ -12,7 +13,7 @@ pub type Folder { pub readonly mark: Mark, pub readonly entries: List<Entry> }
 
 pub data Entry { name: Text, item: Item }
 
-// A link is either a symbolic link, whose mark is blank, or a folder that's marked to become one.
+// A link is either a symbolic link or a folder that's marked to become one.
 pub type Item = folder(Folder) | file(File) | link(Target, Mark) | special
 
 pub type Target = in_term(path: Text) | original(Original) | refused(Hazard)
@@ -83,7 +84,10 @@ fn Surveyor.read_item(edit self, parent: io.Folder, parent_path: Str, name: Str)
       @names_seen.increment(File.of(metadata))
       :file(File.of(metadata))
     }
-    :link => :link(@follow_link(parent_path, name), Mark {})
+    :link => {
+      target = system.decode_file_name(file_details.link_target_in(parent, name))
+      :link(@follow_link(parent_path, name), marks.of_link(target))
+    }
     else => :special
   }
 }

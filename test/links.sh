@@ -41,7 +41,8 @@ ln past/Cases/plan fall/Bad/hard-past
 check() {
   [ -z "$(ls -A "$1/Bad")" ]
   [ ! -e "$1/Tainted" ]
-  [ "$(readlink "$1/Handouts")" = "$here/library $latin1" ]
+  [ "$(readlink "$1/Handouts")" = "/.$here/library $latin1" ]
+  [ "$(readlink "$1/Good/guide")" = "$here/library $latin1/guide" ]
   [ "$(cat "$1"/Good/*slides "$1/Good/guide" "$1/Good/handouts/guide" | tr '\n' ' ')" = "slides guide guide " ]
   [ "$(readlink "$1/Good/cases" "$1/Good/top" "$1/Good/self" | tr '\n' ' ')" = "../Cases .. . " ]
   [ "$(cat "$1/Cases/.rollover")" = student ]
