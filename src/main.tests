@@ -3,6 +3,7 @@ import server/scenarios {
   CommandResult, check_all_or_nothing, check_concurrent, main_host, read_file, run_command,
   write_file,
 }
+import sim
 import ./samples
 
 const roll = "fall spring --from fall.calendar --to spring.calendar"
@@ -141,6 +142,30 @@ test "two runs at once act as if one ran after the other" with scenarios {
     )
   })
 }
+
+test "a file that's rewritten during a run is copied whole, or the run stops" with scenarios {
+  // It's long enough to be read in several pieces.
+  (before, after) = ("a".repeat(600_000), "b".repeat(600_001))
+  with_term([("notes.txt", before)], () => {
+    operation = each(1..=last_operation)
+    (run, rewrite) = sim.pause_at_file_operation(
+      operation,
+      1m,
+      () => run_command(roll),
+      _ => write_file("fall/notes.txt", after),
+    )
+
+    if operation == last_operation { expect rewrite is none }  // So no operation was left out.
+    if run.exit_code == 0 {
+      expect read_file("spring/notes.txt") is some(text) and (text == before or text == after)
+    } else {
+      expect run == refusal(1, "fall/notes.txt: it has changed since it was read")
+      expect files_in("spring").is_empty() and files_in(".spring.rollover-draft").is_empty()
+    }
+  })
+}
+
+const last_operation = 150
 
 test "a term inside a student folder is refused" with scenarios {
   with_term([(".rollover", "student"), ("Ana/plan.txt", "private")], () => {
