@@ -97,9 +97,9 @@ fn fill(rollover: Plan, terms: Terms, old_top: io.Folder, new_top: io.Folder) ->
     io.File.close,
     file_details.make_symlink_below,
     file_details.set_metadata,
-    link_to,
-    permissions.copy_to_file,
-    permissions.copy_to_folder,
+    file_details.copy_permissions,
+    FileControl.any_link_in,
+    FileControl.set_attribute,
   ]
 
   var copier = Copier { old_top, new_top }
