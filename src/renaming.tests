@@ -305,7 +305,7 @@ test "a time of day after a date stays as it is, even if it reads as a day of th
   (from, to) =
     (written(style, date_of(day("2026-09-15"))), written(style, date_of(day("2027-02-09"))))
   for gap in [" ", "_", " at ", "T"] {
-    for clock in ["10.30.26", "09-08-26", "11.05.26 AM"] {
+    for clock in ["10.30.26", "09-08-26", "11.05.26 AM", "10 30 AM"] {
       name = rename("{from}{gap}{clock}", :by_week, Terms { from: fall(), to: spring() }).name
       expect name == "{from}{gap}{clock}" or name == "{to}{gap}{clock}"
     }
