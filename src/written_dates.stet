@@ -132,9 +132,11 @@ fn read_month_first(words: [Word]) -> WrittenDate? {
   var parts: List<Part> = [:month, :day]
   if words.get(2) is some(word) and is_ordinal(word) { parts.push(:ordinal) }
 
-  // In "Sep 15 2026-10-01" the year belongs to the next date, but "Sep_15_2026_10_30" has a time.
+  // In "Sep 15 2026-10-01" the year belongs to the next date, but "Sep_15_2026_10_30" and
+  // "Sep 15, 2026 10 30" have a time.
   rest = words[parts.size..]
-  starts_next_date = read_year_first(rest) is not none and rest[0].gap != rest[1].gap
+  starts_next_date =
+    read_year_first(rest) is not none and rest[1].gap != " " and rest[1].gap != rest[0].gap
   if not starts_next_date and year_at(rest, 0) is some(year) {
     reading.year = year
     parts.push(:year)
