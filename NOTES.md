@@ -12,6 +12,20 @@ SPEC.md is a short brief, so these were decided without the owner.
 - **Where does a date go when the new term has no such week?** It's given the nearest sensible day
   and listed, so that it sorts with the rest. The alternative is to leave the old date in the name.
 - **Is 9-10-2026 in September?** Yes. Numbers are read month first, as at a US college.
+- **Should a range be listed if a closure falls inside it?** Only its ends are checked, so
+  `Sep 18 - Sep 22` becomes `Feb 12 - Feb 16`, over Presidents' Day, and isn't listed. Checking the
+  days between would also list every range that spans a weekend.
+- **Does the center date things by folder, as in `09/21`, or as `0921`?** Those keep last term's date
+  and aren't listed, and so does a term that's written as `Fall 26`. Listing them would also list
+  rooms and numbered folders.
+- **Is what a student folder links to also student material?** Here it isn't, if a carried folder
+  reaches it some other way. So scans that both link to can be opened from the new term, until the
+  scans' own folder is marked. The alternative is to read student folders, to find their links.
+- **Who may read the saved report?** Anyone who can open the new term, though it names items from
+  private folders, and a name may be a student's. It could be for its owner alone, and then other
+  staff wouldn't see the decisions.
+- **Should an original be checked again later?** It's checked only at the rollover, so a student's
+  file that's put there afterwards can be opened from the new term. Its dates are never checked.
 
 ## Rules that must always hold
 1. Nothing that I've dated lands on a day when we're closed without my being told.
@@ -58,13 +72,15 @@ SPEC.md is a short brief, so these were decided without the owner.
   link.
 - A link out of the term, and a `link` mark, become a link to the original's real, absolute path.
   The mark's link starts with `/./`, by which the next rollover knows it, even in an emptied folder.
+  It can't keep the mark's line about dates, so from then on its name follows the folder above.
   Names in an original aren't translated or checked against the calendar.
 - No link is made if its path goes through a student folder, in any term, or if the original holds
   one, or holds a link to student material, a broken link, a file with a hard link elsewhere, or a
   folder that can't be read. That's checked at the rollover, and not afterwards.
 - A copy of a student's file that someone put in a carried folder is carried. So is what's mounted
   there, and what a student folder merely links to, if it's reached some other way.
-- Hard links within the term become separate files. Pipes, sockets and devices are left behind.
+- Hard links within the term become separate files, and a sparse file takes its full size. Pipes,
+  sockets and devices are left behind.
 - Files keep their modification times. Files and folders keep their modes, groups and ACLs, and
   their owners if root runs it, but a folder's owner can always write to it. Other extended
   attributes aren't kept.
