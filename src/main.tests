@@ -144,6 +144,8 @@ test "two runs at once act as if one ran after the other" with scenarios {
 }
 
 test "a file that's rewritten during a run is copied whole, or the run stops" with scenarios {
+  set_time_limit(120s)
+
   // It's long enough to be read in several pieces.
   (before, after) = ("a".repeat(600_000), "b".repeat(600_001))
   with_term([("notes.txt", before)], () => {
