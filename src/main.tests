@@ -175,3 +175,86 @@ test "a term inside a student folder is refused" with scenarios {
       == refusal(2, "fall/Ana can't be rolled over. It leads to student material.")
   })
 }
+
+test "a range that moves over a closure is listed" with scenarios {
+  files = [
+    ("Sep 18 - Sep 22 Transfer week.docx", ""),
+    ("2026-09-18_2026-09-22 drop-in.xlsx", ""),
+    ("Oct 5 - Oct 16 outreach.docx", ""),
+    ("Oct 12 - Oct 23 survey.docx", ""),
+  ]
+  with_term(files, () => {
+    expect run_command(roll) == CommandResult {
+      stdout: """
+        Fall 2026 to Spring 2027
+
+        Needs a decision
+          2027-02-12_2027-02-16 drop-in.xlsx
+            was 2026-09-18_2026-09-22 drop-in.xlsx
+            Its dates span Mon 2027-02-15, a CLOSURE DAY (Presidents' Day).
+          Feb 12 - Feb 16 Transfer week.docx
+            was Sep 18 - Sep 22 Transfer week.docx
+            Its dates span Mon 2027-02-15, a CLOSURE DAY (Presidents' Day).
+
+        4 items, 4 renamed, 2 to decide
+        Created spring.
+
+        """,
+    }
+  })
+}
+
+test "a range's ends are checked apart from the days between them" with scenarios {
+  files = [
+    ("Aug 24 - Dec 4 schedule.docx", ""),
+    ("Sep 21 - Sep 25 fair.docx", ""),
+    ("Sep 22 makeup for Sep 18.docx", ""),
+  ]
+  with_term(files, () => {
+    expect run_command("{roll} -n") == CommandResult {
+      stdout: """
+        Fall 2026 to Spring 2027
+
+        Needs a decision
+          Feb 15 - Feb 19 fair.docx
+            was Sep 21 - Sep 25 fair.docx
+            "Sep 21" became Mon 2027-02-15, a CLOSURE DAY (Presidents' Day).
+          Feb 16 makeup for Feb 12.docx
+            was Sep 22 makeup for Sep 18.docx
+            Its dates span Mon 2027-02-15, a CLOSURE DAY (Presidents' Day).
+          Jan 18 - Apr 30 schedule.docx
+            was Aug 24 - Dec 4 schedule.docx
+            "Aug 24" became Mon 2027-01-18, a CLOSURE DAY (Martin Luther King Jr. Day).
+            Its dates span Mon 2027-02-15, a CLOSURE DAY (Presidents' Day).
+
+        3 items, 3 renamed, 3 to decide
+        Nothing was created.
+
+        """,
+    }
+  })
+}
+
+test "only the first closure day in a range is given, and a recess isn't one" with scenarios {
+  with_term([], () => {
+    write_file("spring/Apr 12 - Apr 30 petitions.docx", "")
+    write_file("spring/Apr 23 to Apr 26 retreat.docx", "")
+    expect run_command("spring fall --from spring.calendar --to fall.calendar") == CommandResult {
+      stdout: """
+        Spring 2027 to Fall 2026
+
+        Needs a decision
+          Nov 20 to Nov 30 retreat.docx
+            was Apr 23 to Apr 26 retreat.docx
+            Its dates span Thu 2026-11-26, a CLOSURE DAY (Thanksgiving).
+          Nov 9 - Dec 4 petitions.docx
+            was Apr 12 - Apr 30 petitions.docx
+            Its dates span Wed 2026-11-11, a CLOSURE DAY (Veterans Day).
+
+        2 items, 2 renamed, 2 to decide
+        Created fall.
+
+        """,
+    }
+  })
+}
