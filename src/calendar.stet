@@ -67,8 +67,11 @@ pub data TimeOff {
 }
 
 pub spec fn is_closed(time_off: TimeOff, day: Day) -> Bool {
-  time_off.closed_weekdays.has(weekday_of(day))
-    or any closure in time_off.closures { closure.span.first <= day <= closure.span.last }
+  time_off.closed_weekdays.has(weekday_of(day)) or is_closed_by_date(time_off, day)
+}
+
+pub spec fn is_closed_by_date(time_off: TimeOff, day: Day) -> Bool {
+  any closure in time_off.closures { closure.span.first <= day <= closure.span.last }
 }
 
 // Returns why the center is closed on this day, or none if it's open.

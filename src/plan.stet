@@ -1,6 +1,7 @@
 // Decides what goes into the new term, and under what name. It touches no file.
 import system
 import unicode
+import ./calendar { Day }
 import ./clashes
 import ./links { Hazard, Original }
 import ./marks { Mark }
@@ -79,6 +80,15 @@ pub fn make(found: Survey, terms: Terms) -> Plan {
 
   // No two items of the new term have the same path.
   claim if succeeds { has_distinct_paths(result.steps) }
+
+  // No item's dates span a dated closure unless it's up for a decision.
+  claim if succeeds {
+    every step in result.steps {
+      every day: Day {
+        if renaming.spans_closure(step.dates, day, terms) { step.needs_decision() }
+      }
+    }
+  }
 
   mark = found.top.mark
   if mark.treatment is not (none | some(:carry)) {

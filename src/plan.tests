@@ -1,7 +1,9 @@
 import file_details
 import io
 import system { FakeDisk }
-import ./samples { fall, spring }
+import ./calendar_file
+import ./report
+import ./samples { day, fall, spring }
 
 with Fs, Disk, FileInfo, FileControl = FakeDisk.new()
 
@@ -96,4 +98,52 @@ test "a name that would grow too long is refused before anything is made" {
   expect new_paths() == "{padding} May 4"
   put("{padding} Oct 1")
   expect planned() fails NameTooLong { .. }
+}
+
+// A count of days from Monday, March 1, 2027.
+type Offset = Int where 0 <= it < 14
+
+data DaysOff { from: Offset, to: Offset, is_recess: Bool }
+
+table Joiner | text: Str {
+  dash       | " - "
+  underscore | "_"
+  words      | " makeup for "
+}
+
+type Offsets = List<Offset> where 1 <= it.size <= 4
+type TimeOff = List<DaysOff> where it.size <= 4
+
+fn march(offset: Int) -> Day { day("2027-03-01") + offset }
+
+test "the first dated closure between any of a name's dates is reported, and nothing else is" (
+  offsets: Offsets,
+  joiner: Joiner,
+  time_off: TimeOff,
+) {
+  common = "term 2027-01-04 to 2027-05-21 Spring\nclasses 2027-01-04 to 2027-05-07\n"
+    + "closed every Sunday\nlandmark 2027-03-01 start\n"
+  var lines = copy common, closed = Set<Int>()
+  for off in time_off {
+    (first, last) = (min(off.from, off.to), max(off.from, off.to))
+    lines.add(if off.is_recess { "recess" } else { "closed" })
+    lines.add(" {calendar.date_of(march(first))} to {calendar.date_of(march(last))}\n")
+    for offset in first..=last {
+      if not off.is_recess { closed.add(offset) }
+    }
+  }
+
+  // By a landmark, each date stays on its day, whichever weeks are off.
+  terms = Terms { from: calendar_file.parse(common), to: calendar_file.parse(lines) }
+  put(".rollover", "dates from start")
+  put(offsets.map(offset => "{calendar.date_of(march(offset))}").join(joiner.text))
+  rollover = make(survey.survey(io.Folder.open_to_read("old"), "/here/old"), terms)
+
+  between = closed.filter(off => offsets.any(one => one < off) and offsets.any(one => one > off))
+  expected = between.keys().sorted().first_items(1).map(first => {
+    "    Its dates span {calendar.describe(march(first))}, a CLOSURE DAY."
+  })
+
+  text = report.render(rollover, terms, [], false)
+  expect text.lines().filter(line => line.contains("span")).join("\n") == expected.join("\n")
 }

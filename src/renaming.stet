@@ -20,6 +20,13 @@ spec fn is_open_or_flagged(date: DateChange, terms: Terms) -> Bool {
       and not calendar.is_closed(terms.to.time_off, to))
 }
 
+// Whether the new calendar closes this day by date, and the name has a moved date on each side.
+pub spec fn spans_closure(dates: [DateChange], day: Day, terms: Terms) -> Bool {
+  calendar.is_closed_by_date(terms.to.time_off, day)
+    and (any date in dates { date.to is some(to) and to < day })
+    and (any date in dates { date.to is some(to) and to > day })
+}
+
 // Whether a written date could be this day.
 spec fn could_mean(reading: Reading, day: Day) -> Bool {
   date = date_of(day)
