@@ -12,9 +12,6 @@ SPEC.md is a short brief, so these were decided without the owner.
 - **Where does a date go when the new term has no such week?** It's given the nearest sensible day
   and listed, so that it sorts with the rest. The alternative is to leave the old date in the name.
 - **Is 9-10-2026 in September?** Yes. Numbers are read month first, as at a US college.
-- **Should a range be listed if a closure falls inside it?** Only its ends are checked, so
-  `Sep 18 - Sep 22` becomes `Feb 12 - Feb 16`, over Presidents' Day, and isn't listed. Checking the
-  days between would also list every range that spans a weekend.
 - **Does the center date things by folder, as in `09/21`, or as `0921`?** Those keep last term's date
   and aren't listed, and so does a term that's written as `Fall 26`. Listing them would also list
   rooms and numbered folders.
@@ -35,6 +32,7 @@ SPEC.md is a short brief, so these were decided without the owner.
 4. A date keeps its teaching week and weekday, or its distance from its landmark, or else I'm told.
 5. The old term is never changed, and neither is a new term that's already there.
 6. I get the whole new term, with its list of decisions, or none of it.
+7. No item's dates span a dated closure without my being told.
 
 ## Other rules
 - A date before the first teaching week keeps its distance in weeks from that week, and one after

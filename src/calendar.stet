@@ -86,6 +86,21 @@ pub fn TimeOff.closure_on(self, day: Day) -> Text? {
   if @closed_weekdays.has(weekday) { "every {weekday_names[weekday]}" } else { none }
 }
 
+pub data ClosureDay { day: Day, reason: Text }
+
+// Returns the first day that's closed by date, and is strictly between these two.
+pub fn TimeOff.first_closure_between(self, after: Day, before: Day) -> ClosureDay? {
+  for day in after + 1..before {
+    invariant every earlier in after + 1..day { not is_closed_by_date(self, earlier) }
+
+    if @closures.first_where(closure => closure.span.has(day)) is some(closure) {
+      return ClosureDay { day, reason: closure.reason }
+    }
+  }
+
+  none
+}
+
 pub spec fn is_in_recess(time_off: TimeOff, day: Day) -> Bool {
   any recess in time_off.recesses { recess.span.first <= day <= recess.span.last }
 }

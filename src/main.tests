@@ -258,3 +258,12 @@ test "only the first closure day in a range is given, and a recess isn't one" wi
     }
   })
 }
+
+test "the line about a range comes before the one about a clash" with scenarios {
+  with_term([("Sep 18 - Dec 8", ""), ("Sep 18 - Dec 15", "")], () => {
+    expect run_command("{roll} -n").stdout.contains(
+      "has no week 16.\n    Its dates span Mon 2027-02-15, a CLOSURE DAY (Presidents' Day).\n"
+        + "    More than one item became"
+    )
+  })
+}

@@ -1,7 +1,7 @@
 // Decides what goes into the new term, and under what name. It touches no file.
 import system
 import unicode
-import ./calendar { Day }
+import ./calendar { ClosureDay, Day }
 import ./clashes
 import ./links { Hazard, Original }
 import ./marks { Mark }
@@ -25,12 +25,15 @@ pub data Step {
   from: Text,
   to: Text,
   action: Action,
-  dates: List<DateChange>,  // those in its own name
-  contested_name: Text?,    // the name that it wanted, if another item wanted it too
+  dates: List<DateChange>,       // those in its own name
+  spanned_closure: ClosureDay?,  // the first one between those dates
+  contested_name: Text?,         // the name that it wanted, if another item wanted it too
 }
 
 pub fn Step.needs_decision(self) -> Bool {
-  @contested_name is not none or @dates.any(date => not date.concerns.is_empty())
+  @contested_name is not none
+    or @spanned_closure is not none
+    or @dates.any(date => not date.concerns.is_empty())
 }
 
 // Why something isn't carried over.
@@ -306,6 +309,7 @@ fn steps_for(candidates: [Candidate], scope: Scope) -> List<Step> {
       to,
       action: candidate.action,
       dates: candidate.renaming.dates,
+      spanned_closure: candidate.renaming.spanned_closure,
       contested_name,
     })
   }

@@ -93,6 +93,7 @@ spec fn is_step_for(step: Step, candidate: Candidate, scope: Scope) -> Bool {
   step.from == joined(scope.from, candidate.entry.name)
     and step.action == candidate.action
     and step.dates == candidate.renaming.dates
+    and step.spanned_closure == candidate.renaming.spanned_closure
     and is_named(step, candidate.renaming.name)
 }
 

@@ -82,6 +82,8 @@ spec fn carries(step: Step, source: Source, terms: Terms) -> Bool {
     and makes_the_same(step.action, source.entry.item)
     and renaming.rename(source.entry.name, source.rule, terms) returns _
     and step.dates == renaming.rename(source.entry.name, source.rule, terms).dates
+    and step.spanned_closure
+      == renaming.rename(source.entry.name, source.rule, terms).spanned_closure
     and is_named(step, renaming.rename(source.entry.name, source.rule, terms).name)
 }
 

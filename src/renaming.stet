@@ -1,6 +1,6 @@
 // Rewrites the dates and the term in one name, each in the style that it was written in.
 import time
-import ./calendar { Day, Span, date_of, weekday_of }
+import ./calendar { ClosureDay, Day, Span, date_of, weekday_of }
 import ./moves { Concern, Rule, Terms }
 import ./words { Word, Words }
 import ./written_dates { Part, Reading, WrittenDate }
@@ -8,9 +8,11 @@ import ./written_dates { Part, Reading, WrittenDate }
 // What became of one date in a name. `to` is none if it was left as it was written.
 pub data DateChange { written: Text, to: Day?, concerns: List<Concern> }
 
-pub data Renaming { name: Text, dates: List<DateChange> }
+pub data Renaming { name: Text, dates: List<DateChange>, spanned_closure: ClosureDay? }
 
-pub fn Renaming.needs_decision(self) -> Bool { @dates.any(date => not date.concerns.is_empty()) }
+pub fn Renaming.needs_decision(self) -> Bool {
+  @spanned_closure is not none or @dates.any(date => not date.concerns.is_empty())
+}
 
 // A date is flagged unless it was moved to a day of the new term on which the center is open.
 spec fn is_open_or_flagged(date: DateChange, terms: Terms) -> Bool {
@@ -25,6 +27,13 @@ pub spec fn spans_closure(dates: [DateChange], day: Day, terms: Terms) -> Bool {
   calendar.is_closed_by_date(terms.to.time_off, day)
     and (any date in dates { date.to is some(to) and to < day })
     and (any date in dates { date.to is some(to) and to > day })
+}
+
+// Whether `found` is the first such day, or none if there isn't one.
+pub spec fn is_first_spanned(found: ClosureDay?, dates: [DateChange], terms: Terms) -> Bool {
+  (if found is some(first) { spans_closure(dates, first.day, terms) }) and every day: Day {
+    if spans_closure(dates, day, terms) { found is some(first) and first.day <= day }
+  }
 }
 
 // Whether a written date could be this day.
@@ -96,6 +105,8 @@ pub fn rename(name: Str, rule: Rule, terms: Terms) -> Renaming {
     }
   }
 
+  claim is_first_spanned(result.spanned_closure, result.dates, terms)
+
   // Nothing else is moved or flagged.
   claim result.dates.size == found.count(phrase => phrase.meaning is :date(_))
 
@@ -124,7 +135,15 @@ pub fn rename(name: Str, rule: Rule, terms: Terms) -> Renaming {
     }
   }
 
-  Renaming { name: renamed, dates }
+  Renaming { name: renamed, dates, spanned_closure: spanned_closure(dates, terms) }
+}
+
+// Any two dates may be the ends of a range, however they're joined and in either order.
+fn spanned_closure(dates: [DateChange], terms: Terms) -> ClosureDay? {
+  claim is_first_spanned(result, dates, terms)
+
+  days = dates.filter_map(date => date.to)
+  terms.to.time_off.first_closure_between(try days.min(), try days.max())
 }
 
 // A year that stands apart, as in "Sep 15 (2026)", may belong to the date or may be a room.

@@ -1,6 +1,6 @@
 // Words a plan for the person who has to act on it.
 import printf
-import ./calendar
+import ./calendar { ClosureDay }
 import ./links { Hazard }
 import ./moves { Concern, Terms }
 import ./plan { Plan, Reason, Step }
@@ -63,7 +63,9 @@ fn section(title: Str, lines: [Text]) -> Text {
 }
 
 spec fn is_flagged(step: Step) -> Bool {
-  step.contested_name is not none or any date in step.dates { date.concerns.size > 0 }
+  step.contested_name is not none
+    or step.spanned_closure is not none
+    or any date in step.dates { date.concerns.size > 0 }
 }
 
 fn decision_list(steps: [Step], terms: Terms) -> Text {
@@ -93,6 +95,7 @@ fn decision(step: Step, terms: Terms) -> Text {
     every concern in date.concerns { result.contains(concern_line(date, concern, terms)) }
   }
 
+  claim if step.spanned_closure is some(closure) { result.contains(span_line(closure)) }
   claim if step.contested_name is some(name) { result.contains(clash_line(name)) }
 
   var lines: List<Text> = [line("  {step.to}")]
@@ -105,12 +108,17 @@ fn decision(step: Step, terms: Terms) -> Text {
     lines.append(date.concerns.map(concern => concern_line(date, concern, terms)))
   }
 
+  if step.spanned_closure is some(closure) { lines.push(span_line(closure)) }
   if step.contested_name is some(name) { lines.push(clash_line(name)) }
   concatenate(lines)
 }
 
 fn concern_line(date: DateChange, concern: Concern, terms: Terms) -> Text {
   line("    {subject(date)} {explain(concern, terms)}")
+}
+
+fn span_line(closure: ClosureDay) -> Text {
+  line("    Its dates span {calendar.describe(closure.day)}, a CLOSURE DAY{aside(closure.reason)}.")
 }
 
 fn clash_line(name: Str) -> Text {

@@ -2,7 +2,15 @@ import ./marks { Mark }
 import ./samples { day, fall, spring }
 
 fn report_of(take dates: List<DateChange>) -> Text {
-  step = Step { from: "old", to: "new", action: :make_folder(Mark {}), dates, contested_name: none }
+  step = Step {
+    from: "old",
+    to: "new",
+    action: :make_folder(Mark {}),
+    dates,
+    spanned_closure: none,
+    contested_name: none,
+  }
+
   render(Plan { top_mark: Mark {}, steps: [step] }, Terms { from: fall(), to: spring() }, [], false)
 }
 
