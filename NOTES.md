@@ -18,9 +18,6 @@ SPEC.md is a short brief, so these were decided without the owner.
 - **Is what a student folder links to also student material?** Here it isn't, if a carried folder
   reaches it some other way. So scans that both link to can be opened from the new term, until the
   scans' own folder is marked. The alternative is to read student folders, to find their links.
-- **Who may read the saved report?** Anyone who can open the new term, though it names items from
-  private folders, and a name may be a student's. It could be for its owner alone, and then other
-  staff wouldn't see the decisions.
 - **Should an original be checked again later?** It's checked only at the rollover, so a student's
   file that's put there afterwards can be opened from the new term. Its dates are never checked.
 
@@ -33,6 +30,7 @@ SPEC.md is a short brief, so these were decided without the owner.
 5. The old term is never changed, and neither is a new term that's already there.
 6. I get the whole new term, with its list of decisions, or none of it.
 7. No item's dates span a dated closure without my being told.
+8. The saved report shows nobody a name from a folder that they can't list.
 
 ## Other rules
 - A date before the first teaching week keeps its distance in weeks from that week, and one after
@@ -83,7 +81,11 @@ SPEC.md is a short brief, so these were decided without the owner.
   their owners if root runs it, but a folder's owner can always write to it. Other extended
   attributes aren't kept.
 - If the user can't keep an item's group, access to it is narrowed, and the report lists it.
-- The saved report gets ordinary permissions, and names items from all carried folders. Last term's
-  report isn't carried.
+- The saved report belongs to whoever ran the rollover. Last term's report isn't carried.
+- Whether it's private goes by every path in it: new names, old names, and the paths of originals
+  and of what's in them. So a private folder above the old term or an original counts, unless the
+  new term is in it too. A private folder's own name doesn't count as being inside it.
+- Who can open the new term goes by its own folder, whatever is above it. Modes and POSIX ACLs are
+  read, but not who is in which group, so anyone may be in any, even a folder's owner.
 - A run that's killed leaves a hidden `.NAME.rollover-draft` beside the new term's place, which the
   next run removes.

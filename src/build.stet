@@ -9,6 +9,7 @@ import ./marks { Mark }
 import ./moves { Terms }
 import ./permissions
 import ./plan { Plan, Step }
+import ./privacy { Places }
 import ./report
 import ./survey
 import ./term_paths { join }
@@ -17,15 +18,18 @@ pub data AlreadyExists {}
 
 pub fn draft_name(name: Str) -> Text { ".{name}.rollover-draft" }
 
-// `name` is the new term's name in the folder `parent`. Returns the items that couldn't keep their
-// group.
+// `regrouped` has the items that couldn't keep their group.
+pub data Created { regrouped: List<Text>, is_report_private: Bool }
+
+// `name` is the new term's name in the folder `parent`.
 pub fn create(
   rollover: Plan,
   terms: Terms,
   old_top: io.Folder,
   parent: io.Folder,
   name: Str,
-) -> List<Text> {
+  places: Places,
+) -> Created {
   // The new term appears only after all of it, with its report, is safely on the disk.
   claim before io.Folder.sync_tree(_, _) { fill returned _ }
   claim before io.Folder.rename_new(_, renamed, _, _, _) {
@@ -33,7 +37,7 @@ pub fn create(
   }
 
   // It succeeds only by making this plan's term, under this name.
-  claim before fill(filled, filled_terms, _, _) {
+  claim before fill(filled, filled_terms, _, _, _) {
     identical(filled, rollover) and identical(filled_terms, terms)
   }
 
@@ -62,10 +66,10 @@ pub fn create(
 
   {
     parent.make_folders(draft, mode: 0o700, durable: false)
-    regrouped = fill(rollover, terms, old_top, parent.subfolder(draft))
+    created = fill(rollover, terms, old_top, parent.subfolder(draft), places)
     parent.sync_tree(draft)
     parent.rename_new(draft, name)
-    regrouped
+    created
   } catch failure {
     // If this fails too, the next run removes the draft. The first failure is the one to report.
     parent.remove_tree(draft) catch _ {}
@@ -76,7 +80,13 @@ pub fn create(
 // The two terms' folders, and the new items that couldn't keep their group.
 type Copier { old_top: read io.Folder, new_top: read io.Folder, regrouped: List<Text> = [] }
 
-fn fill(rollover: Plan, terms: Terms, old_top: io.Folder, new_top: io.Folder) -> List<Text> {
+fn fill(
+  rollover: Plan,
+  terms: Terms,
+  old_top: io.Folder,
+  new_top: io.Folder,
+  places: Places,
+) -> Created {
   // No step is skipped, and the report on them is written.
   claim if succeeds {
     every step in rollover.steps { Copier.take_step(step: step) returned _ }
@@ -84,7 +94,7 @@ fn fill(rollover: Plan, terms: Terms, old_top: io.Folder, new_top: io.Folder) ->
 
   claim if succeeds {
     any io.File.add(_, bytes) returned _ {
-      bytes == report.render(rollover, terms, result, true).bytes
+      bytes == report.render(rollover, terms, result.regrouped, true).bytes
     }
   }
 
@@ -115,11 +125,19 @@ fn fill(rollover: Plan, terms: Terms, old_top: io.Folder, new_top: io.Folder) ->
     }
   }
 
+  // The report is closed to others before the top is opened, since whoever opened it in between
+  // could read it later.
   report_file = new_top.create_new(plan.report_name, replacing: none)
+  ordinary = file_details.metadata_of(report_file)
+  file_details.set_metadata(report_file, mode: 0o600)
   if not permissions.copy_to_folder(old_top, new_top) { copier.regrouped.push(".") }
+
+  names = report.names(rollover, copier.regrouped)
+  is_report_private = privacy.must_be_private(names, old_top, new_top, places, ordinary.user)
+  if not is_report_private { file_details.set_metadata(report_file, mode: ordinary.mode) }
   report_file.add(report.render(rollover, terms, copier.regrouped, lists_renames: true))
   report_file.close()
-  copier.regrouped
+  Created { regrouped: copier.regrouped, is_report_private }
 }
 
 fn Copier.take_step(edit self, step: Step) {

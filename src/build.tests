@@ -12,7 +12,8 @@ fn roll(meanwhile: fn()) -> List<Text> {
   old_top = io.Folder.open_to_read("old")
   rollover = plan.make(survey.survey(old_top, "/here/old"), terms)
   meanwhile()
-  create(rollover, terms, old_top, io.Folder.open_to_edit("."), "new")
+  places = Places { old_term: "/here/old", new_parent: "/here" }
+  create(rollover, terms, old_top, io.Folder.open_to_edit("."), "new", places).regrouped
 }
 
 fn mode_of(path: Path) -> Int? { file_details.metadata(path, follow: false)?.mode }
@@ -445,4 +446,24 @@ test "the saved report is private just when a reader couldn't list a name in it"
   }
 
   expect mode_of("new/{plan.report_name}") == if would_leak { 0o600 } else { 0o644 }
+}
+
+test "an item that's named only for its lost group makes the report private too" {
+  put("Staff/shared.txt")
+  file_details.chmod("old/Staff/shared.txt", 0o664)
+  file_details.chmod("old/Staff", 0o700)
+  Fs.user = 1000
+  Fs.group = 1000
+  expect roll(() => {}) == ["Staff/shared.txt"]
+  expect mode_of("new/{plan.report_name}") == 0o600
+}
+
+test "so does a path through a folder that the user can't read" {
+  Fs.files["locked/guide"] = []
+  put("schedule")
+  file_details.make_symlink("/here/locked/guide", "old/guide")
+  file_details.chmod("locked", 0)
+  _ = roll(() => {})
+  expect io.read_text("new/{plan.report_name}").contains("/here/locked/")
+  expect mode_of("new/{plan.report_name}") == 0o600
 }

@@ -8,6 +8,7 @@ import ./calendar_file
 import ./links
 import ./moves { Terms }
 import ./plan
+import ./privacy { Places }
 import ./report
 import ./survey
 
@@ -71,10 +72,12 @@ fn roll_over(options: Options) -> Text {
       if options.dry_run {
         result.starts_with(report.render(rollover, terms, [], options.verbose))
       } else {
-        any build.create(built, built_terms, _, _, _) returned regrouped {
+        any build.create(built, built_terms, _, _, _, _) returned created {
           identical(built, rollover)
             and identical(built_terms, terms)
-            and result.starts_with(report.render(rollover, terms, regrouped, options.verbose))
+            and result.starts_with(
+              report.render(rollover, terms, created.regrouped, options.verbose)
+            )
         }
       }
     }
@@ -83,14 +86,25 @@ fn roll_over(options: Options) -> Text {
   terms = Terms { from: read_calendar(options.from), to: read_calendar(options.to) }
   old_top = io.Folder.open_to_read(options.old_term.path())
   name = check_destination(options.old_term, options.new_term)
-  parent = io.Folder.open_to_edit("{options.new_term.setting().parent_folder()}")
-  rollover = plan.make(survey.survey(old_top, io.real_path(options.old_term.path())), terms)
+  parent_path: Path = "{options.new_term.setting().parent_folder()}"
+  parent = io.Folder.open_to_edit(parent_path)
+  places = Places {
+    old_term: io.real_path(options.old_term.path()),
+    new_parent: io.real_path(parent_path),
+  }
+
+  rollover = plan.make(survey.survey(old_top, places.old_term), terms)
   if options.dry_run {
     return "{report.render(rollover, terms, [], options.verbose)}Nothing was created.\n"
   }
 
-  regrouped = build.create(rollover, terms, old_top, parent, name)
-  "{report.render(rollover, terms, regrouped, options.verbose)}Created {options.new_term.text()}.\n"
+  created = build.create(rollover, terms, old_top, parent, name, places)
+  var text = report.render(rollover, terms, created.regrouped, options.verbose)
+  if created.is_report_private {
+    text.add("The saved report is private, since it names items in a private folder.\n")
+  }
+
+  "{text}Created {options.new_term.text()}.\n"
 }
 
 fn complain(exit_code: u8, message: Str) -> u8 {

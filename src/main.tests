@@ -1,4 +1,5 @@
 // These tests run the real main on a simulated machine.
+import file_details
 import server/scenarios {
   CommandResult, check_all_or_nothing, check_concurrent, main_host, read_file, run_command,
   write_file,
@@ -264,6 +265,44 @@ test "the line about a range comes before the one about a clash" with scenarios 
     expect run_command("{roll} -n").stdout.contains(
       "has no week 16.\n    Its dates span Mon 2027-02-15, a CLOSURE DAY (Presidents' Day).\n"
         + "    More than one item became"
+    )
+  })
+}
+
+fn mode_of(path: Path) -> Int? {
+  main_host().edit_disk(disk => {
+    with Fs, Disk, FileInfo, FileControl = edit disk {
+      (file_details.metadata(path, follow: false) catch e { panic("{e}") })?.mode
+    }
+  })
+}
+
+test "at no moment can others open a report that will be private" with scenarios {
+  set_time_limit(120s)
+  with_term([("Staff only/Sep 21 appeal.docx", "")], () => {
+    main_host().edit_disk(disk => {
+      with Fs, Disk, FileInfo, FileControl = edit disk {
+        file_details.chmod("fall/Staff only", 0o700) catch e { panic("{e}") }
+      }
+    })
+
+    operation = each(1..=last_operation)
+    (run, is_exposed) = sim.pause_at_file_operation(
+      operation,
+      1m,
+      () => run_command(roll),
+      _ => {
+        mode_of(".spring.rollover-draft") == 0o755
+          and mode_of(".spring.rollover-draft/Rollover report.txt") == 0o644
+      },
+    )
+
+    expect is_exposed != true
+    if operation == last_operation { expect is_exposed is none }  // So no operation was left out.
+    expect mode_of("spring/Rollover report.txt") == 0o600
+    expect run.stdout.ends_with(
+      "1 to decide\nThe saved report is private, since it names items in a private folder.\n"
+        + "Created spring.\n"
     )
   })
 }

@@ -2,6 +2,7 @@
 import file_details { Opened }
 import io
 import unix
+import ./gates { Gate, Right }
 
 const access_acl = "system.posix_acl_access"
 
@@ -28,10 +29,7 @@ pub fn copy_to_file(from: any Opened, to: any Opened) -> Bool {
 pub fn copy_to_folder(from: io.Folder, to: io.Folder) -> Bool {
   kept_group = copy_to_file(from, to)
   if kept_group and has_attribute(from, default_acl) {
-    match FileInfo.get_attribute(from.handle, default_acl) {
-      :ok(acl) => set_default_acl(to, acl)
-      :failed(reason) => fail from.error("", reason)
-    }
+    set_default_acl(to, read_acl(from, default_acl))
   } else if has_attribute(to, default_acl) {
     // It came from the folder above the new term. An empty one removes it.
     set_default_acl(to, [])
@@ -44,6 +42,19 @@ pub fn copy_to_folder(from: io.Folder, to: io.Folder) -> Bool {
     mode: file_details.metadata_of(to).mode & 0o777 | setgid_and_sticky | 0o700,
   )
   kept_group
+}
+
+pub fn gate_of(folder: io.Folder, right: Right) -> Gate {
+  metadata = file_details.metadata_of(folder)
+  acl: List<u8> = if has_attribute(folder, access_acl) { read_acl(folder, access_acl) } else { [] }
+  Gate.of(right, metadata.user, metadata.group, metadata.mode, acl)
+}
+
+fn read_acl(folder: io.Folder, name: Str) -> List<u8> {
+  match FileInfo.get_attribute(folder.handle, name) {
+    :ok(acl) => acl
+    :failed(reason) => fail folder.error("", reason)
+  }
 }
 
 fn set_default_acl(folder: io.Folder, acl: [u8]) {

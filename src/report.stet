@@ -13,7 +13,7 @@ pub fn render(rollover: Plan, terms: Terms, regrouped: [Text], lists_renames: Bo
 
   steps = rollover.steps
   left_behind = rollover.left_behind.sorted_by(left => left.path[..])
-  var renamed = steps.filter(step => last_name(step.from) != last_name(step.to))
+  var renamed = steps.filter(is_renamed)
   renamed.sort_by(step => step.to[..])
 
   var parts: List<Text> = [
@@ -36,6 +36,40 @@ pub fn render(rollover: Plan, terms: Terms, regrouped: [Text], lists_renames: Bo
       + "{steps.count(step => step.needs_decision()).with_commas()} to decide\n"
   )
   concatenate(parts)
+}
+
+fn is_renamed(step: Step) -> Bool { last_name(step.from) != last_name(step.to) }
+
+// The paths in a report. Those in a term start from its top.
+pub data Names { in_old_term: List<Text>, in_new_term: List<Text>, absolute: List<Text> }
+
+// Returns every path that `render` gives when it lists the renames. Who may read the saved report
+// is decided from these, so a path that's added there has to be added here.
+pub fn names(rollover: Plan, regrouped: [Text]) -> Names {
+  var found = Names {
+    in_old_term: rollover.left_behind.map(left => left.path),
+    in_new_term: regrouped.filter(path => path != "."),
+    absolute: rollover.left_behind.filter_map(left => path_in(left.reason)),
+  }
+
+  for step in rollover.steps {
+    if is_renamed(step) or step.needs_decision() {
+      found.in_new_term.push(step.to)
+      if step.from != step.to { found.in_old_term.push(step.from) }
+    }
+  }
+
+  found
+}
+
+fn path_in(reason: Reason) -> Text? {
+  match reason {
+    :linked(original) => original.path
+    :refused_link(:hard_link(path) | :unchecked(path, _)) => path
+    :refused_link(:student_material | :broken) => none
+    :student_material | :emptied | :hard_link | :target_left_behind | :special_file | :old_report =>
+      none
+  }
 }
 
 fn concatenate(parts: [Text]) -> Text {
