@@ -306,3 +306,35 @@ test "at no moment can others open a report that will be private" with scenarios
     )
   })
 }
+
+test "a date that's spread over folders is left and listed" with scenarios {
+  files = [
+    ("2026/09/21/sheet.pdf", ""),
+    ("10/6 Resumes.docx", ""),
+    ("10/20 Oct 2026 FAFSA.docx", ""),
+    ("10/114 room plan.pdf", ""),
+    ("03/01 Intro.docx", ""),
+    ("Rooms/0921.txt", ""),
+  ]
+  with_term(files, () => {
+    expect run_command("{roll} -v") == CommandResult {
+      stdout: """
+        Fall 2026 to Spring 2027
+
+        Needs a decision
+          10/6 Resumes.docx
+            "10/6" wasn't changed, since it isn't clearly one day.
+          2026/09/21
+            "09/21" wasn't changed, since it isn't clearly one day.
+
+        Renamed
+          10/23 Mar 2027 FAFSA.docx
+            was 10/20 Oct 2026 FAFSA.docx
+
+        12 items, 1 renamed, 2 to decide
+        Created spring.
+
+        """,
+    }
+  })
+}
