@@ -1,6 +1,7 @@
 import file_details
 import io
 import system { FakeDisk }
+import time
 import ./calendar_file
 import ./report
 import ./samples { day, fall, spring }
@@ -146,4 +147,27 @@ test "the first dated closure between any of a name's dates is reported, and not
 
   text = report.render(rollover, terms, [], false)
   expect text.lines().filter(line => line.contains("span")).join("\n") == expected.join("\n")
+}
+
+test "each month and day of the old term that's split over a folder is flagged, and no other" {
+  (width, ending) = (each(1, 2), each("", " Resumes.docx", "th/sheet.pdf"))
+  var expected = List<Text>()
+  for month in 0..=13 {
+    for number in 0..=32 {
+      written = "{month.zero_pad(width)}/{number.zero_pad(width)}"
+      for path in ["{written}", "x{written}", "{month}/x{number}", "{month}/{number.zero_pad(3)}"] {
+        put("Sheets/{path}{ending}")
+      }
+
+      put("Sheets/{month}/below/{number}{ending}")
+      if time.Date.of(2026, month, number) is some(date) and fall().term.has(date.day_number()) {
+        expected.push("{written} [unclear]")
+      }
+    }
+  }
+
+  steps = planned().steps
+  flags = steps.flat_map(step => step.dates.map(date => "{date.written} {date.concerns}"))
+  expect flags.sorted() == expected.sorted()
+  expect steps.all(step => step.to == step.from)
 }
