@@ -12,9 +12,9 @@ SPEC.md is a short brief, so these were decided without the owner.
 - **Where does a date go when the new term has no such week?** It's given the nearest sensible day
   and listed, so that it sorts with the rest. The alternative is to leave the old date in the name.
 - **Is 9-10-2026 in September?** Yes. Numbers are read month first, as at a US college.
-- **Does the center date things by folder, as in `09/21`, or as `0921`?** Those keep last term's date
-  and aren't listed, and so does a term that's written as `Fall 26`. Listing them would also list
-  rooms and numbered folders.
+- **Should the term be replaced in `10/6 Fall 2026 plan`?** The ticket says to leave such a name.
+  Here the `6` is left and the item is listed, but the term is replaced, as it is beside any other
+  date that's left.
 - **Is what a student folder links to also student material?** Here it isn't, if a carried folder
   reaches it some other way. So scans that both link to can be opened from the new term, until the
   scans' own folder is marked. The alternative is to read student folders, to find their links.
@@ -38,8 +38,10 @@ SPEC.md is a short brief, so these were decided without the owner.
 - A date in a week off goes to the next teaching week. One in a week that the new term lacks goes to
   the last.
 - A date with no year takes the year that puts it in the old term. A two-digit year is in the 2000s.
-- Only names are read for dates, one name at a time. Contents aren't, nor is a date that's spread
-  over folders, as in `09/15`, nor are `0915` and `9:15`, which are usually rooms or times.
+- Only names are read for dates. Contents aren't, nor are `0915` and `9:15`, which are usually rooms,
+  courses or times.
+- A date that's spread over folders is listed whatever year is above it. The old term's own folder
+  isn't taken for a month.
 - A date isn't moved if a number beside it may be a second day, as in `14 to 18 Sep 2026` or
   `Sep_14_21`. Times, `Week 3`, `(2)` and the count in `2026-09-15-01` aren't taken for days.
 - Nor is one that may have a two-digit year beside a month's name, as in `15-Sep-25` or `Sep 15 '25`.

@@ -25,7 +25,7 @@ pub data Step {
   from: Text,
   to: Text,
   action: Action,
-  dates: List<DateChange>,       // those in its own name
+  dates: List<DateChange>,       // those in its own name, or one that it makes with its folder's
   spanned_closure: ClosureDay?,  // the first one between those dates
   contested_name: Text?,         // the name that it wanted, if another item wanted it too
 }
@@ -57,8 +57,8 @@ pub data NameTooLong { path: Text }
 
 const max_name_bytes = 255
 
-// A folder's paths, and what it passes down to its entries.
-data Scope { from: Text, to: Text, rule: Rule, is_emptied: Bool }
+// A folder's old name, its paths, and what it passes down to its entries. The top has no name.
+data Scope { name: Text, from: Text, to: Text, rule: Rule, is_emptied: Bool }
 
 data Candidate { entry: read Entry, action: Action, rule: Rule, renaming: Renaming }
 
@@ -98,7 +98,14 @@ pub fn make(found: Survey, terms: Terms) -> Plan {
     fail MarkError { path: marks.file_name, message: "the whole term can only be marked carry" }
   }
 
-  scope = Scope { from: "", to: "", rule: rule_for(mark, "", :by_week, terms), is_emptied: false }
+  scope = Scope {
+    name: "",
+    from: "",
+    to: "",
+    rule: rule_for(mark, "", :by_week, terms),
+    is_emptied: false,
+  }
+
   var plan = plan_folder(found.top, scope, found, terms)
   plan.retarget_links()
   plan
@@ -135,7 +142,7 @@ fn Plan.retarget_links(edit self) {
 
 // Plans all that's below a folder.
 fn plan_folder(folder: Folder, scope: Scope, found: Survey, terms: Terms) -> Plan {
-  spec wanted = sources(folder, scope.from, scope.rule, scope.is_emptied, terms)
+  spec wanted = sources(folder, scope.name, scope.from, scope.rule, scope.is_emptied, terms)
   claim if succeeds {
     every source in wanted { accounts_for(result, source, found, terms) }
   }
@@ -195,7 +202,14 @@ fn plan_folder(folder: Folder, scope: Scope, found: Survey, terms: Terms) -> Pla
       some(:empty | :student | :link(_)) => true
     }
 
-    inner_scope = Scope { from: step.from, to: step.to, rule: candidate.rule, is_emptied }
+    inner_scope = Scope {
+      name: candidate.entry.name,
+      from: step.from,
+      to: step.to,
+      rule: candidate.rule,
+      is_emptied,
+    }
+
     below = plan_folder(inner, inner_scope, found, terms)
     plan.steps.append(take below.steps)
     plan.left_behind.append(take below.left_behind)
@@ -254,7 +268,7 @@ fn find_candidates(
       :left(reason) => left_behind.push(LeftBehind { path, reason })
       :kept(action) => {
         rule = rule_for(mark_of(entry), path, scope.rule, terms)
-        renamed = renaming.rename(entry.name, rule, terms)
+        renamed = renaming.rename_in(scope.name, entry.name, rule, terms)
         candidates.push(Candidate { entry, action, rule, renaming: renamed })
       }
     }

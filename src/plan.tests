@@ -171,3 +171,10 @@ test "each month and day of the old term that's split over a folder is flagged, 
   expect flags.sorted() == expected.sorted()
   expect steps.all(step => step.to == step.from)
 }
+
+test "a spread date is left only in an item that has no date of its own" {
+  for name in ["6 Fall 2026", "7 recap of Sep 15", "8 October", "(9) notes"] { put("10/{name}") }
+  expect new_paths() == "10, 10/(9) notes, 10/6 Spring 2027, 10/7 recap of Feb 9, 10/8 October"
+  expect planned().steps.flat_map(step => step.dates.map(date => date.written)).sorted()
+    == ["10/6", "October", "Sep 15"]
+}

@@ -22,6 +22,7 @@ spec fn is_retargeted(step: Step, planned: [Step], plan: Plan) -> Bool {
 spec fn source_of(entry: Entry, scope: Scope, terms: Terms) -> Source {
   Source {
     path: joined(scope.from, entry.name),
+    folder_name: scope.name,
     entry,
     rule: rule_under(mark_of(entry), scope.rule, terms),
   }
@@ -37,6 +38,7 @@ spec fn branch(entry: Entry, scope: Scope, terms: Terms) -> [Source] {
   if entry.item is :folder(inner) and source.path != report_name {
     [source] + sources(
       inner,
+      entry.name,
       source.path,
       source.rule,
       is_emptied_under(inner.mark, scope.is_emptied),
@@ -48,7 +50,7 @@ spec fn branch(entry: Entry, scope: Scope, terms: Terms) -> [Source] {
 }
 
 proof fn sources_by_branch(folder: Folder, scope: Scope, terms: Terms) {
-  spec all = sources(folder, scope.from, scope.rule, scope.is_emptied, terms)
+  spec all = sources(folder, scope.name, scope.from, scope.rule, scope.is_emptied, terms)
   claim every source in all {
     any entry in folder.entries {
       is_looked_at(entry, scope)
@@ -78,8 +80,8 @@ spec fn is_candidate(
     and may_be_carried(source, found)
     and makes_the_same(candidate.action, entry.item)
     and candidate.rule == source.rule
-    and renaming.rename(entry.name, source.rule, terms) returns _
-    and candidate.renaming == renaming.rename(entry.name, source.rule, terms)
+    and renaming.rename_in(scope.name, entry.name, source.rule, terms) returns _
+    and candidate.renaming == renaming.rename_in(scope.name, entry.name, source.rule, terms)
 }
 
 // Whether the steps are different items of this folder.
@@ -92,9 +94,7 @@ spec fn are_branches(steps: [Step], folder: [u8]) -> Bool {
 spec fn is_step_for(step: Step, candidate: Candidate, scope: Scope) -> Bool {
   step.from == joined(scope.from, candidate.entry.name)
     and step.action == candidate.action
-    and step.dates == candidate.renaming.dates
-    and step.spanned_closure == candidate.renaming.spanned_closure
-    and is_named(step, candidate.renaming.name)
+    and follows(step, candidate.renaming)
 }
 
 spec fn is_flagged_if_contested(step: Step, wanted: [Text], index: Int) -> Bool {

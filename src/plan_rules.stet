@@ -4,11 +4,12 @@ part of plan
 spec fn has_distinct_paths(steps: [Step]) -> Bool { steps.all_distinct(step => step.to) }
 
 // An item of the old term that the marks don't empty out, and the rule for the dates in its name.
-spec data Source { path: [u8], entry: Entry, rule: Rule }
+spec data Source { path: [u8], folder_name: Text, entry: Entry, rule: Rule }
 
 // All the sources below a folder. The other arguments say what holds inside it.
 spec fn sources(
   folder: Folder,
+  folder_name: Text,
   path: [u8],
   rule: Rule,
   is_emptied: Bool,
@@ -17,6 +18,7 @@ spec fn sources(
   folder.entries.flat_map(entry => {
     source = Source {
       path: joined(path, entry.name),
+      folder_name,
       entry,
       rule: rule_under(mark_of(entry), rule, terms),
     }
@@ -24,8 +26,14 @@ spec fn sources(
     if is_emptied and not leads_to_a_treatment(entry) {
       []
     } else if entry.item is :folder(inner) and source.path != report_name {
-      [source]
-        + sources(inner, source.path, source.rule, is_emptied_under(inner.mark, is_emptied), terms)
+      [source] + sources(
+        inner,
+        entry.name,
+        source.path,
+        source.rule,
+        is_emptied_under(inner.mark, is_emptied),
+        terms,
+      )
     } else {
       [source]
     }
@@ -33,7 +41,7 @@ spec fn sources(
 }
 
 spec fn sources_in_term(found: Survey, terms: Terms) -> [Source] {
-  sources(found.top, "", rule_under(found.top.mark, :by_week, terms), false, terms)
+  sources(found.top, "", "", rule_under(found.top.mark, :by_week, terms), false, terms)
 }
 
 spec fn leads_to_a_treatment(entry: Entry) -> Bool {
@@ -76,15 +84,19 @@ spec fn makes_the_same(action: Action, item: survey.Item) -> Bool {
   }
 }
 
-// The step has all the flags that `rename` raises, and its name unless that's contested.
+// The step has all the flags that `rename_in` raises, and its name unless that's contested.
 spec fn carries(step: Step, source: Source, terms: Terms) -> Bool {
   step.from == source.path
     and makes_the_same(step.action, source.entry.item)
-    and renaming.rename(source.entry.name, source.rule, terms) returns _
-    and step.dates == renaming.rename(source.entry.name, source.rule, terms).dates
-    and step.spanned_closure
-      == renaming.rename(source.entry.name, source.rule, terms).spanned_closure
-    and is_named(step, renaming.rename(source.entry.name, source.rule, terms).name)
+    and source.folder_name.size <= Size.max_items()  // as any real text is
+    and renaming.rename_in(source.folder_name, source.entry.name, source.rule, terms) returns _
+    and follows(step, renaming.rename_in(source.folder_name, source.entry.name, source.rule, terms))
+}
+
+spec fn follows(step: Step, renamed: Renaming) -> Bool {
+  step.dates == renamed.dates
+    and step.spanned_closure == renamed.spanned_closure
+    and is_named(step, renamed.name)
 }
 
 spec fn is_named(step: Step, name: Text) -> Bool {

@@ -138,6 +138,33 @@ pub fn rename(name: Str, rule: Rule, terms: Terms) -> Renaming {
   Renaming { name: renamed, dates, spanned_closure: spanned_closure(dates, terms) }
 }
 
+// Like `rename`, for an item in a folder of this name, which may be the month of the item's date.
+pub fn rename_in(folder: Str, name: Str, rule: Rule, terms: Terms) -> Renaming {
+  spec alone = rename(name, rule, terms)
+  spec is_spread = alone.dates.is_empty()
+    and written_dates.read_spread(folder, name) is some((_, spread))
+    and any day: Day { terms.from.term.has(day) and could_mean(spread, day) }
+
+  // The folder changes nothing, except to flag a day of the old term that's spread over the two.
+  claim result == Renaming { ..alone, dates: result.dates }
+  claim if is_spread {
+    result.dates.size == 1 and result.dates[0].to is none and result.needs_decision()
+  } else {
+    result.dates == alone.dates
+  }
+
+  var renaming = rename(name, rule, terms)
+  if not renaming.dates.is_empty() { return renaming }
+  (written, reading) = written_dates.read_spread(folder, name) else return renaming
+  days = days_in(terms.from.term, reading)
+  if not days.is_empty() {
+    prove days.has(days[0])
+    renaming.dates.push(DateChange { written, to: none, concerns: [:unclear] })
+  }
+
+  renaming
+}
+
 // Any two dates may be the ends of a range, however they're joined and in either order.
 fn spanned_closure(dates: [DateChange], terms: Terms) -> ClosureDay? {
   claim is_first_spanned(result, dates, terms)

@@ -1,7 +1,7 @@
 // Recognizes the ways that people write a date in a name.
 import time
 import ./calendar { Weekday }
-import ./words { Word }
+import ./words { Word, split }
 
 part date_surroundings
 
@@ -29,6 +29,15 @@ pub fn read(words: [Word], at: Int, short_year: Int) -> WrittenDate? {
   }
 
   date
+}
+
+// Returns the "09/21" of an item "21 Resumes" in a folder "09", and what it says.
+pub fn read_spread(folder: Str, name: Str) -> (Text, Reading)? {
+  month = try folder.parse_digits(10)
+  if not 1 <= month <= 12 { return none }
+  day = try split(name).items.first()
+  if day.gap != "" { return none }
+  ("{folder}/{day.text}", Reading { year: none, month: Int(month), day: try small_number(day) })
 }
 
 // Reads a date that has a month and a day, whatever is around it.
