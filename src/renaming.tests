@@ -341,3 +341,67 @@ test "a day of the old term is never kept in silence, however it's punctuated" {
     }
   }
 }
+
+fn terms_named(from: Str, to: Str) -> Terms {
+  Terms {
+    from: calendar.Calendar { ..fall(), name: from },
+    to: calendar.Calendar { ..spring(), name: to },
+  }
+}
+
+test "a term with a short year is replaced as it is with a full one, less the century" {
+  seasons = ["Fall", "Late Fall", "Fall (A)"]
+  (from, to) = (seasons[each(0..3)], seasons[each(0..3)].replace("Fall", "Spring"))
+  terms = terms_named("{from} 2026", "{to} 2027")
+  for season in [from.upper_ascii(), from.lower_ascii(), "{from}"] {
+    for apostrophe in ["", "'", "’"] {
+      for (start, end) in [("", ""), ("Hours, ", ".txt"), ("(", ") Sep 15"), ("x_", "plan")] {
+        full = rename("{start}{season} 2026{end}", :by_week, terms)
+        short = rename("{start}{season} {apostrophe}26{end}", :by_week, terms)
+        expect short == Renaming { ..full, name: full.name.replace("2027", "{apostrophe}27") }
+      }
+    }
+  }
+}
+
+test "a short year keeps what stood before it" {
+  gap = "{each("", " ", "_", "-", ".")}{each("", "'", "’", "‘")}"
+  expect by_week("Fall{gap}26 plan") == "Spring{gap}27 plan"
+  expect rename("Late Fall{gap}26", :by_week, terms_named("Late Fall 2026", "Spring 2009")).name
+    == "Spring{gap}09"
+  for end in ["-27", "–27", "_2027", "-'27"] {
+    expect by_week("Fall{gap}26{end}.pdf") == "Fall{gap}26{end}.pdf [unclear]"
+  }
+}
+
+test "a short year is left unless both terms end in a full one" {
+  (from, to) = each(("Fall 2026", "Spring"), ("Fall 2026", "Winter 2026-27"), ("2026", "2027"))
+  expect rename("Fall 26", :by_week, terms_named(from, to)).name == "Fall 26"
+}
+
+test "and so are digits that aren't the term's year" {
+  name =
+    each("Fall 25", "Fall 260", "Fall 026", "FA26", "Waterfall 26", "Fall, 26", "Fall 26th gala")
+  expect by_week(name) == name
+}
+
+test "or that are part of a date, even of one that's left" {
+  expect by_week("Fall 26th of October") == "Fall 29th of March"
+  expect rename("Sep 26", :by_week, terms_named("Sep 2026", "Spring 2027")).name == "Feb 20"
+  name = each("Fall 26-28 Oct 2026", "Fall 26 to 28 Oct 2026", "Fall 26-Sep-25", "Fall 26-10-26")
+  expect by_week(name) == "{name} [unclear]"
+  expect by_week("Fall '26 Sep 22") == "Spring '27 Sep 22 [unclear]"
+  expect by_week("Fall 26_2027-01-15") == "Spring 27_2027-01-15 [outside_old_term]"
+}
+
+test "a short year changes no date's fate, and stays only for a date's sake" (tokens: Tokens) {
+  name = "Fall 26" + tokens.map(((token, gap)) => "{gap.text}{token.text}").join("")
+  renaming = rename(name, :by_week, terms_named("Fall 2026", "Spring 2027"))
+
+  // No short year is looked for here, since the new term's name has no year.
+  plain = rename(name, :by_week, terms_named("Fall 2026", "Spring"))
+  expect renaming.dates == plain.dates
+  expect renaming.name.starts_with("Spring 27")
+    or renaming.needs_decision()
+    or renaming.dates.any(date => date.written.starts_with("26"))
+}
