@@ -51,7 +51,10 @@ SPEC.md is a short brief, so these were decided without the owner.
 - A weekday in a name is noticed if it has at least three letters, so `Tu` and `MW` aren't.
 - What's only possibly a date, such as `6-7`, `92126`, `9:21:26` or `signupsep21`, is listed if it's
   a day of either term, and is otherwise taken for something else.
-- The term's name is left and listed if it's part of an academic year, as in `Fall 2026-27`.
+- The term's name is left and listed if it's part of an academic year, as in `Fall 2026-27` or
+  `Fall 26-27`.
+- A short year isn't replaced if it may be a day of a date that's left and listed, as in
+  `Fall 26-28 Oct 2026` or `Fall 26 Sep 22`, unless it has an apostrophe. `Fall 26th` has no year.
 - A slash in the new term's name, as in `Winter 2026/27`, becomes a dash in an item's name.
 - Among items that want one name, those with nothing else to decide come first, in order of old name.
 - A calendar is refused if a closure or a recess is wholly outside its term, since the year is

@@ -22,6 +22,18 @@ fn has_other_meaning(
   after.first() is some(word) and (is_am_or_pm(word) or (word.gap == "" and word.text.size <= 2))
 }
 
+// Whether the number at `at` may be a day, though no date starts there: the 26 of "26th",
+// "26-28 Oct 2026" or "26-Sep-25".
+pub fn may_be_a_day(words: [Word], at: Int, short_year: Int) -> Bool {
+  if words.get(at + 1) is some(word) and is_ordinal(word) { return true }
+  if words[at].cut_apostrophe().1 != "" { return false }
+  start = at + 1 + (words[at + 1..].find_where(word => not is_between_days(word)) else return false)
+  (before, rest) = (words[..start], words[start..])
+  date = read_whole(rest) else return false
+  if date.parts[0] is :day { return has_day_before(before, rest[0]) }
+  day_may_be_a_year(before, rest[..date.parts.size], short_year)
+}
+
 // The end of "2026-09-15_10-30-26" or "Sep 15 at 10.30.26", but not of "9.15.26 - 9.18.26".
 fn may_be_a_time(before: [Word], written: [Word]) -> Bool {
   [hour, minute, second] = written else return false

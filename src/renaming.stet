@@ -125,7 +125,8 @@ pub fn rename(name: Str, rule: Rule, terms: Terms) -> Renaming {
     }
 
     match phrase.meaning {
-      :term => renamed.add(respell_term(phrase.words, terms.to.name))
+      :term => renamed.add(respell_term(phrase.words, terms.to.name).text())
+      :short_term => renamed.add(respell_short_term(phrase.words, terms.to.name).text())
       :date(date) => {
         change = change_of(date, phrase.words, phrases, rule, terms)
         renamed.add(spell(phrase.words, date.parts, change.to))
@@ -173,8 +174,12 @@ fn spanned_closure(dates: [DateChange], terms: Terms) -> ClosureDay? {
   terms.to.time_off.first_closure_between(try days.min(), try days.max())
 }
 
-// A year that stands apart, as in "Sep 15 (2026)", may belong to the date or may be a room.
-type Meaning = term | date(WrittenDate) | year(Int) | other
+type Meaning =
+  | term
+  | short_term  // the term with two digits for its year, as in "Fall '26"
+  | date(WrittenDate)
+  | year(Int)  // one that stands apart, as in "Sep 15 (2026)", and may be the date's or a room
+  | other
 
 // One word of a name, or several that belong together.
 data Phrase { words: List<Word>, meaning: Meaning }
@@ -188,6 +193,8 @@ fn find_phrases(split: Words, terms: Terms) -> List<Phrase> {
   while at < name.size {
     (size, meaning) = if names_term(name, at, old_term.items, short_year) {
       term_or_academic_year(name[at..], old_term.items.size)
+    } else if read_short_term(name, at, old_term, terms, short_year) is some(found) {
+      found
     } else if written_dates.read(name, at, short_year) is some(date) and is_likely(date, terms) {
       (date.parts.size, Meaning.date(date))
     } else if written_dates.full_year(name[at]) is some(year) {
@@ -214,19 +221,59 @@ fn opens_a_bracket(term: [Word]) -> Bool {
   term.any(word => word.gap.has('(') or word.gap.has('['))
 }
 
-// The words start with the term's name. Nothing says what the years of "Fall 2026-27" should
-// become.
+// The words start with the term's name.
 fn term_or_academic_year(name: [Word], term_size: Int) -> (Int, Meaning) {
-  if written_dates.full_year(name[term_size - 1]) is some(year)
-      and name.get(term_size) is some(next)
-      and next.gap != " "
-      and (next.number(4, 4) == year + 1 or next.number(2, 2) == (year + 1) % 100) {
-    parts = List.filled(term_size + 1, Part.filler)
-    reading = Reading { year, month: 1, day: none }
-    return (parts.size, :date(WrittenDate { parts, reading, certainty: :unclear }))
+  year = written_dates.full_year(name[term_size - 1]) else return (term_size, :term)
+  academic_year(name, term_size, year) else (term_size, :term)
+}
+
+// The words start with the term's name, which ends in this year. Nothing says what the years of
+// "Fall 2026-27" should become.
+fn academic_year(name: [Word], term_size: Int, year: Int) -> (Int, Meaning)? {
+  next = try name.get(term_size)
+  is_next_year = next.number(4, 4) == year + 1 or next.number(2, 2) == (year + 1) % 100
+  if next.gap == " " or not is_next_year { return none }
+  parts = List.filled(term_size + 1, Part.filler)
+  reading = Reading { year, month: 1, day: none }
+  (parts.size, :date(WrittenDate { parts, reading, certainty: :unclear }))
+}
+
+// Reads "Fall 26" or "Fall 26-27" at `at`, without taking any digits from a date.
+fn read_short_term(
+  name: [Word],
+  at: Int,
+  term: Words,
+  terms: Terms,
+  short_year: Int,
+) -> (Int, Meaning)? {
+  year = try final_year(term)
+  size = term.items.size
+  last = at + size - 1
+  if size < 2 or name.get(last)?.number(2, 2) != year % 100 { return none }
+  in_full = name[at..last] + [Word { gap: name[last].cut_apostrophe().0, text: "{year}" }]
+  if not spells_term(in_full, term.items) or final_year(words.split(terms.to.name)) is none {
+    return none
   }
 
-  (term_size, :term)
+  for start in at..=last {
+    if starts_a_date(name, start, terms, short_year) { return none }
+  }
+
+  if written_dates.may_be_a_day(name, last, short_year) { return none }
+  if starts_a_date(name, last + 1, terms, short_year) { return (size, :short_term) }
+  academic_year(name[at..], size, year) else (size, :short_term)
+}
+
+fn final_year(term: Words) -> Int? {
+  if term.tail == "" { written_dates.full_year(try term.items.last()) } else { none }
+}
+
+// Whether a date that has a day is read from this word on.
+fn starts_a_date(name: [Word], at: Int, terms: Terms, short_year: Int) -> Bool {
+  at < name.size
+    and written_dates.read(name, at, short_year) is some(date)
+    and date.reading.day is not none
+    and is_likely(date, terms)
 }
 
 // What's only possibly a date, such as "6-7", is taken for one if it falls in either term.
@@ -403,15 +450,21 @@ table ordinal_suffix(day: Int) -> Str {
   else          => "th"
 }
 
-// Whether the words at `at` are the term's name, in any case and with any separators.
-fn names_term(name: [Word], at: Int, term: [Word], short_year: Int) -> Bool {
-  if term.is_empty() or at + term.size > name.size { return false }
+// Whether the words start with the term's name, in any case and with any separators.
+fn spells_term(name: [Word], term: [Word]) -> Bool {
+  if term.is_empty() or term.size > name.size { return false }
   for index, expected in term {
-    word = name[at + index]
+    word = name[index]
     if not word.is_one_of([expected.text]) { return false }
     is_joined = word.gap == expected.gap or is_plain_gap(word.gap)
     if index > 0 and not is_joined { return false }
   }
+
+  true
+}
+
+fn names_term(name: [Word], at: Int, term: [Word], short_year: Int) -> Bool {
+  if not spells_term(name[at..], term) { return false }
 
   // In "Fall 2026-09-15" the year belongs to the date, but "Fall 2026 Sep 15" is both.
   last = at + term.size - 1
@@ -420,7 +473,7 @@ fn names_term(name: [Word], at: Int, term: [Word], short_year: Int) -> Bool {
     or name.get(last + 1)?.number(1, 2) is none
 }
 
-fn respell_term(written: [Word], new_name: Str) -> Text {
+fn respell_term(written: [Word], new_name: Str) -> Words {
   // A slash, as in "Winter 2026/27", would put the item in another folder.
   var term = words.split(new_name.replace("/", "-"))
   for index, edit word in term.items {
@@ -431,7 +484,24 @@ fn respell_term(written: [Word], new_name: Str) -> Text {
     }
   }
 
-  words.join(term.items) + if opens_a_bracket(term.items) { term.tail } else { "" }
+  if not opens_a_bracket(term.items) { term.tail = "" }
+  term
+}
+
+// Both names end in a year. What stood before the old one stands before the new one, even if the
+// names have different numbers of words.
+fn respell_short_term(written: [Word], new_name: Str) -> Words {
+  old_year = written[written.size - 1]
+  (gap, apostrophe) = old_year.cut_apostrophe()
+  var term = respell_term(written[..written.size - 1] + [Word { ..old_year, gap }], new_name)
+
+  // After another number, as in "Winter 2026-2027", the gap is part of the term's name.
+  follows_a_word = term.items.get(term.items.size - 2) is some(word) and word.text.to_int() is none
+  edit year = term.items[term.items.size - 1]
+  if follows_a_word and is_plain_gap(year.gap) and is_plain_gap(gap) { year.gap = gap }
+  year.gap.add(apostrophe)
+  year.text = "{year.text.last_bytes(2)}"
+  term
 }
 
 fn is_plain_gap(gap: Str) -> Bool { gap == "" or written_dates.is_separator(gap) }

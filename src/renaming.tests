@@ -374,6 +374,18 @@ test "a short year keeps what stood before it" {
   }
 }
 
+fn short_term_as(name: Str, to: Str) -> Text {
+  rename(name, :by_week, terms_named("Fall 2026", to)).name
+}
+
+test short_term_as {
+  "Fall '26", "Summer Session 2027" => "Summer Session '27"
+  "fall_26", "Summer Session 2027"  => "summer_session_27"
+  "Fall '26", "Summer (A) 2027"     => "Summer (A) '27"
+  "Fall 26", "Winter 2026/2027"     => "Winter 2026-27"
+  "Fall 26", "2027"                 => "27"
+}
+
 test "a short year is left unless both terms end in a full one" {
   (from, to) = each(("Fall 2026", "Spring"), ("Fall 2026", "Winter 2026-27"), ("2026", "2027"))
   expect rename("Fall 26", :by_week, terms_named(from, to)).name == "Fall 26"

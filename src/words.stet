@@ -44,6 +44,8 @@ pub fn split(name: Str) -> Words {
 
 pub fn join(words: [Word]) -> Text { words.map(word => word.gap + word.text).join("") }
 
+pub fn Words.text(self) -> Text { join(@items) + @tail }
+
 // Returns the words as they were written, without the gap before the first.
 pub fn spelling(words: [Word]) -> Text {
   require words.size > 0
@@ -58,6 +60,15 @@ pub fn Word.number(self, min_digits: Int, max_digits: Int) -> Int? {
 
 pub fn Word.is_one_of(self, texts: [Str]) -> Bool {
   texts.any(text => @text.equals_no_case_ascii(text))
+}
+
+// Splits the word's gap before the apostrophe that ends it, if any, as in "Fall '26".
+pub fn Word.cut_apostrophe(self) -> (Text, Text) {
+  for apostrophe in ["'", "’", "‘"] {
+    if @gap.strip_suffix(apostrophe) is some(rest) { return (rest, apostrophe) }
+  }
+
+  (@gap, "")
 }
 
 // Returns `text` in capitals or in small letters if this word is, and otherwise as it's given.
