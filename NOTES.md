@@ -1,25 +1,9 @@
 # Notes
 
 ## Open questions
-SPEC.md is a short brief, so these were decided without the owner.
-
-- **Is an emptied folder the same as student material?** Here it isn't. Both arrive empty, but only
-  a `student` mark also stops what leads into the folder from elsewhere, and can't be overridden
-  further down.
-- **Should a file with a hard link outside the old term be copied?** Linux can't say where a file's
-  other names are, and one may be in an earlier term's student folder. So it's left behind and
-  listed. A tree that's been deduplicated against other trees will have many of these.
-- **Where does a date go when the new term has no such week?** It's given the nearest sensible day
-  and listed, so that it sorts with the rest. The alternative is to leave the old date in the name.
-- **Is 9-10-2026 in September?** Yes. Numbers are read month first, as at a US college.
-- **Should the term be replaced in `10/6 Fall 2026 plan`?** The ticket says to leave such a name.
-  Here the `6` is left and the item is listed, but the term is replaced, as it is beside any other
-  date that's left.
-- **Is what a student folder links to also student material?** Here it isn't, if a carried folder
-  reaches it some other way. So scans that both link to can be opened from the new term, until the
-  scans' own folder is marked. The alternative is to read student folders, to find their links.
-- **Should an original be checked again later?** It's checked only at the rollover, so a student's
-  file that's put there afterwards can be opened from the new term. Its dates are never checked.
+- **Should the term be replaced in `10/6 Fall 2026 plan`?** The owner asked to leave a name whose date
+  is spread over folders. Here the `6` is left and the item is listed, but the term is replaced, as
+  it is beside any other date that's left.
 
 ## Rules that must always hold
 1. Nothing that I've dated lands on a day when we're closed without my being told.
@@ -36,7 +20,8 @@ SPEC.md is a short brief, so these were decided without the owner.
 - A date before the first teaching week keeps its distance in weeks from that week, and one after
   the last keeps its distance from the last.
 - A date in a week off goes to the next teaching week. One in a week that the new term lacks goes to
-  the last.
+  the last. Both are guesses, and are listed.
+- Numbers are read month first, so `9-10-2026` is in September.
 - A date with no year takes the year that puts it in the old term. A two-digit year is in the 2000s.
 - Only names are read for dates. Contents aren't, nor are `0915` and `9:15`, which are usually rooms,
   courses or times.
@@ -63,6 +48,8 @@ SPEC.md is a short brief, so these were decided without the owner.
   `+` or a word such as `through`, or has a date in full. A `closed`, `recess` or `classes` line also
   can't have a number that reads as another day, as in `19 Staff days` or `Staff days, March 18-19`,
   or name a weekday that it doesn't cover. Other wordings, such as `two days`, aren't noticed.
+- An emptied folder isn't student material. Both arrive empty, but only a `student` mark also stops
+  what leads into the folder from elsewhere, and can't be overridden further down.
 - A mark that's blank, misspelled or unreadable stops the run. So does a file such as
   `.rollover.txt` in a folder that has no mark, and any folder or carried file that can't be read.
 - A file such as `.rollover.txt` that says `student` stops the run even beside a mark, and no link is
@@ -74,12 +61,15 @@ SPEC.md is a short brief, so these were decided without the owner.
 - A link out of the term, and a `link` mark, become a link to the original's real, absolute path.
   The mark's link starts with `/./`, by which the next rollover knows it, even in an emptied folder.
   It can't keep the mark's line about dates, so from then on its name follows the folder above.
-  Names in an original aren't translated or checked against the calendar.
+- An original is checked only at the rollover, so a student's file that's put there afterwards can
+  be opened from the new term. Its names are never translated or checked against the calendar.
 - No link is made if its path goes through a student folder, in any term, or if the original holds
   one, or holds a link to student material, a broken link, a file with a hard link elsewhere, or a
-  folder that can't be read. That's checked at the rollover, and not afterwards.
+  folder that can't be read.
 - A copy of a student's file that someone put in a carried folder is carried. So is what's mounted
-  there, and what a student folder merely links to, if it's reached some other way.
+  there. What a student folder merely links to isn't student material, if it's reached some other
+  way.
+- A file with a hard link outside the old term, or in a student folder, stays behind and is listed.
 - Hard links within the term become separate files, and a sparse file takes its full size. Pipes,
   sockets and devices are left behind.
 - Files keep their modification times. Files and folders keep their modes, groups and ACLs, and
