@@ -125,7 +125,6 @@ fn Plan.retarget_links(edit self) {
   new_paths[""] = ""
   planned = replace(edit @steps, [])
   for at, step in planned {
-    invariant every done in planned[..at] { is_retargeted(done, planned, self) }
     invariant every kept in @steps {
       any earlier in planned[..at] { is_same_item(earlier, kept) }
     }
@@ -256,10 +255,6 @@ fn find_candidates(
           lists(left_behind, source.path)
         }
       }
-    }
-
-    invariant every candidate in candidates {
-      any done in folder.entries { is_candidate(candidate, done, scope, found, terms) }
     }
 
     if scope.is_emptied and not survives_emptying(entry) { continue }

@@ -107,7 +107,7 @@ pub fn rename(name: Str, rule: Rule, terms: Terms) -> Renaming {
 
   claim is_first_spanned(result.spanned_closure, result.dates, terms)
 
-  // Nothing else is moved or flagged.
+  // No other date is moved or flagged.
   claim result.dates.size == found.count(phrase => phrase.meaning is :date(_))
 
   phrases = find_phrases(words.split(name), terms)
@@ -157,9 +157,7 @@ pub fn rename_in(folder: Str, name: Str, rule: Rule, terms: Terms) -> Renaming {
   var renaming = rename(name, rule, terms)
   if not renaming.dates.is_empty() { return renaming }
   (written, reading) = written_dates.read_spread(folder, name) else return renaming
-  days = days_in(terms.from.term, reading)
-  if not days.is_empty() {
-    prove days.has(days[0])
+  if not days_in(terms.from.term, reading).is_empty() {
     renaming.dates.push(DateChange { written, to: none, concerns: [:unclear] })
   }
 
