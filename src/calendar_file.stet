@@ -164,6 +164,13 @@ fn assemble(lines: [DatedLine], take closed_weekdays: List<Weekday>) -> Calendar
     }
   }
 
+  // A closed line's day is closed by date even if its weekday is closed too.
+  claim if succeeds {
+    every day: Day {
+      calendar.is_closed_by_date(result.time_off, day) == is_on_a_line(day, :closed, lines)
+    }
+  }
+
   claim if succeeds {
     every day: Day {
       calendar.is_in_recess(result.time_off, day) == is_on_a_line(day, :recess, lines)
