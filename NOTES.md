@@ -1,20 +1,29 @@
 # Notes
 
 ## Open questions
-- **Should the term be replaced in `10/6 Fall 2026 plan`?** The owner asked to leave a name whose date
-  is spread over folders. Here the `6` is left and the item is listed, but the term is replaced, as
-  it is beside any other date that's left.
+- **Should `accept` silence a date that wasn't checked, if it may be a closure day?** By the ticket,
+  `Feb 12-16` or an unmoved `Feb 15` would leave the list once accepted, though nothing had said that
+  we're closed. Rules 1, 7 and 10 outrank that, so such an item gets one line, `Its name may
+  include …, a CLOSURE DAY`, until it's renamed. So does a `rename` that spreads a closure day over
+  folders, as in `02/15`.
+- **Does "accepted lines don't affect who gets `(2)`" mean that they no longer count?** It's read that
+  way, so an accepted `Dec 15` takes `May 4` ahead of `Dec 8`, by order of old name. The other
+  reading is that `accept` never changes a name.
 
 ## Rules that must always hold
 1. Nothing that I've dated lands on a day when we're closed without my being told.
 2. Two old dates that become one new date never overwrite each other. I get both items.
 3. What's in a folder that I marked as student material never reaches the new term, even through a
    link.
-4. A date keeps its teaching week and weekday, or its distance from its landmark, or else I'm told.
+4. A date keeps its teaching week and weekday, or its distance from its landmark, or else I'm told,
+   unless I chose its day or its name, or accepted it.
 5. The old term is never changed, and neither is a new term that's already there.
 6. I get the whole new term, with its list of decisions, or none of it.
 7. No item's dates span a dated closure without my being told.
 8. The saved report shows nobody a name from a folder that they can't list.
+9. Every decision that I write is carried out, or else the run is refused.
+10. No decision puts a date on or across a closure day without my being told, overwrites an item, or
+    lets student material through.
 
 ## Other rules
 - A date before the first teaching week keeps its distance in weeks from that week, and one after
@@ -26,7 +35,7 @@
 - Only names are read for dates. Contents aren't, nor are `0915` and `9:15`, which are usually rooms,
   courses or times.
 - A date that's spread over folders is listed whatever year is above it. The old term's own folder
-  isn't taken for a month.
+  isn't taken for a month. The term is still replaced in such a name, as in `10/6 Fall 2026 plan`.
 - A date isn't moved if a number beside it may be a second day, as in `14 to 18 Sep 2026` or
   `Sep_14_21`. Times, `Week 3`, `(2)` and the count in `2026-09-15-01` aren't taken for days.
 - Nor is one that may have a two-digit year beside a month's name, as in `15-Sep-25` or `Sep 15 '25`.
@@ -84,3 +93,22 @@
   read, but not who is in which group, so anyone may be in any, even a folder's owner.
 - A run that's killed leaves a hidden `.NAME.rollover-draft` beside the new term's place, which the
   next run removes.
+
+## Other rules about decisions
+- A PATH is spelled exactly as the item's old path is, with no `./` or final slash. Spaces around it
+  are ignored, unless an item has just that path. Spaces around a NAME always are.
+- A `rename` is split at its last ` => `. A comment needs a line of its own. A line with a NUL, or a
+  carriage return in the middle, is refused.
+- One refusal is given at a time: the first line that's wrong in itself or conflicts, then the first
+  whose PATH isn't carried, then the first `move` that nothing follows.
+- A repeated `accept` is harmless. Any other repeated line conflicts.
+- The report's name is refused as a NAME in any folder. So is a NAME that its `(2)` makes too long.
+- What's only possibly a date in a NAME is listed if it's a day of either term, as in any name.
+- `accept` removes "the old date was a closure day", which isn't about the new day.
+- The line `Its name may include …` goes by the days of the new term that the name may give: any that
+  is closed, or a dated closure between two. A month alone gives no day. It's left out if the item
+  has another line about a CLOSURE DAY.
+- A link stays behind with a dropped item even if that's only a link on its way, and so does a folder
+  whose `link` mark leads to one. Such a link clashes with nothing, and a decision about it is refused.
+- A dropped folder is still surveyed, so a bad mark or an unreadable folder in it stops the run.
+- In an emptied folder, the folders that lead to a dropped one still arrive.
