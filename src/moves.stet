@@ -6,6 +6,9 @@ pub data Terms { from: Calendar, to: Calendar }
 // A landmark is given by its day in each term.
 pub type Rule = by_week | from_landmark(Day, Day)
 
+// The new day that the user chose for an old one, on this line of the decisions.
+pub data ChosenDay { from: Day, to: Day, line: Int }
+
 // A reason why a date needs a decision.
 pub type Concern =
   | outside_old_term

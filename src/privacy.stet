@@ -3,6 +3,7 @@ import io
 import ./gates { Gate, Right }
 import ./permissions
 import ./report { Names }
+import ./term_paths { parent_of, paths_down_to }
 
 // The real, absolute paths of the old term, and of the folder that the new one is made in.
 pub data Places { old_term: Text, new_parent: Text }
@@ -78,18 +79,4 @@ fn Readers.is_on_their_way(self, folder: Str) -> Bool { "{@new_parent}/".starts_
 fn gate_at(top: io.Folder, path: Str, right: Right) -> Gate {
   if path == "" { return permissions.gate_of(top, right) }
   permissions.gate_of(top.subfolder(path), right)
-}
-
-// It's "" for an item at the top of a term, or in the root folder.
-fn parent_of(path: Str) -> Text { path.first_bytes(path.find_last('/') else 0) }
-
-// Returns a path and those above it, as "a/b" and "a", but not the top or the root.
-fn paths_down_to(path: Str) -> List<Text> {
-  var paths = List<Text>(), at: Text = path
-  while at != "" {
-    paths.push(at)
-    at = parent_of(at)
-  }
-
-  paths
 }

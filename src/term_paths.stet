@@ -13,6 +13,20 @@ pub fn join(folder: Str, name: Str) -> Text {
   if folder == "" { name } else { "{folder}/{name}" }
 }
 
+// It's "" for an item at the top of a term, or in the root folder.
+pub fn parent_of(path: Str) -> Text { path.first_bytes(path.find_last('/') else 0) }
+
+// Returns a path and those above it, as "a/b" and "a", but not the top or the root.
+pub fn paths_down_to(path: Str) -> List<Text> {
+  var paths = List<Text>(), at: Text = path
+  while at != "" {
+    paths.push(at)
+    at = parent_of(at)
+  }
+
+  paths
+}
+
 // Whether a path is inside this folder, at any depth.
 pub spec fn is_below(path: [u8], folder: [u8]) -> Bool {
   path.size > folder.size

@@ -1,0 +1,51 @@
+// The decisions that the user has recorded, found by the old paths that they're about.
+import ./calendar { Day }
+import ./moves { ChosenDay }
+import ./term_paths { paths_down_to }
+
+pub type Choice = move(from: Day, to: Day)
+
+// One line of the file. The path is "" for a move that covers the whole term.
+pub data Decision { line: Int, path: Text, choice: Choice }
+
+// A decision can't be carried out, so the run is refused.
+pub data BadDecision { line: Int, message: Text }
+
+pub type Decisions {
+  pub readonly all: List<Decision> = [],
+  by_path: Map<Text, List<Decision>> = Map(),
+}
+
+pub fn Decisions.new() -> Decisions { Decisions {} }
+
+// Both are about one path.
+table conflict(one: Choice, other: Choice) -> Bool {
+  :move(day, _) | :move(other_day, _) => day == other_day
+}
+
+pub fn Decisions.add(edit self, decision: Decision) {
+  if @about(decision.path).first_where(other => conflict(other.choice, decision.choice))
+      is some(earlier) {
+    fail BadDecision { line: decision.line, message: "this conflicts with line {earlier.line}" }
+  }
+
+  @by_path.get_or_insert(decision.path, []).push(decision)
+  @all.push(decision)
+}
+
+fn Decisions.about(self, path: Str) -> [Decision] { @by_path.get(path) else [] }
+
+// Returns the moves that cover an item's name, the nearest first.
+pub fn Decisions.moves_for(self, path: Str) -> List<ChosenDay> {
+  var chosen = List<ChosenDay>()
+  if @all.is_empty() { return chosen }
+  for place in paths_down_to(path) + [""] {
+    for decision in @about(place) {
+      if decision.choice is :move(from, to) {
+        chosen.push(ChosenDay { from, to, line: decision.line })
+      }
+    }
+  }
+
+  chosen
+}

@@ -1,0 +1,77 @@
+import ./samples { fall, spring }
+
+// Returns each decision as it was read, or else the refusal.
+fn read(text: [u8]) -> Text {
+  terms = Terms { from: fall(), to: spring() }
+  decided = parse(text, terms, path => path == " Forms ") catch bad {
+    return "{bad.line}: {bad.message}"
+  }
+
+  decided.all
+    .map(decision => "{decision.line} [{decision.path}] {shown(decision.choice)}")
+    .join("; ")
+}
+
+fn shown(choice: Choice) -> Text {
+  match choice {
+    :move(from, to) => "{calendar.date_of(from)} > {calendar.date_of(to)}"
+  }
+}
+
+const move = "move 2026-09-21 to 2027-02-16"
+
+test "blank lines and comments are skipped, and still counted" {
+  expect read("\u{feff}# Fall\r\n\r\n  # {move}\n \t\n{move}\r\n") == "5 [] 2026-09-21 > 2027-02-16"
+  expect read("") == ""
+}
+
+test "a path is the rest of the line" {
+  for path in ["a", "Drop in/to do #2", "in in", "caf\u{e9}"] {
+    expect read(" move  2026-09-21\tto 2027-02-16 in  {path} ")
+      == "1 [{path}] 2026-09-21 > 2027-02-16"
+  }
+}
+
+test "spaces around a path are kept only if an item has them" {
+  expect read("{move} in  Forms ").starts_with("1 [ Forms ]")
+  expect read("{move} in Forms ").starts_with("1 [Forms]")
+}
+
+test "a line in no form is refused" {
+  line = each(
+    "mvoe 2026-09-21 to 2027-02-16",
+    "move",
+    "move 2026-09-21 2027-02-16",
+    "move 2026-09-21 to 2027-02-16 Workshops",
+    "move 2026-09-21 to 2027-02-16 # Presidents' Day",
+  )
+  expect read("\n{line}") == "2: {forms}"
+}
+
+test "so is a bad day, a mark, or a character that could hide a line" {
+  bad_date = "1: expected a real date, written as in 2026-09-07"
+  expect read("move 2026-9-21 to 2027-02-16") == bad_date
+  expect read("move 2026-09-21 to 2027-02-29") == bad_date
+  expect read("move 2026-09-21 to") == bad_date
+  expect read("{move} in ") == "1: expected an item's old path"
+  expect read("{move} in a/.rollover") == `1: "a/.rollover" is a mark, and not an item`
+  expect read(each("# note\r{move}", "{move} in a\0"))
+    == "1: the line has a carriage return or a NUL in it"
+}
+
+test "a move goes from a day of the old term to a day of the new one" {
+  expect read("move 2026-08-10 to 2027-05-21\nmove 2026-12-23 to 2027-01-04")
+    == "1 [] 2026-08-10 > 2027-05-21; 2 [] 2026-12-23 > 2027-01-04"
+  from = each("2026-08-09", "2026-12-24", "2027-02-16")
+  expect read("move {from} to 2027-02-16") == "1: {from} isn't in Fall 2026"
+  to = each("2027-01-03", "2027-05-22", "2026-09-22")
+  expect read("move 2026-09-21 to {to}") == "1: {to} isn't in Spring 2027"
+}
+
+test "two moves conflict only if they have one old day and path" {
+  place = each("", " in a")
+  expect read("{move}{place}\n\nmove 2026-09-21 to 2027-02-{each(16, 17)}{place}")
+    == "3: this conflicts with line 1"
+  expect not read("{move}{place}\n{move} in a/b\nmove 2026-09-22 to 2027-02-16{place}")
+    .contains("conflicts")
+}
