@@ -1,5 +1,6 @@
 import system { FakeDisk }
 import time
+import ./decisions { Decisions }
 import ./samples { fall, spring }
 
 with Fs, Disk, FileInfo, FileControl = FakeDisk.new()
@@ -10,7 +11,7 @@ fn put(path: Str, text: Str = "") { Fs.files["old/{path}"] = copy text.bytes }
 fn roll(meanwhile: fn()) -> List<Text> {
   terms = Terms { from: fall(), to: spring() }
   old_top = io.Folder.open_to_read("old")
-  rollover = plan.make(survey.survey(old_top, "/here/old"), terms)
+  rollover = plan.make(survey.survey(old_top, "/here/old"), terms, Decisions.new())
   meanwhile()
   places = Places { old_term: "/here/old", new_parent: "/here" }
   create(rollover, terms, old_top, io.Folder.open_to_edit("."), "new", places).regrouped

@@ -41,8 +41,8 @@ pub fn Decisions.moves_for(self, path: Str) -> List<ChosenDay> {
   if @all.is_empty() { return chosen }
   for place in paths_down_to(path) + [""] {
     for decision in @about(place) {
-      if decision.choice is :move(from, to) {
-        chosen.push(ChosenDay { from, to, line: decision.line })
+      match decision.choice {
+        :move(from, to) => chosen.push(ChosenDay { from, to, line: decision.line })
       }
     }
   }

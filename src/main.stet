@@ -1,26 +1,29 @@
-// rollover OLD NEW --from CALENDAR --to CALENDAR
+// rollover OLD NEW --from CALENDAR --to CALENDAR [--decisions FILE]
 import cli
 import io
 import system
 import ./build
 import ./calendar { Calendar }
 import ./calendar_file
+import ./decisions { BadDecision, Decisions }
+import ./decisions_file
 import ./links
 import ./moves { Terms }
 import ./plan
 import ./privacy { Places }
 import ./report
-import ./survey
+import ./survey { Survey }
 
 // Copies a term's folders into a new term, moves the dates in their names to the same places in the
 // new calendar, and leaves student material behind.
 data Options {
-  old_term: cli.File,  // the old term's folder, which isn't changed
-  new_term: cli.File,  // the folder to create
-  from: cli.File,      // the old term's calendar
-  to: cli.File,        // the new term's calendar
-  dry_run: Bool,       // print the report, and create nothing
-  verbose: Bool,       // also list everything that's renamed
+  old_term: cli.File,    // the old term's folder, which isn't changed
+  new_term: cli.File,    // the folder to create
+  from: cli.File,        // the old term's calendar
+  to: cli.File,          // the new term's calendar
+  decisions: cli.File?,  // the moves, renames, drops and accepts to carry out
+  dry_run: Bool,         // print the report, and create nothing
+  verbose: Bool,         // also list everything that's renamed
 }
 
 Options is cli.Cli {
@@ -28,6 +31,7 @@ Options is cli.Cli {
   new_term as "NEW",
   from as "--from CALENDAR",
   to as "--to CALENDAR",
+  decisions as "--decisions FILE",
   dry_run as "-n --dry-run",
   verbose as "-v --verbose"
 }
@@ -40,6 +44,11 @@ fn read_calendar(file: cli.File) -> Calendar {
     place = if bad.line is some(line) { "{file.text()}:{line}" } else { file.text() }
     fail Refusal { message: "{place}: {bad.message}" }
   }
+}
+
+fn read_decisions(file: cli.File?, terms: Terms, found: Survey) -> Decisions {
+  given = file else return Decisions.new()
+  decisions_file.parse(io.read(given.path()), terms, path => found.top.has_item(path))
 }
 
 // Returns the new term's name in its parent folder.
@@ -68,7 +77,7 @@ fn roll_over(options: Options) -> Text {
 
   // The report that's printed, and the term that's made, both come from the plan.
   claim if succeeds {
-    any plan.make(_, terms) returned rollover {
+    any plan.make(_, terms, _) returned rollover {
       if options.dry_run {
         result.starts_with(report.render(rollover, terms, [], options.verbose))
       } else {
@@ -93,7 +102,8 @@ fn roll_over(options: Options) -> Text {
     new_parent: io.real_path(parent_path),
   }
 
-  rollover = plan.make(survey.survey(old_top, places.old_term), terms)
+  found = survey.survey(old_top, places.old_term)
+  rollover = plan.make(found, terms, read_decisions(options.decisions, terms, found))
   if options.dry_run {
     return "{report.render(rollover, terms, [], options.verbose)}Nothing was created.\n"
   }
@@ -111,13 +121,28 @@ fn complain(exit_code: u8, message: Str) -> u8 {
   io.report(exit_code, "rollover: {system.unquoted_line(message)}")
 }
 
+fn read_options() -> Options {
+  options = cli.read<Options>("rollover")
+
+  // A second file of decisions would otherwise take the place of the first, without a word.
+  if options.decisions is none {
+    options
+  } else {
+    cli.read<Options>("rollover", reject_repeats: true)
+  }
+}
+
 fn main() -> u8 {
-  options = cli.read<Options>("rollover") catch e { return cli.report(e) }
+  options = read_options() catch e { return cli.report(e) }
   text = roll_over(options) catch failure {
     return match failure {
       Refusal(refusal) => complain(2, refusal.message)
       build.AlreadyExists(_) => complain(2, "{options.new_term.text()} already exists")
       survey.MarkError(mark) => complain(2, "{options.old_term.text()}/{mark.path}: {mark.message}")
+      BadDecision(bad) => {
+        file = options.decisions else panic("a decision comes from a file")
+        complain(2, "{file.text()}:{bad.line}: {bad.message}")
+      }
       plan.NameTooLong(long) => {
         complain(
           2,

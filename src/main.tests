@@ -400,3 +400,119 @@ test "an item that's already named for the new term isn't overwritten" with scen
     expect read_file("spring/Spring 27 plan (2).docx") == "1"
   })
 }
+
+// Runs a rollover with these lines as its decisions.
+fn decide(lines: Str, flags: Str = "") -> CommandResult {
+  write_file("decisions.txt", lines)
+  run_command("{roll} --decisions decisions.txt {flags}")
+}
+
+fn expect_refusal(lines: Str, reason: Str) {
+  for flags in ["", "-n"] {
+    expect decide(lines, flags) == refusal(2, "decisions.txt:{reason}")
+  }
+
+  expect not main_host().edit_disk(disk => disk.is_folder("spring"))
+}
+
+test "a move holds in every style, whatever the marks say" with scenarios {
+  files = [
+    ("Workshops/Sep 21 Transfer/2026-09-21 sign-up.xlsx", "0"),
+    ("Workshops/Sep 15 Resumes.docx", "1"),
+    ("Outreach/20260921 table.txt", "2"),
+    ("Staff/Sep 21 agenda.docx", "3"),
+    ("Outreach/.rollover", "dates from registration"),
+  ]
+  lines = """
+    # Presidents' Day
+    move 2026-09-21 to 2027-02-17 in Workshops
+
+    move 2026-09-21 to 2027-02-16
+    """
+  with_term(files, () => {
+    expect decide(lines, "-v") == CommandResult {
+      stdout: """
+        Fall 2026 to Spring 2027
+
+        Renamed
+          Outreach/20270216 table.txt
+            was Outreach/20260921 table.txt
+          Staff/Feb 16 agenda.docx
+            was Staff/Sep 21 agenda.docx
+          Workshops/Feb 17 Transfer
+            was Workshops/Sep 21 Transfer
+          Workshops/Feb 17 Transfer/2027-02-17 sign-up.xlsx
+            was Workshops/Sep 21 Transfer/2026-09-21 sign-up.xlsx
+          Workshops/Feb 9 Resumes.docx
+            was Workshops/Sep 15 Resumes.docx
+
+        8 items, 5 renamed, 0 to decide
+        Created spring.
+
+        """,
+    }
+  })
+}
+
+test "a chosen day is checked" with scenarios {
+  files = [
+    ("Dec 15 Finals prep.docx", "0"),
+    ("Sep 7 Welcome.docx", "1"),
+    ("Sep 15 Resumes.docx", "2"),
+    ("Mon Sep 21 Transfer.docx", "3"),
+    ("Sep 16 - Sep 18 Fair.docx", "4"),
+  ]
+  lines = """
+    move 2026-12-15 to 2027-05-11
+    move 2026-09-07 to 2027-03-16
+    move 2026-09-15 to 2027-02-15
+    move 2026-09-21 to 2027-02-16
+    move 2026-09-18 to 2027-02-17
+    """
+  with_term(files, () => {
+    expect decide(lines, "-n") == CommandResult {
+      stdout: """
+        Fall 2026 to Spring 2027
+
+        Needs a decision
+          Feb 10 - Feb 17 Fair.docx
+            was Sep 16 - Sep 18 Fair.docx
+            Its dates span Mon 2027-02-15, a CLOSURE DAY (Presidents' Day).
+          Feb 15 Resumes.docx
+            was Sep 15 Resumes.docx
+            "Sep 15" became Mon 2027-02-15, a CLOSURE DAY (Presidents' Day).
+          Mar 16 Welcome.docx
+            was Sep 7 Welcome.docx
+            "Sep 7" became Tue 2027-03-16, a day without classes (Spring break).
+          Mon Feb 16 Transfer.docx
+            was Mon Sep 21 Transfer.docx
+            "Sep 21" became Tue 2027-02-16, but the name still says "Mon".
+
+        5 items, 5 renamed, 4 to decide
+        Nothing was created.
+
+        """,
+    }
+  })
+}
+
+test "a move that no name follows is refused" with scenarios {
+  files = [("Workshops/Sep 21 Transfer.docx", "0")]
+  lines = """
+    # The second move takes the only date.
+
+    move 2026-09-21 to 2027-02-16
+    move 2026-09-21 to 2027-02-17 in Workshops
+    """
+  with_term(files, () => {
+    expect_refusal(lines, "3: no name that's carried follows this move")
+  })
+}
+
+test "a decisions file that's missing, or a second one, stops the run" with scenarios {
+  with_term([("Sep 21", "")], () => {
+    expect run_command("{roll} --decisions lost") == refusal(1, "lost: no such file or folder")
+    expect decide("", "--decisions decisions.txt").exit_code == 2
+    expect decide("# Nothing yet", "-n") == run_command("{roll} -n")
+  })
+}

@@ -62,7 +62,7 @@ fn apply(rule: Rule, day: Day, terms: Terms) -> (Int, Concern?) {
   }
 }
 
-fn concerns_about(from: Day, to: Day, terms: Terms) -> List<Concern> {
+fn concerns_about_landing(from: Day, to: Day, terms: Terms) -> List<Concern> {
   var concerns = List<Concern>()
   if terms.to.time_off.closure_on(to) is some(reason) {
     concerns.push(:lands_on_closure(reason))
@@ -73,10 +73,19 @@ fn concerns_about(from: Day, to: Day, terms: Terms) -> List<Concern> {
   }
 
   if not terms.to.term.has(to) { concerns.push(:outside_new_term) }
-
-  // Such an item is often about the holiday itself, like a sign for the door.
-  if terms.from.time_off.closure_on(from) is some(reason) { concerns.push(:was_closure(reason)) }
   concerns
+}
+
+pub fn move_as_chosen(choice: ChosenDay, terms: Terms) -> Move {
+  claim result.to == choice.to
+
+  // It's flagged only if there's something wrong with the new day, and always for a closure.
+  claim result.concerns.is_empty() == is_plain_landing(choice.from, choice.to, terms)
+  claim calendar.is_closed(terms.to.time_off, choice.to)
+    == any concern in result.concerns { concern is :lands_on_closure(_) }
+
+  concerns = concerns_about_landing(choice.from, choice.to, terms)
+  Move { from: choice.from, to: choice.to, concerns }
 }
 
 pub fn move_day(day: Day, rule: Rule, terms: Terms) -> Move {
@@ -136,7 +145,10 @@ pub fn move_day(day: Day, rule: Rule, terms: Terms) -> Move {
 
   (number, doubt) = apply(rule, day, terms)
   to = Day.of(number) else return Move { from: day, to: none, concerns: [:outside_new_term] }
-  var concerns = concerns_about(day, to, terms)
+  var concerns = concerns_about_landing(day, to, terms)
+
+  // Such an item is often about the holiday itself, like a sign for the door.
+  if terms.from.time_off.closure_on(day) is some(reason) { concerns.push(:was_closure(reason)) }
   if doubt is some(concern) { concerns.push(concern) }
   Move { from: day, to, concerns }
 }
@@ -183,9 +195,12 @@ spec fn is_same_week(
 
 // Whether there's nothing about either day that a person should check.
 pub spec fn is_plain_move(from: Day, to: Day, terms: Terms) -> Bool {
+  is_plain_landing(from, to, terms) and not calendar.is_closed(terms.from.time_off, from)
+}
+
+pub spec fn is_plain_landing(from: Day, to: Day, terms: Terms) -> Bool {
   terms.to.term.has(to)
     and not calendar.is_closed(terms.to.time_off, to)
     and not calendar.is_in_recess(terms.to.time_off, to)
-    and not calendar.is_closed(terms.from.time_off, from)
     and (weekday_of(to) < 5 or weekday_of(from) >= 5)
 }

@@ -3,6 +3,7 @@ import system
 import unicode
 import ./calendar { ClosureDay, Day }
 import ./clashes
+import ./decisions { BadDecision, Decision, Decisions }
 import ./links { Hazard, Original }
 import ./marks { Mark }
 import ./moves { Rule, Terms }
@@ -10,7 +11,7 @@ import ./renaming { DateChange, Renaming }
 import ./survey { Entry, Folder, MarkError, Survey }
 import ./term_paths { Name, is_below, is_within, join, joined }
 
-part plan_rules, plan_proofs
+part plan_decisions, plan_rules, plan_proofs
 
 pub const report_name = "Rollover report.txt"
 
@@ -60,14 +61,14 @@ const max_name_bytes = 255
 // A folder's old name, its paths, and what it passes down to its entries. The top has no name.
 data Scope { name: Text, from: Text, to: Text, rule: Rule, is_emptied: Bool }
 
-data Candidate { entry: read Entry, action: Action, rule: Rule, renaming: Renaming }
+data Candidate { entry: read Entry, path: Text, action: Action, rule: Rule, renaming: Renaming }
 
-pub fn make(found: Survey, terms: Terms) -> Plan {
+pub fn make(found: Survey, terms: Terms, decided: Decisions) -> Plan {
   // Each item that may be carried has a step, with its flags, and the others are listed as left
   // behind. A link within the term is listed too if it's dropped.
   claim if succeeds {
     every source in sources_in_term(found, terms) {
-      accounts_for(result, source, found, terms)
+      accounts_for(result, source, found, terms, decided)
         or (source.entry.item is :link(:in_term(_), _) and lists(result.left_behind, source.path))
     }
   }
@@ -76,7 +77,7 @@ pub fn make(found: Survey, terms: Terms) -> Plan {
   claim if succeeds {
     every step in result.steps {
       any source in sources_in_term(found, terms) {
-        may_be_carried(source, found) and carries(step, source, terms)
+        may_be_carried(source, found) and carries(step, source, terms, decided)
       }
     }
   }
@@ -106,8 +107,9 @@ pub fn make(found: Survey, terms: Terms) -> Plan {
     is_emptied: false,
   }
 
-  var plan = plan_folder(found.top, scope, found, terms)
+  var plan = plan_folder(found.top, scope, found, terms, decided)
   plan.retarget_links()
+  check_carried_out(decided, plan)
   plan
 }
 
@@ -140,16 +142,22 @@ fn Plan.retarget_links(edit self) {
 }
 
 // Plans all that's below a folder.
-fn plan_folder(folder: Folder, scope: Scope, found: Survey, terms: Terms) -> Plan {
+fn plan_folder(
+  folder: Folder,
+  scope: Scope,
+  found: Survey,
+  terms: Terms,
+  decided: Decisions,
+) -> Plan {
   spec wanted = sources(folder, scope.name, scope.from, scope.rule, scope.is_emptied, terms)
   claim if succeeds {
-    every source in wanted { accounts_for(result, source, found, terms) }
+    every source in wanted { accounts_for(result, source, found, terms, decided) }
   }
 
   claim if succeeds {
     every step in result.steps {
       any source in wanted {
-        may_be_carried(source, found) and carries(step, source, terms)
+        may_be_carried(source, found) and carries(step, source, terms, decided)
       }
     }
   }
@@ -160,7 +168,7 @@ fn plan_folder(folder: Folder, scope: Scope, found: Survey, terms: Terms) -> Pla
   }
 
   var plan = Plan { top_mark: folder.mark }
-  candidates = find_candidates(folder, scope, found, terms, edit plan.left_behind)
+  candidates = find_candidates(folder, scope, found, terms, decided, edit plan.left_behind)
   steps = steps_for(candidates, scope)
   proof sources_by_branch(folder, scope, terms)
   for index, candidate in candidates {
@@ -172,12 +180,14 @@ fn plan_folder(folder: Folder, scope: Scope, found: Survey, terms: Terms) -> Pla
     }
 
     invariant every done in candidates[..index] {
-      every source in branch(done.entry, scope, terms) { accounts_for(plan, source, found, terms) }
+      every source in branch(done.entry, scope, terms) {
+        accounts_for(plan, source, found, terms, decided)
+      }
     }
 
     invariant every done in plan.steps {
       any source in wanted {
-        may_be_carried(source, found) and carries(done, source, terms)
+        may_be_carried(source, found) and carries(done, source, terms, decided)
       }
     }
 
@@ -209,7 +219,7 @@ fn plan_folder(folder: Folder, scope: Scope, found: Survey, terms: Terms) -> Pla
       is_emptied,
     }
 
-    below = plan_folder(inner, inner_scope, found, terms)
+    below = plan_folder(inner, inner_scope, found, terms, decided)
     plan.steps.append(take below.steps)
     plan.left_behind.append(take below.left_behind)
   }
@@ -223,6 +233,7 @@ fn find_candidates(
   scope: Scope,
   found: Survey,
   terms: Terms,
+  decided: Decisions,
   edit left_behind: List<LeftBehind>,
 ) -> List<Candidate> {
   claim if succeeds {
@@ -240,7 +251,7 @@ fn find_candidates(
 
   claim if succeeds {
     every candidate in result {
-      any entry in folder.entries { is_candidate(candidate, entry, scope, found, terms) }
+      any entry in folder.entries { is_candidate(candidate, entry, scope, found, terms, decided) }
     }
   }
 
@@ -263,8 +274,8 @@ fn find_candidates(
       :left(reason) => left_behind.push(LeftBehind { path, reason })
       :kept(action) => {
         rule = rule_for(mark_of(entry), path, scope.rule, terms)
-        renamed = renaming.rename_in(scope.name, entry.name, rule, terms)
-        candidates.push(Candidate { entry, action, rule, renaming: renamed })
+        renamed = name_item(scope.name, entry.name, path, rule, terms, decided)
+        candidates.push(Candidate { entry, path, action, rule, renaming: renamed })
       }
     }
   }
@@ -281,7 +292,7 @@ fn steps_for(candidates: [Candidate], scope: Scope) -> List<Step> {
   }
 
   claim if succeeds {
-    every index, step in result { is_step_for(step, candidates[index], scope) }
+    every index, step in result { is_step_for(step, candidates[index]) }
   }
 
   // All the items that want one name are flagged for that, and no others are.
@@ -307,7 +318,7 @@ fn steps_for(candidates: [Candidate], scope: Scope) -> List<Step> {
     }
 
     name = Name.of(names[index]) else panic("a new name is blank or has a slash")
-    (from, to) = (join(scope.from, candidate.entry.name), join(scope.to, name))
+    (from, to) = (candidate.path, join(scope.to, name))
     if name != candidate.entry.name and system.raw_name_bytes(name).size > max_name_bytes {
       fail NameTooLong { path: from }
     }

@@ -3,6 +3,7 @@ import io
 import system { FakeDisk }
 import time
 import ./calendar_file
+import ./decisions_file
 import ./report
 import ./samples { day, fall, spring }
 
@@ -10,14 +11,16 @@ with Fs, Disk, FileInfo, FileControl = FakeDisk.new()
 
 fn put(path: Str, text: Str = "") { Fs.files["old/{path}"] = copy text.bytes }
 
-fn planned() -> Plan {
-  make(survey.survey(io.Folder.open_to_read("old"), "/here/old"), Terms {
-    from: fall(),
-    to: spring(),
-  })
+// `lines` has the decisions.
+fn planned(lines: Str = "") -> Plan {
+  found = survey.survey(io.Folder.open_to_read("old"), "/here/old")
+  terms = Terms { from: fall(), to: spring() }
+  make(found, terms, decisions_file.parse(lines, terms, path => found.top.has_item(path)))
 }
 
-fn new_paths() -> Text { planned().steps.map(step => step.to).sorted().join(", ") }
+fn new_paths(lines: Str = "") -> Text {
+  planned(lines).steps.map(step => step.to).sorted().join(", ")
+}
 
 test "a folder's rule for dates covers its own name and what's below it" {
   put("Sep 15/Oct 27.txt")
@@ -138,7 +141,7 @@ test "the first dated closure between any of a name's dates is reported, and not
   terms = Terms { from: calendar_file.parse(common), to: calendar_file.parse(lines) }
   put(".rollover", "dates from start")
   put(offsets.map(offset => "{calendar.date_of(march(offset))}").join(joiner.text))
-  rollover = make(survey.survey(io.Folder.open_to_read("old"), "/here/old"), terms)
+  rollover = make(survey.survey(io.Folder.open_to_read("old"), "/here/old"), terms, Decisions.new())
 
   between = closed.filter(off => offsets.any(one => one < off) and offsets.any(one => one > off))
   expected = between.keys().sorted().first_items(1).map(first => {
@@ -177,4 +180,48 @@ test "a spread date is left only in an item that has no date of its own" {
   expect new_paths() == "10, 10/(9) notes, 10/6 Spring 2027, 10/7 recap of Feb 9, 10/8 October"
   expect planned().steps.flat_map(step => step.dates.map(date => date.written)).sorted()
     == ["10/6", "October", "Sep 15"]
+}
+
+const move = "move 2026-09-21 to 2027-02"
+
+test "the nearest move wins, in any order, and covers only its item and what's below it" {
+  for path in ["Sep 21", "a/Sep 21", "a/Sep 21 b/c/Sep 21", "ab/Sep 21"] { put(path) }
+  var lines: List<Text> = ["{move}-16", "{move}-17 in a", "{move}-18 in a/Sep 21 b"]
+  lines.swap(each(0..3), each(0..3))
+  expect new_paths(lines.join("\n"))
+    == "Feb 16, a, a/Feb 17, a/Feb 18 b, a/Feb 18 b/c, a/Feb 18 b/c/Feb 18, ab, ab/Feb 16"
+}
+
+test "a chosen day is no guess, but has every other check" {
+  for name in ["Nov 24", "Nov 26", "Dec 15", "Sep 22", "Sep 23 (2026)"] { put(name) }
+  lines = """
+    move 2026-11-24 to 2027-04-20
+    move 2026-11-26 to 2027-04-22
+    move 2026-12-15 to 2027-05-11
+    move 2026-09-22 to 2027-02-20
+    move 2026-09-23 to 2027-02-21
+    """
+  expect planned(lines).steps.map(step => "{step.to} {step.dates[0].concerns}").sorted() == [
+    "Apr 20 []",
+    "Apr 22 []",
+    "Feb 20 [lands_on_weekend]",
+    `Feb 21 (2026) [lands_on_closure("every Sunday"), still_says("2026")]`,
+    "May 11 []",
+  ]
+}
+
+test "a move isn't followed by an unclear date, or by a name that stays behind" {
+  for path in ["Sep 21-25", "09/21", "Sheets/Sep 21", "Sep 22"] { put(path) }
+  put("Sheets/.rollover", "empty")
+  file_details.make_symlink("Sheets/Sep 21", "old/Sep 21 link")
+  expect planned("{move}-16{each("", " in Sep 22", " in Sheets")}") fails BadDecision {
+    line: 1,
+    message: "no name that's carried follows this move",
+  }
+}
+
+test "an item whose name ends in a space can be told from one whose name doesn't" {
+  for path in ["a/b /Sep 21", "a/b/Sep 21"] { put(path) }
+  expect new_paths("{move}-16 in a/b ") == "a, a/b, a/b , a/b /Feb 16, a/b/Feb 15"
+  expect new_paths("{move}-16 in a/b  ") == "a, a/b, a/b , a/b /Feb 15, a/b/Feb 16"
 }

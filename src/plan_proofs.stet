@@ -73,15 +73,18 @@ spec fn is_candidate(
   scope: Scope,
   found: Survey,
   terms: Terms,
+  decided: Decisions,
 ) -> Bool {
   source = source_of(entry, scope, terms)
   identical(candidate.entry, entry)
+    and candidate.path == source.path
     and is_looked_at(entry, scope)
     and may_be_carried(source, found)
     and makes_the_same(candidate.action, entry.item)
     and candidate.rule == source.rule
-    and renaming.rename_in(scope.name, entry.name, source.rule, terms) returns _
-    and candidate.renaming == renaming.rename_in(scope.name, entry.name, source.rule, terms)
+    and name_item(scope.name, entry.name, candidate.path, source.rule, terms, decided) returns _
+    and candidate.renaming
+      == name_item(scope.name, entry.name, candidate.path, source.rule, terms, decided)
 }
 
 // Whether the steps are different items of this folder.
@@ -91,8 +94,8 @@ spec fn are_branches(steps: [Step], folder: [u8]) -> Bool {
   }) and has_distinct_paths(steps)
 }
 
-spec fn is_step_for(step: Step, candidate: Candidate, scope: Scope) -> Bool {
-  step.from == joined(scope.from, candidate.entry.name)
+spec fn is_step_for(step: Step, candidate: Candidate) -> Bool {
+  step.from == candidate.path
     and step.action == candidate.action
     and follows(step, candidate.renaming)
 }

@@ -84,13 +84,18 @@ spec fn makes_the_same(action: Action, item: survey.Item) -> Bool {
   }
 }
 
-// The step has all the flags that `rename_in` raises, and its name unless that's contested.
-spec fn carries(step: Step, source: Source, terms: Terms) -> Bool {
+// The step has all the flags that `name_item` raises, and its name unless that's contested.
+spec fn carries(step: Step, source: Source, terms: Terms, decided: Decisions) -> Bool {
   step.from == source.path
     and makes_the_same(step.action, source.entry.item)
     and source.folder_name.size <= Size.max_items()  // as any real text is
-    and renaming.rename_in(source.folder_name, source.entry.name, source.rule, terms) returns _
-    and follows(step, renaming.rename_in(source.folder_name, source.entry.name, source.rule, terms))
+    and name_item(
+      source.folder_name, source.entry.name, step.from, source.rule, terms, decided,
+    ) returns _
+    and follows(
+      step,
+      name_item(source.folder_name, source.entry.name, step.from, source.rule, terms, decided),
+    )
 }
 
 spec fn follows(step: Step, renamed: Renaming) -> Bool {
@@ -107,9 +112,15 @@ spec fn lists(left_behind: [LeftBehind], path: [u8]) -> Bool {
   any left in left_behind { left.path == path }
 }
 
-spec fn accounts_for(plan: Plan, source: Source, found: Survey, terms: Terms) -> Bool {
+spec fn accounts_for(
+  plan: Plan,
+  source: Source,
+  found: Survey,
+  terms: Terms,
+  decided: Decisions,
+) -> Bool {
   if may_be_carried(source, found) {
-    any step in plan.steps { carries(step, source, terms) }
+    any step in plan.steps { carries(step, source, terms, decided) }
   } else {
     lists(plan.left_behind, source.path)
   }

@@ -1,12 +1,17 @@
 // Rewrites the dates and the term in one name, each in the style that it was written in.
 import time
 import ./calendar { ClosureDay, Day, Span, date_of, weekday_of }
-import ./moves { Concern, Rule, Terms }
+import ./moves { ChosenDay, Concern, Rule, Terms }
 import ./words { Word, Words }
 import ./written_dates { Part, Reading, WrittenDate }
 
 // What became of one date in a name. `to` is none if it was left as it was written.
-pub data DateChange { written: Text, to: Day?, concerns: List<Concern> }
+pub data DateChange {
+  written: Text,
+  to: Day?,
+  concerns: List<Concern>,
+  move_line: Int? = none,  // the line of the decisions that chose `to`
+}
 
 pub data Renaming { name: Text, dates: List<DateChange>, spanned_closure: ClosureDay? }
 
@@ -66,9 +71,42 @@ spec fn has_weekday(name: [Phrase], day: Day) -> Bool {
   }
 }
 
+// A clear date goes to the day that was chosen for it, if there is one, whatever the rule.
+spec fn is_outcome(
+  change: DateChange,
+  date: WrittenDate,
+  name: [Phrase],
+  rule: Rule,
+  terms: Terms,
+  chosen: [ChosenDay],
+) -> Bool {
+  if any choice in chosen { is_clearly(date, choice.from, terms.from.term) } {
+    any at in 0..chosen.size {
+      is_clearly(date, chosen[at].from, terms.from.term)
+        and (every nearer in chosen[..at] { nearer.from != chosen[at].from })
+        and is_chosen_outcome(change, name, chosen[at], terms)
+    }
+  } else {
+    change.move_line is none and is_usual_outcome(change, date, name, rule, terms)
+  }
+}
+
+spec fn is_chosen_outcome(
+  change: DateChange,
+  name: [Phrase],
+  choice: ChosenDay,
+  terms: Terms,
+) -> Bool {
+  change.to == choice.to
+    and change.move_line == choice.line
+    and change.concerns.is_empty()
+      == (moves.is_plain_landing(choice.from, choice.to, terms)
+        and not would_be_stale(name, choice.from, choice.to))
+}
+
 // A clear date that has a place in the new calendar is moved there, and is flagged just when
 // there's something to check. Every other date is flagged.
-spec fn is_outcome(
+spec fn is_usual_outcome(
   change: DateChange,
   date: WrittenDate,
   name: [Phrase],
@@ -91,7 +129,8 @@ spec fn is_outcome(
     }
 }
 
-pub fn rename(name: Str, rule: Rule, terms: Terms) -> Renaming {
+// `chosen` has the moves that cover this name, the nearest first.
+pub fn rename(name: Str, rule: Rule, terms: Terms, chosen: [ChosenDay] = []) -> Renaming {
   spec found = find_phrases(words.split(name), terms)
   claim every date in result.dates { is_open_or_flagged(date, terms) }
 
@@ -99,7 +138,7 @@ pub fn rename(name: Str, rule: Rule, terms: Terms) -> Renaming {
   claim every phrase in found {
     if phrase.meaning is :date(date) {
       any change in result.dates {
-        is_outcome(change, date, found, rule, terms)
+        is_outcome(change, date, found, rule, terms, chosen)
           and result.name.contains(spell(phrase.words, date.parts, change.to))
       }
     }
@@ -118,7 +157,7 @@ pub fn rename(name: Str, rule: Rule, terms: Terms) -> Renaming {
     invariant every done in phrases[..at] {
       if done.meaning is :date(date) {
         any change in dates {
-          is_outcome(change, date, phrases, rule, terms)
+          is_outcome(change, date, phrases, rule, terms, chosen)
             and renamed.contains(spell(done.words, date.parts, change.to))
         }
       }
@@ -128,7 +167,7 @@ pub fn rename(name: Str, rule: Rule, terms: Terms) -> Renaming {
       :term => renamed.add(respell_term(phrase.words, terms.to.name).text())
       :short_term => renamed.add(respell_short_term(phrase.words, terms.to.name).text())
       :date(date) => {
-        change = change_of(date, phrase.words, phrases, rule, terms)
+        change = change_of(date, phrase.words, phrases, rule, terms, chosen)
         renamed.add(spell(phrase.words, date.parts, change.to))
         dates.push(change)
       }
@@ -140,8 +179,14 @@ pub fn rename(name: Str, rule: Rule, terms: Terms) -> Renaming {
 }
 
 // Like `rename`, for an item in a folder of this name, which may be the month of the item's date.
-pub fn rename_in(folder: Str, name: Str, rule: Rule, terms: Terms) -> Renaming {
-  spec alone = rename(name, rule, terms)
+pub fn rename_in(
+  folder: Str,
+  name: Str,
+  rule: Rule,
+  terms: Terms,
+  chosen: [ChosenDay],
+) -> Renaming {
+  spec alone = rename(name, rule, terms, chosen)
   spec is_spread = alone.dates.is_empty()
     and written_dates.read_spread(folder, name) is some((_, spread))
     and any day: Day { terms.from.term.has(day) and could_mean(spread, day) }
@@ -154,7 +199,7 @@ pub fn rename_in(folder: Str, name: Str, rule: Rule, terms: Terms) -> Renaming {
     result.dates == alone.dates
   }
 
-  var renaming = rename(name, rule, terms)
+  var renaming = rename(name, rule, terms, chosen)
   if not renaming.dates.is_empty() { return renaming }
   (written, reading) = written_dates.read_spread(folder, name) else return renaming
   if not days_in(terms.from.term, reading).is_empty() {
@@ -288,9 +333,10 @@ fn change_of(
   name: [Phrase],
   rule: Rule,
   terms: Terms,
+  chosen: [ChosenDay],
 ) -> DateChange {
   claim is_open_or_flagged(result, terms)
-  claim is_outcome(result, date, name, rule, terms)
+  claim is_outcome(result, date, name, rule, terms, chosen)
 
   days = days_in(terms.from.term, date.reading)
   spelling = words.spelling(written)
@@ -300,13 +346,19 @@ fn change_of(
 
   day = days.first()
     else return DateChange { written: spelling, to: none, concerns: [:outside_old_term] }
-  var move = moves.move_day(day, rule, terms)
+  choice = chosen.first_where(nearest => nearest.from == day)
+  var move = if choice is some(own) {
+    moves.move_as_chosen(own, terms)
+  } else {
+    moves.move_day(day, rule, terms)
+  }
+
   if move.to is some(to) {
     if stale_weekday(name, day, to) is some(weekday) { move.concerns.push(:still_says(weekday)) }
     if stale_year(name, to) is some(year) { move.concerns.push(:still_says("{year}")) }
   }
 
-  DateChange { written: spelling, to: move.to, concerns: move.concerns }
+  DateChange { written: spelling, to: move.to, concerns: move.concerns, move_line: choice?.line }
 }
 
 // Returns the days of the term that a reading could mean.

@@ -28,6 +28,13 @@ pub fn File.of(metadata: unix.Metadata) -> File {
 // `names_seen` counts each file's names outside student folders.
 pub data Survey { top: Folder, names_seen: Map<File, Int> }
 
+pub fn Folder.has_item(self, path: Str) -> Bool {
+  (name, rest) = path.cut('/')
+  entry = @entries.first_where(other => other.name == name) else return false
+  below = rest else return true
+  entry.item is :folder(inner) and inner.has_item(below)
+}
+
 // A mark can't be used. `path` is the mark's own, from the top of the old term.
 pub data MarkError { path: Text, message: Text }
 
