@@ -3,7 +3,7 @@ import ./calendar { Day }
 import ./moves { ChosenDay }
 import ./term_paths { paths_down_to }
 
-pub type Choice = move(from: Day, to: Day)
+pub type Choice = move(from: Day, to: Day) | rename(name: Text)
 
 // One line of the file. The path is "" for a move that covers the whole term.
 pub data Decision { line: Int, path: Text, choice: Choice }
@@ -21,6 +21,8 @@ pub fn Decisions.new() -> Decisions { Decisions {} }
 // Both are about one path.
 table conflict(one: Choice, other: Choice) -> Bool {
   :move(day, _) | :move(other_day, _) => day == other_day
+  :rename(_)    | :rename(_)          => true
+  _             | _                   => false
 }
 
 pub fn Decisions.add(edit self, decision: Decision) {
@@ -35,14 +37,25 @@ pub fn Decisions.add(edit self, decision: Decision) {
 
 fn Decisions.about(self, path: Str) -> [Decision] { @by_path.get(path) else [] }
 
+// The name that the user gave an item, on this line.
+pub data GivenName { name: Text, line: Int }
+
+pub fn Decisions.name_for(self, path: Str) -> GivenName? {
+  for decision in @about(path) {
+    if decision.choice is :rename(name) { return GivenName { name, line: decision.line } }
+  }
+
+  none
+}
+
 // Returns the moves that cover an item's name, the nearest first.
 pub fn Decisions.moves_for(self, path: Str) -> List<ChosenDay> {
   var chosen = List<ChosenDay>()
   if @all.is_empty() { return chosen }
   for place in paths_down_to(path) + [""] {
     for decision in @about(place) {
-      match decision.choice {
-        :move(from, to) => chosen.push(ChosenDay { from, to, line: decision.line })
+      if decision.choice is :move(from, to) {
+        chosen.push(ChosenDay { from, to, line: decision.line })
       }
     }
   }

@@ -6,10 +6,11 @@ import ./calendar { Calendar, Day }
 import ./decisions { BadDecision, Choice, Decision, Decisions }
 import ./marks
 import ./moves { Terms }
+import ./plan
 
 data BadLine { message: Text }
 
-const forms = "expected move DATE to DATE, perhaps followed by in PATH"
+const forms = "expected move DATE to DATE [in PATH] or rename PATH => NAME"
 
 // `has_item` says whether the old term has an item with a path.
 pub fn parse(bytes: [u8], terms: Terms, has_item: fn(Str) -> Bool) -> Decisions {
@@ -48,6 +49,7 @@ fn parse_line(line: Str, terms: Terms) -> (Text?, Choice) {
   (keyword, rest) = first_word(line)
   match keyword {
     "move" => parse_move(rest, terms)
+    "rename" => parse_rename(rest)
     else => fail BadLine { message: forms }
   }
 }
@@ -70,6 +72,24 @@ fn parse_day(word: Str, within: Calendar) -> Day {
   }
 
   date.day_number()
+}
+
+// It's split at the last arrow, so that a second one can't end up in a name by mistake.
+fn parse_rename(text: Str) -> (Text?, Choice) {
+  parts = "{text} ".split_text(" => ").map(part => "{part}")
+  if parts.size < 2 { fail BadLine { message: forms } }
+  name = parts[parts.size - 1].trim()
+  if fault_in(name) is some(fault) { fail BadLine { message: "the new name {fault}" } }
+  (parts[..parts.size - 1].join(" => "), :rename(name))
+}
+
+fn fault_in(name: Str) -> Text? {
+  if name.is_blank() { return "is blank" }
+  if name is "." | ".." { return "can't be \"{name}\"" }
+  if name.has('/') { return "has a slash" }
+  if name == plan.report_name { return "is the report's" }
+  if name.starts_with(marks.file_name) { return "starts with {marks.file_name}" }
+  if plan.is_too_long(name) { "is too long" } else { none }
 }
 
 // Spaces around a path are usually stray, but a name can start or end with one.

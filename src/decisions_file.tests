@@ -15,6 +15,7 @@ fn read(text: [u8]) -> Text {
 fn shown(choice: Choice) -> Text {
   match choice {
     :move(from, to) => "{calendar.date_of(from)} > {calendar.date_of(to)}"
+    :rename(name) => "<{name}>"
   }
 }
 
@@ -44,6 +45,10 @@ test "a line in no form is refused" {
     "move 2026-09-21 2027-02-16",
     "move 2026-09-21 to 2027-02-16 Workshops",
     "move 2026-09-21 to 2027-02-16 # Presidents' Day",
+    "rename a",
+    "rename a=>b",
+    "rename a -> b",
+    "rename => b",
   )
   expect read("\n{line}") == "2: {forms}"
 }
@@ -74,4 +79,34 @@ test "two moves conflict only if they have one old day and path" {
     == "3: this conflicts with line 1"
   expect not read("{move}{place}\n{move} in a/b\nmove 2026-09-22 to 2027-02-16{place}")
     .contains("conflicts")
+}
+
+test "a rename is split at its last arrow" {
+  expect read("rename  a/b c   =>  d e ") == "1 [a/b c] <d e>"
+  expect read("rename a => b => c") == "1 [a => b] <c>"
+  expect read("rename  Forms  => ...") == "1 [ Forms ] <...>"
+}
+
+test "a name that an item can't have is refused" {
+  (name, fault) = each(
+    ("", "is blank"),
+    (" \u{a0}", "is blank"),
+    (" .", `can't be "."`),
+    (" ..", `can't be ".."`),
+    (" ../Cases", "has a slash"),
+    (" Rollover report.txt", "is the report's"),
+    (" .rollover", "starts with .rollover"),
+    (" .rollover.txt", "starts with .rollover"),
+  )
+  expect read("rename a/b =>{name}") == "1: the new name {fault}"
+}
+
+test "a name's length is counted in bytes, as they'll be on the disk" {
+  expect read("rename a => {"é".repeat(128)}") == "1: the new name is too long"
+  expect read(concat(["rename a => ", List.filled(255, u8(0xe9))])).starts_with("1 [a]")
+}
+
+test "two renames of one item conflict, but a rename and a move don't" {
+  expect read("rename a => b\nrename a => {each("b", "c")}") == "2: this conflicts with line 1"
+  expect not read("rename a => b\nrename c => b\n{move} in a").contains("conflicts")
 }

@@ -516,3 +516,77 @@ test "a decisions file that's missing, or a second one, stops the run" with scen
     expect decide("# Nothing yet", "-n") == run_command("{roll} -n")
   })
 }
+
+test "the dates in a given name are checked as days of the new term" with scenarios {
+  files = [
+    ("Sep 14-18 Transfer week.docx", "0"),
+    ("October/Oct 6 FAFSA.docx", "1"),
+    ("FA26 kickoff.pptx", "2"),
+    ("Tour.txt", "3"),
+    ("Notes.txt", "4"),
+    ("Fair.txt", "5"),
+  ]
+  lines = """
+    rename Sep 14-18 Transfer week.docx => Feb 8-12 Transfer week.docx
+    rename October => Midterms
+    rename FA26 kickoff.pptx => Feb 15 kickoff.pptx
+    rename Tour.txt => Mar 16 Tour.txt
+    rename Notes.txt => Sep 21 notes.txt
+    rename Fair.txt => Feb 12 - Feb 16 Fair.txt
+    """
+  with_term(files, () => {
+    expect decide(lines, "-v") == CommandResult {
+      stdout: """
+        Fall 2026 to Spring 2027
+
+        Needs a decision
+          Feb 12 - Feb 16 Fair.txt
+            was Fair.txt
+            Its dates span Mon 2027-02-15, a CLOSURE DAY (Presidents' Day).
+          Feb 15 kickoff.pptx
+            was FA26 kickoff.pptx
+            "Feb 15" is Mon 2027-02-15, a CLOSURE DAY (Presidents' Day).
+          Feb 8-12 Transfer week.docx
+            was Sep 14-18 Transfer week.docx
+            "Feb 8" wasn't checked, since it isn't clearly one day.
+          Mar 16 Tour.txt
+            was Tour.txt
+            "Mar 16" is Tue 2027-03-16, a day without classes (Spring break).
+          Sep 21 notes.txt
+            was Notes.txt
+            "Sep 21" wasn't checked, since it isn't in Spring 2027.
+
+        Renamed
+          Feb 12 - Feb 16 Fair.txt
+            was Fair.txt
+          Feb 15 kickoff.pptx
+            was FA26 kickoff.pptx
+          Feb 8-12 Transfer week.docx
+            was Sep 14-18 Transfer week.docx
+          Mar 16 Tour.txt
+            was Tour.txt
+          Midterms
+            was October
+          Midterms/Mar 2 FAFSA.docx
+            was October/Oct 6 FAFSA.docx
+          Sep 21 notes.txt
+            was Notes.txt
+
+        7 items, 7 renamed, 5 to decide
+        Created spring.
+
+        """,
+    }
+  })
+}
+
+test "student material can't be renamed" with scenarios {
+  files = [("Sep 21 Transfer.docx", "0"), ("Cases/J Doe.docx", "1"), ("Cases/.rollover", "student")]
+  lines = """
+    move 2026-09-21 to 2027-02-16
+    rename Cases/J Doe.docx => Sample.docx
+    """
+  with_term(files, () => {
+    expect_refusal(lines, `2: "Cases/J Doe.docx" is missing, or is left behind anyway`)
+  })
+}

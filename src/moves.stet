@@ -13,6 +13,7 @@ pub data ChosenDay { from: Day, to: Day, line: Int }
 pub type Concern =
   | outside_old_term
   | outside_new_term
+  | not_in_new_term  // as it's written, in a name that the user gave
   | lands_on_closure(Text)
   | lands_in_recess(Text)
   | lands_on_weekend
@@ -62,12 +63,16 @@ fn apply(rule: Rule, day: Day, terms: Terms) -> (Int, Concern?) {
   }
 }
 
+// Returns the concern about a day of the new calendar that's closed, or else in a recess.
+pub fn time_off_on(day: Day, terms: Terms) -> Concern? {
+  if terms.to.time_off.closure_on(day) is some(reason) { return :lands_on_closure(reason) }
+  :lands_in_recess(try terms.to.time_off.recess_on(day))
+}
+
 fn concerns_about_landing(from: Day, to: Day, terms: Terms) -> List<Concern> {
   var concerns = List<Concern>()
-  if terms.to.time_off.closure_on(to) is some(reason) {
-    concerns.push(:lands_on_closure(reason))
-  } else if terms.to.time_off.recess_on(to) is some(reason) {
-    concerns.push(:lands_in_recess(reason))
+  if time_off_on(to, terms) is some(concern) {
+    concerns.push(concern)
   } else if is_weekend(to) and not is_weekend(from) {
     concerns.push(:lands_on_weekend)
   }

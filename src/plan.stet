@@ -3,7 +3,7 @@ import system
 import unicode
 import ./calendar { ClosureDay, Day }
 import ./clashes
-import ./decisions { BadDecision, Decision, Decisions }
+import ./decisions { BadDecision, Decisions }
 import ./links { Hazard, Original }
 import ./marks { Mark }
 import ./moves { Rule, Terms }
@@ -58,6 +58,8 @@ pub data NameTooLong { path: Text }
 
 const max_name_bytes = 255
 
+pub fn is_too_long(name: Str) -> Bool { system.raw_name_bytes(name).size > max_name_bytes }
+
 // A folder's old name, its paths, and what it passes down to its entries. The top has no name.
 data Scope { name: Text, from: Text, to: Text, rule: Rule, is_emptied: Bool }
 
@@ -107,7 +109,14 @@ pub fn make(found: Survey, terms: Terms, decided: Decisions) -> Plan {
     is_emptied: false,
   }
 
-  var plan = plan_folder(found.top, scope, found, terms, decided)
+  var plan = plan_folder(found.top, scope, found, terms, decided) catch NameTooLong(long) {
+    given = decided.name_for(long.path) else fail long
+    fail BadDecision {
+      line: given.line,
+      message: "the new name clashes, and is too long to number",
+    }
+  }
+
   plan.retarget_links()
   check_carried_out(decided, plan)
   plan
@@ -319,9 +328,7 @@ fn steps_for(candidates: [Candidate], scope: Scope) -> List<Step> {
 
     name = Name.of(names[index]) else panic("a new name is blank or has a slash")
     (from, to) = (candidate.path, join(scope.to, name))
-    if name != candidate.entry.name and system.raw_name_bytes(name).size > max_name_bytes {
-      fail NameTooLong { path: from }
-    }
+    if name != candidate.entry.name and is_too_long(name) { fail NameTooLong { path: from } }
 
     contested_name: Text? = if demand.get(wanted[index]) == 1 { none } else { wanted[index] }
     steps.push(Step {

@@ -225,3 +225,29 @@ test "an item whose name ends in a space can be told from one whose name doesn't
   expect new_paths("{move}-16 in a/b ") == "a, a/b, a/b , a/b /Feb 16, a/b/Feb 15"
   expect new_paths("{move}-16 in a/b  ") == "a, a/b, a/b , a/b /Feb 15, a/b/Feb 16"
 }
+
+test "nothing translates a given name, but what's in the folder still follows a move" {
+  put("Sep 21/Sep 21")
+  expect new_paths("rename Sep 21 => Fall 2026 Sep 21\n{move}-16 in Sep 21")
+    == "Fall 2026 Sep 21, Fall 2026 Sep 21/Feb 16"
+  expect planned(
+    "rename Sep 21 => Sep 21\nrename Sep 21/Sep 21 => Sep 21\n{move}-16"
+  ) fails BadDecision { line: 3, .. }
+}
+
+test "a given name clashes like any other, and a link follows it" {
+  for name in ["a.txt", "b.txt", "Sep 15.txt"] { put(name) }
+  file_details.make_symlink("b.txt", "old/link")
+  expect new_paths("rename a.txt => b.txt\nrename b.txt => a.txt")
+    == "Feb 9.txt, a.txt, b.txt, link"
+  steps = planned("rename b.txt => Feb 9.txt").steps
+  expect steps.filter(step => step.needs_decision()).map(step => "{step.from} > {step.to}")
+    == ["Sep 15.txt > Feb 9.txt", "b.txt > Feb 9 (2).txt"]
+  expect steps.any(step => step.action == :link_in_term("Feb 9 (2).txt"))
+}
+
+test "a given name that its number makes too long is refused at its line" {
+  long = "x".repeat(255)
+  for name in ["a", "b"] { put(name) }
+  expect planned("rename a => {long}\nrename b => {long}") fails BadDecision { line: 2, .. }
+}

@@ -10,6 +10,7 @@ fn name_item(
   terms: Terms,
   decided: Decisions,
 ) -> Renaming {
+  if decided.name_for(path) is some(given) { return renaming.check_given(given.name, terms) }
   renaming.rename_in(folder, name, rule, terms, decided.moves_for(path))
 }
 
@@ -25,7 +26,7 @@ fn check_carried_out(decided: Decisions, plan: Plan) {
 
   followed = Set.of(plan.steps.flat_map(step => step.dates.filter_map(date => date.move_line)))
   for decision in decided.all {
-    if not followed.has(decision.line) {
+    if decision.choice is :move(_, _) and not followed.has(decision.line) {
       fail BadDecision { line: decision.line, message: "no name that's carried follows this move" }
     }
   }

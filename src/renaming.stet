@@ -5,12 +5,15 @@ import ./moves { ChosenDay, Concern, Rule, Terms }
 import ./words { Word, Words }
 import ./written_dates { Part, Reading, WrittenDate }
 
+part given_names
+
 // What became of one date in a name. `to` is none if it was left as it was written.
 pub data DateChange {
   written: Text,
   to: Day?,
   concerns: List<Concern>,
   move_line: Int? = none,  // the line of the decisions that chose `to`
+  is_given: Bool = false,  // It's in a name that the user gave, so `to` is the day that it says.
 }
 
 pub data Renaming { name: Text, dates: List<DateChange>, spanned_closure: ClosureDay? }

@@ -60,6 +60,22 @@ test by_week {
   "Sep 21"                    => `Feb 15 [lands_on_closure("Presidents' Day")]`
 }
 
+fn given(name: Str) -> Text {
+  checked = check_given(name, Terms { from: fall(), to: spring() })
+  "{checked.dates.flat_map(date => date.concerns)}"
+}
+
+test given {
+  "Mon Feb 20 (2026)"     => "[]"  // Neither a weekend nor a wrong weekday or year is listed.
+  "Spring 27, Fall 2026"  => "[]"
+  "Spring 2027 Feb 14"    => `[lands_on_closure("every Sunday")]`
+  "20270215"              => `[lands_on_closure("Presidents' Day")]`
+  "3.16.27"               => `[lands_in_recess("Spring break")]`
+  "2026-02-15 and May 22" => "[not_in_new_term, not_in_new_term]"
+  "2-15 and October"      => "[unclear, unclear]"
+  "Feb 30"                => "[unclear]"
+}
+
 test "a weekday that's no longer right is flagged" {
   rule: Rule = :from_landmark(day("2026-11-02"), day("2027-04-07"))
   expect shown("Drop-in Nov 3", rule) == "Drop-in Apr 8"

@@ -160,10 +160,11 @@ fn clash_line(name: Str) -> Text {
 }
 
 fn subject(date: DateChange) -> Text {
-  if date.to is some(day) {
-    "\"{date.written}\" became {calendar.describe(day)},"
-  } else {
-    "\"{date.written}\" wasn't changed,"
+  match (date.to, date.is_given) {
+    (some(day), false) => "\"{date.written}\" became {calendar.describe(day)},"
+    (some(day), true) => "\"{date.written}\" is {calendar.describe(day)},"
+    (none, false) => "\"{date.written}\" wasn't changed,"
+    (none, true) => "\"{date.written}\" wasn't checked,"
   }
 }
 
@@ -174,6 +175,7 @@ fn explain(concern: Concern, terms: Terms) -> Text {
     :lands_on_weekend => "which is on a weekend."
     :outside_old_term => "since it isn't in {terms.from.name}."
     :outside_new_term => "and its place is outside {terms.to.name}."
+    :not_in_new_term => "since it isn't in {terms.to.name}."
     :was_closure(reason) => "but the old date was a closure day{aside(reason)}."
     :was_in_week_off => "a guess, since the old date wasn't in a teaching week."
     :week_is_missing(week) => "a guess, since {terms.to.name} has no week {week}."
