@@ -3,7 +3,7 @@ import ./calendar { Day }
 import ./moves { ChosenDay }
 import ./term_paths { paths_down_to }
 
-pub type Choice = move(from: Day, to: Day) | rename(name: Text)
+pub type Choice = move(from: Day, to: Day) | rename(name: Text) | drop
 
 // One line of the file. The path is "" for a move that covers the whole term.
 pub data Decision { line: Int, path: Text, choice: Choice }
@@ -20,6 +20,8 @@ pub fn Decisions.new() -> Decisions { Decisions {} }
 
 // Both are about one path.
 table conflict(one: Choice, other: Choice) -> Bool {
+  :drop         | _                   => true
+  _             | :drop               => true
   :move(day, _) | :move(other_day, _) => day == other_day
   :rename(_)    | :rename(_)          => true
   _             | _                   => false
@@ -36,6 +38,19 @@ pub fn Decisions.add(edit self, decision: Decision) {
 }
 
 fn Decisions.about(self, path: Str) -> [Decision] { @by_path.get(path) else [] }
+
+pub spec fn is_dropped(path: [u8], decided: Decisions) -> Bool {
+  any decision in decided.all { decision.choice is :drop and decision.path == path }
+}
+
+pub fn Decisions.drops(self, path: Str) -> Bool {
+  @about(path).any(decision => decision.choice is :drop)
+}
+
+// Whether a path is dropped, or is inside a folder that is.
+pub fn Decisions.leaves_behind(self, path: Str) -> Bool {
+  paths_down_to(path).any(place => @drops(place))
+}
 
 // The name that the user gave an item, on this line.
 pub data GivenName { name: Text, line: Int }

@@ -10,7 +10,7 @@ import ./plan
 
 data BadLine { message: Text }
 
-const forms = "expected move DATE to DATE [in PATH] or rename PATH => NAME"
+const forms = "expected move DATE to DATE [in PATH], rename PATH => NAME or drop PATH"
 
 // `has_item` says whether the old term has an item with a path.
 pub fn parse(bytes: [u8], terms: Terms, has_item: fn(Str) -> Bool) -> Decisions {
@@ -50,6 +50,7 @@ fn parse_line(line: Str, terms: Terms) -> (Text?, Choice) {
   match keyword {
     "move" => parse_move(rest, terms)
     "rename" => parse_rename(rest)
+    "drop" => (rest, :drop)
     else => fail BadLine { message: forms }
   }
 }

@@ -16,6 +16,7 @@ fn shown(choice: Choice) -> Text {
   match choice {
     :move(from, to) => "{calendar.date_of(from)} > {calendar.date_of(to)}"
     :rename(name) => "<{name}>"
+    :drop => "drop"
   }
 }
 
@@ -109,4 +110,10 @@ test "a name's length is counted in bytes, as they'll be on the disk" {
 test "two renames of one item conflict, but a rename and a move don't" {
   expect read("rename a => b\nrename a => {each("b", "c")}") == "2: this conflicts with line 1"
   expect not read("rename a => b\nrename c => b\n{move} in a").contains("conflicts")
+}
+
+test "a drop conflicts with any other line about its path, in either order" {
+  other = each("drop a", "rename a => b", "{move} in a")
+  expect read(each("drop a\n{other}", "{other}\ndrop a")) == "2: this conflicts with line 1"
+  expect read("drop a\ndrop ab") == "1 [a] drop; 2 [ab] drop"
 }

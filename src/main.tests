@@ -590,3 +590,59 @@ test "student material can't be renamed" with scenarios {
     expect_refusal(lines, `2: "Cases/J Doe.docx" is missing, or is left behind anyway`)
   })
 }
+
+test "what's dropped is listed once, and clashes with nothing" with scenarios {
+  files = [
+    ("Sep 21 sign-up.xlsx", "0"),
+    ("Sep 22 sign-up.xlsx", "1"),
+    ("Dec 8 Review.docx", "2"),
+    ("Dec 15 Review.docx", "3"),
+    ("Old events/Sep 7 Gala.docx", "4"),
+    ("Old events/Sign-ins/A Lee.pdf", "5"),
+    ("Cases/J Doe.docx", "6"),
+    ("Cases/.rollover", "student"),
+    ("Old events/Sign-ins/.rollover", "student"),
+  ]
+  lines = """
+    drop Old events
+    move 2026-09-21 to 2027-02-16
+    drop Dec 15 Review.docx
+    """
+  with_term(files, () => {
+    expect decide(lines) == CommandResult {
+      stdout: """
+        Fall 2026 to Spring 2027
+
+        Needs a decision
+          Feb 16 sign-up (2).xlsx
+            was Sep 22 sign-up.xlsx
+            More than one item became "Feb 16 sign-up.xlsx". All were kept.
+          Feb 16 sign-up.xlsx
+            was Sep 21 sign-up.xlsx
+            More than one item became "Feb 16 sign-up.xlsx". All were kept.
+
+        Left behind
+          Cases
+            Student material. The folder starts empty.
+          Dec 15 Review.docx
+            You dropped it.
+          Old events
+            You dropped it.
+
+        4 items, 3 renamed, 2 to decide
+        Created spring.
+
+        """,
+    }
+  })
+}
+
+test "the later of two lines that conflict is refused" with scenarios {
+  files = [("Sep 21 Transfer.docx", "0"), ("Tour.txt", "1")]
+  lines = """
+    drop Sep 21 Transfer.docx
+    drop Tour.txt
+    rename Sep 21 Transfer.docx => Feb 16 Transfer.docx
+    """
+  with_term(files, () => { expect_refusal(lines, "3: this conflicts with line 1") })
+}

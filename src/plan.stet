@@ -9,7 +9,7 @@ import ./marks { Mark }
 import ./moves { Rule, Terms }
 import ./renaming { DateChange, Renaming }
 import ./survey { Entry, Folder, MarkError, Survey }
-import ./term_paths { Name, is_below, is_within, join, joined }
+import ./term_paths { Name, is_below, is_within, join, joined, parent_of }
 
 part plan_decisions, plan_rules, plan_proofs
 
@@ -47,6 +47,7 @@ pub type Reason =
   | target_left_behind
   | special_file
   | old_report
+  | dropped(instead_of: Action)
 
 pub data LeftBehind { path: Text, reason: Reason }
 
@@ -69,7 +70,7 @@ pub fn make(found: Survey, terms: Terms, decided: Decisions) -> Plan {
   // Each item that may be carried has a step, with its flags, and the others are listed as left
   // behind. A link within the term is listed too if it's dropped.
   claim if succeeds {
-    every source in sources_in_term(found, terms) {
+    every source in sources_in_term(found, terms, decided) {
       accounts_for(result, source, found, terms, decided)
         or (source.entry.item is :link(:in_term(_), _) and lists(result.left_behind, source.path))
     }
@@ -78,8 +79,8 @@ pub fn make(found: Survey, terms: Terms, decided: Decisions) -> Plan {
   // There's no other step.
   claim if succeeds {
     every step in result.steps {
-      any source in sources_in_term(found, terms) {
-        may_be_carried(source, found) and carries(step, source, terms, decided)
+      any source in sources_in_term(found, terms, decided) {
+        may_be_carried(source, found, decided) and carries(step, source, terms, decided)
       }
     }
   }
@@ -158,7 +159,8 @@ fn plan_folder(
   terms: Terms,
   decided: Decisions,
 ) -> Plan {
-  spec wanted = sources(folder, scope.name, scope.from, scope.rule, scope.is_emptied, terms)
+  spec wanted =
+    sources(folder, scope.name, scope.from, scope.rule, scope.is_emptied, terms, decided)
   claim if succeeds {
     every source in wanted { accounts_for(result, source, found, terms, decided) }
   }
@@ -166,7 +168,7 @@ fn plan_folder(
   claim if succeeds {
     every step in result.steps {
       any source in wanted {
-        may_be_carried(source, found) and carries(step, source, terms, decided)
+        may_be_carried(source, found, decided) and carries(step, source, terms, decided)
       }
     }
   }
@@ -179,24 +181,24 @@ fn plan_folder(
   var plan = Plan { top_mark: folder.mark }
   candidates = find_candidates(folder, scope, found, terms, decided, edit plan.left_behind)
   steps = steps_for(candidates, scope)
-  proof sources_by_branch(folder, scope, terms)
+  proof sources_by_branch(folder, scope, terms, decided)
   for index, candidate in candidates {
     invariant every entry in folder.entries {
       source = source_of(entry, scope, terms)
-      if is_looked_at(entry, scope) and not may_be_carried(source, found) {
+      if is_looked_at(entry, scope) and not may_be_carried(source, found, decided) {
         lists(plan.left_behind, source.path)
       }
     }
 
     invariant every done in candidates[..index] {
-      every source in branch(done.entry, scope, terms) {
+      every source in branch(done.entry, scope, terms, decided) {
         accounts_for(plan, source, found, terms, decided)
       }
     }
 
     invariant every done in plan.steps {
       any source in wanted {
-        may_be_carried(source, found) and carries(done, source, terms, decided)
+        may_be_carried(source, found, decided) and carries(done, source, terms, decided)
       }
     }
 
@@ -249,7 +251,7 @@ fn find_candidates(
     every entry in folder.entries {
       source = source_of(entry, scope, terms)
       if is_looked_at(entry, scope) {
-        if may_be_carried(source, found) {
+        if may_be_carried(source, found, decided) {
           any candidate in result { identical(candidate.entry, entry) }
         } else {
           lists(left_behind, source.path)
@@ -269,7 +271,7 @@ fn find_candidates(
     invariant every done in folder.entries[..at] {
       source = source_of(done, scope, terms)
       if is_looked_at(done, scope) {
-        if may_be_carried(source, found) {
+        if may_be_carried(source, found, decided) {
           any candidate in candidates { identical(candidate.entry, done) }
         } else {
           lists(left_behind, source.path)
@@ -281,6 +283,8 @@ fn find_candidates(
     path = join(scope.from, entry.name)
     match fate_of(entry, path, found) {
       :left(reason) => left_behind.push(LeftBehind { path, reason })
+      :kept(action) if decided.drops(path) =>
+        left_behind.push(LeftBehind { path, reason: :dropped(action) })
       :kept(action) => {
         rule = rule_for(mark_of(entry), path, scope.rule, terms)
         renamed = name_item(scope.name, entry.name, path, rule, terms, decided)

@@ -251,3 +251,86 @@ test "a given name that its number makes too long is refused at its line" {
   for name in ["a", "b"] { put(name) }
   expect planned("rename a => {long}\nrename b => {long}") fails BadDecision { line: 2, .. }
 }
+
+fn left_behind(lines: Str) -> Text {
+  text = report.render(planned(lines), Terms { from: fall(), to: spring() }, [], false)
+  (text.cut_text("Left behind\n").1 else "").cut_text("\n\n").0
+    .replace("\n    ", ": ")
+    .trim()
+    .replace("\n  ", "\n")
+}
+
+// One of each kind of item that's carried, and of each that isn't.
+fn put_every_kind() {
+  for path in ["file", "Cases/Ana", "Sheets/full", "Handouts/old", "Old/a", report_name] {
+    put(path)
+  }
+
+  put("Cases/.rollover", "student")
+  put("Sheets/.rollover", "empty")
+  put("Handouts/.rollover", "link /here/library")
+  Fs.files["library/guide"] = []
+  file_details.make_hard_link("old/Cases/Ana", "old/hard")
+  file_details.make_symlink("Cases/Ana", "old/to Ana")
+  file_details.make_symlink("Sheets/full", "old/to full")
+  file_details.make_symlink("Old", "old/to Old")
+  file_details.make_symlink(".", "old/to top")
+}
+
+test "whatever is carried can be dropped or renamed, even if it arrives empty or as a link" {
+  put_every_kind()
+  path = each("file", "Cases", "Sheets", "Handouts", "Old/a", "to Old", "to top")
+  expect planned("rename {path} => new").steps
+    .any(step => step.from == path and step.to.ends_with("new"))
+  rollover = planned("drop {path}")
+  expect rollover.steps.size == planned().steps.size - 1
+  expect rollover.left_behind.filter(left => left.path == path) is [only]
+    and only.reason is :dropped(_)
+}
+
+test "no decision can be about what wouldn't be carried" {
+  put_every_kind()
+  path = each(
+    "missing",
+    "File",
+    "file/a",
+    "./file",
+    "Old/",
+    "/Old",
+    ".",
+    "Cases/Ana",
+    "Sheets/full",
+    "Handouts/old",
+    "Handouts/guide",
+    "hard",
+    "to Ana",
+    "to full",
+    "to Old/a",
+    report_name,
+  )
+  line = each("drop {path}", "rename {path} => new", "{move}-16 in {path}")
+  expect planned("\n{line}") fails BadDecision { line: 2, message }
+    and message.ends_with("left behind anyway")
+}
+
+test "nor about what's in a dropped folder, whichever line comes first" {
+  put("Old/a/Sep 21")
+  line = each("drop Old/a", "rename Old/a/Sep 21 => new", "{move}-16 in Old/a")
+  expect planned("{line}\ndrop Old") fails BadDecision { line: 1, message }
+    and message.ends_with("inside a dropped folder")
+  expect planned("drop Old\n{line}") fails BadDecision { line: 2, .. }
+  expect planned("drop Old\n{move}-16") fails BadDecision { line: 2, .. }
+}
+
+test "a student folder in a dropped one is still student material" {
+  put("Old/Cases/.rollover", "student")
+  put("Old/Cases/Ana")
+  file_details.make_hard_link("old/Old/Cases/Ana", "old/hard")
+  file_details.make_symlink("Old/Cases/Ana", "old/soft")
+  expect new_paths("drop Old") == ""
+  expect left_behind("drop Old") == """
+    Old: You dropped it.
+    hard: This file has another name (a hard link), which may be in a student folder.
+    soft: No link was made. It leads to student material.
+    """
+}

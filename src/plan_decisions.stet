@@ -18,9 +18,18 @@ fn name_item(
 fn check_carried_out(decided: Decisions, plan: Plan) {
   if decided.all.is_empty() { return }
   carried = Set.of(plan.steps.map(step => step.from))
+  dropped = Set.of(
+    plan.left_behind.filter(left => stays_only_by_drop(left, carried)).map(left => left.path)
+  )
   for decision in decided.all {
-    if decision.path != "" and not carried.has(decision.path) {
-      fail BadDecision { line: decision.line, message: why_not_carried(decision.path) }
+    is_found = if decision.choice is :drop {
+      dropped.has(decision.path)
+    } else {
+      decision.path == "" or carried.has(decision.path)
+    }
+
+    if not is_found {
+      fail BadDecision { line: decision.line, message: why_not_carried(decision.path, decided) }
     }
   }
 
@@ -32,4 +41,13 @@ fn check_carried_out(decided: Decisions, plan: Plan) {
   }
 }
 
-fn why_not_carried(path: Str) -> Text { "\"{path}\" is missing, or is left behind anyway" }
+// A link to something that isn't carried would have stayed behind anyway.
+fn stays_only_by_drop(left: LeftBehind, carried: Set<Text>) -> Bool {
+  left.reason is :dropped(action)
+    and (action is not :link_in_term(target) or target == "" or carried.has(target))
+}
+
+fn why_not_carried(path: Str, decided: Decisions) -> Text {
+  if decided.leaves_behind(parent_of(path)) { return "\"{path}\" is inside a dropped folder" }
+  "\"{path}\" is missing, or is left behind anyway"
+}

@@ -33,9 +33,9 @@ spec fn is_looked_at(entry: Entry, scope: Scope) -> Bool {
 }
 
 // One entry, and all the sources below it.
-spec fn branch(entry: Entry, scope: Scope, terms: Terms) -> [Source] {
+spec fn branch(entry: Entry, scope: Scope, terms: Terms, decided: Decisions) -> [Source] {
   source = source_of(entry, scope, terms)
-  if entry.item is :folder(inner) and source.path != report_name {
+  if entry.item is :folder(inner) and is_wanted(source, decided) {
     [source] + sources(
       inner,
       entry.name,
@@ -43,24 +43,25 @@ spec fn branch(entry: Entry, scope: Scope, terms: Terms) -> [Source] {
       source.rule,
       is_emptied_under(inner.mark, scope.is_emptied),
       terms,
+      decided,
     )
   } else {
     [source]
   }
 }
 
-proof fn sources_by_branch(folder: Folder, scope: Scope, terms: Terms) {
-  spec all = sources(folder, scope.name, scope.from, scope.rule, scope.is_emptied, terms)
+proof fn sources_by_branch(folder: Folder, scope: Scope, terms: Terms, decided: Decisions) {
+  spec all = sources(folder, scope.name, scope.from, scope.rule, scope.is_emptied, terms, decided)
   claim every source in all {
     any entry in folder.entries {
       is_looked_at(entry, scope)
-        and any other in branch(entry, scope, terms) { identical(other, source) }
+        and any other in branch(entry, scope, terms, decided) { identical(other, source) }
     }
   }
 
   claim every entry in folder.entries {
     if is_looked_at(entry, scope) {
-      every source in branch(entry, scope, terms) {
+      every source in branch(entry, scope, terms, decided) {
         any other in all { identical(other, source) }
       }
     }
@@ -79,7 +80,7 @@ spec fn is_candidate(
   identical(candidate.entry, entry)
     and candidate.path == source.path
     and is_looked_at(entry, scope)
-    and may_be_carried(source, found)
+    and may_be_carried(source, found, decided)
     and makes_the_same(candidate.action, entry.item)
     and candidate.rule == source.rule
     and name_item(scope.name, entry.name, candidate.path, source.rule, terms, decided) returns _

@@ -3,7 +3,8 @@ part of plan
 
 spec fn has_distinct_paths(steps: [Step]) -> Bool { steps.all_distinct(step => step.to) }
 
-// An item of the old term that the marks don't empty out, and the rule for the dates in its name.
+// An item of the old term that the marks don't empty out and that isn't in a dropped folder, and
+// the rule for the dates in its name.
 spec data Source { path: [u8], folder_name: Text, entry: Entry, rule: Rule }
 
 // All the sources below a folder. The other arguments say what holds inside it.
@@ -14,6 +15,7 @@ spec fn sources(
   rule: Rule,
   is_emptied: Bool,
   terms: Terms,
+  decided: Decisions,
 ) -> [Source] {
   folder.entries.flat_map(entry => {
     source = Source {
@@ -25,7 +27,7 @@ spec fn sources(
 
     if is_emptied and not leads_to_a_treatment(entry) {
       []
-    } else if entry.item is :folder(inner) and source.path != report_name {
+    } else if entry.item is :folder(inner) and is_wanted(source, decided) {
       [source] + sources(
         inner,
         entry.name,
@@ -33,6 +35,7 @@ spec fn sources(
         source.rule,
         is_emptied_under(inner.mark, is_emptied),
         terms,
+        decided,
       )
     } else {
       [source]
@@ -40,8 +43,8 @@ spec fn sources(
   })
 }
 
-spec fn sources_in_term(found: Survey, terms: Terms) -> [Source] {
-  sources(found.top, "", "", rule_under(found.top.mark, :by_week, terms), false, terms)
+spec fn sources_in_term(found: Survey, terms: Terms, decided: Decisions) -> [Source] {
+  sources(found.top, "", "", rule_under(found.top.mark, :by_week, terms), false, terms, decided)
 }
 
 spec fn leads_to_a_treatment(entry: Entry) -> Bool {
@@ -65,8 +68,12 @@ spec fn rule_under(mark: Mark, inherited: Rule, terms: Terms) -> Rule {
   }
 }
 
-spec fn may_be_carried(source: Source, found: Survey) -> Bool {
-  source.path != report_name and match source.entry.item {
+spec fn is_wanted(source: Source, decided: Decisions) -> Bool {
+  source.path != report_name and not decisions.is_dropped(source.path, decided)
+}
+
+spec fn may_be_carried(source: Source, found: Survey, decided: Decisions) -> Bool {
+  is_wanted(source, decided) and match source.entry.item {
     :file(file) => found.names_seen.get(file) == file.name_count
     :folder(_) | :link(:in_term(_) | :original(_), _) => true
     :link(:refused(_), _) | :special => false
@@ -119,7 +126,7 @@ spec fn accounts_for(
   terms: Terms,
   decided: Decisions,
 ) -> Bool {
-  if may_be_carried(source, found) {
+  if may_be_carried(source, found, decided) {
     any step in plan.steps { carries(step, source, terms, decided) }
   } else {
     lists(plan.left_behind, source.path)

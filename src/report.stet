@@ -66,7 +66,7 @@ fn path_in(reason: Reason) -> Text? {
   match reason {
     :linked(original) => original.path
     :refused_link(:hard_link(path) | :unchecked(path, _)) => path
-    :refused_link(:student_material | :broken) => none
+    :refused_link(:student_material | :broken) | :dropped(_) => none
     :student_material | :emptied | :hard_link | :target_left_behind | :special_file | :old_report =>
       none
   }
@@ -198,6 +198,7 @@ fn explain_reason(reason: Reason) -> Text {
     :target_left_behind => "No link was made. What it leads to was left behind."
     :special_file => "This isn't a file, a folder or a link."
     :old_report => "The new report takes this name."
+    :dropped(_) => "You dropped it."
   }
 }
 
