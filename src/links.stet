@@ -77,11 +77,15 @@ fn Tracer.is_student_folder(edit self, folder: Str) -> Bool {
 }
 
 // Returns the real path that `target` names from `folder`, which has to be a real path itself.
-//
+pub fn Tracer.resolve(edit self, folder: Str, target: Str) -> Text { @trace(folder, target).end }
+
+// Where a path leads, and the links that it goes through.
+pub data Route { links: List<Text>, end: Text }
+
 // It goes a name at a time, as the kernel does, because the way there matters too: what's reached
 // through a link in a student folder is student material, wherever it's stored.
-pub fn Tracer.resolve(edit self, folder: Str, target: Str) -> Text {
-  var at: Text = folder, names_left = List<Text>(), hops = 0
+pub fn Tracer.trace(edit self, folder: Str, target: Str) -> Route {
+  var at: Text = folder, names_left = List<Text>(), hops = List<Text>()
   push_names(target, edit at, edit names_left)
   while names_left.pop() is some(name) {
     if name is "" | "." { continue }
@@ -93,8 +97,8 @@ pub fn Tracer.resolve(edit self, folder: Str, target: Str) -> Text {
     if @is_student_folder(at) { fail Hazard.student_material }
     path = child(at, name)
     if (metadata(path) else fail Hazard.broken).kind is :link {
-      hops += 1
-      if hops > max_hops { fail Hazard.broken }
+      hops.push(path)
+      if hops.size > max_hops { fail Hazard.broken }
       next = if_permitted(path, () => file_details.link_target(on_disk(path)))
       push_names(system.decode_file_name(next), edit at, edit names_left)
     } else {
@@ -102,7 +106,7 @@ pub fn Tracer.resolve(edit self, folder: Str, target: Str) -> Text {
     }
   }
 
-  at
+  Route { links: hops, end: at }
 }
 
 fn push_names(target: Str, edit at: Text, edit stack: List<Text>) {

@@ -283,6 +283,8 @@ fn find_candidates(
     path = join(scope.from, entry.name)
     match fate_of(entry, path, found) {
       :left(reason) => left_behind.push(LeftBehind { path, reason })
+      :kept(_) if leads_to_a_drop(entry, decided) =>
+        left_behind.push(LeftBehind { path, reason: :target_left_behind })
       :kept(action) if decided.drops(path) =>
         left_behind.push(LeftBehind { path, reason: :dropped(action) })
       :kept(action) => {

@@ -334,3 +334,34 @@ test "a student folder in a dropped one is still student material" {
     soft: No link was made. It leads to student material.
     """
 }
+
+test "a link to or into what's dropped stays behind, even by way of another link or a mark" {
+  for path in ["Old/a", "Older/a", "kept"] { put(path) }
+  put("Marked/.rollover", "link ../Old/a")
+  file_details.make_symlink("../kept", "old/Old/out")
+  file_details.make_symlink("Old", "old/to")
+  file_details.make_symlink("Old/a", "old/into")
+  file_details.make_symlink("Old/out", "old/through")
+  file_details.make_symlink("to/a", "old/chain")
+  file_details.make_symlink("Older/a", "old/other")
+  expect new_paths("drop Old") == "Older, Older/a, kept, other"
+  why = "No link was made. What it leads to was left behind."
+  expect left_behind("drop Old")
+    == "Marked: {why}\nOld: You dropped it.\nchain: {why}\ninto: {why}\nthrough: {why}\nto: {why}"
+  expect left_behind("drop to").ends_with("chain: {why}\nto: You dropped it.")
+}
+
+test "such a link takes no name from another item, and no decision can be about it" {
+  for path in ["Old", "Dec 15"] { put(path) }
+  file_details.make_symlink("Old", "old/Dec 8")
+  expect new_paths("drop Old") == "May 4"
+  expect planned("drop Old").steps[0].contested_name is none
+  line = each("drop Dec 8", "rename Dec 8 => a", "move 2026-12-08 to 2027-05-05")
+  expect planned("{line}\ndrop Old") fails BadDecision { line: 1, .. }
+}
+
+test "a folder whose mark links to something inside it can be dropped" {
+  put("Handouts/.rollover", "link masters")
+  put("Handouts/masters/a")
+  expect left_behind("drop Handouts") == "Handouts: You dropped it."
+}

@@ -14,6 +14,11 @@ fn name_item(
   renaming.rename_in(folder, name, rule, terms, decided.moves_for(path))
 }
 
+// Such a link is left before names are chosen, so that it doesn't cost another item its name.
+fn leads_to_a_drop(entry: Entry, decided: Decisions) -> Bool {
+  entry.item is :link(_, _) and entry.leads_to.any(path => decided.leaves_behind(path))
+}
+
 // This looks at the finished plan, since a link can be left behind after it has been named.
 fn check_carried_out(decided: Decisions, plan: Plan) {
   if decided.all.is_empty() { return }

@@ -73,11 +73,13 @@ spec fn is_wanted(source: Source, decided: Decisions) -> Bool {
 }
 
 spec fn may_be_carried(source: Source, found: Survey, decided: Decisions) -> Bool {
-  is_wanted(source, decided) and match source.entry.item {
-    :file(file) => found.names_seen.get(file) == file.name_count
-    :folder(_) | :link(:in_term(_) | :original(_), _) => true
-    :link(:refused(_), _) | :special => false
-  }
+  is_wanted(source, decided)
+    and not leads_to_a_drop(source.entry, decided)
+    and match source.entry.item {
+      :file(file) => found.names_seen.get(file) == file.name_count
+      :folder(_) | :link(:in_term(_) | :original(_), _) => true
+      :link(:refused(_), _) | :special => false
+    }
 }
 
 spec fn makes_the_same(action: Action, item: survey.Item) -> Bool {

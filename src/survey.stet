@@ -3,7 +3,7 @@ import file_details
 import io
 import system
 import unix
-import ./links { Hazard, Original, Tracer }
+import ./links { Hazard, Original, Route, Tracer }
 import ./marks { Mark }
 import ./term_paths { join }
 
@@ -11,7 +11,9 @@ pub type Folder { pub readonly mark: Mark, pub readonly entries: List<Entry> }
   // Not even the names in a student folder are known to the rest of the program.
   claim if @mark.treatment is some(:student) { @entries.is_empty() }
 
-pub data Entry { name: Text, item: Item }
+// For a link, `leads_to` has the other items of the term on its way: any links, and then its
+// target.
+pub data Entry { name: Text, item: Item, leads_to: List<Text> }
 
 // A link is either a symbolic link or a folder that's marked to become one.
 pub type Item = folder(Folder) | file(File) | link(Target, Mark) | special
@@ -55,12 +57,13 @@ fn Surveyor.read_folder(edit self, folder: io.Folder, path: Str, mark: Mark) -> 
   var entries = List<Entry>()
   for name in folder.list_names() {
     if name == marks.file_name { continue }
-    item = @read_item(folder, path, name)
+    var way = List<Text>()
+    item = @read_item(folder, path, name, edit way)
     if marks.is_misnamed(name) and item is not :folder(_) {
       check_misnamed(folder, name, mark, join(path, name))
     }
 
-    entries.push(Entry { name, item })
+    entries.push(Entry { name, item, leads_to: way })
   }
 
   Folder { mark, entries }
@@ -75,14 +78,20 @@ fn check_misnamed(folder: io.Folder, name: Str, mark: Mark, path: Str) {
   }
 }
 
-fn Surveyor.read_item(edit self, parent: io.Folder, parent_path: Str, name: Str) -> Item {
+fn Surveyor.read_item(
+  edit self,
+  parent: io.Folder,
+  parent_path: Str,
+  name: Str,
+  edit way: List<Text>,
+) -> Item {
   metadata = file_details.metadata_in(parent, name) else fail parent.error(name, :changed)
   match metadata.kind {
     :folder => {
       (folder, path) = (parent.subfolder(name), join(parent_path, name))
       mark = read_mark(folder, path)
       if mark.treatment is some(:link(original)) {
-        return :link(@find_original(path, original), mark)
+        return :link(@find_original(path, original, edit way), mark)
       }
 
       :folder(@read_folder(folder, path, mark))
@@ -93,7 +102,7 @@ fn Surveyor.read_item(edit self, parent: io.Folder, parent_path: Str, name: Str)
     }
     :link => {
       target = system.decode_file_name(file_details.link_target_in(parent, name))
-      :link(@follow_link(parent_path, name), marks.of_link(target))
+      :link(@follow_link(parent_path, name, edit way), marks.of_link(target))
     }
     else => :special
   }
@@ -103,9 +112,18 @@ fn Surveyor.real_path(self, path: Str) -> Text {
   if path == "" { @top_path } else { "{@top_path.trim_suffix("/")}/{path}" }
 }
 
-fn Surveyor.follow_link(edit self, folder: Str, name: Str) -> Target {
+// Returns the paths in the term that are on a route, apart from the link's own and any below it.
+fn Surveyor.way_from(self, link: Str, route: Route) -> List<Text> {
+  (route.links + [route.end])
+    .filter_map(path => path.strip_prefix("{@top_path}/").map(rest => "{rest}"))
+    .filter(path => not "{path}/".starts_with("{link}/"))
+}
+
+fn Surveyor.follow_link(edit self, folder: Str, name: Str, edit way: List<Text>) -> Target {
   {
-    target = @tracer.resolve(@real_path(folder), name)
+    route = @tracer.trace(@real_path(folder), name)
+    way = @way_from(join(folder, name), route)
+    target = route.end
     if target == @top_path { return :in_term("") }
     if target.strip_prefix("{@top_path}/") is some(path) { return :in_term(path) }
     :original(@tracer.clear(target))
@@ -115,10 +133,11 @@ fn Surveyor.follow_link(edit self, folder: Str, name: Str) -> Target {
 }
 
 // A mark's original stays where it is, even if that's in the old term.
-fn Surveyor.find_original(edit self, folder: Str, original: Str) -> Target {
+fn Surveyor.find_original(edit self, folder: Str, original: Str, edit way: List<Text>) -> Target {
   {
-    target = @tracer.resolve(@real_path(folder), original)
-    :original(@tracer.clear(target))
+    route = @tracer.trace(@real_path(folder), original)
+    way = @way_from(folder, route)
+    :original(@tracer.clear(route.end))
   } catch Hazard(hazard) {
     :refused(hazard)
   }
