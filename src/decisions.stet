@@ -3,7 +3,7 @@ import ./calendar { Day }
 import ./moves { ChosenDay }
 import ./term_paths { paths_down_to }
 
-pub type Choice = move(from: Day, to: Day) | rename(name: Text) | drop
+pub type Choice = move(from: Day, to: Day) | rename(name: Text) | drop | accept
 
 // One line of the file. The path is "" for a move that covers the whole term.
 pub data Decision { line: Int, path: Text, choice: Choice }
@@ -45,6 +45,10 @@ pub spec fn is_dropped(path: [u8], decided: Decisions) -> Bool {
 
 pub fn Decisions.drops(self, path: Str) -> Bool {
   @about(path).any(decision => decision.choice is :drop)
+}
+
+pub fn Decisions.accepts(self, path: Str) -> Bool {
+  @about(path).any(decision => decision.choice is :accept)
 }
 
 // Whether a path is dropped, or is inside a folder that is.

@@ -10,7 +10,7 @@ import ./plan
 
 data BadLine { message: Text }
 
-const forms = "expected move DATE to DATE [in PATH], rename PATH => NAME or drop PATH"
+const forms = "expected move DATE to DATE [in PATH], rename PATH => NAME, drop PATH or accept PATH"
 
 // `has_item` says whether the old term has an item with a path.
 pub fn parse(bytes: [u8], terms: Terms, has_item: fn(Str) -> Bool) -> Decisions {
@@ -51,6 +51,7 @@ fn parse_line(line: Str, terms: Terms) -> (Text?, Choice) {
     "move" => parse_move(rest, terms)
     "rename" => parse_rename(rest)
     "drop" => (rest, :drop)
+    "accept" => (rest, :accept)
     else => fail BadLine { message: forms }
   }
 }

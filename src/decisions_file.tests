@@ -17,6 +17,7 @@ fn shown(choice: Choice) -> Text {
     :move(from, to) => "{calendar.date_of(from)} > {calendar.date_of(to)}"
     :rename(name) => "<{name}>"
     :drop => "drop"
+    :accept => "accept"
   }
 }
 
@@ -113,7 +114,15 @@ test "two renames of one item conflict, but a rename and a move don't" {
 }
 
 test "a drop conflicts with any other line about its path, in either order" {
-  other = each("drop a", "rename a => b", "{move} in a")
+  other = each("drop a", "rename a => b", "{move} in a", "accept a")
   expect read(each("drop a\n{other}", "{other}\ndrop a")) == "2: this conflicts with line 1"
   expect read("drop a\ndrop ab") == "1 [a] drop; 2 [ab] drop"
+}
+
+test "an accept conflicts with nothing else, not even another" {
+  expect not read("accept a\nrename a => b\n{move} in a\naccept a").contains("conflicts")
+}
+
+test "a drop or an accept needs a path" {
+  expect read("{each("drop", "accept")}{each("", " ")}") == "1: expected an item's old path"
 }

@@ -607,6 +607,7 @@ test "what's dropped is listed once, and clashes with nothing" with scenarios {
     drop Old events
     move 2026-09-21 to 2027-02-16
     drop Dec 15 Review.docx
+    accept Sep 22 sign-up.xlsx
     """
   with_term(files, () => {
     expect decide(lines) == CommandResult {
@@ -641,8 +642,86 @@ test "the later of two lines that conflict is refused" with scenarios {
   files = [("Sep 21 Transfer.docx", "0"), ("Tour.txt", "1")]
   lines = """
     drop Sep 21 Transfer.docx
-    drop Tour.txt
+    accept Tour.txt
     rename Sep 21 Transfer.docx => Feb 16 Transfer.docx
     """
   with_term(files, () => { expect_refusal(lines, "3: this conflicts with line 1") })
+}
+
+test "an accepted item leaves the list, unless it's on a closure day" with scenarios {
+  files = [
+    ("Dec 15 Finals prep.docx", "0"),
+    ("Tue Sep 15 Resumes.docx", "1"),
+    ("October/Oct 12-16 Midterms.docx", "2"),
+    ("Sep 14-18 Transfer week.docx", "3"),
+    ("Handbook.pdf", "4"),
+  ]
+  lines = """
+    accept Dec 15 Finals prep.docx
+    accept Tue Sep 15 Resumes.docx
+    move 2026-09-15 to 2027-02-15 in Tue Sep 15 Resumes.docx
+    accept October
+    accept Sep 14-18 Transfer week.docx
+    rename Sep 14-18 Transfer week.docx => Feb 8-12 Transfer week.docx
+    accept Handbook.pdf
+    """
+  with_term(files, () => {
+    expect decide(lines, "-n") == CommandResult {
+      stdout: """
+        Fall 2026 to Spring 2027
+
+        Needs a decision
+          October/Oct 12-16 Midterms.docx
+            "Oct 12" wasn't changed, since it isn't clearly one day.
+          Tue Feb 15 Resumes.docx
+            was Tue Sep 15 Resumes.docx
+            "Sep 15" became Mon 2027-02-15, a CLOSURE DAY (Presidents' Day).
+
+        6 items, 3 renamed, 2 to decide
+        Nothing was created.
+
+        """,
+    }
+  })
+}
+
+test "the new term and its saved report follow the decisions" with scenarios {
+  lines = """
+    move 2026-09-21 to 2027-02-16
+    rename Cases => Files
+    rename Workshops/Dec 8 Finals.txt => Feb 15 Finals.txt
+    accept Workshops/Dec 15 Finals.txt
+    drop Workshops/2026-09-15 Resumes
+    """
+  with_term(center, () => {
+    dry_run = decide(lines, "-n -v").stdout.trim_suffix("Nothing was created.\n")
+    expect dry_run.ends_with("6 items, 5 renamed, 1 to decide\n")
+    expect decide(lines, "-v") == CommandResult { stdout: "{dry_run}Created spring.\n" }
+    expect read_file("spring/Rollover report.txt") == dry_run
+    expect files_in("spring") == [
+      "Files/.rollover",
+      "Rollover report.txt",
+      "Spring 2027 schedule.txt",
+      "Workshops/2027-02-16 Transfer.txt",
+      "Workshops/Feb 15 Finals.txt",
+      "Workshops/May 4 Finals.txt",
+    ]
+    expect read_file("spring/Workshops/Feb 15 Finals.txt") == "first"
+    expect read_file("spring/Files/.rollover") == "student\n"
+  })
+}
+
+test "an item in a private folder makes the report private only if it's still listed"
+    with scenarios {
+  (verb, mode) = each(("drop", 0o600), ("accept", 0o644))
+  with_term([("Staff only/October", "")], () => {
+    main_host().edit_disk(disk => {
+      with Fs, Disk, FileInfo, FileControl = edit disk {
+        file_details.chmod("fall/Staff only", 0o700) catch e { panic("{e}") }
+      }
+    })
+
+    expect decide("{verb} Staff only/October").exit_code == 0
+    expect mode_of("spring/Rollover report.txt") == mode
+  })
 }

@@ -308,14 +308,14 @@ test "no decision can be about what wouldn't be carried" {
     "to Old/a",
     report_name,
   )
-  line = each("drop {path}", "rename {path} => new", "{move}-16 in {path}")
+  line = each("drop {path}", "accept {path}", "rename {path} => new", "{move}-16 in {path}")
   expect planned("\n{line}") fails BadDecision { line: 2, message }
     and message.ends_with("left behind anyway")
 }
 
 test "nor about what's in a dropped folder, whichever line comes first" {
   put("Old/a/Sep 21")
-  line = each("drop Old/a", "rename Old/a/Sep 21 => new", "{move}-16 in Old/a")
+  line = each("drop Old/a", "accept Old/a", "rename Old/a/Sep 21 => new", "{move}-16 in Old/a")
   expect planned("{line}\ndrop Old") fails BadDecision { line: 1, message }
     and message.ends_with("inside a dropped folder")
   expect planned("drop Old\n{line}") fails BadDecision { line: 2, .. }
@@ -356,7 +356,7 @@ test "such a link takes no name from another item, and no decision can be about 
   file_details.make_symlink("Old", "old/Dec 8")
   expect new_paths("drop Old") == "May 4"
   expect planned("drop Old").steps[0].contested_name is none
-  line = each("drop Dec 8", "rename Dec 8 => a", "move 2026-12-08 to 2027-05-05")
+  line = each("drop Dec 8", "accept Dec 8", "rename Dec 8 => a", "move 2026-12-08 to 2027-05-05")
   expect planned("{line}\ndrop Old") fails BadDecision { line: 1, .. }
 }
 
@@ -364,4 +364,40 @@ test "a folder whose mark links to something inside it can be dropped" {
   put("Handouts/.rollover", "link masters")
   put("Handouts/masters/a")
   expect left_behind("drop Handouts") == "Handouts: You dropped it."
+}
+
+// Returns the lines under Needs a decision, apart from the old names.
+fn to_decide(lines: Str) -> Text {
+  text = report.render(planned(lines), Terms { from: fall(), to: spring() }, [], false)
+  listed = (text.cut_text("Needs a decision\n").1 else "").cut_text("\n\n").0
+  listed.lines()
+    .map(line => "{line.trim()}")
+    .filter(line => not line.starts_with("was "))
+    .join("\n")
+}
+
+test "an accepted item keeps only its lines about a new closure day or a clash" {
+  var lines = ""
+  for name in ["Sep 7", "Sep 18 - Dec 15", "Dec 15", "Dec 8", "Dec 20"] {
+    put(name)
+    lines.add("accept {name}\n")
+  }
+
+  expect to_decide(lines) == """
+    Feb 12 - May 4
+    Its dates span Mon 2027-02-15, a CLOSURE DAY (Presidents' Day).
+    May 4
+    More than one item became "May 4". All were kept.
+    May 4 (2)
+    More than one item became "May 4". All were kept.
+    May 9
+    "Dec 20" became Sun 2027-05-09, a CLOSURE DAY (every Sunday).
+    """
+}
+
+test "accepted lines don't cost an item its name, but those that remain do" {
+  for name in ["Dec 15", "Dec 8", "A", "Sep 21"] { put(name) }
+  steps = planned("accept Dec 15\nrename A => Feb 15\naccept Sep 21").steps
+  expect steps.map(step => "{step.from} > {step.to}")
+    == ["Dec 15 > May 4", "Dec 8 > May 4 (2)", "A > Feb 15", "Sep 21 > Feb 15 (2)"]
 }

@@ -10,8 +10,13 @@ fn name_item(
   terms: Terms,
   decided: Decisions,
 ) -> Renaming {
-  if decided.name_for(path) is some(given) { return renaming.check_given(given.name, terms) }
-  renaming.rename_in(folder, name, rule, terms, decided.moves_for(path))
+  var named = match decided.name_for(path) {
+    some(given) => renaming.check_given(given.name, terms)
+    none => renaming.rename_in(folder, name, rule, terms, decided.moves_for(path))
+  }
+
+  if decided.accepts(path) { named.accept() }
+  named
 }
 
 // Such a link is left before names are chosen, so that it doesn't cost another item its name.

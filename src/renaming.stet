@@ -22,6 +22,14 @@ pub fn Renaming.needs_decision(self) -> Bool {
   @spanned_closure is not none or @dates.any(date => not date.concerns.is_empty())
 }
 
+// Takes away the flags that aren't about a closure day.
+pub fn Renaming.accept(edit self) {
+  @dates = @dates.map(date => DateChange {
+    ..date,
+    concerns: date.concerns.filter(concern => concern is :lands_on_closure(_)),
+  })
+}
+
 // A date is flagged unless it was moved to a day of the new term on which the center is open.
 spec fn is_open_or_flagged(date: DateChange, terms: Terms) -> Bool {
   date.concerns.size > 0
