@@ -3,8 +3,8 @@
 ## Open questions
 - **Should `accept` silence a date that wasn't checked, if it may be a closure day?** By the ticket,
   `Feb 12-16` or an unmoved `Feb 15` would leave the list once accepted, though nothing had said that
-  we're closed. Rules 1, 7 and 10 outrank that, so such an item gets one line, `Its name may
-  include …, a CLOSURE DAY`, until it's renamed. So does a `rename` that spreads a closure day over
+  we're closed. Rules 1, 7 and 10 outrank that, so such an item gets one line, `"Feb 12-16" wasn't
+  checked, and may include …, a CLOSURE DAY`, until it's renamed. So does a `rename` that spreads a closure day over
   folders, as in `02/15`.
 - **Does "accepted lines don't affect who gets `(2)`" mean that they no longer count?** It's read that
   way, so an accepted `Dec 15` takes `May 4` ahead of `Dec 8`, by order of old name. The other
@@ -105,9 +105,9 @@
 - The report's name is refused as a NAME in any folder. So is a NAME that its `(2)` makes too long.
 - What's only possibly a date in a NAME is listed if it's a day of either term, as in any name.
 - `accept` removes "the old date was a closure day", which isn't about the new day.
-- The line `Its name may include …` goes by the days of the new term that the name may give: any that
-  is closed, or a dated closure between two. A month alone gives no day. It's left out if the item
-  has another line about a CLOSURE DAY.
+- The line with `may include` goes by the days of the new term that the name may give: any that is
+  closed, or a dated closure between two. A month alone gives no day, nor does a date outside the new
+  term. The line is left out if the item still has another about its dates.
 - A link stays behind with a dropped item even if that's only a link on its way, and so does a folder
   whose `link` mark leads to one. Such a link clashes with nothing, and a decision about it is refused.
 - A dropped folder is still surveyed, so a bad mark or an unreadable folder in it stops the run.

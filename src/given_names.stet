@@ -1,4 +1,4 @@
-// Checks the dates in a name that the user gave an item. They're days of the new term already.
+// Reads a name's dates as days of the new term, for a name that the user gave or accepted.
 part of renaming
 
 // Reads a name as one of the new term's.
@@ -63,4 +63,47 @@ fn check_date(date: WrittenDate, written: [Word], terms: Terms) -> DateChange {
   }
 
   DateChange { ..unchecked, to: day, concerns }
+}
+
+// Flags a name that may give a closure day of the new term, or span one, in dates that weren't
+// checked. `folder` is the new name of the item's folder, which may be a month.
+pub fn Renaming.flag_possible_closure(edit self, folder: Str, terms: Terms) {
+  var written = copy @name, readings = possible_days_in(@name, terms)
+  if readings.is_empty() and written_dates.read_spread(folder, @name) is some((spread, reading)) {
+    (written, readings) = (spread, [reading])
+  }
+
+  days = readings.flat_map(reading => days_in(terms.to.term, reading))
+    + @dates.filter_map(date => date.to)
+  closure = closure_among(days, terms) else return
+  @dates.push(DateChange {
+    written,
+    to: none,
+    concerns: [:may_include_closure(closure)],
+    is_given: true,
+  })
+}
+
+fn possible_days_in(name: Str, terms: Terms) -> List<Reading> {
+  all = words.split(name).items
+  short_year = date_of(terms.to.term.last).year % 100
+  var readings = List<Reading>(), at = 0
+  for phrase in find_new_phrases(name, terms) {
+    if phrase.meaning is :date(date) {
+      readings.append(written_dates.possible_days(all, at, date, short_year))
+    }
+
+    at += phrase.words.size
+  }
+
+  readings
+}
+
+// Returns one of the days that's closed, or else the first dated closure between two of them.
+fn closure_among(days: [Day], terms: Terms) -> ClosureDay? {
+  for day in days {
+    if terms.to.time_off.closure_on(day) is some(reason) { return ClosureDay { day, reason } }
+  }
+
+  terms.to.time_off.first_closure_between(try days.min(), try days.max())
 }

@@ -1,5 +1,7 @@
 // Finds a date's day in the new term, and whatever a person should check about it.
-import ./calendar { Calendar, Day, TeachingWeeks, Week, is_weekend, week_of, weekday_of }
+import ./calendar {
+  Calendar, ClosureDay, Day, TeachingWeeks, Week, is_weekend, week_of, weekday_of,
+}
 
 pub data Terms { from: Calendar, to: Calendar }
 
@@ -15,6 +17,7 @@ pub type Concern =
   | outside_new_term
   | not_in_new_term  // as it's written, in a name that the user gave
   | lands_on_closure(Text)
+  | may_include_closure(ClosureDay)
   | lands_in_recess(Text)
   | lands_on_weekend
   | was_closure(Text)

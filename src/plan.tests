@@ -401,3 +401,64 @@ test "accepted lines don't cost an item its name, but those that remain do" {
   expect steps.map(step => "{step.from} > {step.to}")
     == ["Dec 15 > May 4", "Dec 8 > May 4 (2)", "A > Feb 15", "Sep 21 > Feb 15 (2)"]
 }
+
+// Returns the closure day that's reported for a name that's given and accepted.
+fn told_of(name: Str) -> Text {
+  put("a")
+  listed = to_decide("rename a => {name}\naccept a")
+  (listed.cut_text("may include ").1 else listed).cut(',').0
+}
+
+test told_of {
+  "Feb 8-12"                 => ""
+  "Feb 16-20 3pm"            => ""
+  "Feb 19-22"                => ""  // Between the ends, a Sunday doesn't count.
+  "5-6 Feb 2027"             => ""
+  "Mar 15-19"                => ""
+  "February"                 => ""
+  "Week 15 February"         => ""
+  "Week 3 Feb 22-26"         => ""
+  "9-Feb-27"                 => ""
+  "Feb 9 '27"                => ""
+  "2026-02-15"               => ""
+  "2019-03-01 review Feb 16" => ""
+  "Feb 12-16"                => "Mon 2027-02-15"
+  "Feb 8-14"                 => "Sun 2027-02-14"
+  "Feb 1st, 8th & 15th"      => "Mon 2027-02-15"
+  "12th to 16th Feb 2027"    => "Mon 2027-02-15"
+  "Jan 29-16"                => "Mon 2027-02-15"
+  "28-2 Mar 2027"            => "Sun 2027-02-28"
+  "Feb 11-12 and Feb 16"     => "Mon 2027-02-15"
+  "15 Feb"                   => "Mon 2027-02-15"
+  "15-Feb-27"                => "Mon 2027-02-15"
+  "2-15"                     => "Mon 2027-02-15"
+}
+
+test "an accepted range is listed just if it's on or across a closure day, however it's written" {
+  style = each("Feb A-B", "Feb A to the Bth", "A-B Feb 2027", "A & B February", "2027-02-A thru B")
+  for first in 5..=23 {
+    for last in first + 1..=min(first + 8, 26) {
+      name = style.replace("A", "{first}").replace("B", "{last}")
+      is_closed = first % 7 == 0 or last % 7 == 0 or first <= 15 <= last
+      expect (told_of(name) != "") == is_closed
+    }
+  }
+}
+
+test "an old name that's left as it is can't be accepted onto or across a closure day" {
+  name = each("Made early for Feb 15", "Sep 15 - Feb 19")
+  put(name)
+  new_name = name.replace("Sep 15", "Feb 9")
+  expect to_decide("accept {name}")
+    == "{new_name}\n\"{new_name}\" wasn't checked, and may include Mon 2027-02-15, a CLOSURE DAY (Presidents' Day)."
+}
+
+test "a rename can't spread a closure day over folders in silence" {
+  for path in ["09/21", "Misc/15 notes", "2/x"] { put(path) }
+  closed = "wasn't checked, and may include Mon 2027-02-15, a CLOSURE DAY (Presidents' Day)."
+  expect to_decide("rename 09 => 02\nrename 09/21 => 16") == ""
+  expect to_decide("rename 09 => 02\nrename 09/21 => 15") == "02/15\n\"02/15\" {closed}"
+  expect to_decide("drop 09\nrename Misc => 02") == "02/15 notes\n\"02/15\" {closed}"
+  expect to_decide("drop 09\nrename 2/x => 15") == "2/15\n\"2/15\" {closed}"
+  expect to_decide("rename 09 => 02\naccept 09/21").contains("Sun 2027-02-21, a CLOSURE DAY")
+}

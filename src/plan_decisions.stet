@@ -10,12 +10,24 @@ fn name_item(
   terms: Terms,
   decided: Decisions,
 ) -> Renaming {
-  var named = match decided.name_for(path) {
-    some(given) => renaming.check_given(given.name, terms)
+  given = decided.name_for(path)
+  var named = match given {
+    some(own) => renaming.check_given(own.name, terms)
     none => renaming.rename_in(folder, name, rule, terms, decided.moves_for(path))
   }
 
+  has_unchecked_date = named.dates.any(date => date.to is none)
   if decided.accepts(path) { named.accept() }
+  if named.needs_decision() { return named }
+
+  // The item won't be listed, so no closure day may hide in a date that was accepted unchecked, or
+  // in one that a rename has spread over folders.
+  new_folder = decided.name_for(parent_of(path))
+  may_be_spread = named.dates.is_empty() and (given is not none or new_folder is not none)
+  if has_unchecked_date or may_be_spread {
+    named.flag_possible_closure(new_folder?.name else folder, terms)
+  }
+
   named
 }
 

@@ -13,7 +13,7 @@ pub data DateChange {
   to: Day?,
   concerns: List<Concern>,
   move_line: Int? = none,  // the line of the decisions that chose `to`
-  is_given: Bool = false,  // It's in a name that the user gave, so `to` is the day that it says.
+  is_given: Bool = false,  // It's read as it stands in the new name, so `to` is what it says.
 }
 
 pub data Renaming { name: Text, dates: List<DateChange>, spanned_closure: ClosureDay? }

@@ -237,6 +237,13 @@ test "a name that isn't flagged shows no closure day when it's read again" (toke
   }
 }
 
+test "any name can be searched for the days that it may give" (tokens: Tokens) {
+  name = tokens.map(((token, gap)) => "{token.text}{gap.text}").join("")
+  terms = Terms { from: spring(), to: fall() }
+  days = possible_days_in(name, terms).flat_map(reading => days_in(fall().term, reading))
+  expect check_given(name, terms).dates.all(date => date.to is not some(to) or days.has(to))
+}
+
 table Joiner  | text: Str {
   dash        | "-"
   spaced_dash | " - "

@@ -171,6 +171,8 @@ fn subject(date: DateChange) -> Text {
 fn explain(concern: Concern, terms: Terms) -> Text {
   match concern {
     :lands_on_closure(reason) => "a CLOSURE DAY{aside(reason)}."
+    :may_include_closure(closure) =>
+      "and may include {calendar.describe(closure.day)}, a CLOSURE DAY{aside(closure.reason)}."
     :lands_in_recess(reason) => "a day without classes{aside(reason)}."
     :lands_on_weekend => "which is on a weekend."
     :outside_old_term => "since it isn't in {terms.from.name}."

@@ -3,7 +3,7 @@ import time
 import ./calendar { Weekday }
 import ./words { Word, split }
 
-part date_surroundings
+part date_surroundings, possible_days
 
 // What one word of a date stands for.
 pub type Part = year | month | day | ordinal | filler | year_month_day | month_day_year
