@@ -32,3 +32,26 @@ def contents(term):
 assert len(contents("spring")) == FOLDERS * DAYS
 assert contents("spring") == contents("fall")
 assert filecmp.cmp("fall" / deep / "video", "spring" / deep / "video", shallow=False)
+
+# The same term, with a decision about every sheet. One name isn't UTF-8, and lines end as on Windows.
+Path(os.fsdecode(b"fall/caf\xe9")).write_text("menu")
+lines, expected = [os.fsdecode(b"rename caf\xe9 => th\xe9")], []
+for number in range(FOLDERS):
+    for offset in range(DAYS):
+        day = datetime.date(2026, 8, 24) + datetime.timedelta(offset)
+        path = f"Workshops/Advisor {number}/{day} sign-up.txt"
+        if offset == 0:
+            lines += [f"move {day} to 2027-03-16 in Workshops/Advisor {number}", f"accept {path}"]
+            expected.append(("2027-03-16 sign-up.txt", f"{number} {day}"))
+        elif offset % 2:
+            lines.append(f"drop {path}")
+        else:
+            lines.append(f"rename {path} => sheet {offset}")
+            expected.append((f"sheet {offset}", f"{number} {day}"))
+Path("decisions").write_bytes(os.fsencode("\r\n".join(lines)))
+command = [os.environ["PROGRAM"], "fall", "decided", *calendars, "--decisions", "decisions"]
+report = subprocess.run(command, check=True, stdout=subprocess.PIPE).stdout
+assert report.endswith(b" 0 to decide\nCreated decided.\n")
+sheets = Path("decided/Workshops").glob("*/*")
+assert sorted((path.name, path.read_text()) for path in sheets) == sorted(expected)
+assert Path(os.fsdecode(b"decided/th\xe9")).read_text() == "menu"
