@@ -15,6 +15,22 @@ pub type Decisions {
   pub readonly all: List<Decision> = [],
   by_path: Map<Text, List<Decision>> = Map(),
 }
+  // Each decision is found under its own path, and nothing else is.
+  claim every decision in @all {
+    @by_path.get(decision.path) is some(found) and found.has(decision)
+  }
+  claim every path, found in @by_path {
+    every decision in found { decision.path == path and @all.has(decision) }
+  }
+
+  // No item has two names.
+  claim every one in @all {
+    every other in @all {
+      if one.path == other.path and one.choice is :rename(_) and other.choice is :rename(_) {
+        one == other
+      }
+    }
+  }
 
 pub fn Decisions.new() -> Decisions { Decisions {} }
 
@@ -28,6 +44,8 @@ table conflict(one: Choice, other: Choice) -> Bool {
 }
 
 pub fn Decisions.add(edit self, decision: Decision) {
+  claim if succeeds { @all == old @all + [decision] }
+
   if @about(decision.path).first_where(other => conflict(other.choice, decision.choice))
       is some(earlier) {
     fail BadDecision { line: decision.line, message: "this conflicts with line {earlier.line}" }
@@ -44,10 +62,14 @@ pub spec fn is_dropped(path: [u8], decided: Decisions) -> Bool {
 }
 
 pub fn Decisions.drops(self, path: Str) -> Bool {
+  claim result == is_dropped(path, self)
+
   @about(path).any(decision => decision.choice is :drop)
 }
 
 pub fn Decisions.accepts(self, path: Str) -> Bool {
+  claim result == any decision in @all { decision.choice is :accept and decision.path == path }
+
   @about(path).any(decision => decision.choice is :accept)
 }
 
@@ -60,6 +82,16 @@ pub fn Decisions.leaves_behind(self, path: Str) -> Bool {
 pub data GivenName { name: Text, line: Int }
 
 pub fn Decisions.name_for(self, path: Str) -> GivenName? {
+  claim every decision in @all {
+    if decision.path == path and decision.choice is :rename(name) {
+      result is some(given) and given.name == name
+    }
+  }
+
+  claim if result is not none {
+    any decision in @all { decision.path == path and decision.choice is :rename(_) }
+  }
+
   for decision in @about(path) {
     if decision.choice is :rename(name) { return GivenName { name, line: decision.line } }
   }

@@ -33,6 +33,7 @@ pub fn check_given(name: Str, terms: Terms) -> Renaming {
     }
   }
 
+  claim every date in result.dates { tells_of_closure(date, terms) }
   claim is_first_spanned(result.spanned_closure, result.dates, terms)
 
   var dates = List<DateChange>()
@@ -44,7 +45,7 @@ pub fn check_given(name: Str, terms: Terms) -> Renaming {
 }
 
 fn check_date(date: WrittenDate, written: [Word], terms: Terms) -> DateChange {
-  claim is_checked(result, date, terms)
+  claim is_checked(result, date, terms) and tells_of_closure(result, terms)
 
   days = days_in(terms.to.term, date.reading)
   unchecked = DateChange {
@@ -68,6 +69,11 @@ fn check_date(date: WrittenDate, written: [Word], terms: Terms) -> DateChange {
 // Flags a name that may give a closure day of the new term, or span one, in dates that weren't
 // checked. `folder` is the new name of the item's folder, which may be a month.
 pub fn Renaming.flag_possible_closure(edit self, folder: Str, terms: Terms) {
+  // At most it adds a flag.
+  claim @name == old @name and @spanned_closure == old @spanned_closure
+  claim @dates == old @dates
+    or (@dates.last() is some(added) and added.to is none and @dates == old @dates + [added])
+
   var written = copy @name, readings = possible_days_in(@name, terms)
   if readings.is_empty() and written_dates.read_spread(folder, @name) is some((spread, reading)) {
     (written, readings) = (spread, [reading])

@@ -3,7 +3,7 @@ import system
 import unicode
 import ./calendar { ClosureDay, Day }
 import ./clashes
-import ./decisions { BadDecision, Decisions }
+import ./decisions { BadDecision, Decision, Decisions }
 import ./links { Hazard, Original }
 import ./marks { Mark }
 import ./moves { Rule, Terms }
@@ -93,6 +93,26 @@ pub fn make(found: Survey, terms: Terms, decided: Decisions) -> Plan {
     every step in result.steps {
       every day: Day {
         if renaming.spans_closure(step.dates, day, terms) { step.needs_decision() }
+      }
+    }
+  }
+
+  // Whatever was decided, a date that's on a closure day is flagged as that.
+  claim if succeeds {
+    every step in result.steps {
+      every date in step.dates { renaming.tells_of_closure(date, terms) }
+    }
+  }
+
+  // No decision is passed over, and a renamed item has its new name unless that's contested.
+  claim if succeeds {
+    every decision in decided.all { has_its_item(decision, result) }
+  }
+
+  claim if succeeds {
+    every decision in decided.all {
+      every step in result.steps {
+        if step.from == decision.path and decision.choice is :rename(name) { is_named(step, name) }
       }
     }
   }

@@ -10,6 +10,23 @@ fn name_item(
   terms: Terms,
   decided: Decisions,
 ) -> Renaming {
+  // Whatever was decided, a closure day that a date is on, or the first between two, is flagged.
+  claim every date in result.dates { renaming.tells_of_closure(date, terms) }
+  claim renaming.is_first_spanned(result.spanned_closure, result.dates, terms)
+
+  claim every decision in decided.all {
+    if decision.path == path and decision.choice is :rename(new_name) { result.name == new_name }
+  }
+
+  // Only a rename or an accept changes what the dates, the marks and the moves make of a name.
+  claim if every decision in decided.all {
+    decision.choice is :move(_, _) | :drop
+      or (decision.path != path
+        and (decision.choice is :accept or decision.path != parent_of(path)))
+  } {
+    result == renaming.rename_in(folder, name, rule, terms, decided.moves_for(path))
+  }
+
   given = decided.name_for(path)
   var named = match given {
     some(own) => renaming.check_given(own.name, terms)
@@ -38,12 +55,32 @@ fn leads_to_a_drop(entry: Entry, decided: Decisions) -> Bool {
 
 // This looks at the finished plan, since a link can be left behind after it has been named.
 fn check_carried_out(decided: Decisions, plan: Plan) {
+  claim if succeeds {
+    every decision in decided.all { has_its_item(decision, plan) }
+  }
+
   if decided.all.is_empty() { return }
   carried = Set.of(plan.steps.map(step => step.from))
   dropped = Set.of(
     plan.left_behind.filter(left => stays_only_by_drop(left, carried)).map(left => left.path)
   )
-  for decision in decided.all {
+  prove every path: Text {
+    if carried.has(path) {
+      any step in plan.steps { step.from == path }
+    }
+  }
+
+  prove every path: Text {
+    if dropped.has(path) {
+      any left in plan.left_behind { left.path == path and left.reason is :dropped(_) }
+    }
+  }
+
+  for at, decision in decided.all {
+    invariant every done in decided.all[..at] {
+      done.choice is :move(_, _) or has_its_item(done, plan)
+    }
+
     is_found = if decision.choice is :drop {
       dropped.has(decision.path)
     } else {
@@ -55,12 +92,32 @@ fn check_carried_out(decided: Decisions, plan: Plan) {
     }
   }
 
-  followed = Set.of(plan.steps.flat_map(step => step.dates.filter_map(date => date.move_line)))
-  for decision in decided.all {
+  followed = followed_moves(plan.steps)
+  for at, decision in decided.all {
+    invariant every done in decided.all[..at] { has_its_item(done, plan) }
+
     if decision.choice is :move(_, _) and not followed.has(decision.line) {
       fail BadDecision { line: decision.line, message: "no name that's carried follows this move" }
     }
   }
+}
+
+// Returns the lines of the moves that some name follows.
+fn followed_moves(steps: [Step]) -> Set<Int> {
+  claim every line in result {
+    any step in steps {
+      any date in step.dates { date.move_line == line }
+    }
+  }
+
+  var lines = Set<Int>()
+  for step in steps {
+    for date in step.dates {
+      if date.move_line is some(line) { lines.add(line) }
+    }
+  }
+
+  lines
 }
 
 // A link to something that isn't carried would have stayed behind anyway.

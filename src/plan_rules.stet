@@ -134,3 +134,17 @@ spec fn accounts_for(
     lists(plan.left_behind, source.path)
   }
 }
+
+// Whether the plan has what a decision is about.
+spec fn has_its_item(decision: Decision, plan: Plan) -> Bool {
+  match decision.choice {
+    :move(_, _) => any step in plan.steps {
+      any date in step.dates { date.move_line == decision.line }
+    }
+    :drop => any left in plan.left_behind {
+      left.path == decision.path and left.reason is :dropped(_)
+    }
+    :rename(_) | :accept => decision.path == ""
+      or any step in plan.steps { step.from == decision.path }
+  }
+}

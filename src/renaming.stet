@@ -24,6 +24,15 @@ pub fn Renaming.needs_decision(self) -> Bool {
 
 // Takes away the flags that aren't about a closure day.
 pub fn Renaming.accept(edit self) {
+  claim @name == old @name and @spanned_closure == old @spanned_closure
+  claim @dates.size == old @dates.size
+  claim every at, date in @dates {
+    before = (old @dates)[at]
+    date.to == before.to
+      and is_flagged_as_closed(date) == is_flagged_as_closed(before)
+      and every concern in date.concerns { concern is :lands_on_closure(_) }
+  }
+
   @dates = @dates.map(date => DateChange {
     ..date,
     concerns: date.concerns.filter(concern => concern is :lands_on_closure(_)),
@@ -36,6 +45,19 @@ spec fn is_open_or_flagged(date: DateChange, terms: Terms) -> Bool {
     or (date.to is some(to)
       and terms.to.term.has(to)
       and not calendar.is_closed(terms.to.time_off, to))
+}
+
+spec fn is_flagged_as_closed(date: DateChange) -> Bool {
+  any concern in date.concerns { concern is :lands_on_closure(_) }
+}
+
+// A date that's on a closure day is flagged for just that, so accepting it can't hide it.
+pub spec fn tells_of_closure(date: DateChange, terms: Terms) -> Bool {
+  if date.to is some(to) and calendar.is_closed(terms.to.time_off, to) {
+    is_flagged_as_closed(date)
+  } else {
+    true
+  }
 }
 
 // Whether the new calendar closes this day by date, and the name has a moved date on each side.
@@ -91,6 +113,7 @@ spec fn is_outcome(
   terms: Terms,
   chosen: [ChosenDay],
 ) -> Bool {
+  opaque
   if any choice in chosen { is_clearly(date, choice.from, terms.from.term) } {
     any at in 0..chosen.size {
       is_clearly(date, chosen[at].from, terms.from.term)
@@ -143,7 +166,9 @@ spec fn is_usual_outcome(
 // `chosen` has the moves that cover this name, the nearest first.
 pub fn rename(name: Str, rule: Rule, terms: Terms, chosen: [ChosenDay] = []) -> Renaming {
   spec found = find_phrases(words.split(name), terms)
-  claim every date in result.dates { is_open_or_flagged(date, terms) }
+  claim every date in result.dates {
+    is_open_or_flagged(date, terms) and tells_of_closure(date, terms)
+  }
 
   // Each date that's found is dealt with as it should be, and the new name shows the outcome.
   claim every phrase in found {
@@ -163,7 +188,10 @@ pub fn rename(name: Str, rule: Rule, terms: Terms, chosen: [ChosenDay] = []) -> 
   phrases = find_phrases(words.split(name), terms)
   var renamed = "", dates = List<DateChange>()
   for at, phrase in phrases {
-    invariant every date in dates { is_open_or_flagged(date, terms) }
+    invariant every date in dates {
+      is_open_or_flagged(date, terms) and tells_of_closure(date, terms)
+    }
+
     invariant dates.size == phrases[..at].count(done => done.meaning is :date(_))
     invariant every done in phrases[..at] {
       if done.meaning is :date(date) {
@@ -346,17 +374,23 @@ fn change_of(
   terms: Terms,
   chosen: [ChosenDay],
 ) -> DateChange {
-  claim is_open_or_flagged(result, terms)
+  claim is_open_or_flagged(result, terms) and tells_of_closure(result, terms)
   claim is_outcome(result, date, name, rule, terms, chosen)
 
   days = days_in(terms.from.term, date.reading)
   spelling = words.spelling(written)
   if date.certainty is not :sure or days.size > 1 {
+    prove if days.size > 1 {
+      days.has(days[0]) and days.has(days[1]) and days[0] != days[1]
+    }
+
+    prove every other: Day { not is_clearly(date, other, terms.from.term) }
     return DateChange { written: spelling, to: none, concerns: [:unclear] }
   }
 
   day = days.first()
     else return DateChange { written: spelling, to: none, concerns: [:outside_old_term] }
+  prove every other: Day { is_clearly(date, other, terms.from.term) == (other == day) }
   choice = chosen.first_where(nearest => nearest.from == day)
   var move = if choice is some(own) {
     moves.move_as_chosen(own, terms)
@@ -369,7 +403,16 @@ fn change_of(
     if stale_year(name, to) is some(year) { move.concerns.push(:still_says("{year}")) }
   }
 
-  DateChange { written: spelling, to: move.to, concerns: move.concerns, move_line: choice?.line }
+  change = DateChange {
+    written: spelling,
+    to: move.to,
+    concerns: move.concerns,
+    move_line: choice?.line,
+  }
+
+  prove if choice is some(own) { is_chosen_outcome(change, name, own, terms) }
+  prove if choice is none { is_usual_outcome(change, date, name, rule, terms) }
+  change
 }
 
 // Returns the days of the term that a reading could mean.
