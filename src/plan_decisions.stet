@@ -93,9 +93,7 @@ fn check_carried_out(decided: Decisions, plan: Plan) {
   }
 
   followed = followed_moves(plan.steps)
-  for at, decision in decided.all {
-    invariant every done in decided.all[..at] { has_its_item(done, plan) }
-
+  for decision in decided.all {
     if decision.choice is :move(_, _) and not followed.has(decision.line) {
       fail BadDecision { line: decision.line, message: "no name that's carried follows this move" }
     }

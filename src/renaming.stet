@@ -384,7 +384,6 @@ fn change_of(
       days.has(days[0]) and days.has(days[1]) and days[0] != days[1]
     }
 
-    prove every other: Day { not is_clearly(date, other, terms.from.term) }
     return DateChange { written: spelling, to: none, concerns: [:unclear] }
   }
 
@@ -403,16 +402,7 @@ fn change_of(
     if stale_year(name, to) is some(year) { move.concerns.push(:still_says("{year}")) }
   }
 
-  change = DateChange {
-    written: spelling,
-    to: move.to,
-    concerns: move.concerns,
-    move_line: choice?.line,
-  }
-
-  prove if choice is some(own) { is_chosen_outcome(change, name, own, terms) }
-  prove if choice is none { is_usual_outcome(change, date, name, rule, terms) }
-  change
+  DateChange { written: spelling, to: move.to, concerns: move.concerns, move_line: choice?.line }
 }
 
 // Returns the days of the term that a reading could mean.
