@@ -18,6 +18,20 @@ fn name_item(
     if decision.path == path and decision.choice is :rename(new_name) { result.name == new_name }
   }
 
+  // No date is lost or given another day, and only an accept takes flags away.
+  spec usual = if decided.name_for(path) is some(own) {
+    renaming.check_given(own.name, terms)
+  } else {
+    renaming.rename_in(folder, name, rule, terms, decided.moves_for(path))
+  }
+
+  claim result.name == usual.name and result.dates.size >= usual.dates.size
+  claim every at, date in usual.dates {
+    result.dates.get(at) is some(kept)
+      and kept.to == date.to
+      and (kept == date or decided.accepts(path))
+  }
+
   // Only a rename or an accept changes what the dates, the marks and the moves make of a name.
   claim if every decision in decided.all {
     decision.choice is :move(_, _) | :drop
