@@ -1,14 +1,9 @@
 # Notes
 
 ## Open questions
-- **Should `accept` silence a date that wasn't checked, if it may be a closure day?** By the ticket,
-  `Feb 12-16` or an unmoved `Feb 15` would leave the list once accepted, though nothing had said that
-  we're closed. Rules 1, 7 and 10 outrank that, so such an item gets one line, `"Feb 12-16" wasn't
-  checked, and may include …, a CLOSURE DAY`, until it's renamed. So does a `rename` that spreads a closure day over
-  folders, as in `02/15`.
-- **Does "accepted lines don't affect who gets `(2)`" mean that they no longer count?** It's read that
-  way, so an accepted `Dec 15` takes `May 4` ahead of `Dec 8`, by order of old name. The other
-  reading is that `accept` never changes a name.
+- **Should `keep` work in a `student` folder?** The ticket says "a folder that arrives empty", and a
+  student folder does. Rules 3 and 10 outrank that, so such a `keep` is refused, even for a blank
+  form. Move the form out of that folder, or mark the folder `empty` if it isn't student material.
 
 ## Rules that must always hold
 1. Nothing that I've dated lands on a day when we're closed without my being told.
@@ -24,6 +19,8 @@
 9. Every decision that I write is carried out, or else the run is refused.
 10. No decision puts a date on or across a closure day without my being told, overwrites an item, or
     lets student material through.
+11. What I keep arrives, or else the run is refused.
+12. A `keep` brings along only that item and the folders on its way.
 
 ## Other rules
 - A date before the first teaching week keeps its distance in weeks from that week, and one after
@@ -100,11 +97,15 @@
 - A `rename` is split at its last ` => `. A comment needs a line of its own. A line with a NUL, or a
   carriage return in the middle, is refused.
 - One refusal is given at a time: the first line that's wrong in itself or conflicts, then the first
-  whose PATH isn't carried, then the first `move` that nothing follows.
+  whose PATH isn't carried or can't be kept, then the first `move` that nothing follows.
 - A repeated `accept` is harmless. Any other repeated line conflicts.
 - The report's name is refused as a NAME in any folder. So is a NAME that its `(2)` makes too long.
 - What's only possibly a date in a NAME is listed if it's a day of either term, as in any name.
 - `accept` removes "the old date was a closure day", which isn't about the new day.
+- Accepted lines no longer count toward who gets `(2)`, so an accepted `Dec 15` takes `May 4` ahead of
+  `Dec 8`, by order of old name.
+- An accepted date that wasn't checked, and a closure day that a `rename` spreads over folders, get one
+  line until the item is renamed: `"Feb 12-16" wasn't checked, and may include …, a CLOSURE DAY`.
 - The line with `may include` goes by the days of the new term that the name may give: any that is
   closed, or a dated closure between two. A month alone gives no day, nor does a date outside the new
   term. The line is left out if the item still has another about its dates.
@@ -112,3 +113,10 @@
   whose `link` mark leads to one. Such a link clashes with nothing, and a decision about it is refused.
 - A dropped folder is still surveyed, so a bad mark or an unreadable folder in it stops the run.
 - In an emptied folder, the folders that lead to a dropped one still arrive.
+- A `keep` overrides only an `empty` mark. It's refused for what would stay behind in a carried folder
+  too, such as a file with a hard link elsewhere, and for what's in a folder that becomes a link.
+- A kept link doesn't bring its target, so it's refused unless that's carried, kept or outside the term.
+- A link that a `link` mark made is carried anyway, even in an emptied folder, so it can't be kept.
+- A folder on a kept item's way keeps its mark about dates, which covers the item.
+- A `keep` inside a dropped folder is the line that's refused, whichever comes first.
+- The path in a `Kept` line counts toward whether the saved report is private.
