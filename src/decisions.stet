@@ -1,9 +1,9 @@
 // The decisions that the user has recorded, found by the old paths that they're about.
 import ./calendar { Day }
 import ./moves { ChosenDay }
-import ./term_paths { paths_down_to }
+import ./term_paths { parent_of, paths_down_to }
 
-pub type Choice = move(from: Day, to: Day) | rename(name: Text) | drop | accept
+pub type Choice = move(from: Day, to: Day) | rename(name: Text) | drop | accept | keep
 
 // One line of the file. The path is "" for a move that covers the whole term.
 pub data Decision { line: Int, path: Text, choice: Choice }
@@ -14,6 +14,7 @@ pub data BadDecision { line: Int, message: Text }
 pub type Decisions {
   pub readonly all: List<Decision> = [],
   by_path: Map<Text, List<Decision>> = Map(),
+  above_kept: Set<Text> = Set(),  // the folders on the way to each keep's path
 }
   // Each decision is found under its own path, and nothing else is.
   claim every decision in @all {
@@ -40,6 +41,7 @@ table conflict(one: Choice, other: Choice) -> Bool {
   _             | :drop               => true
   :move(day, _) | :move(other_day, _) => day == other_day
   :rename(_)    | :rename(_)          => true
+  :keep         | :keep               => true
   _             | _                   => false
 }
 
@@ -51,6 +53,7 @@ pub fn Decisions.add(edit self, decision: Decision) {
     fail BadDecision { line: decision.line, message: "this conflicts with line {earlier.line}" }
   }
 
+  if decision.choice is :keep { @above_kept.extend(paths_down_to(parent_of(decision.path))) }
   @by_path.get_or_insert(decision.path, []).push(decision)
   @all.push(decision)
 }
@@ -72,6 +75,12 @@ pub fn Decisions.accepts(self, path: Str) -> Bool {
 
   @about(path).any(decision => decision.choice is :accept)
 }
+
+pub fn Decisions.keeps(self, path: Str) -> Bool {
+  @about(path).any(decision => decision.choice is :keep)
+}
+
+pub fn Decisions.keeps_something_in(self, folder: Str) -> Bool { @above_kept.has(folder) }
 
 // Whether a path is dropped, or is inside a folder that is.
 pub fn Decisions.leaves_behind(self, path: Str) -> Bool {

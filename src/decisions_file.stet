@@ -10,7 +10,8 @@ import ./plan
 
 data BadLine { message: Text }
 
-const forms = "expected move DATE to DATE [in PATH], rename PATH => NAME, drop PATH or accept PATH"
+const forms =
+  "expected move DATE to DATE [in PATH], rename PATH => NAME, drop PATH, accept PATH or keep PATH"
 
 // `has_item` says whether the old term has an item with a path.
 pub fn parse(bytes: [u8], terms: Terms, has_item: fn(Str) -> Bool) -> Decisions {
@@ -52,6 +53,7 @@ fn parse_line(line: Str, terms: Terms) -> (Text?, Choice) {
     "rename" => parse_rename(rest)
     "drop" => (rest, :drop)
     "accept" => (rest, :accept)
+    "keep" => (rest, :keep)
     else => fail BadLine { message: forms }
   }
 }

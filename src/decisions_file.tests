@@ -18,6 +18,7 @@ fn shown(choice: Choice) -> Text {
     :rename(name) => "<{name}>"
     :drop => "drop"
     :accept => "accept"
+    :keep => "keep"
   }
 }
 
@@ -114,7 +115,7 @@ test "two renames of one item conflict, but a rename and a move don't" {
 }
 
 test "a drop conflicts with any other line about its path, in either order" {
-  other = each("drop a", "rename a => b", "{move} in a", "accept a")
+  other = each("drop a", "rename a => b", "{move} in a", "accept a", "keep a")
   expect read(each("drop a\n{other}", "{other}\ndrop a")) == "2: this conflicts with line 1"
   expect read("drop a\ndrop ab") == "1 [a] drop; 2 [ab] drop"
 }
@@ -123,6 +124,16 @@ test "an accept conflicts with nothing else, not even another" {
   expect not read("accept a\nrename a => b\n{move} in a\naccept a").contains("conflicts")
 }
 
-test "a drop or an accept needs a path" {
-  expect read("{each("drop", "accept")}{each("", " ")}") == "1: expected an item's old path"
+test "a keep conflicts with a second keep, but not with another kind of line" {
+  expect read("keep a b\nkeep a\nkeep  a b ") == "3: this conflicts with line 1"
+  expect read("keep a\nrename a => b\naccept a\n{move} in a").starts_with("1 [a] keep; 2 [a] <b>")
+}
+
+test "a mark can't be kept, and a mistyped keep is shown its form" {
+  expect read("keep a/.rollover") == `1: "a/.rollover" is a mark, and not an item`
+  expect read("kep a").ends_with("drop PATH, accept PATH or keep PATH")
+}
+
+test "a drop, an accept or a keep needs a path" {
+  expect read("{each("drop", "accept", "keep")}{each("", " ")}") == "1: expected an item's old path"
 }

@@ -26,6 +26,7 @@ pub data Step {
   from: Text,
   to: Text,
   action: Action,
+  is_kept: Bool,                 // whether it's a file or a link that only a keep brings
   dates: List<DateChange>,       // those in its own name, or one that it makes with its folder's
   spanned_closure: ClosureDay?,  // the first one between those dates
   contested_name: Text?,         // the name that it wanted, if another item wanted it too
@@ -54,6 +55,11 @@ pub data LeftBehind { path: Text, reason: Reason }
 // A folder's step comes before the steps for what's in it.
 pub data Plan { top_mark: Mark, steps: List<Step> = [], left_behind: List<LeftBehind> = [] }
 
+// Returns the old paths of the files and links that are kept.
+pub fn Plan.kept_paths(self) -> List<Text> {
+  @steps.filter(step => step.is_kept).map(step => step.from)
+}
+
 // A name that grows, by a longer month or a number, can pass Linux's limit. `path` is the old one.
 pub data NameTooLong { path: Text }
 
@@ -64,7 +70,14 @@ pub fn is_too_long(name: Str) -> Bool { system.raw_name_bytes(name).size > max_n
 // A folder's old name, its paths, and what it passes down to its entries. The top has no name.
 data Scope { name: Text, from: Text, to: Text, rule: Rule, is_emptied: Bool }
 
-data Candidate { entry: read Entry, path: Text, action: Action, rule: Rule, renaming: Renaming }
+data Candidate {
+  entry: read Entry,
+  path: Text,
+  action: Action,
+  is_kept: Bool,
+  rule: Rule,
+  renaming: Renaming,
+}
 
 pub fn make(found: Survey, terms: Terms, decided: Decisions) -> Plan {
   // Each item that may be carried has a step, with its flags, and the others are listed as left
@@ -299,18 +312,20 @@ fn find_candidates(
       }
     }
 
-    if scope.is_emptied and not survives_emptying(entry) { continue }
     path = join(scope.from, entry.name)
+    is_emptied_out = scope.is_emptied and not survives_emptying(entry)
+    if is_emptied_out and not is_brought_by_keep(entry, path, decided) { continue }
     match fate_of(entry, path, found) {
       :left(reason) => left_behind.push(LeftBehind { path, reason })
-      :kept(_) if leads_to_a_drop(entry, decided) =>
+      :carried(_) if leads_to_a_drop(entry, decided) =>
         left_behind.push(LeftBehind { path, reason: :target_left_behind })
-      :kept(action) if decided.drops(path) =>
+      :carried(action) if decided.drops(path) =>
         left_behind.push(LeftBehind { path, reason: :dropped(action) })
-      :kept(action) => {
+      :carried(action) => {
         rule = rule_for(mark_of(entry), path, scope.rule, terms)
         renamed = name_item(scope.name, entry.name, path, rule, terms, decided)
-        candidates.push(Candidate { entry, path, action, rule, renaming: renamed })
+        is_kept = is_emptied_out and entry.item is not :folder(_)
+        candidates.push(Candidate { entry, path, action, is_kept, rule, renaming: renamed })
       }
     }
   }
@@ -361,6 +376,7 @@ fn steps_for(candidates: [Candidate], scope: Scope) -> List<Step> {
       from,
       to,
       action: candidate.action,
+      is_kept: candidate.is_kept,
       dates: candidate.renaming.dates,
       spanned_closure: candidate.renaming.spanned_closure,
       contested_name,
@@ -391,8 +407,8 @@ fn why_contents_stay(entry: Entry) -> Reason? {
   }
 }
 
-// An emptied folder keeps only the folders that have a treatment of their own, and those that lead
-// to them.
+// Without a keep, an emptied folder has only the folders that have a treatment of their own, and
+// those that lead to them.
 fn survives_emptying(entry: Entry) -> Bool {
   claim result == leads_to_a_treatment(entry)
 
@@ -400,25 +416,25 @@ fn survives_emptying(entry: Entry) -> Bool {
     or (entry.item is :folder(folder) and folder.entries.any(survives_emptying))
 }
 
-type Fate = kept(Action) | left(Reason)
+type Fate = carried(Action) | left(Reason)
 
 fn fate_of(entry: Entry, path: Str, found: Survey) -> Fate {
   // A file is copied only if every one of its names was seen outside the student folders.
-  claim if result is :kept(:copy_file(file)) { found.names_seen.get(file) == file.name_count }
+  claim if result is :carried(:copy_file(file)) { found.names_seen.get(file) == file.name_count }
 
   // Any other file is copied, apart from last term's report.
   claim if entry.item is :file(file) and found.names_seen.get(file) == file.name_count {
-    path == report_name or result == :kept(:copy_file(file))
+    path == report_name or result == :carried(:copy_file(file))
   }
 
   if path == report_name { return :left(:old_report) }
   match entry.item {
-    :folder(folder) => :kept(:make_folder(folder.mark))
-    :file(file) if found.names_seen.get(file) == file.name_count => :kept(:copy_file(file))
+    :folder(folder) => :carried(:make_folder(folder.mark))
+    :file(file) if found.names_seen.get(file) == file.name_count => :carried(:copy_file(file))
     :file(_) => :left(:hard_link)
-    :link(:in_term(target), _) => :kept(:link_in_term(target))
+    :link(:in_term(target), _) => :carried(:link_in_term(target))
     :link(:original(original), mark) =>
-      :kept(:link_to_original(original, mark.treatment is not none))
+      :carried(:link_to_original(original, mark.treatment is not none))
     :link(:refused(hazard), _) => :left(:refused_link(hazard))
     :special => :left(:special_file)
   }

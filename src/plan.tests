@@ -462,3 +462,125 @@ test "a rename can't spread a closure day over folders in silence" {
   expect to_decide("drop 09\nrename 2/x => 15") == "2/15\n\"2/15\" {closed}"
   expect to_decide("rename 09 => 02\naccept 09/21").contains("Sun 2027-02-21, a CLOSURE DAY")
 }
+
+test "a keep brings its item and the folders on its way, and nothing beside them" {
+  put("Sheets/.rollover", "empty")
+  for path in ["form", "form 2", "a/full", "a/b/form", "a/b/full", "a/bc/form", "ab/form"] {
+    put("Sheets/{path}")
+  }
+
+  expect new_paths("keep Sheets/form") == "Sheets, Sheets/form"
+  expect new_paths("keep Sheets/a/b/form") == "Sheets, Sheets/a, Sheets/a/b, Sheets/a/b/form"
+}
+
+test "a folder on the way keeps its mark about dates, and other decisions apply to it" {
+  put("Sheets/.rollover", "empty")
+  put("Sheets/Oct 27/.rollover", "dates from registration")
+  put("Sheets/Oct 27/Oct 28")
+  keep = "keep Sheets/Oct 27/Oct 28"
+  expect new_paths(keep) == "Sheets, Sheets/Apr 1, Sheets/Apr 1/Apr 2"
+  expect planned(keep).steps[1].action
+    == :make_folder(Mark { dating: :from_landmark("registration") })
+  expect new_paths("rename Sheets/Oct 27 => a\n{keep}") == "Sheets, Sheets/a, Sheets/a/Apr 2"
+  expect planned("drop Sheets/Oct 27\n{keep}") fails BadDecision {
+    line: 2,
+    message: `"Sheets/Oct 27/Oct 28" is inside a dropped folder`,
+  }
+}
+
+test "a folder on the way clashes with one that its mark carries" {
+  put("Sheets/.rollover", "empty")
+  put("Sheets/Dec 15/.rollover", "carry")
+  put("Sheets/Dec 15/a")
+  put("Sheets/Dec 8/b")
+  expect new_paths("keep Sheets/Dec 8/b")
+    == "Sheets, Sheets/May 4, Sheets/May 4 (2), Sheets/May 4 (2)/a, Sheets/May 4/b"
+}
+
+test "links follow a kept item and its folders, and a link can be kept" {
+  put("Sheets/.rollover", "empty")
+  for path in ["Sheets/Sep 15/Sep 16", "Sheets/Sep 15/full", "Sep 17"] { put(path) }
+  Fs.files["library/guide"] = []
+  file_details.make_symlink("Sheets/Sep 15", "old/to folder")
+  file_details.make_symlink("Sheets/Sep 15/Sep 16", "old/to form")
+  file_details.make_symlink("Sheets/Sep 15/full", "old/to full")
+  file_details.make_symlink("Sep 15/Sep 16", "old/Sheets/beside")
+  file_details.make_symlink("Sep 15/Sep 16", "old/Sheets/not kept")
+  file_details.make_symlink("../Sep 17", "old/Sheets/above")
+  file_details.make_symlink("/here/library", "old/Sheets/out")
+  lines = "keep Sheets/beside\nkeep Sheets/above\nkeep Sheets/out\nkeep Sheets/Sep 15/Sep 16"
+  made = planned(lines).steps.filter_map(step => match step.action {
+    :link_in_term(target) => "{step.to} > {target}"
+    :link_to_original(original, false) => "{step.to} > {original.path}"
+    else => none
+  })
+
+  expect made == [
+    "Sheets/above > Feb 11",
+    "Sheets/beside > Sheets/Feb 9/Feb 10",
+    "Sheets/out > /here/library",
+    "to folder > Sheets/Feb 9",
+    "to form > Sheets/Feb 9/Feb 10",
+  ]
+}
+
+// Makes a link as last term's `link` mark would have. A Path can't hold its target.
+fn put_marked_link(path: Str, original: Str) {
+  top = io.Folder.open_to_edit("old")
+  top.with_parent(path, (parent, name) => {
+    expect FileControl.any_link_in("{marks.link_prefix}{original}", parent.handle, name) is :done
+  })
+}
+
+// Returns why a keep is refused, in a term whose emptied folder has every kind of item.
+fn why_no_keep(path: Str) -> Text {
+  put_every_kind()
+  for inner in ["a/full", "Blank/form", "Cases/Bo"] { put("Sheets/{inner}") }
+  put("Sheets/Blank/.rollover", "carry")
+  put("Sheets/Cases/.rollover", "student")
+  put("Sheets/Linked/.rollover", "link /here/library")
+  put("Cases/Forms/.rollover", "empty")
+  put("Cases/Forms/blank")
+  file_details.make_hard_link("old/Sheets/Cases/Bo", "old/Sheets/hard")
+  put_marked_link("Sheets/marked", "/here/library")
+  put_marked_link("Sheets/marked in term", "/here/old/file")
+  file_details.make_symlink("Cases/Bo", "old/Sheets/to Bo")
+  file_details.make_symlink("full", "old/Sheets/to full")
+  file_details.make_symlink("../Old/a", "old/Sheets/to dropped")
+  file_details.make_symlink("nowhere", "old/Sheets/broken")
+  _ = planned("drop Old\nkeep {path}") catch BadDecision(bad) {
+    expect bad.line == 2
+    return bad.message.trim_prefix("\"{path}\" ")
+  }
+
+  ""
+}
+
+test why_no_keep {
+  "Sheets/full"           => ""
+  "Sheets"                => "is a folder"
+  "Sheets/a"              => "is a folder"
+  "Cases"                 => "is a folder"
+  "file"                  => "would be carried anyway"
+  "to top"                => "would be carried anyway"
+  "Sheets/Blank/form"     => "would be carried anyway"
+  "Sheets/Linked"         => "would be carried anyway"
+  "Sheets/marked"         => "would be carried anyway"
+  "Sheets/marked in term" => "would be carried anyway"
+  "Old/a"                 => "is inside a dropped folder"
+  "Sheets/Full"           => "is missing, or can't be kept"
+  "Sheets/full/a"         => "is missing, or can't be kept"
+  "Sheets/a/"             => "is missing, or can't be kept"
+  "Sheets/a/../full"      => "is missing, or can't be kept"
+  "Cases/Ana"             => "is missing, or can't be kept"
+  "Cases/Nobody"          => "is missing, or can't be kept"
+  "Cases/Forms/blank"     => "is missing, or can't be kept"
+  "Sheets/Cases/Bo"       => "is missing, or can't be kept"
+  "Handouts/old"          => "is missing, or can't be kept"
+  "Sheets/hard"           => "is missing, or can't be kept"
+  "Sheets/to Bo"          => "is missing, or can't be kept"
+  "Sheets/to full"        => "is missing, or can't be kept"
+  "Sheets/to dropped"     => "is missing, or can't be kept"
+  "Sheets/broken"         => "is missing, or can't be kept"
+  "Rollover report.txt"   => "is missing, or can't be kept"
+}

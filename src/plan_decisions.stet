@@ -34,7 +34,7 @@ fn name_item(
 
   // Only a rename or an accept changes what the dates, the marks and the moves make of a name.
   claim if every decision in decided.all {
-    decision.choice is :move(_, _) | :drop
+    decision.choice is :move(_, _) | :drop | :keep
       or (decision.path != path
         and (decision.choice is :accept or decision.path != parent_of(path)))
   } {
@@ -62,6 +62,10 @@ fn name_item(
   named
 }
 
+fn is_brought_by_keep(entry: Entry, path: Str, decided: Decisions) -> Bool {
+  decided.keeps(path) or (entry.item is :folder(_) and decided.keeps_something_in(path))
+}
+
 // Such a link is left before names are chosen, so that it doesn't cost another item its name.
 fn leads_to_a_drop(entry: Entry, decided: Decisions) -> Bool {
   entry.item is :link(_, _) and entry.leads_to.any(path => decided.leaves_behind(path))
@@ -75,6 +79,7 @@ fn check_carried_out(decided: Decisions, plan: Plan) {
 
   if decided.all.is_empty() { return }
   carried = Set.of(plan.steps.map(step => step.from))
+  kept = Set.of(plan.kept_paths())
   dropped = Set.of(
     plan.left_behind.filter(left => stays_only_by_drop(left, carried)).map(left => left.path)
   )
@@ -95,14 +100,14 @@ fn check_carried_out(decided: Decisions, plan: Plan) {
       done.choice is :move(_, _) or has_its_item(done, plan)
     }
 
-    is_found = if decision.choice is :drop {
-      dropped.has(decision.path)
-    } else {
-      decision.path == "" or carried.has(decision.path)
+    is_found = match decision.choice {
+      :drop => dropped.has(decision.path)
+      :keep => kept.has(decision.path)
+      :move(_, _) | :rename(_) | :accept => decision.path == "" or carried.has(decision.path)
     }
 
     if not is_found {
-      fail BadDecision { line: decision.line, message: why_not_carried(decision.path, decided) }
+      fail BadDecision { line: decision.line, message: why_refused(decision, decided, plan) }
     }
   }
 
@@ -138,7 +143,15 @@ fn stays_only_by_drop(left: LeftBehind, carried: Set<Text>) -> Bool {
     and (action is not :link_in_term(target) or target == "" or carried.has(target))
 }
 
-fn why_not_carried(path: Str, decided: Decisions) -> Text {
+fn why_refused(decision: Decision, decided: Decisions, plan: Plan) -> Text {
+  path = decision.path
   if decided.leaves_behind(parent_of(path)) { return "\"{path}\" is inside a dropped folder" }
+  if decision.choice is :keep { return "\"{path}\" {why_not_kept(path, plan)}" }
   "\"{path}\" is missing, or is left behind anyway"
+}
+
+fn why_not_kept(path: Str, plan: Plan) -> Text {
+  step =
+    plan.steps.first_where(step => step.from == path) else return "is missing, or can't be kept"
+  if step.action is :make_folder(_) { "is a folder" } else { "would be carried anyway" }
 }

@@ -144,6 +144,7 @@ spec fn has_its_item(decision: Decision, plan: Plan) -> Bool {
     :drop => any left in plan.left_behind {
       left.path == decision.path and left.reason is :dropped(_)
     }
+    :keep => any step in plan.steps { step.from == decision.path and step.is_kept }
     :rename(_) | :accept => decision.path == ""
       or any step in plan.steps { step.from == decision.path }
   }

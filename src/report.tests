@@ -6,6 +6,7 @@ fn report_of(take dates: List<DateChange>) -> Text {
     from: "old",
     to: "new",
     action: :make_folder(Mark {}),
+    is_kept: false,
     dates,
     spanned_closure: none,
     contested_name: none,
