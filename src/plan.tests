@@ -584,3 +584,14 @@ test why_no_keep {
   "Sheets/broken"         => "is missing, or can't be kept"
   "Rollover report.txt"   => "is missing, or can't be kept"
 }
+
+test "kept items are listed in order of their whole old paths, even below a carried folder" {
+  for folder in ["S", "S/c/T"] { put("{folder}/.rollover", "empty") }
+  put("S/c/.rollover", "carry")
+  paths = ["S/z", "S/a/b", "S/c/T/a/b", "S/a b", "S/Sep 21"]
+  for path in paths { put(path) }
+  expect left_behind(paths.map(path => "keep {path}").join("\n")) == """
+    S: The folder was emptied.: Kept S/Sep 21: Kept S/a b: Kept S/a/b: Kept S/z
+    S/c/T: The folder was emptied.: Kept S/c/T/a/b
+    """
+}

@@ -5,6 +5,7 @@ import ./links { Hazard }
 import ./moves { Concern, Terms }
 import ./plan { Plan, Reason, Step }
 import ./renaming { DateChange }
+import ./term_paths { paths_down_to }
 
 // The list of everything that was renamed is long, so it's optional. `regrouped` has the new items
 // that couldn't keep their group.
@@ -12,7 +13,6 @@ pub fn render(rollover: Plan, terms: Terms, regrouped: [Text], lists_renames: Bo
   claim result.contains(decision_list(rollover.steps, terms))
 
   steps = rollover.steps
-  left_behind = rollover.left_behind.sorted_by(left => left.path[..])
   var renamed = steps.filter(is_renamed)
   renamed.sort_by(step => step.to[..])
 
@@ -20,10 +20,7 @@ pub fn render(rollover: Plan, terms: Terms, regrouped: [Text], lists_renames: Bo
     line("{terms.from.name} to {terms.to.name}"),
     decision_list(steps, terms),
   ]
-  parts.push(section("Left behind", left_behind.flat_map(left => [
-    left.path,
-    "  {explain_reason(left.reason)}",
-  ])))
+  parts.push(section("Left behind", left_behind_lines(rollover)))
   parts.push(
     section("Check who can use these, since you aren't in their old group", regrouped.sorted())
   )
@@ -38,6 +35,30 @@ pub fn render(rollover: Plan, terms: Terms, regrouped: [Text], lists_renames: Bo
   concatenate(parts)
 }
 
+fn left_behind_lines(rollover: Plan) -> List<Text> {
+  kept = kept_by_folder(rollover)
+  rollover.left_behind.sorted_by(left => left.path[..]).flat_map(left => {
+    var lines: List<Text> = [left.path, "  {explain_reason(left.reason)}"]
+    if kept.get(left.path) is some(paths) { lines.append(paths.map(path => "  Kept {path}")) }
+    lines
+  })
+}
+
+// Returns the kept items' old paths, in order, each under the nearest emptied folder.
+fn kept_by_folder(rollover: Plan) -> Map<Text, List<Text>> {
+  emptied =
+    Set.of(rollover.left_behind.filter(left => left.reason is :emptied).map(left => left.path))
+  var kept = Map<Text, List<Text>>()
+  for path in rollover.kept_paths().sorted() {
+    places = paths_down_to(path)
+    folder = places.first_where(place => emptied.has(place))
+      else panic("a kept item is in an emptied folder")
+    kept.get_or_insert(folder, []).push(path)
+  }
+
+  kept
+}
+
 fn is_renamed(step: Step) -> Bool { last_name(step.from) != last_name(step.to) }
 
 // The paths in a report. Those in a term start from its top.
@@ -47,7 +68,7 @@ pub data Names { in_old_term: List<Text>, in_new_term: List<Text>, absolute: Lis
 // is decided from these, so a path that's added there has to be added here.
 pub fn names(rollover: Plan, regrouped: [Text]) -> Names {
   var found = Names {
-    in_old_term: rollover.left_behind.map(left => left.path),
+    in_old_term: rollover.left_behind.map(left => left.path) + rollover.kept_paths(),
     in_new_term: regrouped.filter(path => path != "."),
     absolute: rollover.left_behind.filter_map(left => path_in(left.reason)),
   }
