@@ -910,7 +910,16 @@ test "a keep that can't be carried out is refused at its line" with scenarios {
     )
     expect_refusal(
       "keep Signups/Old/List.txt\nkeep Signups/Blank from.docx\n",
-      `2: "Signups/Blank from.docx" is missing, or can't be kept`,
+      `2: "Signups/Blank from.docx" is missing`,
+    )
+  })
+}
+
+test "student material can't be kept, though its folder arrives empty" with scenarios {
+  with_term(center, () => {
+    expect_refusal(
+      "keep Cases/Ana Ruiz.txt",
+      `1: "Cases/Ana Ruiz.txt" can't be kept. Student material. The folder starts empty.`,
     )
   })
 }

@@ -8,8 +8,9 @@ import ./links { Hazard, Original }
 import ./marks { Mark }
 import ./moves { Rule, Terms }
 import ./renaming { DateChange, Renaming }
+import ./report
 import ./survey { Entry, Folder, MarkError, Survey }
-import ./term_paths { Name, is_below, is_within, join, joined, parent_of }
+import ./term_paths { Name, is_below, is_within, join, joined, parent_of, paths_down_to }
 
 part plan_decisions, plan_rules, plan_proofs
 

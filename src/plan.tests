@@ -4,7 +4,6 @@ import system { FakeDisk }
 import time
 import ./calendar_file
 import ./decisions_file
-import ./report
 import ./samples { day, fall, spring }
 
 with Fs, Disk, FileInfo, FileControl = FakeDisk.new()
@@ -550,7 +549,7 @@ fn why_no_keep(path: Str) -> Text {
   file_details.make_symlink("nowhere", "old/Sheets/broken")
   _ = planned("drop Old\nkeep {path}") catch BadDecision(bad) {
     expect bad.line == 2
-    return bad.message.trim_prefix("\"{path}\" ")
+    return bad.message.trim_prefix("\"{path}\" ").trim_prefix("can't be kept. ")
   }
 
   ""
@@ -568,21 +567,21 @@ test why_no_keep {
   "Sheets/marked"         => "would be carried anyway"
   "Sheets/marked in term" => "would be carried anyway"
   "Old/a"                 => "is inside a dropped folder"
-  "Sheets/Full"           => "is missing, or can't be kept"
-  "Sheets/full/a"         => "is missing, or can't be kept"
-  "Sheets/a/"             => "is missing, or can't be kept"
-  "Sheets/a/../full"      => "is missing, or can't be kept"
-  "Cases/Ana"             => "is missing, or can't be kept"
-  "Cases/Nobody"          => "is missing, or can't be kept"
-  "Cases/Forms/blank"     => "is missing, or can't be kept"
-  "Sheets/Cases/Bo"       => "is missing, or can't be kept"
-  "Handouts/old"          => "is missing, or can't be kept"
-  "Sheets/hard"           => "is missing, or can't be kept"
-  "Sheets/to Bo"          => "is missing, or can't be kept"
-  "Sheets/to full"        => "is missing, or can't be kept"
-  "Sheets/to dropped"     => "is missing, or can't be kept"
-  "Sheets/broken"         => "is missing, or can't be kept"
-  "Rollover report.txt"   => "is missing, or can't be kept"
+  "Sheets/Full"           => "is missing"
+  "Sheets/full/a"         => "is missing"
+  "Sheets/a/"             => "is missing"
+  "Sheets/a/../full"      => "is missing"
+  "Cases/Ana"             => "Student material. The folder starts empty."
+  "Cases/Nobody"          => "Student material. The folder starts empty."
+  "Cases/Forms/blank"     => "Student material. The folder starts empty."
+  "Sheets/Cases/Bo"       => "Student material. The folder starts empty."
+  "Handouts/old"          => "The folder is now a link to /here/library."
+  "Sheets/hard"           => "This file has another name (a hard link), which may be in a student folder."
+  "Sheets/to Bo"          => "No link was made. It leads to student material."
+  "Sheets/to full"        => "No link was made. What it leads to was left behind."
+  "Sheets/to dropped"     => "No link was made. What it leads to was left behind."
+  "Sheets/broken"         => "No link was made. What it leads to is missing."
+  "Rollover report.txt"   => "The new report takes this name."
 }
 
 test "kept items are listed in order of their whole old paths, even below a carried folder" {

@@ -150,8 +150,15 @@ fn why_refused(decision: Decision, decided: Decisions, plan: Plan) -> Text {
   "\"{path}\" is missing, or is left behind anyway"
 }
 
+// A refused run has no report, so this gives the reason that the report would have had.
 fn why_not_kept(path: Str, plan: Plan) -> Text {
-  step =
-    plan.steps.first_where(step => step.from == path) else return "is missing, or can't be kept"
-  if step.action is :make_folder(_) { "is a folder" } else { "would be carried anyway" }
+  if plan.steps.first_where(step => step.from == path) is some(step) {
+    return if step.action is :make_folder(_) { "is a folder" } else { "would be carried anyway" }
+  }
+
+  places = paths_down_to(path)
+  cause = plan.left_behind.first_where(
+    left => left.reason is not :emptied and places.has(left.path)
+  ) else return "is missing"
+  "can't be kept. {report.explain_reason(cause.reason)}"
 }

@@ -211,7 +211,7 @@ fn aside(reason: Str) -> Text {
   if reason == "" { "" } else { " ({reason})" }
 }
 
-fn explain_reason(reason: Reason) -> Text {
+pub fn explain_reason(reason: Reason) -> Text {
   match reason {
     :student_material => "Student material. The folder starts empty."
     :emptied => "The folder was emptied."
