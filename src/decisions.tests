@@ -1,4 +1,4 @@
-// Compares a whole rollover with a model that's written from the ticket, on one small tree.
+// Compares a whole rollover with a model that's written from the tickets, on one small tree.
 import file_details
 import io
 import system { FakeDisk }
@@ -13,16 +13,34 @@ import ./survey
 with Fs, Disk, FileInfo, FileControl = FakeDisk.new()
 
 // In order of old name, and a folder comes before what's in it.
-table Spot | folder: Str | called: Str {
-  outer    | ""          | "A"
-  late     | "A/"        | "Dec 15"
-  inner    | "A/"        | "Sep 21"
-  deep     | "A/Sep 21/" | "Sep 22"
-  cases    | ""          | "Cases"
-  ana      | "Cases/"    | "Ana"
-  monday   | ""          | "Sep 21"
-  tuesday  | ""          | "Sep 22"
-  link     | ""          | "link"  // to `late`
+table Spot | folder: Str      | called: Str {
+  outer    | ""               | "A"
+  late     | "A/"             | "Dec 15"
+  inner    | "A/"             | "Sep 21"
+  deep     | "A/Sep 21/"      | "Sep 22"
+  cases    | ""               | "Cases"
+  ana      | "Cases/"         | "Ana"
+  monday   | ""               | "Sep 21"
+  tuesday  | ""               | "Sep 22"
+  sheets   | ""               | "Sheets"  // emptied
+  form     | "Sheets/"        | "Dec 15"
+  event    | "Sheets/"        | "Sep 21"
+  blank    | "Sheets/Sep 21/" | "Sep 22"
+  filled   | "Sheets/"        | "Sep 22"
+  latest   | "Sheets/"        | "link"
+  link     | ""               | "link"
+  shortcut | ""               | "shortcut"
+}
+
+fn Spot.is_folder(self) -> Bool { self is :outer | :inner | :cases | :sheets | :event }
+
+fn Spot.is_emptied_out(self) -> Bool { @folder.starts_with("Sheets/") }
+
+table target_of(spot: Spot) -> Spot? {
+  :link     => :late
+  :latest   => :form
+  :shortcut => :blank
+  else      => none
 }
 
 fn Spot.path(self) -> Text { "{@folder}{@called}" }
@@ -41,7 +59,13 @@ table NewDay | iso: Str     | written: Str {
   recess     | "2027-03-16" | "Mar 16"
 }
 
-type Line = move(OldDay, NewDay, Spot?) | rename(Spot, NewDay) | drop(Spot) | accept(Spot)
+type Line =
+  | move(OldDay, NewDay, Spot?)
+  | rename(Spot, NewDay)
+  | drop(Spot)
+  | accept(Spot)
+  | keep(Spot)
+
 type Lines = List<Line> where it.size <= 6
 
 fn Line.text(self) -> Text {
@@ -51,20 +75,22 @@ fn Line.text(self) -> Text {
     :rename(spot, day) => "rename {spot.path()} => {day.written}"
     :drop(spot) => "drop {spot.path()}"
     :accept(spot) => "accept {spot.path()}"
+    :keep(spot) => "keep {spot.path()}"
   }
 }
 
 fn Line.spot(self) -> Spot? {
   match self {
     :move(_, _, spot) => spot
-    :rename(spot, _) | :drop(spot) | :accept(spot) => spot
+    :rename(spot, _) | :drop(spot) | :accept(spot) | :keep(spot) => spot
   }
 }
 
 fn is_carried(spot: Spot, lines: [Line]) -> Bool {
-  spot != :ana and not lines.any(line => {
-    line is :drop(dropped) and (dropped.holds(spot) or (spot == :link and dropped.holds(:late)))
-  })
+  if target_of(spot) is some(target) and not is_carried(target, lines) { return false }
+  spot != :ana
+    and not lines.any(line => line is :drop(dropped) and dropped.holds(spot))
+    and (not spot.is_emptied_out() or lines.any(line => line is :keep(kept) and spot.holds(kept)))
 }
 
 fn given_day(spot: Spot, lines: [Line]) -> NewDay? {
@@ -94,7 +120,13 @@ fn is_refused(lines: [Line]) -> Bool {
       }
     }
 
-    if line.spot() is some(spot) and not is_carried(spot, others) { return true }
+    if line is :keep(spot) {
+      if spot.is_folder() or is_carried(spot, others) or others.has(line) { return true }
+      if not is_carried(spot, lines) { return true }
+    } else if line.spot() is some(spot) and not is_carried(spot, others) {
+      return true
+    }
+
     if line is :move(_, _, _) and not Spot.all.any(spot => followed_move(spot, lines) == line) {
       return true
     }
@@ -134,12 +166,15 @@ fn new_path(spot: Spot, lines: [Line]) -> Text {
 }
 
 fn roll(lines: [Line]) {
-  for spot in [Spot.late, :deep, :ana, :monday, :tuesday] {
+  for spot in Spot.all.filter(spot => not spot.is_folder() and target_of(spot) is none) {
     Fs.files["old/{spot.path()}"] = copy spot.path().bytes
   }
 
   Fs.files["old/Cases/.rollover"] = copy "student".bytes
+  Fs.files["old/Sheets/.rollover"] = copy "empty".bytes
   file_details.make_symlink("A/Dec 15", "old/link")
+  file_details.make_symlink("Dec 15", "old/Sheets/link")
+  file_details.make_symlink("Sheets/Sep 21/Sep 22", "old/shortcut")
   terms = Terms { from: fall(), to: spring() }
   old_top = io.Folder.open_to_read("old")
   decided = decisions_file.parse(lines.map(line => line.text()).join("\n"), terms, _ => false)
@@ -168,14 +203,19 @@ fn expect_as_modeled(lines: [Line]) {
     path = new_path(spot, lines)
     expect listed.contains("\n  {path}\n")
       == (wish_of(spot, lines).has_line or rivals(spot, lines).size > 1)
-    if spot is not (:outer | :inner | :cases) {
-      expect io.read_text(system.any_path("new/{path}"))
-        == (if spot == :link { Spot.late } else { spot }).path()
+    if not spot.is_folder() {
+      expect io.read_text(system.any_path("new/{path}")) == (target_of(spot) else spot).path()
     }
   }
 
   expect listed.count("a CLOSURE DAY")
     == carried.count(spot => wish_of(spot, lines).name == "Feb 15")
+
+  kept = Spot.all.filter(spot => lines.has(:keep(spot))).map(spot => "    Kept {spot.path()}\n")
+  expect saved.count("Kept ") == kept.size
+  if kept.size > 0 {
+    expect saved.contains("  Sheets\n    The folder was emptied.\n{kept.sorted().join("")}")
+  }
 }
 
 test "any decisions are carried out as the model says, or refused" (lines: Lines) {
@@ -185,6 +225,16 @@ test "any decisions are carried out as the model says, or refused" (lines: Lines
 // Most drawn lists are refused, so this keeps each line that can join those before it.
 test "so is a longer list that can be carried out" (drawn: List<Line>) {
   var lines = List<Line>()
+  for line in drawn {
+    if not is_refused(lines + [line]) { lines.push(line) }
+  }
+
+  expect_as_modeled(lines)
+}
+
+// Few drawn keeps can be carried out, so this starts with some.
+test "and so is a list that's about what's kept" (drawn: List<Line>) {
+  var lines: List<Line> = [:keep(:blank), :keep(:form), :keep(each(:filled, :latest))]
   for line in drawn {
     if not is_refused(lines + [line]) { lines.push(line) }
   }

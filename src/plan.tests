@@ -594,3 +594,27 @@ test "kept items are listed in order of their whole old paths, even below a carr
     S/c/T: The folder was emptied.: Kept S/c/T/a/b
     """
 }
+
+test "under any three nested marks, a keep adds just its own path, or is refused" {
+  folders: List<Text> = ["a", "a/b", "a/b/c"]
+  treatments = folders.map(_ => each("", "carry", "empty", "student"))
+  for at, folder in folders {
+    for name in ["blank", "full", "old/blank"] { put("{folder}/{name}") }
+    if treatments[at] != "" { put("{folder}/.rollover", treatments[at]) }
+  }
+
+  depth = each(0..3)
+  path = "{folders[depth]}/{each("blank", "old/blank")}"
+  above = treatments[..depth + 1]
+  nearest = above.find_last_where(treatment => treatment != "") else 0
+  if above.has("student") or above[nearest] != "empty" {
+    expect planned("keep {path}") fails BadDecision { line: 1, .. }
+    return
+  }
+
+  var expected = planned().steps.map(step => step.to)
+  for place in paths_down_to(path) { expected.push_unique(place) }
+  expect new_paths("keep {path}") == expected.sorted().join(", ")
+  entry = "{folders[nearest]}: The folder was emptied."
+  expect left_behind("keep {path}") == left_behind("").replace(entry, "{entry}: Kept {path}")
+}

@@ -55,3 +55,16 @@ assert report.endswith(b" 0 to decide\nCreated decided.\n")
 sheets = Path("decided/Workshops").glob("*/*")
 assert sorted((path.name, path.read_text()) for path in sheets) == sorted(expected)
 assert Path(os.fsdecode(b"decided/th\xe9")).read_text() == "menu"
+
+# The same term, emptied, with a keep for every other sheet and for the deep file.
+for folder in ["Workshops", "d"]:
+    Path("fall", folder, ".rollover").write_text("empty")
+sheets = sorted(Path("fall/Workshops").glob("*/*"))[::2]
+kept = sorted([str(path.relative_to("fall")) for path in sheets] + [str(deep / "video")])
+Path("decisions").write_text("\n".join(f"keep {path}" for path in reversed(kept)))
+command = [os.environ["PROGRAM"], "fall", "kept", *calendars, "--decisions", "decisions"]
+subprocess.run(command, check=True, stdout=subprocess.DEVNULL)
+assert contents("kept") == sorted(path.read_text() for path in sheets)
+assert filecmp.cmp("fall" / deep / "video", "kept" / deep / "video", shallow=False)
+report = Path("kept/Rollover report.txt").read_text(errors="replace").splitlines()
+assert [line for line in report if line.startswith("    Kept ")] == [f"    Kept {path}" for path in kept]

@@ -58,3 +58,19 @@ check spring
 echo SECRET > spring/Cases/new
 "$PROGRAM" spring next --from "$spring" --to "$fall" > report
 check next
+
+# In an emptied folder, none of the bad links can be kept, and a good one can.
+echo empty | tee fall/Bad/.rollover > fall/Good/.rollover
+for link in fall/Bad/*; do
+  echo "keep ${link#fall/}" > decisions
+  status=0
+  "$PROGRAM" fall kept --from "$fall" --to "$spring" --decisions decisions 2> refusal || status=$?
+  [ "$status" = 2 ]
+  [ ! -e kept ]
+  grep -q "^rollover: decisions:1: .* can't be kept" refusal
+done
+
+echo "keep Good/Sep 15 slides" > decisions
+"$PROGRAM" fall kept --from "$fall" --to "$spring" --decisions decisions > report
+[ "$(ls kept/Good)" = "Feb 9 slides" ]
+[ "$(cat "kept/Good/Feb 9 slides")" = slides ]
