@@ -1,7 +1,7 @@
 // The decisions that the user has recorded, found by the old paths that they're about.
 import ./calendar { Day }
 import ./moves { ChosenDay }
-import ./term_paths { parent_of, paths_down_to }
+import ./term_paths { is_below, parent_of, paths_down_to }
 
 pub type Choice = move(from: Day, to: Day) | rename(name: Text) | drop | accept | keep
 
@@ -14,7 +14,7 @@ pub data BadDecision { line: Int, message: Text }
 pub type Decisions {
   pub readonly all: List<Decision> = [],
   by_path: Map<Text, List<Decision>> = Map(),
-  above_kept: Set<Text> = Set(),  // the folders on the way to each keep's path
+  above_kept: Set<Text> = Set(),
 }
   // Each decision is found under its own path, and nothing else is.
   claim every decision in @all {
@@ -23,6 +23,9 @@ pub type Decisions {
   claim every path, found in @by_path {
     every decision in found { decision.path == path and @all.has(decision) }
   }
+
+  // `above_kept` has the folders on the way to each keep's path, and no others.
+  claim every folder: Text { @above_kept.has(folder) == leads_to_a_keep(folder, @all) }
 
   // No item has two names.
   claim every one in @all {
@@ -76,11 +79,26 @@ pub fn Decisions.accepts(self, path: Str) -> Bool {
   @about(path).any(decision => decision.choice is :accept)
 }
 
+pub spec fn is_kept(path: [u8], decided: Decisions) -> Bool {
+  any decision in decided.all { decision.choice is :keep and decision.path == path }
+}
+
 pub fn Decisions.keeps(self, path: Str) -> Bool {
+  claim result == is_kept(path, self)
+
   @about(path).any(decision => decision.choice is :keep)
 }
 
-pub fn Decisions.keeps_something_in(self, folder: Str) -> Bool { @above_kept.has(folder) }
+pub spec fn leads_to_a_keep(folder: [u8], all: [Decision]) -> Bool {
+  folder.size > 0
+    and any decision in all { decision.choice is :keep and is_below(decision.path, folder) }
+}
+
+pub fn Decisions.keeps_something_in(self, folder: Str) -> Bool {
+  claim result == leads_to_a_keep(folder, @all)
+
+  @above_kept.has(folder)
+}
 
 // Whether a path is dropped, or is inside a folder that is.
 pub fn Decisions.leaves_behind(self, path: Str) -> Bool {

@@ -58,6 +58,10 @@ pub data Plan { top_mark: Mark, steps: List<Step> = [], left_behind: List<LeftBe
 
 // Returns the old paths of the files and links that are kept.
 pub fn Plan.kept_paths(self) -> List<Text> {
+  claim every path: Text {
+    result.has(path) == any step in @steps { step.is_kept and step.from == path }
+  }
+
   @steps.filter(step => step.is_kept).map(step => step.from)
 }
 
@@ -128,6 +132,20 @@ pub fn make(found: Survey, terms: Terms, decided: Decisions) -> Plan {
       every step in result.steps {
         if step.from == decision.path and decision.choice is :rename(name) { is_named(step, name) }
       }
+    }
+  }
+
+  // What's kept arrives, as a file or a link, and no other is brought out of an emptied folder.
+  claim if succeeds {
+    every path: Text {
+      decisions.is_kept(path, decided)
+        == any step in result.steps { step.is_kept and step.from == path }
+    }
+  }
+
+  claim if succeeds {
+    every step in result.steps {
+      if step.is_kept { step.action is not :make_folder(_) }
     }
   }
 
@@ -219,7 +237,7 @@ fn plan_folder(
   for index, candidate in candidates {
     invariant every entry in folder.entries {
       source = source_of(entry, scope, terms)
-      if is_looked_at(entry, scope) and not may_be_carried(source, found, decided) {
+      if is_looked_at(entry, scope, decided) and not may_be_carried(source, found, decided) {
         lists(plan.left_behind, source.path)
       }
     }
@@ -284,7 +302,7 @@ fn find_candidates(
   claim if succeeds {
     every entry in folder.entries {
       source = source_of(entry, scope, terms)
-      if is_looked_at(entry, scope) {
+      if is_looked_at(entry, scope, decided) {
         if may_be_carried(source, found, decided) {
           any candidate in result { identical(candidate.entry, entry) }
         } else {
@@ -304,12 +322,18 @@ fn find_candidates(
   for at, entry in folder.entries {
     invariant every done in folder.entries[..at] {
       source = source_of(done, scope, terms)
-      if is_looked_at(done, scope) {
+      if is_looked_at(done, scope, decided) {
         if may_be_carried(source, found, decided) {
           any candidate in candidates { identical(candidate.entry, done) }
         } else {
           lists(left_behind, source.path)
         }
+      }
+    }
+
+    invariant every candidate in candidates {
+      any done in folder.entries[..at] {
+        is_candidate(candidate, done, scope, found, terms, decided)
       }
     }
 

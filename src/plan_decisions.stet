@@ -63,6 +63,8 @@ fn name_item(
 }
 
 fn is_brought_by_keep(entry: Entry, path: Str, decided: Decisions) -> Bool {
+  claim result == comes_with_a_keep(entry, path, decided)
+
   decided.keeps(path) or (entry.item is :folder(_) and decided.keeps_something_in(path))
 }
 

@@ -25,11 +25,14 @@ spec fn source_of(entry: Entry, scope: Scope, terms: Terms) -> Source {
     folder_name: scope.name,
     entry,
     rule: rule_under(mark_of(entry), scope.rule, terms),
+    is_emptied_out: scope.is_emptied and not leads_to_a_treatment(entry),
   }
 }
 
-spec fn is_looked_at(entry: Entry, scope: Scope) -> Bool {
-  not scope.is_emptied or leads_to_a_treatment(entry)
+spec fn is_looked_at(entry: Entry, scope: Scope, decided: Decisions) -> Bool {
+  not scope.is_emptied
+    or leads_to_a_treatment(entry)
+    or comes_with_a_keep(entry, joined(scope.from, entry.name), decided)
 }
 
 // One entry, and all the sources below it.
@@ -54,13 +57,13 @@ proof fn sources_by_branch(folder: Folder, scope: Scope, terms: Terms, decided: 
   spec all = sources(folder, scope.name, scope.from, scope.rule, scope.is_emptied, terms, decided)
   claim every source in all {
     any entry in folder.entries {
-      is_looked_at(entry, scope)
+      is_looked_at(entry, scope, decided)
         and any other in branch(entry, scope, terms, decided) { identical(other, source) }
     }
   }
 
   claim every entry in folder.entries {
-    if is_looked_at(entry, scope) {
+    if is_looked_at(entry, scope, decided) {
       every source in branch(entry, scope, terms, decided) {
         any other in all { identical(other, source) }
       }
@@ -79,9 +82,10 @@ spec fn is_candidate(
   source = source_of(entry, scope, terms)
   identical(candidate.entry, entry)
     and candidate.path == source.path
-    and is_looked_at(entry, scope)
+    and is_looked_at(entry, scope, decided)
     and may_be_carried(source, found, decided)
     and makes_the_same(candidate.action, entry.item)
+    and candidate.is_kept == (source.is_emptied_out and entry.item is not :folder(_))
     and candidate.rule == source.rule
     and name_item(scope.name, entry.name, candidate.path, source.rule, terms, decided) returns _
     and candidate.renaming
@@ -98,6 +102,7 @@ spec fn are_branches(steps: [Step], folder: [u8]) -> Bool {
 spec fn is_step_for(step: Step, candidate: Candidate) -> Bool {
   step.from == candidate.path
     and step.action == candidate.action
+    and step.is_kept == candidate.is_kept
     and follows(step, candidate.renaming)
 }
 

@@ -3,9 +3,9 @@ part of plan
 
 spec fn has_distinct_paths(steps: [Step]) -> Bool { steps.all_distinct(step => step.to) }
 
-// An item of the old term that the marks don't empty out and that isn't in a dropped folder, and
-// the rule for the dates in its name.
-spec data Source { path: [u8], folder_name: Text, entry: Entry, rule: Rule }
+// An item of the old term that isn't in a dropped folder, and the rule for the dates in its name.
+// If the marks empty it out, it's a source only if it's kept, or is a folder on a kept item's way.
+spec data Source { path: [u8], folder_name: Text, entry: Entry, rule: Rule, is_emptied_out: Bool }
 
 // All the sources below a folder. The other arguments say what holds inside it.
 spec fn sources(
@@ -17,15 +17,20 @@ spec fn sources(
   terms: Terms,
   decided: Decisions,
 ) -> [Source] {
+  claim every source in result {
+    if source.is_emptied_out { comes_with_a_keep(source.entry, source.path, decided) }
+  }
+
   folder.entries.flat_map(entry => {
     source = Source {
       path: joined(path, entry.name),
       folder_name,
       entry,
       rule: rule_under(mark_of(entry), rule, terms),
+      is_emptied_out: is_emptied and not leads_to_a_treatment(entry),
     }
 
-    if is_emptied and not leads_to_a_treatment(entry) {
+    if source.is_emptied_out and not comes_with_a_keep(source.entry, source.path, decided) {
       []
     } else if entry.item is :folder(inner) and is_wanted(source, decided) {
       [source] + sources(
@@ -51,6 +56,11 @@ spec fn leads_to_a_treatment(entry: Entry) -> Bool {
   mark_of(entry).treatment is not none
     or (entry.item is :folder(folder)
       and any inner in folder.entries { leads_to_a_treatment(inner) })
+}
+
+spec fn comes_with_a_keep(entry: Entry, path: [u8], decided: Decisions) -> Bool {
+  decisions.is_kept(path, decided)
+    or (entry.item is :folder(_) and decisions.leads_to_a_keep(path, decided.all))
 }
 
 spec fn is_emptied_under(mark: Mark, inherited: Bool) -> Bool {
@@ -97,6 +107,7 @@ spec fn makes_the_same(action: Action, item: survey.Item) -> Bool {
 spec fn carries(step: Step, source: Source, terms: Terms, decided: Decisions) -> Bool {
   step.from == source.path
     and makes_the_same(step.action, source.entry.item)
+    and step.is_kept == (source.is_emptied_out and source.entry.item is not :folder(_))
     and source.folder_name.size <= Size.max_items()  // as any real text is
     and name_item(
       source.folder_name, source.entry.name, step.from, source.rule, terms, decided,

@@ -14,12 +14,27 @@ pub fn join(folder: Str, name: Str) -> Text {
 }
 
 // It's "" for an item at the top of a term, or in the root folder.
-pub fn parent_of(path: Str) -> Text { path.first_bytes(path.find_last('/') else 0) }
+pub fn parent_of(path: Str) -> Text {
+  claim every folder: Text {
+    if folder != "" { is_within(result, folder) == is_below(path, folder) }
+  }
+
+  path.first_bytes(path.find_last('/') else 0)
+}
 
 // Returns a path and those above it, as "a/b" and "a", but not the top or the root.
 pub fn paths_down_to(path: Str) -> List<Text> {
+  claim every place: Text {
+    result.has(place) == (place != "" and is_within(path, place))
+  }
+
   var paths = List<Text>(), at: Text = path
   while at != "" {
+    invariant every place: Text {
+      (paths.has(place) or (place != "" and is_within(at, place)))
+        == (place != "" and is_within(path, place))
+    }
+
     paths.push(at)
     at = parent_of(at)
   }
