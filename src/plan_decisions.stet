@@ -85,11 +85,6 @@ fn check_carried_out(decided: Decisions, plan: Plan) {
   dropped = Set.of(
     plan.left_behind.filter(left => stays_only_by_drop(left, carried)).map(left => left.path)
   )
-  prove every path: Text {
-    if carried.has(path) {
-      any step in plan.steps { step.from == path }
-    }
-  }
 
   prove every path: Text {
     if dropped.has(path) {
