@@ -77,3 +77,97 @@ README.md or NOTES.md allows each of these, but a user could be hurt.
   `Printer 10.10.26.5` becomes `Printer 03.06.27.5`.
 - **The old season stays when a date takes the year.** `Fall 2026-09-15` becomes `Fall 2027-02-09`,
   with nothing to decide.
+
+## 2027-01-07, second review, at 3f9a777
+I looked where the first review didn't: the wording of calendars, other terms and their names, a
+project inside the term, line endings, the spelling of OLD and NEW, deep paths, odd modification
+times, and the saved report's permissions. On 144 drawn pairs of calendars, with 59,000 dated names,
+every date that wasn't listed agreed with a separate model, and was on an open day. I ran only as
+root, so who can read a file is judged from its mode. The cases below use the calendars in examples/,
+unless they say otherwise. The first review's bugs are still open.
+
+### Bugs, worst first
+1. **A date in numbers isn't listed if `AM` or `PM` follows it.**
+   - Input: the files `9-21 AM Orientation.docx` and `10-15 PM signups`. Or a file `a`, with
+     `rename a => 2-15 AM Orientation`. Or `11-25 AM drop-in`, rolled over to a Fall 2027 that's
+     closed on 2027-11-25.
+   - Right: listed, as they are without `AM`, since 15, 21 and 25 aren't such hours. The last two are
+     on closure days, so rules 1 and 10 say so too.
+   - Seen: each arrives with that name, and isn't listed.
+2. **A number after a day and its month is moved in place of the day.**
+   - Input and seen, with none of them under Needs a decision:
+
+     | Old name | New name |
+     |-|-|
+     | `21 Sep 2.docx`, as a Mac names a copy | `21 Jan 27.docx` |
+     | `21st Sep 2.docx` | `21st Jan 27.docx` |
+     | `21-Sep-1.pdf` | `21-Jan-26.pdf` |
+     | `21 Sep 10.00 Transfer` | `21 Feb 4.00 Transfer` |
+
+   - Right: listed, as `21 Sep.docx` and `21st Sep.docx` are. The date is September 21, whose place is
+     Presidents' Day. `rename a => 15 Feb 2.docx` also gives `0 to decide`, against rule 10.
+3. **A git repository in the term arrives corrupt.**
+   - Input: a folder `Site` with a SHA-1 repository, in which one file is committed that holds the
+     line `Handout 11395`. About one object in 4,500 has such a hash.
+   - Right: the object keeps its name, or at least is listed. The middle of a hash isn't a date.
+   - Seen: `0 to decide`. `.git/objects/65/cd49956dec7aedc…` becomes `cd49956may3aedc…`, and `git fsck`
+     in the new term says `missing blob`. Other ids go the same way: `5A1B3DEC-7ABC-4C11.jpg` becomes
+     `5A1B3MAY-3ABC-4C11.jpg`.
+4. **A calendar's second closure day is taken for part of the reason.**
+   - Input: the new calendar also has `closed 2027-02-25 Staff days (also 26th)`, or
+     `closed 2027-02-25 Staff days ending 26 February`. The old term has `Oct 2 Resumes`.
+   - Right: refused, as `Staff days, February 25-26` is. NOTES.md says that such a line can't have a
+     number that reads as another day.
+   - Seen: `Feb 26 Resumes`, and `0 to decide`.
+5. **A line that ends with only a carriage return hides the next, even `student`.**
+   - Input: (a) an earlier term's `Cases/.rollover` holds `dates from registration\rstudent\r`, and the
+     old term has a link `Example.pdf` to `../prev/Cases/Jane.pdf`. Or (b) the new calendar ends with
+     `# Holidays\rclosed 2027-02-26 Staff day`, and the old term has `Oct 2 Resumes`.
+   - Right: the line is read, or its file is refused, as the decisions would be. With `\n` or `\r\n`,
+     (a) makes no link. Rules 3 and 1 apply.
+   - Seen: nothing is listed. In (a) `Jane.pdf` opens through the link, and (b) gives `Feb 26 Resumes`.
+6. **`accept` hides a single closure day that's in plain sight.**
+   - Input: a file `a`, with `rename a => Week 4 2-15 Resumes` and `accept a`. The same goes for
+     `Feb - 15`, `February the 15th`, and `Feb 15` with two spaces or a no-break space. So it does for
+     an old `Week 4 2-15 Resumes` or `Feb - 15` that's only accepted.
+   - Right: still listed for Mon 2027-02-15, as `2-15 Resumes` and `Week 6 2-15` are. README.md admits
+     that the search "misses some", but rule 10 has no exception.
+   - Seen: `0 to decide`.
+7. **Staff can't read the saved report in a group's folder.**
+   - Input: the old term has mode 2770 and a staff group that isn't the runner's main one. It holds one
+     file, and nothing private. The umask is 007.
+   - Right: the report has the staff group, as any file made in that folder does. README.md promises
+     "ordinary permissions, so that other staff can work from it", or else a line saying it's private.
+   - Seen: it has mode 0660 and the runner's main group, and there's no such line.
+8. **A day before a lowercase `may` isn't noticed.**
+   - Input: `workshop_12_may.docx`, from Spring 2027 to Fall 2026. Or `rename a => 31 may`, with a new
+     term that runs into June and is closed on 2027-05-31.
+   - Right: listed, as `12 apr` and `31 May` are. The second is on a closure day.
+   - Seen: each arrives with that name, and isn't listed.
+9. **The path that the report gives doesn't always work in a decision.**
+   - Input: a file `Sep 21 café`, with the `é` in Latin-1. Copy its path from after `was` into a `drop`.
+   - Right: it's dropped, since README.md says that PATH is written as the report gives it.
+   - Seen: the report has U+FFFD for that byte, and the run is refused with "is missing". Only the raw
+     byte works.
+10. **Decisions that are lined up with spaces take minutes.**
+    - Input: one folder of 200,000 files, and a `drop` for each, with three spaces before the path.
+    - Right: about 0.6 s for a dry run, as with one space.
+    - Seen: 145 s.
+
+### Gaps for the owner to decide
+README.md or NOTES.md allows each of these, but a user could be hurt.
+- **Most misnamed marks aren't noticed.** If `student` is in `.rolover`, `_rollover`,
+  `student.rollover` or `rollover.rtf`, the folder's files are all copied, with nothing listed.
+- **`every Friday` after a date is taken for the reason.** `closed 2027-02-19 every Friday` closes
+  one day, so `Oct 2 Resumes` lands on Friday `Feb 26`. `closed 2027-02-19 to 2027-03-05 every Friday`
+  closes every day between, so `Sep 29 Resumes` goes to `Mar 9` in place of `Feb 23`. Neither is listed.
+- **A private folder above the old term doesn't protect the copies.** If the term is 0755 inside a
+  0700 folder, and the new one is made outside that, the report is kept private but the files are
+  open to all.
+- **Some dates in numbers are neither moved nor listed:** `2026_0921`, and October 5 as `10526` or
+  `1052026`, though `92126` is listed.
+- **A comment after a term's name becomes part of the name.** With `Spring 2027 # from the registrar`,
+  files get all of that in their names. With `Fall 2026 # checked`, `Fall 2026 plan` isn't replaced.
+- **Replacing the term can spoil a name,** with nothing to decide. `Fall 2026 deadlines for Spring 2027`
+  becomes `Spring 2027 deadlines for Spring 2027`. With a new term `January 2027`, `Fall 26 plan`
+  becomes `January 27 plan`, which reads as a day.
