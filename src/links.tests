@@ -80,7 +80,7 @@ test "what can't be checked isn't allowed" {
 
 test "a student mark under the wrong name stops a link to what's in its folder" {
   fill_disk()
-  put("library/.rollover.txt", "student")
+  put("library/.rollover.txt", each("student", "student\nDo not copy", "s\0t\0u\0d\0e\0n\0t\0"))
   expect verdict("library/guide.txt")
     == `unchecked("/here/library/.rollover.txt", "it looks like a misnamed mark")`
 }

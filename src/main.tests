@@ -937,3 +937,15 @@ test "the saved report is private if a kept item is in a private folder" with sc
     expect mode_of("spring/Rollover report.txt") == mode
   })
 }
+
+test "a misnamed student mark stops the run, in UTF-16 or with a second line" with scenarios {
+  with_term([("Cases/.rollover", "dates by week\n"), ("Cases/Jane.pdf", "private")], () => {
+    notepad = concat([[u8(0xff), 0xfe], "s\0t\0u\0d\0e\0n\0t\0"])
+    write_file("fall/Cases/.rollover.txt", each(notepad, copy "student\nDo not copy\n".bytes))
+    expect run_command(roll) == refusal(
+      2,
+      "fall/Cases/.rollover.txt: if this is a mark, name it .rollover, and if not, remove it, "
+        + "since it says student",
+    )
+  })
+}
