@@ -230,6 +230,65 @@ test "nor if a student mark has the wrong name" (changes: List<Change>, mishap: 
   }
 }
 
+table NoteLine | text: Str             | says_student: Bool {
+  student      | "student"             | true
+  padded       | " \tSTUDENT\u{a0}"    | true
+  other_mark   | "carry"               | false
+  warning      | "Don’t copy"          | false
+  advice       | "student advice"      | false
+  landmark     | "dates from student"  | false
+  blank        | ""                    | false
+  page         | "Keep these private." | false  // many times over
+}
+
+table LineEnd | text: Str {
+  unix        | "\n"
+  windows     | "\r\n"
+}
+
+type Encoding = utf8 | utf16_little | utf16_big
+
+fn encoded(text: Str, encoding: Encoding) -> List<u8> {
+  if encoding is :utf8 { return copy text.bytes }
+  var units = List<u16>(), bytes = List<u8>()
+  units.extend_utf16(text)
+  for unit in units {
+    if encoding is :utf16_big { bytes.put_be16(unit) } else { bytes.put_le16(unit) }
+  }
+
+  bytes
+}
+
+data Note { lines: List<(NoteLine, LineEnd)>, encoding: Encoding, has_byte_order_mark: Bool }
+
+fn Note.bytes(self) -> List<u8> {
+  var text = if @has_byte_order_mark { "\u{feff}" } else { "" }
+  for (line, end) in @lines {
+    text += line.text.repeat(if line is :page { 300 } else { 1 }) + end.text
+  }
+
+  encoded(text, @encoding)
+}
+
+test "a file that's named almost like a mark keeps its folder out just if a line says student" (
+  note: Note,
+  mishap: Mishap,
+) {
+  spot: Spot = if mishap.is_in_old_term { :cases } else { :past_cases }
+  tangle([:link_to_name(:forms, :a, spot, :b), :write(spot, :b)])
+  Fs.files["{spot.path}/{mishap.name.text}"] = note.bytes()
+
+  // With no mark beside it, any such file in the old term stops the run.
+  if mishap.has_older_mark or mishap.is_in_old_term { mark(spot, ".rollover", "dates by week") }
+  says_student = note.lines.any(((line, _)) => line.says_student)
+  if says_student and mishap.is_in_old_term {
+    expect roll(() => {}) fails survey.MarkError { .. }
+  } else {
+    _ = roll(() => {})
+    expect io.list_names("new/Forms").has("a") == not says_student
+  }
+}
+
 test "with a file for every day, none is lost, and each on a closure day is reported" {
   put(".rollover", each("dates by week", "dates from registration"))
   dates = (time.Date.of(2026, 8, 1) else panic("a date")).through(
