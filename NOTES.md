@@ -58,8 +58,10 @@
   what leads into the folder from elsewhere, and can't be overridden further down.
 - A mark that's blank, misspelled or unreadable stops the run. So does a file such as
   `.rollover.txt` in a folder that has no mark, and any folder or carried file that can't be read.
-- A file such as `.rollover.txt` that says `student` stops the run even beside a mark, and no link is
-  made through its folder. In a folder that can't be listed, only that one name is tried.
+- A file such as `.rollover.txt` stops the run even beside a mark, and no link is made through its
+  folder, if any of its lines says `student`, in UTF-8 or UTF-16. Capitals, surrounding spaces and
+  what isn't ASCII make no difference. A compiled program doesn't count. In a folder that can't be
+  listed, only that one name is tried.
 - An old term that's inside a student folder is refused, as is one that's itself marked anything
   but `carry`.
 - A link within the term points to its target's new name. If the target was left behind, so is the

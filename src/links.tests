@@ -87,7 +87,7 @@ test "a student mark under the wrong name stops a link to what's in its folder" 
 
 test "another file of such a name doesn't, and nor does a folder that can't be listed" {
   fill_disk()
-  put("library/rollover", each("#!/bin/sh", "carry", "student\nadvice for students"))
+  put("library/rollover", each("#!/bin/sh", "carry", "student advice\nfor students"))
   file_details.chmod("library", each(0o755, 0o111))
   expect verdict("library/guide.txt") == "/here/library/guide.txt"
 }

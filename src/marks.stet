@@ -110,11 +110,18 @@ pub fn is_misnamed(name: Str) -> Bool {
 }
 
 // A marked folder, or one that's only passed through, may well hold something else of such a name,
-// like an editor's backup or this program. So there it counts only if it's a student mark.
+// like an editor's backup. So there it counts only if one of its lines says student.
 pub fn is_student_mark<E>(file: unix.Metadata?, read: fn() -> List<u8> fails E) -> Bool {
-  found = file else return false
-  if found.kind is not :file or found.size > max_mark_bytes { return false }
-  parse(read()).is_student() catch BadMark(_) { false }
+  if file?.kind != :file { return false }
+  bytes = read()
+
+  // It may also be this program, which has such a line among its texts.
+  is_program = bytes.starts_with("\u{7f}ELF")
+  not is_program and bytes.split('\n').any(says_student)
 }
 
-const max_mark_bytes = 4096
+// Without its NULs, the word is the same in UTF-8 and in UTF-16 of either byte order. What isn't
+// ASCII is passed over too, such as a byte order mark or a no-break space.
+fn says_student(line: [u8]) -> Bool {
+  line.filter(byte => 0 < byte < 0x80).trim().equals_no_case_ascii("student")
+}

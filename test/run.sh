@@ -48,3 +48,10 @@ roll fall shortcut/spring 2> err || code=$?
 grep -q "can't be inside the old one" err
 
 snapshot fall | cmp - fall.before
+
+# This program isn't a misnamed mark, though it's called rollover and has "student" on a line.
+mkdir tools
+echo carry > tools/.rollover
+cp "$PROGRAM" tools/rollover
+roll tools tools-next > report
+cmp tools/rollover tools-next/rollover
