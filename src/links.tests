@@ -92,6 +92,12 @@ test "another file of such a name doesn't, and nor does a folder that can't be l
   expect verdict("library/guide.txt") == "/here/library/guide.txt"
 }
 
+test "no link goes through a mark with a carriage return in the middle of a line" {
+  fill_disk()
+  put("past/Cases/.rollover", "dates from registration\rstudent\r")
+  expect verdict("past/Cases/Ana/plan.txt").starts_with(`unchecked("/here/past/Cases/.rollover"`)
+}
+
 test "a mark that's a link or a folder isn't taken for no mark" {
   fill_disk()
   if each(true, false) {

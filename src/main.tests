@@ -949,3 +949,39 @@ test "a misnamed student mark stops the run, in UTF-16 or with a second line" wi
     )
   })
 }
+
+const hidden_line = "a carriage return or another line break is in the middle of a line"
+
+test "a calendar with a carriage return in a comment is refused" with scenarios {
+  with_term([("Oct 2 Resumes.docx", "")], () => {
+    write_file("spring.calendar", "{samples.spring_text}# Holidays\rclosed 2027-02-26 Staff day\n")
+    expect run_command(roll) == refusal(2, "spring.calendar:8: {hidden_line}")
+  })
+}
+
+test "a calendar and a mark may have Windows line endings" with scenarios {
+  files = [("Cases/.rollover", "student\r\n"), ("Cases/Jane.pdf", ""), ("Oct 30 Resumes.docx", "")]
+  with_term(files, () => {
+    spring = "{samples.spring_text}# Holidays\nclosed 2027-04-02 Staff Friday\n"
+    write_file("fall.calendar", samples.fall_text.replace("\n", "\r\n"))
+    write_file("spring.calendar", spring.replace("\n", "\r\n"))
+    expect run_command(roll) == CommandResult {
+      stdout: """
+        Fall 2026 to Spring 2027
+
+        Needs a decision
+          Apr 2 Resumes.docx
+            was Oct 30 Resumes.docx
+            "Oct 30" became Fri 2027-04-02, a CLOSURE DAY (Staff Friday).
+
+        Left behind
+          Cases
+            Student material. The folder starts empty.
+
+        2 items, 1 renamed, 1 to decide
+        Created spring.
+
+        """,
+    }
+  })
+}
