@@ -1,4 +1,4 @@
-import ./samples { day, fall, spring }
+import ./samples { LineEnd, day, fall, spring }
 
 test "a week that's all days off isn't a teaching week" {
   weeks = fall().teaching_weeks
@@ -143,4 +143,28 @@ test "a calendar needs its term and classes, and names each landmark once" {
   expect complaint("term 2026-08-10 Fall") == "there's no classes line"
   expect third_line("landmark 2026-11-02 Census\nlandmark 2026-11-03 census")
     == "4: there's already a landmark of this name"
+}
+
+table Line | text: Str {
+  comment  | "# Holidays"
+  blank    | ""
+  closure  | "closed 2026-09-07 Labor Day"
+  recess   | "recess 2026-11-23"
+  weekly   | "closed every Sunday"
+}
+
+test "however its lines end, a calendar has the same days off or is refused" (
+  lines: List<(Line, LineEnd)>,
+) {
+  text = start + lines.map(((line, end)) => "{line.text}{end.text}").join("")
+  found = parse(text) catch _ {
+    expect lines.any(((_, end)) => not end.is_usual)
+    return
+  }
+
+  plain = parse(start + lines.map(((line, _)) => line.text).join("\n"))
+  for off in ["2026-09-07", "2026-09-13", "2026-11-23"].map(day) {
+    expect (found.time_off.closure_on(off) is none) == (plain.time_off.closure_on(off) is none)
+    expect (found.time_off.recess_on(off) is none) == (plain.time_off.recess_on(off) is none)
+  }
 }

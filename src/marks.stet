@@ -113,15 +113,17 @@ pub fn is_misnamed(name: Str) -> Bool {
 // like an editor's backup. So there it counts only if one of its lines says student.
 pub fn is_student_mark<E>(file: unix.Metadata?, read: fn() -> List<u8> fails E) -> Bool {
   if file?.kind != :file { return false }
-  bytes = read()
+  says_student(read())
+}
 
-  // It may also be this program, which has such a line among its texts.
+fn says_student(bytes: [u8]) -> Bool {
+  // The file may be this program, which has such a line among its texts.
   is_program = bytes.starts_with("\u{7f}ELF")
-  not is_program and bytes.split('\n').any(says_student)
+  not is_program and bytes.split('\n').any(is_student_line)
 }
 
 // Without its NULs, the word is the same in UTF-8 and in UTF-16 of either byte order. What isn't
 // ASCII is passed over too, such as a byte order mark or a no-break space.
-fn says_student(line: [u8]) -> Bool {
+fn is_student_line(line: [u8]) -> Bool {
   line.filter(byte => 0 < byte < 0x80).trim().equals_no_case_ascii("student")
 }

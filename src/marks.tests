@@ -1,3 +1,5 @@
+import ./samples { LineEnd }
+
 fn rewritten(text: Str) -> Text {
   parse(text).text() catch bad { "refused: {bad.message}" }
 }
@@ -41,4 +43,21 @@ test "the mark that's written in the new term means what the old one did" (lines
   mark = parse(lines.map(line => line.text).join("\n")) catch _ { return }
   expect mark.is_student() == lines.has(:student)
   expect parse(mark.text()) == mark
+}
+
+type EndedLines = List<(Line, LineEnd)> where it.size <= 3
+
+test "however its lines end, a mark means the same or is refused" (lines: EndedLines) {
+  text = lines.map(((line, end)) => "{line.text}{end.text}").join("")
+  plain = lines.map(((line, _)) => line.text).join("\n")
+  is_usual = lines.all(((_, end)) => end.is_usual)
+  expect rewritten(text) == rewritten(plain)
+    or (not is_usual and rewritten(text).starts_with("refused"))
+}
+
+test "however its lines end, a misnamed mark says student just if one of them does" (
+  lines: EndedLines,
+) {
+  text = lines.map(((line, end)) => "{line.text}{end.text}").join("")
+  expect says_student(text) == lines.any(((line, _)) => line is :student)
 }
