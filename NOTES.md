@@ -21,6 +21,7 @@
     lets student material through.
 11. What I keep arrives, or else the run is refused.
 12. A `keep` brings along only that item and the folders on its way.
+13. No line of a calendar or a mark is hidden by how the line before it ends.
 
 ## Other rules
 - A date before the first teaching week keeps its distance in weeks from that week, and one after
@@ -54,6 +55,9 @@
   `+` or a word such as `through`, or has a date in full. A `closed`, `recess` or `classes` line also
   can't have a number that reads as another day, as in `19 Staff days` or `Staff days, March 18-19`,
   or name a weekday that it doesn't cover. Other wordings, such as `two days`, aren't noticed.
+- A calendar or a mark is refused if a line, even a comment, has a carriage return in the middle. The
+  same goes for a vertical tab, a form feed, U+0085, U+2028 and U+2029, which editors also show as
+  line breaks. No link is made through a folder with such a mark.
 - An emptied folder isn't student material. Both arrive empty, but only a `student` mark also stops
   what leads into the folder from elsewhere, and can't be overridden further down.
 - A mark that's blank, misspelled or unreadable stops the run. So does a file such as

@@ -244,6 +244,7 @@ table NoteLine | text: Str             | says_student: Bool {
 table LineEnd | text: Str {
   unix        | "\n"
   windows     | "\r\n"
+  old_mac     | "\r"
 }
 
 type Encoding = utf8 | utf16_little | utf16_big

@@ -2,6 +2,7 @@
 import time
 import unicode
 import ./calendar { Calendar, Day, DaysOff, Span, TeachingWeeks, TimeOff, Weekday }
+import ./line_breaks
 import ./words { Word }
 import ./written_dates { joining_words }
 
@@ -24,6 +25,10 @@ data DatedLine { number: Int, keyword: Keyword, span: Span, name: Text }
 pub fn parse(text: Str) -> Calendar {
   var lines = List<DatedLine>(), closed_weekdays = List<Weekday>()
   for index, line in text.trim_prefix("\u{feff}").lines() {
+    if line_breaks.may_hide_a_line(line) {
+      fail BadCalendar { line: index + 1, message: line_breaks.complaint }
+    }
+
     fields = line.words().list()
     if fields.is_empty() or fields[0].starts_with("#") { continue }
     {

@@ -1,7 +1,9 @@
 // A mark is a small file in a folder that says what to do with the folder. It goes along when the
 // folder is moved or renamed, and is written again in the new term.
 import system
+import unicode
 import unix
+import ./line_breaks
 
 pub const file_name = ".rollover"
 
@@ -29,6 +31,7 @@ pub fn parse(bytes: [u8]) -> Mark {
   for at, line in lines {
     invariant mark.is_student() == any done in lines[..at] { first_word(done).0 == "student" }
 
+    if line_breaks.may_hide_a_line(line) { fail BadMark { message: line_breaks.complaint } }
     (keyword, rest) = first_word(line)
     if keyword == "dates" {
       if mark.dating is not none { fail BadMark { message: "there are two lines about dates" } }
@@ -118,12 +121,16 @@ pub fn is_student_mark<E>(file: unix.Metadata?, read: fn() -> List<u8> fails E) 
 
 fn says_student(bytes: [u8]) -> Bool {
   // The file may be this program, which has such a line among its texts.
-  is_program = bytes.starts_with("\u{7f}ELF")
-  not is_program and bytes.split('\n').any(is_student_line)
+  if bytes.starts_with("\u{7f}ELF") { return false }
+
+  // Without its NULs, the word is the same in UTF-8 and in UTF-16 of either byte order.
+  bytes.split('\n').any(part => {
+    text = part.filter(byte => byte != 0).utf8_lossy()
+    unicode.split_where(text, line_breaks.is_break).any(is_student_line)
+  })
 }
 
-// Without its NULs, the word is the same in UTF-8 and in UTF-16 of either byte order. What isn't
-// ASCII is passed over too, such as a byte order mark or a no-break space.
-fn is_student_line(line: [u8]) -> Bool {
-  line.filter(byte => 0 < byte < 0x80).trim().equals_no_case_ascii("student")
+// What isn't ASCII is passed over, such as a byte order mark or a no-break space.
+fn is_student_line(line: Str) -> Bool {
+  line.bytes.filter(byte => byte < 0x80).trim().equals_no_case_ascii("student")
 }
