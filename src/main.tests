@@ -985,3 +985,64 @@ test "a calendar and a mark may have Windows line endings" with scenarios {
     }
   })
 }
+
+test "two numbers before AM or PM are listed, unless the name has a clear date" with scenarios {
+  names = [
+    "9-21 AM Orientation.docx",
+    "10-15 PM signups.xlsx",
+    "9-11 AM drop-in.docx",
+    "Sep 15 Resumes 9-11 AM.docx",
+    "Sep 15 9-30 AM Tour.docx",
+    "Welcome.docx",
+  ]
+  with_term(names.map(name => (name, "")), () => {
+    expect decide("rename Welcome.docx => 2-15 AM Welcome.docx", "-v") == CommandResult {
+      stdout: """
+        Fall 2026 to Spring 2027
+
+        Needs a decision
+          10-15 PM signups.xlsx
+            "10-15" wasn't changed, since it isn't clearly one day.
+          2-15 AM Welcome.docx
+            was Welcome.docx
+            "2-15" wasn't checked, since it isn't clearly one day.
+          9-11 AM drop-in.docx
+            "9-11" wasn't changed, since it isn't clearly one day.
+          9-21 AM Orientation.docx
+            "9-21" wasn't changed, since it isn't clearly one day.
+
+        Renamed
+          2-15 AM Welcome.docx
+            was Welcome.docx
+          Feb 9 9-30 AM Tour.docx
+            was Sep 15 9-30 AM Tour.docx
+          Feb 9 Resumes 9-11 AM.docx
+            was Sep 15 Resumes 9-11 AM.docx
+
+        6 items, 3 renamed, 4 to decide
+        Created spring.
+
+        """,
+    }
+  })
+}
+
+test "such numbers can't be accepted onto a closure day" with scenarios {
+  with_term([("a", ""), ("b", "")], () => {
+    lines = "rename a => 2-15 AM Orientation\naccept a\nrename b => 2-16 AM Orientation\naccept b"
+    expect decide(lines) == CommandResult {
+      stdout: """
+        Fall 2026 to Spring 2027
+
+        Needs a decision
+          2-15 AM Orientation
+            was a
+            "2-15 AM Orientation" wasn't checked, and may include Mon 2027-02-15, a CLOSURE DAY (Presidents' Day).
+
+        2 items, 2 renamed, 1 to decide
+        Created spring.
+
+        """,
+    }
+  })
+}
