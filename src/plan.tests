@@ -462,6 +462,13 @@ test "a rename can't spread a closure day over folders in silence" {
   expect to_decide("rename 09 => 02\naccept 09/21").contains("Sun 2027-02-21, a CLOSURE DAY")
 }
 
+test "nor can hours in the item's name hide that day, once it's accepted" {
+  path = "09/15 Resumes {each("10-11 AM", "2-3pm", "6-7 PM")}"
+  put(path)
+  expect to_decide("rename 09 => 02\naccept {path}")
+    .contains(`"02/15" wasn't checked, and may include Mon 2027-02-15, a CLOSURE DAY`)
+}
+
 test "a keep brings its item and the folders on its way, and nothing beside them" {
   put("Sheets/.rollover", "empty")
   for path in ["form", "form 2", "a/full", "a/b/form", "a/b/full", "a/bc/form", "ab/form"] {

@@ -440,3 +440,43 @@ test "a short year changes no date's fate, and stays only for a date's sake" (to
     or renaming.needs_decision()
     or renaming.dates.any(date => date.written.starts_with("26"))
 }
+
+table Meridiem | text: Str {
+  morning      | " AM"
+  afternoon    | "pm"
+  joined       | "_PM"
+}
+
+table Separator | text: Str {
+  dash          | "-"
+  dot           | "."
+  underscore    | "_"
+  space         | " "
+}
+
+// Two numbers before AM or PM, which may be a month and a day or else a time.
+data Numbers { first: time.Month, separator: Separator, second: September, meridiem: Meridiem }
+
+fn Numbers.bare(self) -> Text { "{@first}{@separator.text}{@second}" }
+
+test "with no clear date, AM or PM makes no difference to two numbers" (numbers: Numbers) {
+  terms = Terms { from: fall(), to: spring() }
+  for start in ["", "Lab ", "Fall 2026 lab ", "October lab ", "Sep 14-18 lab "] {
+    bare = "{start}{numbers.bare()}"
+    name = "{bare}{numbers.meridiem.text}"
+    expect rename(name, :by_week, terms).dates == rename(bare, :by_week, terms).dates
+    expect check_given(name, terms).dates == check_given(bare, terms).dates
+    expect possible_days_in(name, terms) == possible_days_in(bare, terms)
+  }
+}
+
+test "with a clear date on either side, they're a time" (numbers: Numbers, style: Style) {
+  terms = Terms { from: fall(), to: spring() }
+  clock = "{numbers.bare()}{numbers.meridiem.text}"
+  (from, to) =
+    (written(style, date_of(day("2026-09-15"))), written(style, date_of(day("2027-02-09"))))
+  for form in ["DATE lab {clock}", "{clock} lab DATE"] {
+    expect by_week(form.replace("DATE", from)) == form.replace("DATE", to)
+    expect check_given(form.replace("DATE", to), terms).dates.map(date => date.written) == [to]
+  }
+}
