@@ -40,6 +40,9 @@
   Without an apostrophe, that's a year from ten before the old term to one after it.
 - Three short numbers just after a date, as in `Sep 15 at 10.30.26`, may be a time, so they're left
   and listed.
+- Two numbers before `AM` or `PM` are a time beside any clear date, even one outside the old term.
+  Otherwise they're read as they'd be without it, but still don't hide the closure day of an accepted
+  `02/15 Resumes 10-11 AM`.
 - A weekday in a name is noticed if it has at least three letters, so `Tu` and `MW` aren't.
 - What's only possibly a date, such as `6-7`, `92126`, `9:21:26` or `signupsep21`, is listed if it's
   a day of either term, and is otherwise taken for something else.

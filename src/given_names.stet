@@ -74,14 +74,8 @@ pub fn Renaming.flag_possible_closure(edit self, folder: Str, terms: Terms) {
   claim @dates == old @dates
     or (@dates.last() is some(added) and added.to is none and @dates == old @dates + [added])
 
-  var written = copy @name, readings = possible_days_in(@name, terms)
-  if readings.is_empty() and written_dates.read_spread(folder, @name) is some((spread, reading)) {
-    (written, readings) = (spread, [reading])
-  }
-
-  days = readings.flat_map(reading => days_in(terms.to.term, reading))
-    + @dates.filter_map(date => date.to)
-  closure = closure_among(days, terms) else return
+  (written, closure) =
+    @possible_closure(terms) else spread_closure(folder, @name, terms) else return
   @dates.push(DateChange {
     written,
     to: none,
@@ -90,12 +84,27 @@ pub fn Renaming.flag_possible_closure(edit self, folder: Str, terms: Terms) {
   })
 }
 
-fn possible_days_in(name: Str, terms: Terms) -> List<Reading> {
+// Returns the name, and a closure day that it may give or span.
+fn Renaming.possible_closure(self, terms: Terms) -> (Text, ClosureDay)? {
+  days = possible_days_in(@name, terms).flat_map(reading => days_in(terms.to.term, reading))
+    + @dates.filter_map(date => date.to)
+  (@name, try closure_among(days, terms))
+}
+
+// Returns a closure day that's spread over a folder and a name with no day of its own, as it's
+// written. Numbers that may only be hours, as in "02/15 Resumes 10-11 AM", mustn't hide it.
+fn spread_closure(folder: Str, name: Str, terms: Terms) -> (Text, ClosureDay)? {
+  (written, reading) = try written_dates.read_spread(folder, name)
+  if not possible_days_in(name, terms, skips_hours: true).is_empty() { return none }
+  (written, try closure_among(days_in(terms.to.term, reading), terms))
+}
+
+fn possible_days_in(name: Str, terms: Terms, skips_hours: Bool = false) -> List<Reading> {
   all = words.split(name).items
   short_year = date_of(terms.to.term.last).year % 100
   var readings = List<Reading>(), at = 0
   for phrase in find_new_phrases(name, terms) {
-    if phrase.meaning is :date(date) {
+    if phrase.meaning is :date(date) and not (skips_hours and date.may_be_hours) {
       readings.append(written_dates.possible_days(all, at, date, short_year))
     }
 

@@ -279,10 +279,8 @@ fn find_phrases(split: Words, terms: Terms) -> List<Phrase> {
       found
     } else if written_dates.read(name, at, short_year) is some(date) and is_likely(date, terms) {
       (date.parts.size, Meaning.date(date))
-    } else if written_dates.full_year(name[at]) is some(year) {
-      (1, Meaning.year(year))
     } else {
-      (1, Meaning.other)
+      (1, year_or_other(name[at]))
     }
 
     phrases.push(Phrase { words: kept[at..at + size], meaning })
@@ -296,7 +294,25 @@ fn find_phrases(split: Words, terms: Terms) -> List<Phrase> {
   }
 
   phrases.push(Phrase { words: kept[name.size..], meaning: :other })
+  settle_hours(edit phrases)
   phrases
+}
+
+fn year_or_other(word: Word) -> Meaning {
+  if written_dates.full_year(word) is some(year) { :year(year) } else { :other }
+}
+
+// The numbers of "9-11 AM" are a time only in a name that has a clear date.
+fn settle_hours(edit name: List<Phrase>) {
+  if not name.any(phrase => phrase.meaning is :date(WrittenDate { certainty: :sure, .. })) {
+    return
+  }
+
+  for edit phrase in name {
+    if phrase.meaning is :date(WrittenDate { may_be_hours: true, .. }) {
+      phrase.meaning = year_or_other(phrase.words[0])
+    }
+  }
 }
 
 fn opens_a_bracket(term: [Word]) -> Bool {

@@ -37,7 +37,7 @@ test by_week {
   "FAFSASep21"                => "FAFSASep21 [unclear]"
   "counts_may_2027"           => "counts_may_2027 [unclear]"
   "Omar 3, 10:30:45, 60614"   => "Omar 3, 10:30:45, 60614"
-  "Sep 1, 2026 2 2pm"         => "Sep 1, 2026 2 2pm [unclear]"
+  "Sep 1, 2026 2 2pm"         => "Sep 1, 2026 2 2pm [unclear, unclear]"
   "Sep 15, 2026 10 30 AM"     => "Feb 9, 2027 10 30 AM"
   "Chapters 6-7"              => "Chapters 6-7"
   "Minutes, October 2019"     => "Minutes, October 2019"

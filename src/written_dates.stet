@@ -17,7 +17,12 @@ pub type Certainty =
   | possible  // perhaps not a date at all, as with "9-15", or only a month
 
 // There's a part for each word, from the first that `read` was asked about.
-pub data WrittenDate { parts: List<Part>, reading: Reading, certainty: Certainty = :sure }
+pub data WrittenDate {
+  parts: List<Part>,
+  reading: Reading,
+  certainty: Certainty = :sure,
+  may_be_hours: Bool = false,  // It's two numbers before AM or PM, as in "9-11 AM".
+}
 
 // Returns the date that starts at `words[at]`. `short_year` is the old term's year in two digits.
 pub fn read(words: [Word], at: Int, short_year: Int) -> WrittenDate? {
@@ -195,8 +200,13 @@ fn read_possible(words: [Word]) -> WrittenDate? {
   second = try words.get(1)
   if second.gap == "" { return read_run_together(first, second) }
   if not is_separator(second.gap) { return read_oddly_separated(words) }
-  is_hours = words.get(2) is some(third) and is_am_or_pm(third)
-  if is_hours or starts_its_own_date(words[1..]) { return none }
+  if starts_its_own_date(words[1..]) { return none }
+  date = try read_two_numbers(first, second)
+  WrittenDate { ..date, may_be_hours: words.get(2) is some(third) and is_am_or_pm(third) }
+}
+
+// 2026-09 or 9-15.
+fn read_two_numbers(first: Word, second: Word) -> WrittenDate? {
   number = try small_number(second)
   if full_year(first) is some(year) {
     return possible([:year, :month], Reading { year, month: number, day: none })

@@ -44,7 +44,7 @@ test first_date {
   "20260915103000.pdf"          => "possible 2026/9/15 in 20260915103000"
   "091520261030.pdf"            => "possible 2026/9/15 in 091520261030"
   "9 15 sign-up"                => "possible 0/9/15 in 9 15"
-  "Lab 10-11am"                 => "none"
+  "Lab 10-11am"                 => "possible 0/10/11 in 10-11"
   "Catalog 2026-27"             => "none"
   "Marketing 101, ID 12345678"  => "none"
   "What you may need, María 15" => "none"
