@@ -1046,3 +1046,44 @@ test "such numbers can't be accepted onto a closure day" with scenarios {
     }
   })
 }
+
+test "a week's or a version's number before a month and year is left" with scenarios {
+  names = [
+    "Week 3 September 2026.docx",
+    "wk1 Sep 2026.txt",
+    "Handout_v2_Oct_2026.docx",
+    "Room B12 October 2026.txt",
+    "Week 3 Sep 15.docx",
+    "Week of 14 Sep 2026.docx",
+    "Workshop_15_Sep_2026.docx",
+  ]
+  with_term(names.map(name => (name, "")), () => {
+    expect run_command("{roll} -v") == CommandResult {
+      stdout: """
+        Fall 2026 to Spring 2027
+
+        Needs a decision
+          Handout_v2_Oct_2026.docx
+            "Oct" wasn't changed, since it isn't clearly one day.
+          Room B12 October 2026.txt
+            "October" wasn't changed, since it isn't clearly one day.
+          Week 3 September 2026.docx
+            "September" wasn't changed, since it isn't clearly one day.
+          wk1 Sep 2026.txt
+            "Sep" wasn't changed, since it isn't clearly one day.
+
+        Renamed
+          Week 3 Feb 9.docx
+            was Week 3 Sep 15.docx
+          Week of 8 Feb 2027.docx
+            was Week of 14 Sep 2026.docx
+          Workshop_9_Feb_2027.docx
+            was Workshop_15_Sep_2026.docx
+
+        7 items, 3 renamed, 4 to decide
+        Created spring.
+
+        """,
+    }
+  })
+}
