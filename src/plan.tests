@@ -430,6 +430,7 @@ test told_of {
   "Feb 11-12 and Feb 16"     => "Mon 2027-02-15"
   "15 Feb"                   => "Mon 2027-02-15"
   "15-Feb-27"                => "Mon 2027-02-15"
+  "12to15Feb2027"            => "Mon 2027-02-15"
   "2-15"                     => "Mon 2027-02-15"
 }
 

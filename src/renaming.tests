@@ -480,3 +480,42 @@ test "with a clear date on either side, they're a time" (numbers: Numbers, style
     expect check_given(form.replace("DATE", to), terms).dates.map(date => date.written) == [to]
   }
 }
+
+// What a number may belong to.
+table Label | text: Str {
+  week      | "Week "
+  capitals  | "Lab_WEEK_"
+  numbered  | "week #"
+  short     | "wk-"
+  joined    | "wk"
+  version   | "Handout v"
+  room      | "Room B"
+  accented  | "Café"
+}
+
+table Bridge | text: Str {
+  joined     | ""
+  space      | " "
+  underscore | "_"
+  dash       | "-"
+  comma      | ", "
+  of         | " of "
+  ordinal    | "th "
+}
+
+data Labeled { label: Label, number: September, bridge: Bridge }
+
+test "a label's number makes no difference to the month and year after it" (
+  labeled: Labeled,
+  month: time.Month,
+  separator: Separator,
+) {
+  terms = Terms { from: fall(), to: spring() }
+  for year in 2025..=2027 {
+    alone = "{time.month_names[month - 1]}{separator.text}{year}.pdf"
+    name = "{labeled.label.text}{labeled.number}{labeled.bridge.text}{alone}"
+    expect rename(name, :by_week, terms) == Renaming { ..rename(alone, :by_week, terms), name }
+    expect check_given(name, terms).dates == check_given(alone, terms).dates
+    expect possible_days_in(name, terms).is_empty()
+  }
+}
