@@ -38,6 +38,10 @@
   `Sep_14_21`. Times, `Week 3`, `(2)` and the count in `2026-09-15-01` aren't taken for days.
 - Nor is one that may have a two-digit year beside a month's name, as in `15-Sep-25` or `Sep 15 '25`.
   Without an apostrophe, that's a year from ten before the old term to one after it.
+- A number that follows `Week` or `wk`, or is joined to a letter, isn't a day before a month and year,
+  even with `th` or `of`. Without a year, `Week 3rd September` is still a date. An accepted name is
+  checked for closure days as if it had the month alone, unless the letters are a weekday or a word
+  such as `to`, as in `12to15Feb2027`.
 - Three short numbers just after a date, as in `Sep 15 at 10.30.26`, may be a time, so they're left
   and listed.
 - Two numbers before `AM` or `PM` are a time beside any clear date, even one outside the old term.

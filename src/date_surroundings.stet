@@ -164,6 +164,11 @@ fn is_week_number(words: [Word], at: Int) -> Bool {
   words.get(at - 1) is some(word) and word.is_one_of(["week", "wk"])
 }
 
+// The number of "Week 3" or "v2", which isn't a day even before a month and year.
+fn is_label_number(words: [Word], at: Int) -> Bool {
+  is_week_number(words, at) or (at > 0 and words[at].gap == "")
+}
+
 // No date is longer than "15th of September 2026", in which "th" is a word.
 const max_date_words = 5
 

@@ -8,6 +8,7 @@ pub fn possible_days(words: [Word], at: Int, date: WrittenDate, short_year: Int)
   (before, written) = (words[..at], words[at..end])
   if date.reading.day is none {
     if month_name(words[at]) is none or not ends_with_a_day(before) { return [] }
+    if date.reading.year is not none and ends_with_a_label(before) { return [] }
     return days_ending(before, date.reading)
   }
 
@@ -40,6 +41,13 @@ fn starts_with_month_alone(words: [Word]) -> Bool {
 
 fn ends_with_a_day(words: [Word]) -> Bool {
   last_number_in(words) is some(at) and not is_week_number(words, at) and not ends_with_date(words)
+}
+
+// "Handout v2", but not "12to15" or "Mon15", where a closure day could hide.
+fn ends_with_a_label(words: [Word]) -> Bool {
+  last_number_in(words) is some(at)
+    and is_label_number(words, at)
+    and not is_between_days(words[at - 1])
 }
 
 // The words end with a day of this month. Returns it, and those that lead up to it.

@@ -52,6 +52,8 @@ test by_week {
   "Sep 15 '99"                => "Sep 15 '99 [unclear]"
   "Workshop 2 10-15-2026"     => "Workshop 2 03-11-2027"
   "Week 5 Sep 22"             => "Week 5 Feb 16"
+  "Week 3rd September"        => "Week 28th January"
+  "fall26 Oct 2026"           => "spring27 Oct 2026 [unclear]"
   "Lab 2 - Sep 22"            => "Lab 2 - Feb 16"
   "Sep 15 Sep 22 16:30"       => "Feb 9 Feb 16 16:30"
   "Policy 2019-03-01"         => "Policy 2019-03-01 [outside_old_term]"

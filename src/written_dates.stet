@@ -28,6 +28,10 @@ pub data WrittenDate {
 pub fn read(words: [Word], at: Int, short_year: Int) -> WrittenDate? {
   rest = words[at..]
   var date = read_whole(rest) else return read_possible(rest)
+  if date.parts[0] is :day and date.reading.year is not none and is_label_number(words, at) {
+    return none
+  }
+
   (written, after) = (rest[..date.parts.size], rest[date.parts.size..])
   if not is_real(date.reading) or has_other_meaning(date, words[..at], written, after, short_year) {
     date.certainty = :unclear
