@@ -1087,3 +1087,14 @@ test "a week's or a version's number before a month and year is left" with scena
     }
   })
 }
+
+test "a closure that repeats on a weekday is refused" with scenarios {
+  with_term([("Sep 29 Resumes.docx", ""), ("Oct 2 Resumes.docx", "")], () => {
+    days = each("2027-02-19", "2027-02-19 to 2027-03-05")
+    write_file("spring.calendar", "{samples.spring_text}closed {days} every Friday\n")
+    expect run_command(roll) == refusal(
+      2,
+      `spring.calendar:8: "every Friday" can't be part of a reason, so give each day a line of its own`,
+    )
+  })
+}
