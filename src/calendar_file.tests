@@ -120,6 +120,41 @@ fn expect_accepted_only_if(is_covered: Bool, line: Str) {
   expect if is_covered { answer == "accepted" } else { answer.ends_with(range_advice) }
 }
 
+// DAY stands for a weekday's name, and ABBR for its first three letters.
+table Wording | text: Str                     | repeats: Bool {
+  every       | "every DAY"                   | true
+  each        | "Staff day (each ABBR.)"      | true
+  alternate   | "every other DAY"             | true
+  numbered    | "Training, each 2nd DAY"      | true
+  continued   | "and every DAY after"         | true
+  plural      | "DAYs"                        | true
+  titled      | "Furlough DAYs in the winter" | true
+  holiday     | "Good DAY"                    | false
+  possessive  | "DAY's staff day"             | false
+  yearly      | "Black DAY, as every year"    | false
+  everyone    | "Everyone is off on DAY"      | false
+}
+
+type Length = Int where 1 <= it <= 21
+
+test "a reason is refused for repeating just if it does, whichever days the line covers" (
+  wording: Wording,
+  weekday: Weekday,
+  length: Length,
+  is_in_capitals: Bool,
+) {
+  name = calendar.weekday_names[weekday]
+  written = wording.text.replace("DAY", name).replace("ABBR", name.first_bytes(3))
+  reason = if is_in_capitals { written.upper_ascii() } else { written }
+
+  // November 2 is a Monday.
+  for keyword in ["closed", "recess"] {
+    answer = third_line("{keyword} 2026-11-02 to 2026-11-{(1 + length).zero_pad(2)} {reason}")
+    expect answer.ends_with("give each day a line of its own") == wording.repeats
+    if not wording.repeats and weekday < length { expect answer == "accepted" }
+  }
+}
+
 test "a range of classes is refused too, and the complaint names the number" {
   expect complaint("term 2026-08-10 to 2026-12-23 Fall\nclasses 2026-08-24 12/18")
     == "2: \"12\" may be another day, so reword it, or {range_advice}"
