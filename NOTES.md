@@ -62,6 +62,8 @@
   `+` or a word such as `through`, or has a date in full. A `closed`, `recess` or `classes` line also
   can't have a number that reads as another day, as in `19 Staff days` or `Staff days, March 18-19`,
   or name a weekday that it doesn't cover. Other wordings, such as `two days`, aren't noticed.
+- A `closed` or `recess` line is refused if its reason has a plural such as `Fridays`, or has `every`
+  or `each` anywhere before a weekday, as in `every other Fri`.
 - A calendar or a mark is refused if a line, even a comment, has a carriage return in the middle. The
   same goes for a vertical tab, a form feed, U+0085, U+2028 and U+2029, which editors also show as
   line breaks. No link is made through a folder with such a mark.

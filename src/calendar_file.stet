@@ -75,6 +75,12 @@ fn parse_dated_line(number: Int, fields: [Str]) -> DatedLine {
   if last < first { fail BadLine { message: "the last day is before the first" } }
 
   name = fields[if is_range { 4 } else { 2 }..]
+  if keyword is :closed | :recess and repetition_in(name.join(" ")) is some(wording) {
+    fail BadLine {
+      message: "\"{wording}\" can't be part of a reason, so give each day a line of its own",
+    }
+  }
+
   if looks_like_more_days(name) { fail BadLine { message: range_advice } }
 
   // A term or a landmark may well be named with a number, as "10th day census" is.
@@ -101,6 +107,20 @@ fn looks_like_more_days(name: [Str]) -> Bool {
 }
 
 const punctuation = ascii_set("-,.;:()")
+
+// Finds the "Fridays", "every Friday" or "each 2nd Fri" in a reason. If that were only a reason,
+// the wrong days would silently be off.
+fn repetition_in(reason: Str) -> Text? {
+  items = words.split(reason).items
+  if items.first_where(is_plural_weekday) is some(plural) { return plural.text }
+  start = try items.find_where(word => word.is_one_of(["every", "each"]))
+  weekday = try items[start..].find_where(word => written_dates.weekday_name(word) is not none)
+  words.spelling(items[start..=start + weekday])
+}
+
+fn is_plural_weekday(word: Word) -> Bool {
+  calendar.weekday_names.any(name => word.is_one_of(["{name}s"]))
+}
 
 // Finds a word in a reason that reads as a day outside the line's span, like the 19 of
 // "Staff days, March 18-19". The 2 of "Staff day 2" doesn't read as a day, nor does "SAT day".

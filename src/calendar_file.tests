@@ -102,7 +102,7 @@ test "a reason may name a weekday or a month's day only if the line covers it" {
     short = name.first_bytes(3)
     for rest in [
       " and Black {name}",
-      " through {name}s",
+      " through {name}",
       " (Wed-{short})",
       ", WED/{short.upper_ascii()}",
     ] {
