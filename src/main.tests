@@ -1098,3 +1098,37 @@ test "a closure that repeats on a weekday is refused" with scenarios {
     )
   })
 }
+
+test "a name that gives both terms keeps them, and is listed until it's accepted" with scenarios {
+  names = [
+    "Fall 2026 to Spring 2027 checklist due Oct 6.pdf",
+    "fall26_vs_spring27.xlsx",
+    "Fall 2026 deadlines for Spring 2027.pdf",
+    "Fall 2026 plan.docx",
+    "Spring 2027 guide.pdf",
+  ]
+  with_term(names.map(name => (name, "")), () => {
+    expect decide("accept Fall 2026 deadlines for Spring 2027.pdf", "-v") == CommandResult {
+      stdout: """
+        Fall 2026 to Spring 2027
+
+        Needs a decision
+          Fall 2026 to Spring 2027 checklist due Mar 2.pdf
+            was Fall 2026 to Spring 2027 checklist due Oct 6.pdf
+            "Fall 2026" wasn't changed, since the name already has Spring 2027.
+          fall26_vs_spring27.xlsx
+            "fall26" wasn't changed, since the name already has Spring 2027.
+
+        Renamed
+          Fall 2026 to Spring 2027 checklist due Mar 2.pdf
+            was Fall 2026 to Spring 2027 checklist due Oct 6.pdf
+          Spring 2027 plan.docx
+            was Fall 2026 plan.docx
+
+        5 items, 2 renamed, 2 to decide
+        Created spring.
+
+        """,
+    }
+  })
+}
