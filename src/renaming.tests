@@ -521,3 +521,47 @@ test "a label's number makes no difference to the month and year after it" (
     expect possible_days_in(name, terms).is_empty()
   }
 }
+
+// One way to write a term's name.
+data TermForm { is_short: Bool, is_lowercase: Bool, separator: Separator?, has_apostrophe: Bool }
+
+fn TermForm.write(self, season: Str, year: Int) -> Text {
+  digits = if not @is_short {
+    "{year}"
+  } else {
+    "{if @has_apostrophe { "'" } else { "" }}{year % 100}"
+  }
+
+  name = "{season}{@separator?.text else ""}{digits}"
+  if @is_lowercase { name.lower_ascii() } else { name }
+}
+
+test "both terms stay and are flagged, in any form and order, and a date still moves" (
+  old_form: TermForm,
+  new_form: TermForm,
+  style: Style,
+) {
+  (from, to) =
+    (written(style, date_of(day("2026-09-15"))), written(style, date_of(day("2027-02-09"))))
+  for layout in ["OLD to NEW due DATE", "DATE: NEW vs OLD.pdf", "OLD-NEW (DATE), OLD", "OLD_NEW"] {
+    form = layout
+      .replace("OLD", old_form.write("Fall", 2026))
+      .replace("NEW", new_form.write("Spring", 2027))
+    renaming = rename(form.replace("DATE", from), :by_week, Terms { from: fall(), to: spring() })
+    expect renaming.name == form.replace("DATE", to)
+    expect renaming.needs_decision() and renaming.dates.all(date => date.concerns.is_empty())
+  }
+}
+
+test "the terms count as both only in separate places, even if one's name holds the other's" {
+  names = ["Fall 2026", "Late Fall 2026", "Fall 2026 (B)", "Spring 2027"]
+  (from, to) = (names[each(0..4)], names[each(0..4)])
+  renaming = rename("{from} and {from}.pdf", :by_week, terms_named(from, to))
+  expect renaming.name == "{to} and {to}.pdf" and not renaming.needs_decision()
+  expect not rename("{to} plan", :by_week, terms_named(from, to)).needs_decision()
+
+  if from != to {
+    both = rename("{from} to {to}.pdf", :by_week, terms_named(from, to))
+    expect both.name == "{from} to {to}.pdf" and both.needs_decision()
+  }
+}
