@@ -54,6 +54,9 @@
   `Fall 26-27`.
 - A short year isn't replaced if it may be a day of a date that's left and listed, as in
   `Fall 26-28 Oct 2026` or `Fall 26 Sep 22`, unless it has an apostrophe. `Fall 26th` has no year.
+- A name with both terms gets one line, before those about its dates, for the first place that has
+  the old term. The new term counts even in `Spring 2027-28`. Where one term's name holds the other's,
+  the longer counts, and terms with the same name never count as both. A NAME isn't listed for this.
 - A slash in the new term's name, as in `Winter 2026/27`, becomes a dash in an item's name.
 - Among items that want one name, those with nothing else to decide come first, in order of old name.
 - A calendar is refused if a closure or a recess is wholly outside its term, since the year is

@@ -70,7 +70,7 @@ fn check_date(date: WrittenDate, written: [Word], terms: Terms) -> DateChange {
 // checked. `folder` is the new name of the item's folder, which may be a month.
 pub fn Renaming.flag_possible_closure(edit self, folder: Str, terms: Terms) {
   // At most it adds a flag.
-  claim @name == old @name and @spanned_closure == old @spanned_closure
+  claim self == Renaming { ..old self, dates: @dates }
   claim @dates == old @dates
     or (@dates.last() is some(added) and added.to is none and @dates == old @dates + [added])
 

@@ -30,12 +30,14 @@ pub data Step {
   is_kept: Bool,                 // whether it's a file or a link that only a keep brings
   dates: List<DateChange>,       // those in its own name, or one that it makes with its folder's
   spanned_closure: ClosureDay?,  // the first one between those dates
+  left_term: Text?,              // the old term as it's written, if it stays beside the new one
   contested_name: Text?,         // the name that it wanted, if another item wanted it too
 }
 
 pub fn Step.needs_decision(self) -> Bool {
   @contested_name is not none
     or @spanned_closure is not none
+    or @left_term is not none
     or @dates.any(date => not date.concerns.is_empty())
 }
 
@@ -404,6 +406,7 @@ fn steps_for(candidates: [Candidate], scope: Scope) -> List<Step> {
       is_kept: candidate.is_kept,
       dates: candidate.renaming.dates,
       spanned_closure: candidate.renaming.spanned_closure,
+      left_term: candidate.renaming.left_term,
       contested_name,
     })
   }

@@ -470,6 +470,23 @@ test "nor can hours in the item's name hide that day, once it's accepted" {
     .contains(`"02/15" wasn't checked, and may include Mon 2027-02-15, a CLOSURE DAY`)
 }
 
+test "the line about both terms comes first, and takes the place of no other" {
+  name = "Fall 2026 to Spring 2027"
+  for path in ["{name} Sep 21", "10/6 {name}", "Misc/15 {name}"] { put(path) }
+  both = `"Fall 2026" wasn't changed, since the name already has Spring 2027.`
+  expect to_decide("rename Misc => 02") == """
+    02/15 {name}
+    {both}
+    "02/15" wasn't checked, and may include Mon 2027-02-15, a CLOSURE DAY (Presidents' Day).
+    10/6 {name}
+    {both}
+    "10/6" wasn't changed, since it isn't clearly one day.
+    {name} Feb 15
+    {both}
+    "Sep 21" became Mon 2027-02-15, a CLOSURE DAY (Presidents' Day).
+    """
+}
+
 test "a keep brings its item and the folders on its way, and nothing beside them" {
   put("Sheets/.rollover", "empty")
   for path in ["form", "form 2", "a/full", "a/b/form", "a/b/full", "a/bc/form", "ab/form"] {

@@ -26,6 +26,7 @@ fn name_item(
   }
 
   claim result.name == usual.name and result.dates.size >= usual.dates.size
+  claim result.left_term == if decided.accepts(path) { none } else { usual.left_term }
   claim every at, date in usual.dates {
     result.dates.get(at) is some(kept)
       and kept.to == date.to
@@ -49,10 +50,10 @@ fn name_item(
 
   has_unchecked_date = named.dates.any(date => date.to is none)
   if decided.accepts(path) { named.accept() }
-  if named.needs_decision() { return named }
+  if named.has_flagged_dates() { return named }
 
-  // The item won't be listed, so no closure day may hide in a date that was accepted unchecked, or
-  // in one that a rename has spread over folders.
+  // The item won't be listed for its dates, so no closure day may hide in one that was accepted
+  // unchecked, or that a rename has spread over folders.
   new_folder = decided.name_for(parent_of(path))
   may_be_spread = named.dates.is_empty() and (given is not none or new_folder is not none)
   if has_unchecked_date or may_be_spread {

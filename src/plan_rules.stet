@@ -121,6 +121,7 @@ spec fn carries(step: Step, source: Source, terms: Terms, decided: Decisions) ->
 spec fn follows(step: Step, renamed: Renaming) -> Bool {
   step.dates == renamed.dates
     and step.spanned_closure == renamed.spanned_closure
+    and step.left_term == renamed.left_term
     and is_named(step, renamed.name)
 }
 

@@ -16,16 +16,23 @@ pub data DateChange {
   is_given: Bool = false,  // It's read as it stands in the new name, so `to` is what it says.
 }
 
-pub data Renaming { name: Text, dates: List<DateChange>, spanned_closure: ClosureDay? }
+pub data Renaming {
+  name: Text,
+  dates: List<DateChange>,
+  spanned_closure: ClosureDay?,
+  left_term: Text? = none,  // the old term as it's first written, if the name has the new one too
+}
 
-pub fn Renaming.needs_decision(self) -> Bool {
+pub fn Renaming.needs_decision(self) -> Bool { @left_term is not none or @has_flagged_dates() }
+
+pub fn Renaming.has_flagged_dates(self) -> Bool {
   @spanned_closure is not none or @dates.any(date => not date.concerns.is_empty())
 }
 
 // Takes away the flags that aren't about a closure day.
 pub fn Renaming.accept(edit self) {
   claim @name == old @name and @spanned_closure == old @spanned_closure
-  claim @dates.size == old @dates.size
+  claim @dates.size == old @dates.size and @left_term is none
   claim every at, date in @dates {
     before = (old @dates)[at]
     date.to == before.to
@@ -33,6 +40,7 @@ pub fn Renaming.accept(edit self) {
       and every concern in date.concerns { concern is :lands_on_closure(_) }
   }
 
+  @left_term = none
   @dates = @dates.map(date => DateChange {
     ..date,
     concerns: date.concerns.filter(concern => concern is :lands_on_closure(_)),
@@ -182,6 +190,9 @@ pub fn rename(name: Str, rule: Rule, terms: Terms, chosen: [ChosenDay] = []) -> 
 
   claim is_first_spanned(result.spanned_closure, result.dates, terms)
 
+  // An old term that's left for the new one's sake is flagged.
+  claim (result.left_term is not none) == any phrase in found { phrase.meaning is :left_term(_) }
+
   // No other date is moved or flagged.
   claim result.dates.size == found.count(phrase => phrase.meaning is :date(_))
 
@@ -210,11 +221,24 @@ pub fn rename(name: Str, rule: Rule, terms: Terms, chosen: [ChosenDay] = []) -> 
         renamed.add(spell(phrase.words, date.parts, change.to))
         dates.push(change)
       }
-      :year(_) | :other => renamed.add(words.join(phrase.words))
+      :left_term(_) | :new_term | :year(_) | :other => renamed.add(words.join(phrase.words))
     }
   }
 
-  Renaming { name: renamed, dates, spanned_closure: spanned_closure(dates, terms) }
+  Renaming {
+    name: renamed,
+    dates,
+    spanned_closure: spanned_closure(dates, terms),
+    left_term: first_left_term(phrases),
+  }
+}
+
+fn first_left_term(name: [Phrase]) -> Text? {
+  for phrase in name {
+    if phrase.meaning is :left_term(written) { return written }
+  }
+
+  none
 }
 
 // Like `rename`, for an item in a folder of this name, which may be the month of the item's date.
@@ -258,7 +282,9 @@ fn spanned_closure(dates: [DateChange], terms: Terms) -> ClosureDay? {
 
 type Meaning =
   | term
-  | short_term  // the term with two digits for its year, as in "Fall '26"
+  | short_term                // the term with two digits for its year, as in "Fall '26"
+  | left_term(written: Text)  // the term in either form, in a name that has the new term too
+  | new_term                  // in such a name
   | date(WrittenDate)
   | year(Int)  // one that stands apart, as in "Sep 15 (2026)", and may be the date's or a room
   | other
@@ -268,14 +294,31 @@ data Phrase { words: List<Word>, meaning: Meaning }
 
 // The last phrase is the punctuation that ends the name, if any.
 fn find_phrases(split: Words, terms: Terms) -> List<Phrase> {
+  usual = read_phrases(split, terms, none)
+  if not usual.any(phrase => phrase.meaning is :term | :short_term) { return usual }
+  both = read_phrases(split, terms, words.split(terms.to.name))
+  gives_both = both.any(phrase => phrase.meaning is :left_term(_))
+    and both.any(phrase => phrase.meaning is :new_term)
+  if gives_both { both } else { usual }
+}
+
+// If `new_term` is given, it's looked for too, and the old term is to be left.
+fn read_phrases(split: Words, terms: Terms, new_term: Words?) -> List<Phrase> {
   name = split.items
   old_term = words.split(terms.from.name)
   short_year = date_of(terms.from.term.last).year % 100
   var kept = name + [Word { gap: split.tail, text: "" }], phrases = List<Phrase>(), at = 0
   while at < name.size {
-    (size, meaning) = if names_term(name, at, old_term.items, short_year) {
-      term_or_academic_year(name[at..], old_term.items.size)
-    } else if read_short_term(name, at, old_term, terms, short_year) is some(found) {
+    as_old_term = read_term(name, at, old_term, terms, short_year)
+
+    // Where both terms' names fit, as "Fall 2026" and "Fall 2026 (B)" may, the longer one counts.
+    (size, meaning) = if new_term is some(term)
+        and (as_old_term is none or term.items.size > old_term.items.size)
+        and read_term(name, at, term, terms, short_year) is not none {
+      (term.items.size, Meaning.new_term)
+    } else if new_term is not none and as_old_term is some((_, :term | :short_term)) {
+      (old_term.items.size, Meaning.left_term(term_as_written(kept[at..], old_term)))
+    } else if as_old_term is some(found) {
       found
     } else if written_dates.read(name, at, short_year) is some(date) and is_likely(date, terms) {
       (date.parts.size, Meaning.date(date))
@@ -319,6 +362,21 @@ fn opens_a_bracket(term: [Word]) -> Bool {
   term.any(word => word.gap.has('(') or word.gap.has('['))
 }
 
+// Reads a term's name at `at`, in any of its forms.
+fn read_term(name: [Word], at: Int, term: Words, terms: Terms, short_year: Int) -> (Int, Meaning)? {
+  if names_term(name, at, term.items, short_year) {
+    term_or_academic_year(name[at..], term.items.size)
+  } else {
+    read_short_term(name, at, term, terms, short_year)
+  }
+}
+
+// The words start with the term's name. The gap after it may have the last bracket of "Summer (A)".
+fn term_as_written(name: [Word], term: Words) -> Text {
+  size = term.items.size
+  words.spelling(name[..size]) + if name[size].gap.starts_with(term.tail) { term.tail } else { "" }
+}
+
 // The words start with the term's name.
 fn term_or_academic_year(name: [Word], term_size: Int) -> (Int, Meaning) {
   year = written_dates.full_year(name[term_size - 1]) else return (term_size, :term)
@@ -349,9 +407,7 @@ fn read_short_term(
   last = at + size - 1
   if size < 2 or name.get(last)?.number(2, 2) != year % 100 { return none }
   in_full = name[at..last] + [Word { gap: name[last].cut_apostrophe().0, text: "{year}" }]
-  if not spells_term(in_full, term.items) or final_year(words.split(terms.to.name)) is none {
-    return none
-  }
+  if not spells_term(in_full, term.items) or not both_end_in_a_year(terms) { return none }
 
   for start in at..=last {
     if starts_a_date(name, start, terms, short_year) { return none }
@@ -364,6 +420,11 @@ fn read_short_term(
 
 fn final_year(term: Words) -> Int? {
   if term.tail == "" { written_dates.full_year(try term.items.last()) } else { none }
+}
+
+fn both_end_in_a_year(terms: Terms) -> Bool {
+  final_year(words.split(terms.from.name)) is not none
+    and final_year(words.split(terms.to.name)) is not none
 }
 
 // Whether a date that has a day is read from this word on.

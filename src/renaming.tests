@@ -25,6 +25,7 @@ test by_week {
   "2-9.15.2026"               => `2-9.15.2026 [unclear]`
   "7-9.15.2026"               => "7-2.9.2027"
   "Fall 2026 Sep 15"          => "Spring 2027 Feb 9"
+  "Fall 2026 Spring 2025"     => "Spring 2027 Spring 2025"
   "Fall 2026-09-15"           => "Fall 2027-02-09"
   "FALL2026 and fall_2026"    => "SPRING2027 and spring_2027"
   "Fall 2025, Waterfall 2026" => "Fall 2025, Waterfall 2026"
@@ -564,4 +565,17 @@ test "the terms count as both only in separate places, even if one's name holds 
     both = rename("{from} to {to}.pdf", :by_week, terms_named(from, to))
     expect both.name == "{from} to {to}.pdf" and both.needs_decision()
   }
+}
+
+fn left_term_in(name: Str, from: Str) -> Text {
+  rename(name, :by_week, terms_named(from, "Spring 2027")).left_term else ""
+}
+
+test left_term_in {
+  "FALL '26, fall 2026, Spring 27", "Fall 2026"  => "FALL '26"
+  "Fall 2026 to Spring 2027-28", "Fall 2026"     => "Fall 2026"
+  "Fall 2026 to Spring 27 Oct 2026", "Fall 2026" => ""
+  "Fall (A) to Spring 2027", "Fall (A)"          => "Fall (A)"
+  "fall_a to Spring 2027", "Fall (A)"            => "fall_a"
+  "Fall (A) to Spring 27", "Fall (A)"            => ""
 }

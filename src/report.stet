@@ -120,6 +120,7 @@ fn section(title: Str, lines: [Text]) -> Text {
 spec fn is_flagged(step: Step) -> Bool {
   step.contested_name is not none
     or step.spanned_closure is not none
+    or step.left_term is not none
     or any date in step.dates { date.concerns.size > 0 }
 }
 
@@ -150,11 +151,13 @@ fn decision(step: Step, terms: Terms) -> Text {
     every concern in date.concerns { result.contains(concern_line(date, concern, terms)) }
   }
 
+  claim if step.left_term is some(written) { result.contains(term_line(written, terms)) }
   claim if step.spanned_closure is some(closure) { result.contains(span_line(closure)) }
   claim if step.contested_name is some(name) { result.contains(clash_line(name)) }
 
   var lines: List<Text> = [line("  {step.to}")]
   if step.from != step.to { lines.push(line("    was {step.from}")) }
+  if step.left_term is some(written) { lines.push(term_line(written, terms)) }
   for at, date in step.dates {
     invariant every done in step.dates[..at] {
       every concern in done.concerns { lines.has(concern_line(done, concern, terms)) }
@@ -170,6 +173,10 @@ fn decision(step: Step, terms: Terms) -> Text {
 
 fn concern_line(date: DateChange, concern: Concern, terms: Terms) -> Text {
   line("    {subject(date)} {explain(concern, terms)}")
+}
+
+fn term_line(written: Str, terms: Terms) -> Text {
+  line("    \"{written}\" wasn't changed, since the name already has {terms.to.name}.")
 }
 
 fn span_line(closure: ClosureDay) -> Text {

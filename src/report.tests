@@ -9,6 +9,7 @@ fn report_of(take dates: List<DateChange>) -> Text {
     is_kept: false,
     dates,
     spanned_closure: none,
+    left_term: none,
     contested_name: none,
   }
 
