@@ -95,6 +95,19 @@ test "a link follows its target to its new name, or is left behind with it" {
   expect planned().left_behind.has(LeftBehind { path: "dropped", reason: :target_left_behind })
 }
 
+test "a link that's left behind with its target takes no name, and clashes with nothing" {
+  (link, file, arrives_as) = each(
+    ("Dec 15 form", "Dec 8 form", "May 4 form"),
+    ("Fall 2026 list.xlsx", "Spring 2027 list.xlsx", "Spring 2027 list.xlsx"),
+  )
+  put("Sheets/.rollover", "empty")
+  put("Sheets/full.txt")
+  put(file)
+  file_details.make_symlink("Sheets/full.txt", "old/{link}")
+  expect to_decide("") == ""
+  expect new_paths() == ["Sheets", arrives_as].sorted().join(", ")
+}
+
 test "a name that would grow too long is refused before anything is made" {
   padding = "x".repeat(249)
   put("{padding} Dec 8")
