@@ -108,6 +108,9 @@ pub fn make(found: Survey, terms: Terms, decided: Decisions) -> Plan {
   // No two items of the new term have the same path.
   claim if succeeds { has_distinct_paths(result.steps) }
 
+  // An item clashes only with another that arrives in its folder.
+  claim if succeeds { clashes_are_real(result.steps) }
+
   // No item's dates span a dated closure unless it's up for a decision.
   claim if succeeds {
     every step in result.steps {

@@ -289,6 +289,63 @@ fn put_every_kind() {
   file_details.make_symlink(".", "old/to top")
 }
 
+table Target | path: Str              | arrives: Bool {
+  file       | "file"                 | true
+  top        | "."                    | true
+  student    | "Cases"                | true
+  emptied    | "Sheets"               | true
+  linked     | "Handouts"             | true
+  marked     | "Sheets/Forms/Blank/a" | true
+  on_its_way | "Sheets/Forms"         | true
+  kept       | "Sheets/Kept/form"     | true
+  kept_in    | "Sheets/Kept"          | true
+  outside    | "../library/guide"     | true
+  filled     | "Sheets/full"          | false
+  not_kept   | "Sheets/Kept/full"     | false
+  subfolder  | "Sheets/Old"           | false
+  in_linked  | "Handouts/old"         | false
+  not_linked | "Broken"               | false
+  hard_link  | "hard"                 | false
+  private    | "Cases/Ana"            | false
+  dropped    | "Old/a"                | false
+  old_report | "Rollover report.txt"  | false
+  mark       | "Sheets/.rollover"     | false
+  by_link    | "to full"              | false
+  missing    | "nowhere"              | false
+}
+
+// The first three want one name, and the last has the one that the second of them would get.
+const rival_names: [Str; 4] = ["Dec 15", "Dec 8", "May 4", "May 4 (2)"]
+
+test "the other items are planned as if the links that aren't made weren't there" (
+  targets: [Target?; 4],
+) {
+  put_every_kind()
+  for path in ["Forms/Blank/a", "Kept/form", "Kept/full", "Old/a"] { put("Sheets/{path}") }
+  put("Sheets/Forms/Blank/.rollover", "carry")
+  put("Broken/.rollover", "link nowhere")
+  var unmade = List<Text>()
+  for at, name in rival_names {
+    target = targets[at] else {
+      put(name)
+      continue
+    }
+
+    file_details.make_symlink(system.any_path("/here/old/{target.path}"), "old/{name}")
+    if not target.arrives { unmade.push(name) }
+  }
+
+  lines = "drop Old\nkeep Sheets/Kept/form"
+  with_them = planned(lines)
+  for name in rival_names {
+    expect with_them.steps.any(step => step.from == name) == not unmade.has(name)
+    expect with_them.left_behind.any(left => left.path == name) == unmade.has(name)
+  }
+
+  for name in unmade { io.remove("old/{name}") }
+  expect with_them.steps == planned(lines).steps
+}
+
 test "whatever is carried can be dropped or renamed, even if it arrives empty or as a link" {
   put_every_kind()
   path = each("file", "Cases", "Sheets", "Handouts", "Old/a", "to Old", "to top")

@@ -3,6 +3,20 @@ part of plan
 
 spec fn has_distinct_paths(steps: [Step]) -> Bool { steps.all_distinct(step => step.to) }
 
+spec fn clashes_are_real(steps: [Step]) -> Bool {
+  every step in steps {
+    if step.contested_name is not none {
+      any other in steps { are_rivals(step, other) }
+    }
+  }
+}
+
+spec fn are_rivals(one: Step, other: Step) -> Bool {
+  one.contested_name == other.contested_name
+    and one.to != other.to
+    and term_paths.are_siblings(one.to, other.to)
+}
+
 // An item of the old term that isn't in a dropped folder, and the rule for the dates in its name.
 // If the marks empty it out, it's a source only if it's kept, or is a folder on a kept item's way.
 spec data Source { path: [u8], folder_name: Text, entry: Entry, rule: Rule, is_emptied_out: Bool }

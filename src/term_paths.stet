@@ -50,6 +50,13 @@ pub spec fn is_below(path: [u8], folder: [u8]) -> Bool {
 
 pub spec fn is_within(path: [u8], folder: [u8]) -> Bool { path == folder or is_below(path, folder) }
 
+pub spec fn are_siblings(one: [u8], other: [u8]) -> Bool {
+  any folder: [u8] {
+    (any name: Name { one == joined(folder, name) })
+      and any name: Name { other == joined(folder, name) }
+  }
+}
+
 pub proof fn stays_below(path: [u8], folder: [u8], name: Name) {
   about is_within(path, joined(folder, name))
   claim if is_within(path, joined(folder, name)) { is_below(path, folder) }
