@@ -22,6 +22,7 @@
 11. What I keep arrives, or else the run is refused.
 12. A `keep` brings along only that item and the folders on its way.
 13. No line of a calendar or a mark is hidden by how the line before it ends.
+14. Only items that arrive can clash.
 
 ## Other rules
 - A date before the first teaching week keeps its distance in weeks from that week, and one after
@@ -81,7 +82,7 @@
 - An old term that's inside a student folder is refused, as is one that's itself marked anything
   but `carry`.
 - A link within the term points to its target's new name. If the target was left behind, so is the
-  link.
+  link, which then takes no name.
 - A link out of the term, and a `link` mark, become a link to the original's real, absolute path.
   The mark's link starts with `/./`, by which the next rollover knows it, even in an emptied folder.
   It can't keep the mark's line about dates, so from then on its name follows the folder above.

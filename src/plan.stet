@@ -51,7 +51,7 @@ pub type Reason =
   | target_left_behind
   | special_file
   | old_report
-  | dropped(instead_of: Action)
+  | dropped
 
 pub data LeftBehind { path: Text, reason: Reason }
 
@@ -88,11 +88,11 @@ data Candidate {
 
 pub fn make(found: Survey, terms: Terms, decided: Decisions) -> Plan {
   // Each item that may be carried has a step, with its flags, and the others are listed as left
-  // behind. A link within the term is listed too if it's dropped.
+  // behind. So is a link within the term, if what it leads to has no step.
   claim if succeeds {
     every source in sources_in_term(found, terms, decided) {
       accounts_for(result, source, found, terms, decided)
-        or (source.entry.item is :link(:in_term(_), _) and lists(result.left_behind, source.path))
+        or (leads_to_no_step(source.entry, result.steps) and lists(result.left_behind, source.path))
     }
   }
 
@@ -167,7 +167,12 @@ pub fn make(found: Survey, terms: Terms, decided: Decisions) -> Plan {
     is_emptied: false,
   }
 
-  var plan = plan_folder(found.top, scope, found, terms, decided) catch NameTooLong(long) {
+  var arrivals = Set<Text>()
+  arrivals.add("")
+  find_arrivals(found.top, "", false, found, decided, edit arrivals)
+  var plan = plan_folder(
+    found.top, scope, found, terms, decided, arrivals,
+  ) catch NameTooLong(long) {
     given = decided.name_for(long.path) else fail long
     fail BadDecision {
       line: given.line,
@@ -175,35 +180,67 @@ pub fn make(found: Survey, terms: Terms, decided: Decisions) -> Plan {
     }
   }
 
+  prove are_noted(sources_in_term(found, terms, decided), found, decided, arrivals)
+  prove every step in plan.steps { step.action is :link_in_term(_) or arrivals.has(step.from) }
   plan.retarget_links()
+  prove every step in plan.steps { step.action is :link_in_term(_) or arrivals.has(step.from) }
   check_carried_out(decided, plan)
   plan
 }
 
-// Points each link within the term at its target's new name, or drops it if there isn't one.
-fn Plan.retarget_links(edit self) {
-  claim every step in old @steps { is_retargeted(step, old @steps, self) }
-  claim every step in @steps {
-    any earlier in old @steps { is_same_item(earlier, step) }
+// Adds the old path of each item below a folder that arrives, so that a link which can't be made is
+// known before names are chosen. Links within the term are left out, since no link ends at one.
+fn find_arrivals(
+  folder: Folder,
+  folder_path: Str,
+  is_emptied: Bool,
+  found: Survey,
+  decided: Decisions,
+  edit arrivals: Set<Text>,
+) {
+  claim every path in old arrivals { arrivals.has(path) }
+  claim is_folder_noted(folder, folder_path, is_emptied, found, decided, arrivals) by {
+    noted_by_branch(folder, folder_path, is_emptied, found, decided, arrivals)
   }
 
-  claim every left in old @left_behind { lists(@left_behind, left.path) }
-  claim if has_distinct_paths(old @steps) { has_distinct_paths(@steps) }
+  for at, entry in folder.entries {
+    invariant every path in old arrivals { arrivals.has(path) }
+    invariant every done in folder.entries[..at] {
+      is_branch_noted(done, folder_path, is_emptied, found, decided, arrivals)
+    }
+
+    path = join(folder_path, entry.name)
+    if is_emptied
+        and not survives_emptying(entry)
+        and not is_brought_by_keep(entry, path, decided) {
+      continue
+    }
+
+    if fate_of(entry, path, found) is :left(_) | :carried(:link_in_term(_)) { continue }
+    if leads_to_a_drop(entry, decided) or decided.drops(path) { continue }
+    arrivals.add(path)
+    if entry.item is :folder(inner) {
+      find_arrivals(inner, path, is_emptied_in(inner, is_emptied), found, decided, edit arrivals)
+      prove is_branch_noted(entry, folder_path, is_emptied, found, decided, arrivals)
+    }
+  }
+}
+
+fn lacks_its_target(entry: Entry, arrivals: Set<Text>) -> Bool {
+  entry.item is :link(:in_term(target), _) and not arrivals.has(target)
+}
+
+// Points each link within the term at its target's new name.
+fn Plan.retarget_links(edit self) {
+  claim @left_behind == old @left_behind and @steps.size == old @steps.size
+  claim every at, step in @steps { is_same_item((old @steps)[at], step) }
+  claim if clashes_are_real(old @steps) { clashes_are_real(@steps) }
 
   var new_paths = Map.of(@steps, step => (step.from, step.to))
   new_paths[""] = ""
-  planned = replace(edit @steps, [])
-  for at, step in planned {
-    invariant every kept in @steps {
-      any earlier in planned[..at] { is_same_item(earlier, kept) }
-    }
-
-    if step.action is not :link_in_term(old_target) {
-      @steps.push(step)
-    } else if new_paths.get(old_target) is some(target) {
-      @steps.push(Step { ..step, action: :link_in_term(target) })
-    } else {
-      @left_behind.push(LeftBehind { path: step.from, reason: :target_left_behind })
+  for edit step in @steps {
+    if step.action is :link_in_term(target) {
+      step.action = :link_in_term(new_paths.get(target) else panic("a link's target arrives"))
     }
   }
 }
@@ -215,11 +252,12 @@ fn plan_folder(
   found: Survey,
   terms: Terms,
   decided: Decisions,
+  arrivals: Set<Text>,
 ) -> Plan {
   spec wanted =
     sources(folder, scope.name, scope.from, scope.rule, scope.is_emptied, terms, decided)
   claim if succeeds {
-    every source in wanted { accounts_for(result, source, found, terms, decided) }
+    every source in wanted { is_planned(result, source, found, terms, decided, arrivals) }
   }
 
   claim if succeeds {
@@ -230,32 +268,44 @@ fn plan_folder(
     }
   }
 
-  claim if succeeds { has_distinct_paths(result.steps) }
+  claim if succeeds {
+    has_distinct_paths(result.steps) and clashes_are_real(result.steps)
+  }
+
   claim if succeeds {
     every step in result.steps { is_below(step.to, scope.to) }
   }
 
   var plan = Plan { top_mark: folder.mark }
-  candidates = find_candidates(folder, scope, found, terms, decided, edit plan.left_behind)
+  candidates =
+    find_candidates(folder, scope, found, terms, decided, arrivals, edit plan.left_behind)
   steps = steps_for(candidates, scope)
   proof sources_by_branch(folder, scope, terms, decided)
   for index, candidate in candidates {
     invariant every entry in folder.entries {
       source = source_of(entry, scope, terms)
-      if is_looked_at(entry, scope, decided) and not may_be_carried(source, found, decided) {
+      if is_looked_at(entry, scope, decided) and not is_carried(source, found, decided, arrivals) {
         lists(plan.left_behind, source.path)
       }
     }
 
     invariant every done in candidates[..index] {
       every source in branch(done.entry, scope, terms, decided) {
-        accounts_for(plan, source, found, terms, decided)
+        is_planned(plan, source, found, terms, decided, arrivals)
       }
     }
 
     invariant every done in plan.steps {
       any source in wanted {
         may_be_carried(source, found, decided) and carries(done, source, terms, decided)
+      }
+    }
+
+    invariant every done in steps[..index] { plan.steps.has(done) }
+    invariant every done in plan.steps {
+      if done.contested_name is not none {
+        (any other in plan.steps { are_rivals(done, other) })
+          or any other in steps { are_rivals(done, other) }
       }
     }
 
@@ -273,21 +323,15 @@ fn plan_folder(
     }
 
     :folder(inner) = candidate.entry.item else continue
-    is_emptied = match inner.mark.treatment {
-      none => scope.is_emptied
-      some(:carry) => false
-      some(:empty | :student | :link(_)) => true
-    }
-
     inner_scope = Scope {
       name: candidate.entry.name,
       from: step.from,
       to: step.to,
       rule: candidate.rule,
-      is_emptied,
+      is_emptied: is_emptied_in(inner, scope.is_emptied),
     }
 
-    below = plan_folder(inner, inner_scope, found, terms, decided)
+    below = plan_folder(inner, inner_scope, found, terms, decided, arrivals)
     plan.steps.append(take below.steps)
     plan.left_behind.append(take below.left_behind)
   }
@@ -302,13 +346,14 @@ fn find_candidates(
   found: Survey,
   terms: Terms,
   decided: Decisions,
+  arrivals: Set<Text>,
   edit left_behind: List<LeftBehind>,
 ) -> List<Candidate> {
   claim if succeeds {
     every entry in folder.entries {
       source = source_of(entry, scope, terms)
       if is_looked_at(entry, scope, decided) {
-        if may_be_carried(source, found, decided) {
+        if is_carried(source, found, decided, arrivals) {
           any candidate in result { identical(candidate.entry, entry) }
         } else {
           lists(left_behind, source.path)
@@ -328,7 +373,7 @@ fn find_candidates(
     invariant every done in folder.entries[..at] {
       source = source_of(done, scope, terms)
       if is_looked_at(done, scope, decided) {
-        if may_be_carried(source, found, decided) {
+        if is_carried(source, found, decided, arrivals) {
           any candidate in candidates { identical(candidate.entry, done) }
         } else {
           lists(left_behind, source.path)
@@ -347,10 +392,9 @@ fn find_candidates(
     if is_emptied_out and not is_brought_by_keep(entry, path, decided) { continue }
     match fate_of(entry, path, found) {
       :left(reason) => left_behind.push(LeftBehind { path, reason })
-      :carried(_) if leads_to_a_drop(entry, decided) =>
+      :carried(_) if leads_to_a_drop(entry, decided) or lacks_its_target(entry, arrivals) =>
         left_behind.push(LeftBehind { path, reason: :target_left_behind })
-      :carried(action) if decided.drops(path) =>
-        left_behind.push(LeftBehind { path, reason: :dropped(action) })
+      :carried(_) if decided.drops(path) => left_behind.push(LeftBehind { path, reason: :dropped })
       :carried(action) => {
         rule = rule_for(mark_of(entry), path, scope.rule, terms)
         renamed = name_item(scope.name, entry.name, path, rule, terms, decided)
@@ -381,6 +425,8 @@ fn steps_for(candidates: [Candidate], scope: Scope) -> List<Step> {
     every index, step in result { is_flagged_if_contested(step, wanted_names, index) }
   }
 
+  claim if succeeds { clashes_are_real(result) }
+
   wanted = candidates.map(candidate => candidate.renaming.name)
   names = clashes.distinct_names(wanted)
   var demand = Map<Text, Int>()
@@ -396,6 +442,8 @@ fn steps_for(candidates: [Candidate], scope: Scope) -> List<Step> {
     invariant every i in 0..index {
       Name.of(names[i]) is some(name) and steps[i].to == joined(scope.to, name)
     }
+
+    invariant every i in 0..index { is_flagged_if_contested(steps[i], wanted, i) }
 
     name = Name.of(names[index]) else panic("a new name is blank or has a slash")
     (from, to) = (candidate.path, join(scope.to, name))
@@ -414,6 +462,14 @@ fn steps_for(candidates: [Candidate], scope: Scope) -> List<Step> {
     })
   }
 
+  prove every at in 0..steps.size {
+    if steps[at].contested_name is not none {
+      any other in steps { are_rivals(steps[at], other) }
+    }
+  } by {
+    has_a_rival(steps, wanted, scope.to, at)
+  }
+
   steps
 }
 
@@ -426,6 +482,14 @@ fn mark_of(entry: Entry) -> Mark {
     :folder(folder) => folder.mark
     :link(_, mark) => mark
     :file(_) | :special => Mark {}
+  }
+}
+
+fn is_emptied_in(folder: Folder, inherited: Bool) -> Bool {
+  match folder.mark.treatment {
+    none => inherited
+    some(:carry) => false
+    some(:empty | :student | :link(_)) => true
   }
 }
 

@@ -354,7 +354,7 @@ test "whatever is carried can be dropped or renamed, even if it arrives empty or
   rollover = planned("drop {path}")
   expect rollover.steps.size == planned().steps.size - 1
   expect rollover.left_behind.filter(left => left.path == path) is [only]
-    and only.reason is :dropped(_)
+    and only.reason is :dropped
 }
 
 test "no decision can be about what wouldn't be carried" {

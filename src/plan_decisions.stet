@@ -69,12 +69,11 @@ fn is_brought_by_keep(entry: Entry, path: Str, decided: Decisions) -> Bool {
   decided.keeps(path) or (entry.item is :folder(_) and decided.keeps_something_in(path))
 }
 
-// Such a link is left before names are chosen, so that it doesn't cost another item its name.
+// A link stays behind with a dropped item even if that's only on its way.
 fn leads_to_a_drop(entry: Entry, decided: Decisions) -> Bool {
   entry.item is :link(_, _) and entry.leads_to.any(path => decided.leaves_behind(path))
 }
 
-// This looks at the finished plan, since a link can be left behind after it has been named.
 fn check_carried_out(decided: Decisions, plan: Plan) {
   claim if succeeds {
     every decision in decided.all { has_its_item(decision, plan) }
@@ -83,13 +82,11 @@ fn check_carried_out(decided: Decisions, plan: Plan) {
   if decided.all.is_empty() { return }
   carried = Set.of(plan.steps.map(step => step.from))
   kept = Set.of(plan.kept_paths())
-  dropped = Set.of(
-    plan.left_behind.filter(left => stays_only_by_drop(left, carried)).map(left => left.path)
-  )
+  dropped = Set.of(plan.left_behind.filter(left => left.reason is :dropped).map(left => left.path))
 
   prove every path: Text {
     if dropped.has(path) {
-      any left in plan.left_behind { left.path == path and left.reason is :dropped(_) }
+      any left in plan.left_behind { left.path == path and left.reason is :dropped }
     }
   }
 
@@ -133,12 +130,6 @@ fn followed_moves(steps: [Step]) -> Set<Int> {
   }
 
   lines
-}
-
-// A link to something that isn't carried would have stayed behind anyway.
-fn stays_only_by_drop(left: LeftBehind, carried: Set<Text>) -> Bool {
-  left.reason is :dropped(action)
-    and (action is not :link_in_term(target) or target == "" or carried.has(target))
 }
 
 fn why_refused(decision: Decision, decided: Decisions, plan: Plan) -> Text {

@@ -8,14 +8,94 @@ spec fn is_same_item(before: Step, after: Step) -> Bool {
       or (before.action is :link_in_term(_) and after.action is :link_in_term(_)))
 }
 
-// A step is dropped only if it's a link to something that has no step.
-spec fn is_retargeted(step: Step, planned: [Step], plan: Plan) -> Bool {
-  if step.action is :link_in_term(target)
-      and target != ""
-      and every other in planned { other.from != target } {
-    lists(plan.left_behind, step.from)
+spec fn is_carried(source: Source, found: Survey, decided: Decisions, arrivals: Set<Text>) -> Bool {
+  may_be_carried(source, found, decided) and not lacks_its_target(source.entry, arrivals)
+}
+
+spec fn is_planned(
+  plan: Plan,
+  source: Source,
+  found: Survey,
+  terms: Terms,
+  decided: Decisions,
+  arrivals: Set<Text>,
+) -> Bool {
+  if is_carried(source, found, decided, arrivals) {
+    any step in plan.steps { carries(step, source, terms, decided) }
   } else {
-    any kept in plan.steps { is_same_item(step, kept) }
+    lists(plan.left_behind, source.path)
+  }
+}
+
+// Whether `arrivals` has each of these that may be carried, apart from links within the term.
+spec fn are_noted(all: [Source], found: Survey, decided: Decisions, arrivals: Set<Text>) -> Bool {
+  every source in all {
+    if may_be_carried(source, found, decided) and source.entry.item is not :link(:in_term(_), _) {
+      any path in arrivals { path == source.path }
+    }
+  }
+}
+
+spec fn is_branch_noted(
+  entry: Entry,
+  folder_path: [u8],
+  is_emptied: Bool,
+  found: Survey,
+  decided: Decisions,
+  arrivals: Set<Text>,
+) -> Bool {
+  every scope: Scope {
+    every terms: Terms {
+      if scope.from == folder_path
+          and scope.is_emptied == is_emptied
+          and is_looked_at(entry, scope, decided) {
+        are_noted(branch(entry, scope, terms, decided), found, decided, arrivals)
+      }
+    }
+  }
+}
+
+spec fn is_folder_noted(
+  folder: Folder,
+  path: [u8],
+  is_emptied: Bool,
+  found: Survey,
+  decided: Decisions,
+  arrivals: Set<Text>,
+) -> Bool {
+  every name: Text {
+    every rule: Rule {
+      every terms: Terms {
+        all = sources(folder, name, path, rule, is_emptied, terms, decided)
+        are_noted(all, found, decided, arrivals)
+      }
+    }
+  }
+}
+
+proof fn noted_by_branch(
+  folder: Folder,
+  path: Text,
+  is_emptied: Bool,
+  found: Survey,
+  decided: Decisions,
+  arrivals: Set<Text>,
+) {
+  require every entry in folder.entries {
+    is_branch_noted(entry, path, is_emptied, found, decided, arrivals)
+  }
+
+  claim is_folder_noted(folder, path, is_emptied, found, decided, arrivals)
+
+  prove every name: Text {
+    every rule: Rule {
+      every terms: Terms {
+        all = sources(folder, name, path, rule, is_emptied, terms, decided)
+        are_noted(all, found, decided, arrivals)
+      }
+    }
+  } by {
+    sources_by_branch(folder, Scope { name, from: path, to: "", rule, is_emptied }, terms, decided)
   }
 }
 
@@ -109,4 +189,26 @@ spec fn is_step_for(step: Step, candidate: Candidate) -> Bool {
 spec fn is_flagged_if_contested(step: Step, wanted: [Text], index: Int) -> Bool {
   0 <= index < wanted.size
     and (step.contested_name is not none) == (wanted.count_of(wanted[index]) > 1)
+    and (step.contested_name is none or step.contested_name == wanted[index])
+}
+
+proof fn has_a_rival(steps: [Step], wanted: [Text], folder: [u8], at: Int) {
+  require 0 <= at < steps.size and steps.size == wanted.size and are_branches(steps, folder)
+  require every index, step in steps { is_flagged_if_contested(step, wanted, index) }
+  claim if steps[at].contested_name is not none {
+    any other in steps { are_rivals(steps[at], other) }
+  }
+
+  name = wanted[at]
+  if wanted.count_of(name) > 1 {
+    prove wanted == wanted[..at] + [name] + wanted[at + 1..]
+    count_of_concat(wanted[..at] + [name], wanted[at + 1..], name)
+    count_of_concat(wanted[..at], [name], name)
+    count_of_positive(wanted[..at], name)
+    count_of_positive(wanted[at + 1..], name)
+    prove any other in 0..wanted.size { other != at and wanted[other] == name }
+    prove every other in 0..wanted.size {
+      if other != at and wanted[other] == name { are_rivals(steps[at], steps[other]) }
+    }
+  }
 }

@@ -161,15 +161,20 @@ spec fn accounts_for(
   }
 }
 
+// A link's target is the end of its route, so it's never another link within the term.
+spec fn leads_to_no_step(entry: Entry, steps: [Step]) -> Bool {
+  entry.item is :link(:in_term(target), _)
+    and target != ""
+    and every step in steps { step.from != target or step.action is :link_in_term(_) }
+}
+
 // Whether the plan has what a decision is about.
 spec fn has_its_item(decision: Decision, plan: Plan) -> Bool {
   match decision.choice {
     :move(_, _) => any step in plan.steps {
       any date in step.dates { date.move_line == decision.line }
     }
-    :drop => any left in plan.left_behind {
-      left.path == decision.path and left.reason is :dropped(_)
-    }
+    :drop => any left in plan.left_behind { left.path == decision.path and left.reason is :dropped }
     :keep => any step in plan.steps { step.from == decision.path and step.is_kept }
     :rename(_) | :accept => decision.path == ""
       or any step in plan.steps { step.from == decision.path }

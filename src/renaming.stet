@@ -234,6 +234,8 @@ pub fn rename(name: Str, rule: Rule, terms: Terms, chosen: [ChosenDay] = []) -> 
 }
 
 fn first_left_term(name: [Phrase]) -> Text? {
+  claim (result is not none) == any phrase in name { phrase.meaning is :left_term(_) }
+
   for phrase in name {
     if phrase.meaning is :left_term(written) { return written }
   }

@@ -87,7 +87,7 @@ fn path_in(reason: Reason) -> Text? {
   match reason {
     :linked(original) => original.path
     :refused_link(:hard_link(path) | :unchecked(path, _)) => path
-    :refused_link(:student_material | :broken) | :dropped(_) => none
+    :refused_link(:student_material | :broken) | :dropped => none
     :student_material | :emptied | :hard_link | :target_left_behind | :special_file | :old_report =>
       none
   }
@@ -228,7 +228,7 @@ pub fn explain_reason(reason: Reason) -> Text {
     :target_left_behind => "No link was made. What it leads to was left behind."
     :special_file => "This isn't a file, a folder or a link."
     :old_report => "The new report takes this name."
-    :dropped(_) => "You dropped it."
+    :dropped => "You dropped it."
   }
 }
 
