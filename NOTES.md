@@ -1,9 +1,7 @@
 # Notes
 
 ## Open questions
-- **Should `keep` work in a `student` folder?** The ticket says "a folder that arrives empty", and a
-  student folder does. Rules 3 and 10 outrank that, so such a `keep` is refused, even for a blank
-  form. Move the form out of that folder, or mark the folder `empty` if it isn't student material.
+None.
 
 ## Rules that must always hold
 1. Nothing that I've dated lands on a day when we're closed without my being told.

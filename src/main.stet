@@ -21,7 +21,7 @@ data Options {
   new_term: cli.File,    // the folder to create
   from: cli.File,        // the old term's calendar
   to: cli.File,          // the new term's calendar
-  decisions: cli.File?,  // the moves, renames, drops and accepts to carry out
+  decisions: cli.File?,  // the moves, renames, drops, accepts and keeps to carry out
   dry_run: Bool,         // print the report, and create nothing
   verbose: Bool,         // also list everything that's renamed
 }

@@ -1132,3 +1132,9 @@ test "a name that gives both terms keeps them, and is listed until it's accepted
     }
   })
 }
+
+test "the help names each kind of decision" with scenarios {
+  with_term([], () => {
+    expect run_command("--help").stdout.contains("moves, renames, drops, accepts and keeps")
+  })
+}
