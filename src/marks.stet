@@ -125,9 +125,16 @@ fn says_student(bytes: [u8]) -> Bool {
 
   // Without its NULs, the word is the same in UTF-8 and in UTF-16 of either byte order.
   bytes.split('\n').any(part => {
+    if not may_have_the_word(part) { return false }
     text = part.filter(byte => byte != 0).utf8_lossy()
     unicode.split_where(text, line_breaks.is_break).any(is_student_line)
   })
+}
+
+// This is quick, even in a large archive.
+fn may_have_the_word(bytes: [u8]) -> Bool {
+  lower = bytes.lower_ascii()
+  lower.contains("student") or lower.contains("s\0t\0u\0d\0e\0n\0t")
 }
 
 // What isn't ASCII is passed over, such as a byte order mark or a no-break space.
