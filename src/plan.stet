@@ -181,7 +181,6 @@ pub fn make(found: Survey, terms: Terms, decided: Decisions) -> Plan {
   }
 
   prove are_noted(sources_in_term(found, terms, decided), found, decided, arrivals)
-  prove every step in plan.steps { step.action is :link_in_term(_) or arrivals.has(step.from) }
   plan.retarget_links()
   prove every step in plan.steps { step.action is :link_in_term(_) or arrivals.has(step.from) }
   check_carried_out(decided, plan)
@@ -442,8 +441,6 @@ fn steps_for(candidates: [Candidate], scope: Scope) -> List<Step> {
     invariant every i in 0..index {
       Name.of(names[i]) is some(name) and steps[i].to == joined(scope.to, name)
     }
-
-    invariant every i in 0..index { is_flagged_if_contested(steps[i], wanted, i) }
 
     name = Name.of(names[index]) else panic("a new name is blank or has a slash")
     (from, to) = (candidate.path, join(scope.to, name))

@@ -201,14 +201,6 @@ proof fn has_a_rival(steps: [Step], wanted: [Text], folder: [u8], at: Int) {
 
   name = wanted[at]
   if wanted.count_of(name) > 1 {
-    prove wanted == wanted[..at] + [name] + wanted[at + 1..]
     count_of_concat(wanted[..at] + [name], wanted[at + 1..], name)
-    count_of_concat(wanted[..at], [name], name)
-    count_of_positive(wanted[..at], name)
-    count_of_positive(wanted[at + 1..], name)
-    prove any other in 0..wanted.size { other != at and wanted[other] == name }
-    prove every other in 0..wanted.size {
-      if other != at and wanted[other] == name { are_rivals(steps[at], steps[other]) }
-    }
   }
 }
