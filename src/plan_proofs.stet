@@ -198,9 +198,4 @@ proof fn has_a_rival(steps: [Step], wanted: [Text], folder: [u8], at: Int) {
   claim if steps[at].contested_name is not none {
     any other in steps { are_rivals(steps[at], other) }
   }
-
-  name = wanted[at]
-  if wanted.count_of(name) > 1 {
-    count_of_concat(wanted[..at] + [name], wanted[at + 1..], name)
-  }
 }
