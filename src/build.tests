@@ -1,7 +1,7 @@
 import system { FakeDisk }
 import time
 import ./decisions { Decisions }
-import ./samples { fall, spring }
+import ./samples { fall_to_spring }
 
 with Fs, Disk, FileInfo, FileControl = FakeDisk.new()
 
@@ -9,7 +9,7 @@ fn put(path: Str, text: Str = "") { Fs.files["old/{path}"] = copy text.bytes }
 
 // Rolls "old" over to "new", and calls `meanwhile` between the survey and the copying.
 fn roll(meanwhile: fn()) -> List<Text> {
-  terms = Terms { from: fall(), to: spring() }
+  terms = fall_to_spring()
   old_top = io.Folder.open_to_read("old")
   rollover = plan.make(survey.survey(old_top, "/here/old"), terms, Decisions.new())
   meanwhile()

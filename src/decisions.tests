@@ -4,10 +4,9 @@ import io
 import system { FakeDisk }
 import ./build
 import ./decisions_file
-import ./moves { Terms }
 import ./plan
 import ./privacy { Places }
-import ./samples { fall, spring }
+import ./samples { fall_to_spring }
 import ./survey
 
 with Fs, Disk, FileInfo, FileControl = FakeDisk.new()
@@ -175,7 +174,7 @@ fn roll(lines: [Line]) {
   file_details.make_symlink("A/Dec 15", "old/link")
   file_details.make_symlink("Dec 15", "old/Sheets/link")
   file_details.make_symlink("Sheets/Sep 21/Sep 22", "old/shortcut")
-  terms = Terms { from: fall(), to: spring() }
+  terms = fall_to_spring()
   old_top = io.Folder.open_to_read("old")
   decided = decisions_file.parse(lines.map(line => line.text()).join("\n"), terms, _ => false)
   rollover = plan.make(survey.survey(old_top, "/here/old"), terms, decided)

@@ -1,8 +1,8 @@
-import ./samples { fall, spring }
+import ./samples { fall_to_spring }
 
 // Returns each decision as it was read, or else the refusal.
 fn read(text: [u8]) -> Text {
-  terms = Terms { from: fall(), to: spring() }
+  terms = fall_to_spring()
   decided = parse(text, terms, path => path == " Forms ") catch bad {
     return "{bad.line}: {bad.message}"
   }

@@ -1,8 +1,8 @@
 import ./calendar_file
-import ./samples { day, fall, spring }
+import ./samples { day, fall, fall_to_spring, spring }
 
 fn shown(date: Str, rule: Rule) -> Text {
-  move = move_day(day(date), rule, Terms { from: fall(), to: spring() })
+  move = move_day(day(date), rule, fall_to_spring())
   to = if move.to is some(moved) { calendar.describe(moved) } else { "stays" }
   if move.concerns.is_empty() { to } else { "{to} {move.concerns}" }
 }
@@ -45,7 +45,7 @@ test "a date that would pass the year 9999 stays, and is flagged" {
 }
 
 test "a date that isn't flagged comes back when the terms are swapped" {
-  there = Terms { from: fall(), to: spring() }
+  there = fall_to_spring()
   back = Terms { from: spring(), to: fall() }
   var unflagged = 0
   for date in there.from.term.first..=there.from.term.last {

@@ -4,7 +4,7 @@ import system { FakeDisk }
 import time
 import ./calendar_file
 import ./decisions_file
-import ./samples { day, fall, spring }
+import ./samples { day, fall, fall_to_spring }
 
 with Fs, Disk, FileInfo, FileControl = FakeDisk.new()
 
@@ -13,7 +13,7 @@ fn put(path: Str, text: Str = "") { Fs.files["old/{path}"] = copy text.bytes }
 // `lines` has the decisions.
 fn planned(lines: Str = "") -> Plan {
   found = survey.survey(io.Folder.open_to_read("old"), "/here/old")
-  terms = Terms { from: fall(), to: spring() }
+  terms = fall_to_spring()
   make(found, terms, decisions_file.parse(lines, terms, path => found.top.has_item(path)))
 }
 
@@ -265,7 +265,7 @@ test "a given name that its number makes too long is refused at its line" {
 }
 
 fn left_behind(lines: Str) -> Text {
-  text = report.render(planned(lines), Terms { from: fall(), to: spring() }, [], false)
+  text = report.render(planned(lines), fall_to_spring(), [], false)
   (text.cut_text("Left behind\n").1 else "").cut_text("\n\n").0
     .replace("\n    ", ": ")
     .trim()
@@ -437,7 +437,7 @@ test "a folder whose mark links to something inside it can be dropped" {
 
 // Returns the lines under Needs a decision, apart from the old names.
 fn to_decide(lines: Str) -> Text {
-  text = report.render(planned(lines), Terms { from: fall(), to: spring() }, [], false)
+  text = report.render(planned(lines), fall_to_spring(), [], false)
   listed = (text.cut_text("Needs a decision\n").1 else "").cut_text("\n\n").0
   listed.lines()
     .map(line => "{line.trim()}")

@@ -1,8 +1,8 @@
 import ./calendar_file
-import ./samples { day, fall, spring }
+import ./samples { day, fall, fall_to_spring, spring }
 
 fn shown(name: Str, rule: Rule) -> Text {
-  renaming = rename(name, rule, Terms { from: fall(), to: spring() })
+  renaming = rename(name, rule, fall_to_spring())
   concerns = renaming.dates.flat_map(date => date.concerns)
   if concerns.is_empty() { renaming.name } else { "{renaming.name} {concerns}" }
 }
@@ -64,7 +64,7 @@ test by_week {
 }
 
 fn given(name: Str) -> Text {
-  checked = check_given(name, Terms { from: fall(), to: spring() })
+  checked = check_given(name, fall_to_spring())
   "{checked.dates.flat_map(date => date.concerns)}"
 }
 
@@ -167,7 +167,7 @@ fn written(style: Style, date: time.Date) -> Text {
 }
 
 test "in every style, the name shows the day that was checked against the calendar" {
-  terms = Terms { from: fall(), to: spring() }
+  terms = fall_to_spring()
   style = each(Style.all)
   for from in terms.from.term.first..=terms.from.term.last {
     move = moves.move_day(from, :by_week, terms)
@@ -194,7 +194,7 @@ table Piece  | text: Str {
 
 test "a name changes only where it has a date or the term" (pieces: List<Piece>) {
   name = pieces.map(piece => piece.text).join("")
-  renaming = rename(name, :by_week, Terms { from: fall(), to: spring() })
+  renaming = rename(name, :by_week, fall_to_spring())
   if not name.contains("Fall") and renaming.dates.all(date => date.to is none) {
     expect renaming.name == name
   }
@@ -229,7 +229,7 @@ type Tokens = List<(Token, Gap)> where it.size <= 5
 
 test "a name that isn't flagged shows no closure day when it's read again" (tokens: Tokens) {
   name = tokens.map(((token, gap)) => "{token.text}{gap.text}").join("")
-  renaming = rename(name, :by_week, Terms { from: fall(), to: spring() })
+  renaming = rename(name, :by_week, fall_to_spring())
   if not renaming.needs_decision() {
     again = rename(renaming.name, :by_week, Terms { from: spring(), to: spring() })
 
@@ -293,15 +293,14 @@ test "one of two days isn't moved without the other" (days: TwoDays, ending: End
   number = if days.has_ordinal { "{short}{ordinal_suffix(short)}" } else { "{short}" }
   parts: List<Text> = if days.style is :day_first { [number, date] } else { [date, number] }
   name = "Lab {parts.join(days.joiner.text)}{ending.text}"
-  renaming = rename(name, :by_week, Terms { from: fall(), to: spring() })
+  renaming = rename(name, :by_week, fall_to_spring())
   expect renaming.name == name and renaming.needs_decision()
 }
 
 test "a date is still moved beside a time, a count or another whole date" {
   date = written(each(Style.all), time.Date.of(2026, 9, 1) else panic("a date"))
   for rest in [" (2)", " #2", " 10am", " - 3pm", " 10:30", " 10-11am", " Tue", " to 4 Sep 2026"] {
-    expect not rename("{date}{rest}", :by_week, Terms { from: fall(), to: spring() })
-      .needs_decision()
+    expect not rename("{date}{rest}", :by_week, fall_to_spring()).needs_decision()
   }
 }
 
@@ -320,7 +319,7 @@ test "a date that may have a two-digit year is left and listed, whichever recent
     ]
     for date in names {
       name = "Minutes {date}.pdf"
-      renaming = rename(name, :by_week, Terms { from: fall(), to: spring() })
+      renaming = rename(name, :by_week, fall_to_spring())
       expect renaming.name == name and renaming.needs_decision()
     }
   }
@@ -332,7 +331,7 @@ test "a time of day after a date stays as it is, even if it reads as a day of th
     (written(style, date_of(day("2026-09-15"))), written(style, date_of(day("2027-02-09"))))
   for gap in [" ", "_", " at ", "T"] {
     for clock in ["10.30.26", "09-08-26", "11.05.26 AM", "10 30 AM"] {
-      name = rename("{from}{gap}{clock}", :by_week, Terms { from: fall(), to: spring() }).name
+      name = rename("{from}{gap}{clock}", :by_week, fall_to_spring()).name
       expect name == "{from}{gap}{clock}" or name == "{to}{gap}{clock}"
     }
   }
@@ -348,7 +347,7 @@ test "in every style, a week's number doesn't keep a date from moving" {
 }
 
 test "a day of the old term is never kept in silence, however it's punctuated" {
-  terms = Terms { from: fall(), to: spring() }
+  terms = fall_to_spring()
   gap = each("", "-", " - ", "–", "\u{2011}", ":", "\u{ff0f}", ",", ", ", "+", "\u{a0}")
   for from in terms.from.term.first..=terms.from.term.last by 3 {
     date = date_of(from)
@@ -463,7 +462,7 @@ data Numbers { first: time.Month, separator: Separator, second: September, merid
 fn Numbers.bare(self) -> Text { "{@first}{@separator.text}{@second}" }
 
 test "with no clear date, AM or PM makes no difference to two numbers" (numbers: Numbers) {
-  terms = Terms { from: fall(), to: spring() }
+  terms = fall_to_spring()
   for start in ["", "Lab ", "Fall 2026 lab ", "October lab ", "Sep 14-18 lab "] {
     bare = "{start}{numbers.bare()}"
     name = "{bare}{numbers.meridiem.text}"
@@ -474,7 +473,7 @@ test "with no clear date, AM or PM makes no difference to two numbers" (numbers:
 }
 
 test "with a clear date on either side, they're a time" (numbers: Numbers, style: Style) {
-  terms = Terms { from: fall(), to: spring() }
+  terms = fall_to_spring()
   clock = "{numbers.bare()}{numbers.meridiem.text}"
   (from, to) =
     (written(style, date_of(day("2026-09-15"))), written(style, date_of(day("2027-02-09"))))
@@ -513,7 +512,7 @@ test "a label's number makes no difference to the month and year after it" (
   month: time.Month,
   separator: Separator,
 ) {
-  terms = Terms { from: fall(), to: spring() }
+  terms = fall_to_spring()
   for year in 2025..=2027 {
     alone = "{time.month_names[month - 1]}{separator.text}{year}.pdf"
     name = "{labeled.label.text}{labeled.number}{labeled.bridge.text}{alone}"
@@ -548,7 +547,7 @@ test "both terms stay and are flagged, in any form and order, and a date still m
     form = layout
       .replace("OLD", old_form.write("Fall", 2026))
       .replace("NEW", new_form.write("Spring", 2027))
-    renaming = rename(form.replace("DATE", from), :by_week, Terms { from: fall(), to: spring() })
+    renaming = rename(form.replace("DATE", from), :by_week, fall_to_spring())
     expect renaming.name == form.replace("DATE", to)
     expect renaming.needs_decision() and renaming.dates.all(date => date.concerns.is_empty())
   }

@@ -1,5 +1,5 @@
 import ./marks { Mark }
-import ./samples { day, fall, spring }
+import ./samples { day, fall_to_spring }
 
 fn report_of(take dates: List<DateChange>) -> Text {
   step = Step {
@@ -13,7 +13,7 @@ fn report_of(take dates: List<DateChange>) -> Text {
     contested_name: none,
   }
 
-  render(Plan { top_mark: Mark {}, steps: [step] }, Terms { from: fall(), to: spring() }, [], false)
+  render(Plan { top_mark: Mark {}, steps: [step] }, fall_to_spring(), [], false)
 }
 
 test "each flag of each date is put in words" {

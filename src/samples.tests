@@ -2,6 +2,7 @@
 import time
 import ./calendar { Calendar, Day }
 import ./calendar_file
+import ./moves { Terms }
 
 pub const fall_text: Str = embed "../examples/fall-2026.calendar"
 pub const spring_text: Str = embed "../examples/spring-2027.calendar"
@@ -9,6 +10,8 @@ pub const spring_text: Str = embed "../examples/spring-2027.calendar"
 pub fn fall() -> Calendar { calendar_file.parse(fall_text) }
 
 pub fn spring() -> Calendar { calendar_file.parse(spring_text) }
+
+pub fn fall_to_spring() -> Terms { Terms { from: fall(), to: spring() } }
 
 pub fn day(date: Str) -> Day {
   (time.Date.parse(date) else panic("not a date")).day_number()
