@@ -1,11 +1,11 @@
 import system { FakeDisk }
 import time
 import ./decisions { Decisions }
-import ./samples { fall_to_spring }
+import ./fake_disk { put, put_file }
+import ./report { section_in }
+import ./samples { LineEnd, fall_to_spring }
 
 with Fs, Disk, FileInfo, FileControl = FakeDisk.new()
-
-fn put(path: Str, text: Str = "") { Fs.files["old/{path}"] = copy text.bytes }
 
 // Rolls "old" over to "new", and calls `meanwhile` between the survey and the copying.
 fn roll(meanwhile: fn()) -> List<Text> {
@@ -16,6 +16,8 @@ fn roll(meanwhile: fn()) -> List<Text> {
   places = Places { old_term: "/here/old", new_parent: "/here" }
   create(rollover, terms, old_top, io.Folder.open_to_edit("."), "new", places).regrouped
 }
+
+fn saved_report() -> Text { io.read_text("new/{plan.report_name}") }
 
 fn mode_of(path: Path) -> Int? { file_details.metadata(path, follow: false)?.mode }
 
@@ -66,7 +68,7 @@ test "a new term that appears after the survey is left as it is" {
 test "a draft that a dead run left is cleared, and what it links to isn't" {
   put("a.txt", "a")
   if each(true, false) {
-    Fs.files[".new.rollover-draft/stale.txt"] = []
+    put_file(".new.rollover-draft/stale.txt")
     file_details.make_symlink("../old", ".new.rollover-draft/link")
   } else {
     file_details.make_symlink("old", ".new.rollover-draft")
@@ -88,7 +90,7 @@ test "a group that can't be kept gives nobody more access, and is reported" {
   expect roll(() => {}).sorted() == ["Staff", "shared.txt"]
   expect mode_of("new/shared.txt") == 0o644
   expect mode_of("new/Staff") == 0o700
-  expect io.read_text("new/{plan.report_name}").contains("their old group\n  Staff\n  shared.txt\n")
+  expect saved_report().contains("their old group\n  Staff\n  shared.txt\n")
 }
 
 test "the term's own mark is carried" {
@@ -105,7 +107,7 @@ fn roll_again() {
 }
 
 test "a linked folder in an emptied one is still there a term later" {
-  Fs.files["library/blank.txt"] = copy "blank".bytes
+  put_file("library/blank.txt", "blank")
   put("Sheets/.rollover", "empty")
   put("Sheets/Blank/.rollover", "link /here/library")
   _ = roll(() => {})
@@ -190,7 +192,7 @@ fn tangle(changes: [Change]) {
   }
 }
 
-fn mark(spot: Spot, name: Str, text: Str) { Fs.files["{spot.path}/{name}"] = copy text.bytes }
+fn mark(spot: Spot, name: Str, text: Str) { put_file("{spot.path}/{name}", text) }
 
 fn expect_a_term_without_student_material() {
   _ = roll(() => {})
@@ -241,11 +243,8 @@ table NoteLine | text: Str             | says_student: Bool {
   page         | "Keep these private." | false  // many times over
 }
 
-table LineEnd | text: Str {
-  unix        | "\n"
-  windows     | "\r\n"
-  old_mac     | "\r"
-}
+// The others don't end a line in UTF-16. marks.tests tries them in UTF-8.
+type AsciiLineEnd = LineEnd where it.text.is_ascii()
 
 type Encoding = utf8 | utf16_little | utf16_big
 
@@ -260,7 +259,7 @@ fn encoded(text: Str, encoding: Encoding) -> List<u8> {
   bytes
 }
 
-data Note { lines: List<(NoteLine, LineEnd)>, encoding: Encoding, has_byte_order_mark: Bool }
+data Note { lines: List<(NoteLine, AsciiLineEnd)>, encoding: Encoding, has_byte_order_mark: Bool }
 
 fn Note.bytes(self) -> List<u8> {
   var text = if @has_byte_order_mark { "\u{feff}" } else { "" }
@@ -277,7 +276,7 @@ test "a file that's named almost like a mark keeps its folder out just if a line
 ) {
   spot: Spot = if mishap.is_in_old_term { :cases } else { :past_cases }
   tangle([:link_to_name(:forms, :a, spot, :b), :write(spot, :b)])
-  Fs.files["{spot.path}/{mishap.name.text}"] = note.bytes()
+  put_file("{spot.path}/{mishap.name.text}", note.bytes())
 
   // With no mark beside it, any such file in the old term stops the run.
   if mishap.has_older_mark or mishap.is_in_old_term { mark(spot, ".rollover", "dates by week") }
@@ -301,7 +300,7 @@ test "with a file for every day, none is lost, and each on a closure day is repo
   names = io.list_names("new").filter(name => name.starts_with("202"))
   expect names.map(name => io.read_text("new/{name}")).sorted() == dates.map(date => "{date}")
 
-  decisions = io.read_text("new/{plan.report_name}").cut_text("\nRenamed\n").0
+  decisions = section_in(saved_report(), "Needs a decision")
   var closed = 0
   for name in names {
     date = time.Date.parse(name.first_bytes(10)) else panic("a date")
@@ -360,7 +359,7 @@ test "in any tree of clashing names, every file and link arrives" (plantings: Li
 
   // With the old term gone, a link works only if it leads to the new copy.
   io.remove_tree("old")
-  decisions = io.read_text("new/{plan.report_name}").cut_text("\nRenamed\n").0
+  decisions = section_in(saved_report(), "Needs a decision")
   var arrived = List<Text>()
   for entry in io.walk("new", _ => true) {
     name = entry.name.cut_last('/').1 else entry.name
@@ -390,7 +389,7 @@ type Place = List<Name> where 1 <= it.size <= 3
 fn paths_in_new_term() -> List<Text> { io.walk("new", _ => true).map(entry => entry.name) }
 
 test "what the marks keep in one term, they keep in the next" (marked: List<(Place, Marking)>) {
-  Fs.files["library/guide"] = []
+  put_file("library/guide")
   put("schedule")
   for (place, marking) in marked {
     folder = place.map(name => name.text).join("/")
@@ -494,7 +493,7 @@ test "the saved report is private just when a reader couldn't list a name in it"
   }
 
   _ = roll(() => {})
-  text = io.read_text("new/{plan.report_name}")
+  text = saved_report()
   var would_leak = false
   memberships: List<List<Int>> = [[], [0], [1], [2], [0, 1], [0, 2], [1, 2], [0, 1, 2]]
   for user in 1..=3 {
@@ -520,11 +519,11 @@ test "an item that's named only for its lost group makes the report private too"
 }
 
 test "so does a path through a folder that the user can't read" {
-  Fs.files["locked/guide"] = []
+  put_file("locked/guide")
   put("schedule")
   file_details.make_symlink("/here/locked/guide", "old/guide")
   file_details.chmod("locked", 0)
   _ = roll(() => {})
-  expect io.read_text("new/{plan.report_name}").contains("/here/locked/")
+  expect saved_report().contains("/here/locked/")
   expect mode_of("new/{plan.report_name}") == 0o600
 }

@@ -4,8 +4,10 @@ import io
 import system { FakeDisk }
 import ./build
 import ./decisions_file
+import ./fake_disk { put }
 import ./plan
 import ./privacy { Places }
+import ./report { section_in }
 import ./samples { fall_to_spring }
 import ./survey
 
@@ -166,11 +168,11 @@ fn new_path(spot: Spot, lines: [Line]) -> Text {
 
 fn roll(lines: [Line]) {
   for spot in Spot.all.filter(spot => not spot.is_folder() and target_of(spot) is none) {
-    Fs.files["old/{spot.path()}"] = copy spot.path().bytes
+    put(spot.path(), spot.path())
   }
 
-  Fs.files["old/Cases/.rollover"] = copy "student".bytes
-  Fs.files["old/Sheets/.rollover"] = copy "empty".bytes
+  put("Cases/.rollover", "student")
+  put("Sheets/.rollover", "empty")
   file_details.make_symlink("A/Dec 15", "old/link")
   file_details.make_symlink("Dec 15", "old/Sheets/link")
   file_details.make_symlink("Sheets/Sep 21/Sep 22", "old/shortcut")
@@ -197,7 +199,7 @@ fn expect_as_modeled(lines: [Line]) {
   expect made.sorted() == carried.map(spot => new_path(spot, lines)).sorted()
 
   saved = io.read_text("new/{plan.report_name}")
-  listed = (saved.cut_text("Needs a decision").1 else "").cut_text("\n\n").0
+  listed = section_in(saved, "Needs a decision")
   for spot in carried {
     path = new_path(spot, lines)
     expect listed.contains("\n  {path}\n")

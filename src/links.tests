@@ -1,17 +1,16 @@
 import system { FakeDisk }
+import ./fake_disk { put_file }
 
 with Fs, Disk, FileInfo, FileControl = FakeDisk.new()
-
-fn put(path: Str, text: Str = "") { Fs.files[path] = copy text.bytes }
 
 fn link(at: Str, target: Str) { file_details.make_symlink(on_disk(target), on_disk(at)) }
 
 fn fill_disk() {
-  put("library/guide.txt")
-  put("past/Cases/.rollover", "student")
-  put("past/Cases/Ana/plan.txt")
-  put("past/Forms/blank.txt")
-  put("scans/ana.pdf")
+  put_file("library/guide.txt")
+  put_file("past/Cases/.rollover", "student")
+  put_file("past/Cases/Ana/plan.txt")
+  put_file("past/Forms/blank.txt")
+  put_file("scans/ana.pdf")
   link("past/Cases/Scans", "/here/scans")
 }
 
@@ -70,8 +69,8 @@ test "what can't be checked isn't allowed" {
   fill_disk()
   match each(0..4) {
     0 => link("library/later", "../spring/../past/Cases")
-    1 => put("library/.rollover", "studnet")
-    2 => put("library/.rollover.txt", "student")
+    1 => put_file("library/.rollover", "studnet")
+    2 => put_file("library/.rollover.txt", "student")
     else => file_details.chmod("library", 0)
   }
 
@@ -80,21 +79,24 @@ test "what can't be checked isn't allowed" {
 
 test "a student mark under the wrong name stops a link to what's in its folder" {
   fill_disk()
-  put("library/.rollover.txt", each("student", "student\nDo not copy", "s\0t\0u\0d\0e\0n\0t\0"))
+  put_file(
+    "library/.rollover.txt",
+    each("student", "student\nDo not copy", "s\0t\0u\0d\0e\0n\0t\0"),
+  )
   expect verdict("library/guide.txt")
     == `unchecked("/here/library/.rollover.txt", "it looks like a misnamed mark")`
 }
 
 test "another file of such a name doesn't, and nor does a folder that can't be listed" {
   fill_disk()
-  put("library/rollover", each("#!/bin/sh", "carry", "student advice\nfor students"))
+  put_file("library/rollover", each("#!/bin/sh", "carry", "student advice\nfor students"))
   file_details.chmod("library", each(0o755, 0o111))
   expect verdict("library/guide.txt") == "/here/library/guide.txt"
 }
 
 test "no link goes through a mark with a carriage return in the middle of a line" {
   fill_disk()
-  put("past/Cases/.rollover", "dates from registration\rstudent\r")
+  put_file("past/Cases/.rollover", "dates from registration\rstudent\r")
   expect verdict("past/Cases/Ana/plan.txt").starts_with(`unchecked("/here/past/Cases/.rollover"`)
 }
 
@@ -103,7 +105,7 @@ test "a mark that's a link or a folder isn't taken for no mark" {
   if each(true, false) {
     link("library/.rollover", "../past/Cases/.rollover")
   } else {
-    put("library/.rollover/student")
+    put_file("library/.rollover/student")
   }
 
   expect verdict("library/guide.txt")

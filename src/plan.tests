@@ -4,11 +4,11 @@ import system { FakeDisk }
 import time
 import ./calendar_file
 import ./decisions_file
+import ./fake_disk { put, put_file }
+import ./report { section_in }
 import ./samples { day, fall, fall_to_spring }
 
 with Fs, Disk, FileInfo, FileControl = FakeDisk.new()
-
-fn put(path: Str, text: Str = "") { Fs.files["old/{path}"] = copy text.bytes }
 
 // `lines` has the decisions.
 fn planned(lines: Str = "") -> Plan {
@@ -51,7 +51,7 @@ test "an emptied folder keeps only what's marked below it" {
 }
 
 test "it doesn't keep a link to an original that no mark made" {
-  Fs.files["library/guide.txt"] = []
+  put_file("library/guide.txt")
   put("Sheets/.rollover", "empty")
   file_details.make_symlink("/here/library", "old/Sheets/plain")
   expect new_paths() == "Sheets"
@@ -75,7 +75,7 @@ test "a file with a hard link is copied only if all its names are outside studen
   put("Cases/.rollover", "student")
   put("Cases/ana.txt")
   put("guide.txt")
-  Fs.files["elsewhere.txt"] = []
+  put_file("elsewhere.txt")
   file_details.make_hard_link("old/Cases/ana.txt", "old/example.txt")
   file_details.make_hard_link("old/guide.txt", "old/guide too.txt")
   file_details.make_hard_link("elsewhere.txt", "old/unknown.txt")
@@ -264,12 +264,11 @@ test "a given name that its number makes too long is refused at its line" {
   expect planned("rename a => {long}\nrename b => {long}") fails BadDecision { line: 2, .. }
 }
 
+fn reported(lines: Str) -> Text { report.render(planned(lines), fall_to_spring(), [], false) }
+
+// Returns the entries under Left behind, each on one line.
 fn left_behind(lines: Str) -> Text {
-  text = report.render(planned(lines), fall_to_spring(), [], false)
-  (text.cut_text("Left behind\n").1 else "").cut_text("\n\n").0
-    .replace("\n    ", ": ")
-    .trim()
-    .replace("\n  ", "\n")
+  section_in(reported(lines), "Left behind").replace("\n    ", ": ").trim().replace("\n  ", "\n")
 }
 
 // One of each kind of item that's carried, and of each that isn't.
@@ -281,7 +280,7 @@ fn put_every_kind() {
   put("Cases/.rollover", "student")
   put("Sheets/.rollover", "empty")
   put("Handouts/.rollover", "link /here/library")
-  Fs.files["library/guide"] = []
+  put_file("library/guide")
   file_details.make_hard_link("old/Cases/Ana", "old/hard")
   file_details.make_symlink("Cases/Ana", "old/to Ana")
   file_details.make_symlink("Sheets/full", "old/to full")
@@ -437,9 +436,9 @@ test "a folder whose mark links to something inside it can be dropped" {
 
 // Returns the lines under Needs a decision, apart from the old names.
 fn to_decide(lines: Str) -> Text {
-  text = report.render(planned(lines), fall_to_spring(), [], false)
-  listed = (text.cut_text("Needs a decision\n").1 else "").cut_text("\n\n").0
-  listed.lines()
+  section_in(reported(lines), "Needs a decision")
+    .trim()
+    .lines()
     .map(line => "{line.trim()}")
     .filter(line => not line.starts_with("was "))
     .join("\n")
@@ -594,7 +593,7 @@ test "a folder on the way clashes with one that its mark carries" {
 test "links follow a kept item and its folders, and a link can be kept" {
   put("Sheets/.rollover", "empty")
   for path in ["Sheets/Sep 15/Sep 16", "Sheets/Sep 15/full", "Sep 17"] { put(path) }
-  Fs.files["library/guide"] = []
+  put_file("library/guide")
   file_details.make_symlink("Sheets/Sep 15", "old/to folder")
   file_details.make_symlink("Sheets/Sep 15/Sep 16", "old/to form")
   file_details.make_symlink("Sheets/Sep 15/full", "old/to full")

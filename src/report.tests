@@ -1,6 +1,12 @@
 import ./marks { Mark }
 import ./samples { day, fall_to_spring }
 
+// Returns the lines under one of a report's headings, each with a line break before and after it.
+pub fn section_in(report: Str, heading: Str) -> Text {
+  rest = report.cut_text("\n{heading}\n").1 else return ""
+  "\n{rest.cut_text("\n\n").0}\n"
+}
+
 fn report_of(take dates: List<DateChange>) -> Text {
   step = Step {
     from: "old",

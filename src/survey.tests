@@ -1,9 +1,10 @@
 import system { FakeDisk }
+import ./fake_disk { put }
 
 with Fs, Disk, FileInfo, FileControl = FakeDisk.new()
 
 fn survey_of(files: [(Str, Str)]) -> Survey {
-  for (path, text) in files { Fs.files["old/{path}"] = copy text.bytes }
+  for (path, text) in files { put(path, text) }
   survey(io.Folder.open_to_read("old"), "/here/old")
 }
 
