@@ -1,5 +1,4 @@
 // These tests run the real main on a simulated machine.
-import file_details
 import server/scenarios {
   CommandResult, check_all_or_nothing, check_concurrent, main_host, read_file, run_command,
   write_file,
@@ -7,10 +6,10 @@ import server/scenarios {
 import sim
 import ./samples
 
-const roll = "fall spring --from fall.calendar --to spring.calendar"
+pub const roll = "fall spring --from fall.calendar --to spring.calendar"
 
 // Runs a scene on a machine that has both calendars, and these files in the old term.
-fn with_term(files: [(Str, Str)], scene: fn()) {
+pub fn with_term(files: [(Str, Str)], scene: fn()) {
   calendars = [
     ("fall.calendar", samples.fall_text.bytes),
     ("spring.calendar", samples.spring_text.bytes),
@@ -168,7 +167,7 @@ test "a file that's rewritten during a run is copied whole, or the run stops" wi
   })
 }
 
-const last_operation = 150
+pub const last_operation = 150
 
 test "a term inside a student folder is refused" with scenarios {
   with_term([(".rollover", "student"), ("Ana/plan.txt", "private")], () => {
@@ -269,44 +268,6 @@ test "the line about a range comes before the one about a clash" with scenarios 
   })
 }
 
-fn mode_of(path: Path) -> Int? {
-  main_host().edit_disk(disk => {
-    with Fs, Disk, FileInfo, FileControl = edit disk {
-      (file_details.metadata(path, follow: false) catch e { panic("{e}") })?.mode
-    }
-  })
-}
-
-test "at no moment can others open a report that will be private" with scenarios {
-  set_time_limit(120s)
-  with_term([("Staff only/Sep 21 appeal.docx", "")], () => {
-    main_host().edit_disk(disk => {
-      with Fs, Disk, FileInfo, FileControl = edit disk {
-        file_details.chmod("fall/Staff only", 0o700) catch e { panic("{e}") }
-      }
-    })
-
-    operation = each(1..=last_operation)
-    (run, is_exposed) = sim.pause_at_file_operation(
-      operation,
-      1m,
-      () => run_command(roll),
-      _ => {
-        mode_of(".spring.rollover-draft") == 0o755
-          and mode_of(".spring.rollover-draft/Rollover report.txt") == 0o644
-      },
-    )
-
-    expect is_exposed != true
-    if operation == last_operation { expect is_exposed is none }  // So no operation was left out.
-    expect mode_of("spring/Rollover report.txt") == 0o600
-    expect run.stdout.ends_with(
-      "1 to decide\nThe saved report is private, since it names items in a private folder.\n"
-        + "Created spring.\n"
-    )
-  })
-}
-
 test "a date that's spread over folders is left and listed" with scenarios {
   files = [
     ("2026/09/21/sheet.pdf", ""),
@@ -402,7 +363,7 @@ test "an item that's already named for the new term isn't overwritten" with scen
 }
 
 // Runs a rollover with these lines as its decisions.
-fn decide(lines: Str, flags: Str = "") -> CommandResult {
+pub fn decide(lines: Str, flags: Str = "") -> CommandResult {
   write_file("decisions.txt", lines)
   run_command("{roll} --decisions decisions.txt {flags}")
 }
@@ -711,22 +672,7 @@ test "the new term and its saved report follow the decisions" with scenarios {
   })
 }
 
-test "an item in a private folder makes the report private only if it's still listed"
-    with scenarios {
-  (verb, mode) = each(("drop", 0o600), ("accept", 0o644))
-  with_term([("Staff only/October", "")], () => {
-    main_host().edit_disk(disk => {
-      with Fs, Disk, FileInfo, FileControl = edit disk {
-        file_details.chmod("fall/Staff only", 0o700) catch e { panic("{e}") }
-      }
-    })
-
-    expect decide("{verb} Staff only/October").exit_code == 0
-    expect mode_of("spring/Rollover report.txt") == mode
-  })
-}
-
-const signups: [(Str, Str); 5] = [
+pub const signups: [(Str, Str); 5] = [
   ("Signups/.rollover", "empty\n"),
   ("Signups/Blank form.docx", "1\n"),
   ("Signups/Sep 21 filled in.docx", "2\n"),
@@ -921,20 +867,6 @@ test "student material can't be kept, though its folder arrives empty" with scen
       "keep Cases/Ana Ruiz.txt",
       `1: "Cases/Ana Ruiz.txt" can't be kept. Student material. The folder starts empty.`,
     )
-  })
-}
-
-test "the saved report is private if a kept item is in a private folder" with scenarios {
-  (path, mode) = each(("Signups/Old/List.txt", 0o600), ("Signups/Blank form.docx", 0o644))
-  with_term(signups, () => {
-    main_host().edit_disk(disk => {
-      with Fs, Disk, FileInfo, FileControl = edit disk {
-        file_details.chmod("fall/Signups/Old", 0o700) catch e { panic("{e}") }
-      }
-    })
-
-    expect decide("keep {path}").exit_code == 0
-    expect mode_of("spring/Rollover report.txt") == mode
   })
 }
 
