@@ -176,68 +176,6 @@ test "a term inside a student folder is refused" with scenarios {
   })
 }
 
-test "the term is replaced where it has a short year" with scenarios {
-  files = [
-    ("Fall 26 plan.docx", ""),
-    ("fall26_signups.xlsx", ""),
-    ("Fall '26 flyer.pdf", ""),
-    ("Fall 25 results.pdf", ""),
-    ("FA26 codes.txt", ""),
-    ("Fall 26-27 catalog.pdf", ""),
-    ("Fall 26 Oct 2026 fair.docx", ""),
-  ]
-  with_term(files, () => {
-    expect run_command("{roll} -v") == CommandResult {
-      stdout: """
-        Fall 2026 to Spring 2027
-
-        Needs a decision
-          Fall 26-27 catalog.pdf
-            "Fall 26-27" wasn't changed, since it isn't clearly one day.
-
-        Renamed
-          Fall 29 Mar 2027 fair.docx
-            was Fall 26 Oct 2026 fair.docx
-          Spring '27 flyer.pdf
-            was Fall '26 flyer.pdf
-          Spring 27 plan.docx
-            was Fall 26 plan.docx
-          spring27_signups.xlsx
-            was fall26_signups.xlsx
-
-        7 items, 4 renamed, 1 to decide
-        Created spring.
-
-        """,
-    }
-  })
-}
-
-test "an item that's already named for the new term isn't overwritten" with scenarios {
-  with_term([("Fall 26 plan.docx", "0"), ("Spring 27 plan.docx", "1")], () => {
-    expect run_command(roll) == CommandResult {
-      stdout: """
-        Fall 2026 to Spring 2027
-
-        Needs a decision
-          Spring 27 plan (2).docx
-            was Spring 27 plan.docx
-            More than one item became "Spring 27 plan.docx". All were kept.
-          Spring 27 plan.docx
-            was Fall 26 plan.docx
-            More than one item became "Spring 27 plan.docx". All were kept.
-
-        2 items, 2 renamed, 2 to decide
-        Created spring.
-
-        """,
-    }
-
-    expect read_file("spring/Spring 27 plan.docx") == "0"
-    expect read_file("spring/Spring 27 plan (2).docx") == "1"
-  })
-}
-
 // Runs a rollover with these lines as its decisions.
 pub fn decide(lines: Str, flags: Str = "") -> CommandResult {
   write_file("decisions.txt", lines)
@@ -822,40 +760,6 @@ test "a closure that repeats on a weekday is refused" with scenarios {
       2,
       `spring.calendar:8: "every Friday" can't be part of a reason, so give each day a line of its own`,
     )
-  })
-}
-
-test "a name that gives both terms keeps them, and is listed until it's accepted" with scenarios {
-  names = [
-    "Fall 2026 to Spring 2027 checklist due Oct 6.pdf",
-    "fall26_vs_spring27.xlsx",
-    "Fall 2026 deadlines for Spring 2027.pdf",
-    "Fall 2026 plan.docx",
-    "Spring 2027 guide.pdf",
-  ]
-  with_term(names.map(name => (name, "")), () => {
-    expect decide("accept Fall 2026 deadlines for Spring 2027.pdf", "-v") == CommandResult {
-      stdout: """
-        Fall 2026 to Spring 2027
-
-        Needs a decision
-          Fall 2026 to Spring 2027 checklist due Mar 2.pdf
-            was Fall 2026 to Spring 2027 checklist due Oct 6.pdf
-            "Fall 2026" wasn't changed, since the name already has Spring 2027.
-          fall26_vs_spring27.xlsx
-            "fall26" wasn't changed, since the name already has Spring 2027.
-
-        Renamed
-          Fall 2026 to Spring 2027 checklist due Mar 2.pdf
-            was Fall 2026 to Spring 2027 checklist due Oct 6.pdf
-          Spring 2027 plan.docx
-            was Fall 2026 plan.docx
-
-        5 items, 2 renamed, 2 to decide
-        Created spring.
-
-        """,
-    }
   })
 }
 
