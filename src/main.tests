@@ -1,4 +1,5 @@
-// These tests run the real main on a simulated machine.
+// These tests run the real main on a simulated machine. This file has those about a run as a whole,
+// and the helpers for the files main_*.tests, which have a topic each.
 import server/scenarios {
   CommandResult, check_all_or_nothing, check_concurrent, main_host, read_file, run_command,
   write_file,
@@ -20,10 +21,39 @@ pub fn with_term(files: [(Str, Str)], scene: fn()) {
   })
 }
 
+// Runs a rollover with these lines as its decisions.
+pub fn decide(lines: Str, flags: Str = "") -> CommandResult {
+  write_file("decisions.txt", lines)
+  run_command("{roll} --decisions decisions.txt {flags}")
+}
+
 pub fn files_in(folder: Str) -> List<Text> {
   paths = main_host().edit_disk(disk => disk.files.keys())
   paths.filter_map(path => path.strip_prefix("{folder}/").map(rest => "{rest}")).sorted()
 }
+
+pub fn refusal(exit_code: Int, message: Str) -> CommandResult {
+  CommandResult { exit_code, stderr: "rollover: {message}\n" }
+}
+
+pub fn expect_refusal(lines: Str, reason: Str) {
+  for flags in ["", "-n"] {
+    expect decide(lines, flags) == refusal(2, "decisions.txt:{reason}")
+  }
+
+  expect not main_host().edit_disk(disk => disk.is_folder("spring"))
+}
+
+// No run of a small term has this many file operations.
+pub const last_operation = 150
+
+pub const signups: [(Str, Str); 5] = [
+  ("Signups/.rollover", "empty\n"),
+  ("Signups/Blank form.docx", "1\n"),
+  ("Signups/Sep 21 filled in.docx", "2\n"),
+  ("Signups/Old/List.txt", "3\n"),
+  ("Handouts/Map.pdf", "4\n"),
+]
 
 pub const center: [(Str, Str); 8] = [
   ("Fall 2026 schedule.txt", "schedule"),
@@ -93,8 +123,10 @@ test "a dry run prints the same report, and creates nothing" with scenarios {
   })
 }
 
-pub fn refusal(exit_code: Int, message: Str) -> CommandResult {
-  CommandResult { exit_code, stderr: "rollover: {message}\n" }
+test "the help names each kind of decision" with scenarios {
+  with_term([], () => {
+    expect run_command("--help").stdout.contains("moves, renames, drops, accepts and keeps")
+  })
 }
 
 test "what can't be rolled over is refused" with scenarios {
@@ -164,101 +196,5 @@ test "a file that's rewritten during a run is copied whole, or the run stops" wi
       expect run == refusal(1, "fall/notes.txt: it has changed since it was read")
       expect files_in("spring").is_empty() and files_in(".spring.rollover-draft").is_empty()
     }
-  })
-}
-
-pub const last_operation = 150
-
-test "a term inside a student folder is refused" with scenarios {
-  with_term([(".rollover", "student"), ("Ana/plan.txt", "private")], () => {
-    expect run_command("fall/Ana spring --from fall.calendar --to spring.calendar")
-      == refusal(2, "fall/Ana can't be rolled over. It leads to student material.")
-  })
-}
-
-// Runs a rollover with these lines as its decisions.
-pub fn decide(lines: Str, flags: Str = "") -> CommandResult {
-  write_file("decisions.txt", lines)
-  run_command("{roll} --decisions decisions.txt {flags}")
-}
-
-pub fn expect_refusal(lines: Str, reason: Str) {
-  for flags in ["", "-n"] {
-    expect decide(lines, flags) == refusal(2, "decisions.txt:{reason}")
-  }
-
-  expect not main_host().edit_disk(disk => disk.is_folder("spring"))
-}
-
-pub const signups: [(Str, Str); 5] = [
-  ("Signups/.rollover", "empty\n"),
-  ("Signups/Blank form.docx", "1\n"),
-  ("Signups/Sep 21 filled in.docx", "2\n"),
-  ("Signups/Old/List.txt", "3\n"),
-  ("Handouts/Map.pdf", "4\n"),
-]
-
-test "a misnamed student mark stops the run, in UTF-16 or with a second line" with scenarios {
-  with_term([("Cases/.rollover", "dates by week\n"), ("Cases/Jane.pdf", "private")], () => {
-    notepad = concat([[u8(0xff), 0xfe], "s\0t\0u\0d\0e\0n\0t\0"])
-    write_file("fall/Cases/.rollover.txt", each(notepad, copy "student\nDo not copy\n".bytes))
-    expect run_command(roll) == refusal(
-      2,
-      "fall/Cases/.rollover.txt: if this is a mark, name it .rollover, and if not, remove it, "
-        + "since it says student",
-    )
-  })
-}
-
-const hidden_line = "a carriage return or another line break is in the middle of a line"
-
-test "a calendar with a carriage return in a comment is refused" with scenarios {
-  with_term([("Oct 2 Resumes.docx", "")], () => {
-    write_file("spring.calendar", "{samples.spring_text}# Holidays\rclosed 2027-02-26 Staff day\n")
-    expect run_command(roll) == refusal(2, "spring.calendar:8: {hidden_line}")
-  })
-}
-
-test "a calendar and a mark may have Windows line endings" with scenarios {
-  files = [("Cases/.rollover", "student\r\n"), ("Cases/Jane.pdf", ""), ("Oct 30 Resumes.docx", "")]
-  with_term(files, () => {
-    spring = "{samples.spring_text}# Holidays\nclosed 2027-04-02 Staff Friday\n"
-    write_file("fall.calendar", samples.fall_text.replace("\n", "\r\n"))
-    write_file("spring.calendar", spring.replace("\n", "\r\n"))
-    expect run_command(roll) == CommandResult {
-      stdout: """
-        Fall 2026 to Spring 2027
-
-        Needs a decision
-          Apr 2 Resumes.docx
-            was Oct 30 Resumes.docx
-            "Oct 30" became Fri 2027-04-02, a CLOSURE DAY (Staff Friday).
-
-        Left behind
-          Cases
-            Student material. The folder starts empty.
-
-        2 items, 1 renamed, 1 to decide
-        Created spring.
-
-        """,
-    }
-  })
-}
-
-test "a closure that repeats on a weekday is refused" with scenarios {
-  with_term([("Sep 29 Resumes.docx", ""), ("Oct 2 Resumes.docx", "")], () => {
-    days = each("2027-02-19", "2027-02-19 to 2027-03-05")
-    write_file("spring.calendar", "{samples.spring_text}closed {days} every Friday\n")
-    expect run_command(roll) == refusal(
-      2,
-      `spring.calendar:8: "every Friday" can't be part of a reason, so give each day a line of its own`,
-    )
-  })
-}
-
-test "the help names each kind of decision" with scenarios {
-  with_term([], () => {
-    expect run_command("--help").stdout.contains("moves, renames, drops, accepts and keeps")
   })
 }
