@@ -214,7 +214,10 @@ table Misnomer | text: Str {
 
 data Mishap { name: Misnomer, has_older_mark: Bool, is_in_old_term: Bool }
 
-test "nor if a student mark has the wrong name" (changes: List<Change>, mishap: Mishap) {
+test "no student material can be reached if its mark has the wrong name" (
+  changes: List<Change>,
+  mishap: Mishap,
+) {
   tangle(changes)
   (misnamed, other): (Spot, Spot) = if mishap.is_in_old_term {
     (:cases, :past_cases)
@@ -508,7 +511,7 @@ test "the saved report is private just when a reader couldn't list a name in it"
   expect mode_of("new/{plan.report_name}") == if would_leak { 0o600 } else { 0o644 }
 }
 
-test "an item that's named only for its lost group makes the report private too" {
+test "an item that's named only for its lost group can make the report private" {
   put("Staff/shared.txt")
   file_details.chmod("old/Staff/shared.txt", 0o664)
   file_details.chmod("old/Staff", 0o700)
@@ -518,7 +521,7 @@ test "an item that's named only for its lost group makes the report private too"
   expect mode_of("new/{plan.report_name}") == 0o600
 }
 
-test "so does a path through a folder that the user can't read" {
+test "a path through a folder that the user can't read makes the report private" {
   put_file("locked/guide")
   put("schedule")
   file_details.make_symlink("/here/locked/guide", "old/guide")

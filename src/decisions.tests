@@ -224,7 +224,9 @@ test "any decisions are carried out as the model says, or refused" (lines: Lines
 }
 
 // Most drawn lists are refused, so this keeps each line that can join those before it.
-test "so is a longer list that can be carried out" (drawn: List<Line>) {
+test "a long list of decisions that fit together is carried out as the model says" (
+  drawn: List<Line>,
+) {
   var lines = List<Line>()
   for line in drawn {
     if not is_refused(lines + [line]) { lines.push(line) }
@@ -234,7 +236,7 @@ test "so is a longer list that can be carried out" (drawn: List<Line>) {
 }
 
 // Few drawn keeps can be carried out, so this starts with some.
-test "and so is a list that's about what's kept" (drawn: List<Line>) {
+test "decisions about what's kept are carried out as the model says" (drawn: List<Line>) {
   var lines: List<Line> = [:keep(:blank), :keep(:form), :keep(each(:filled, :latest))]
   for line in drawn {
     if not is_refused(lines + [line]) { lines.push(line) }

@@ -56,7 +56,7 @@ test "a line in no form is refused" {
   expect read("\n{line}") == "2: {forms}"
 }
 
-test "so is a bad day, a mark, or a character that could hide a line" {
+test "a bad day, a mark's path, a lone carriage return or a NUL is refused" {
   bad_date = "1: expected a real date, written as in 2026-09-07"
   expect read("move 2026-9-21 to 2027-02-16") == bad_date
   expect read("move 2026-09-21 to 2027-02-29") == bad_date

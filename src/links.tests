@@ -41,7 +41,7 @@ test "a link can't lead to, into, through or above a student folder" {
   expect verdict(target) == "student_material"
 }
 
-test "nor can a link that's in the original, however many links away" {
+test "an original can't hold a link to student material, however many links away" {
   fill_disk()
   link("library/forms", "../past/Forms")
   link("past/Forms/back", "../../library")
@@ -65,7 +65,7 @@ test "a link that leads nowhere is broken" {
   expect verdict(each("loop", "missing", "library/guide.txt/more")) == "broken"
 }
 
-test "what can't be checked isn't allowed" {
+test "an original that can't be checked gets no link" {
   fill_disk()
   match each(0..4) {
     0 => link("library/later", "../spring/../past/Cases")
@@ -87,7 +87,7 @@ test "a student mark under the wrong name stops a link to what's in its folder" 
     == `unchecked("/here/library/.rollover.txt", "it looks like a misnamed mark")`
 }
 
-test "another file of such a name doesn't, and nor does a folder that can't be listed" {
+test "a misnamed mark that doesn't say student stops no link through its folder, listable or not" {
   fill_disk()
   put_file("library/rollover", each("#!/bin/sh", "carry", "student advice\nfor students"))
   file_details.chmod("library", each(0o755, 0o111))

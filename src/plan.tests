@@ -50,7 +50,7 @@ test "an emptied folder keeps only what's marked below it" {
     == "Sheets, Sheets/Cases, Sheets/Forms, Sheets/Forms/Blank, Sheets/Forms/Blank/blank.txt"
 }
 
-test "it doesn't keep a link to an original that no mark made" {
+test "an emptied folder doesn't keep a link to an original that no mark made" {
   put_file("library/guide.txt")
   put("Sheets/.rollover", "empty")
   file_details.make_symlink("/here/library", "old/Sheets/plain")
@@ -316,7 +316,7 @@ table Target | path: Str              | arrives: Bool {
 // The first three want one name, and the last has the one that the second of them would get.
 const rival_names: [Str; 4] = ["Dec 15", "Dec 8", "May 4", "May 4 (2)"]
 
-test "the other items are planned as if the links that aren't made weren't there" (
+test "a link that isn't made changes nothing in the plan for any other item" (
   targets: [Target?; 4],
 ) {
   put_every_kind()
@@ -381,7 +381,7 @@ test "no decision can be about what wouldn't be carried" {
     and message.ends_with("left behind anyway")
 }
 
-test "nor about what's in a dropped folder, whichever line comes first" {
+test "no decision can be about what's in a dropped folder, whichever line comes first" {
   put("Old/a/Sep 21")
   line = each("drop Old/a", "accept Old/a", "rename Old/a/Sep 21 => new", "{move}-16 in Old/a")
   expect planned("{line}\ndrop Old") fails BadDecision { line: 1, message }
@@ -419,7 +419,7 @@ test "a link to or into what's dropped stays behind, even by way of another link
   expect left_behind("drop to").ends_with("chain: {why}\nto: You dropped it.")
 }
 
-test "such a link takes no name from another item, and no decision can be about it" {
+test "a link to what's dropped takes no name, and no decision can be about it" {
   for path in ["Old", "Dec 15"] { put(path) }
   file_details.make_symlink("Old", "old/Dec 8")
   expect new_paths("drop Old") == "May 4"
@@ -532,7 +532,7 @@ test "a rename can't spread a closure day over folders in silence" {
   expect to_decide("rename 09 => 02\naccept 09/21").contains("Sun 2027-02-21, a CLOSURE DAY")
 }
 
-test "nor can hours in the item's name hide that day, once it's accepted" {
+test "hours in an accepted name can't hide a closure day that's spread over folders" {
   path = "09/15 Resumes {each("10-11 AM", "2-3pm", "6-7 PM")}"
   put(path)
   expect to_decide("rename 09 => 02\naccept {path}")
@@ -566,7 +566,7 @@ test "a keep brings its item and the folders on its way, and nothing beside them
   expect new_paths("keep Sheets/a/b/form") == "Sheets, Sheets/a, Sheets/a/b, Sheets/a/b/form"
 }
 
-test "a folder on the way keeps its mark about dates, and other decisions apply to it" {
+test "a folder on a kept item's way keeps its mark about dates, and other decisions apply to it" {
   put("Sheets/.rollover", "empty")
   put("Sheets/Oct 27/.rollover", "dates from registration")
   put("Sheets/Oct 27/Oct 28")
@@ -581,7 +581,7 @@ test "a folder on the way keeps its mark about dates, and other decisions apply 
   }
 }
 
-test "a folder on the way clashes with one that its mark carries" {
+test "a folder on a kept item's way clashes with one that its mark carries" {
   put("Sheets/.rollover", "empty")
   put("Sheets/Dec 15/.rollover", "carry")
   put("Sheets/Dec 15/a")

@@ -86,7 +86,7 @@ test "a weekday that's no longer right is flagged" {
   expect shown("Weds Nov 4", rule) == `Weds Apr 9 [still_says("Weds")]`
 }
 
-test "so is each way to write each weekday, and no other word" {
+test "each way to write a stale weekday is flagged, and no other word" {
   rule: Rule = :from_landmark(day("2026-11-02"), day("2027-04-07"))
   spellings = [
     "Mon Monday Mondays",
@@ -278,10 +278,11 @@ table Ending | text: Str {
   morning    | " AM session"
 }
 
-type September = Int where 1 <= it <= 30
+// A day that every month but February has.
+type DayOfMonth = Int where 1 <= it <= 30
 
 // Two days of a month, one written in full and the other as a number.
-data TwoDays { one: September, other: September, style: Style, joiner: Joiner, has_ordinal: Bool }
+data TwoDays { one: DayOfMonth, other: DayOfMonth, style: Style, joiner: Joiner, has_ordinal: Bool }
 
 test "one of two days isn't moved without the other" (days: TwoDays, ending: Ending) {
   (first, last) = (min(days.one, days.other), max(days.one, days.other))
@@ -416,13 +417,13 @@ test "a short year is left unless both terms end in a full one" {
   expect rename("Fall 26", :by_week, terms_named(from, to)).name == "Fall 26"
 }
 
-test "and so are digits that aren't the term's year" {
+test "digits that aren't the term's year aren't replaced as a short year" {
   name =
     each("Fall 25", "Fall 260", "Fall 026", "FA26", "Waterfall 26", "Fall, 26", "Fall 26th gala")
   expect by_week(name) == name
 }
 
-test "or that are part of a date, even of one that's left" {
+test "digits of a date, even of one that's left, aren't replaced as a short year" {
   expect by_week("Fall 26th of October") == "Fall 29th of March"
   expect rename("Sep 26", :by_week, terms_named("Sep 2026", "Spring 2027")).name == "Feb 20"
   name = each("Fall 26-28 Oct 2026", "Fall 26 to 28 Oct 2026", "Fall 26-Sep-25", "Fall 26-10-26")
@@ -457,7 +458,7 @@ table Separator | text: Str {
 }
 
 // Two numbers before AM or PM, which may be a month and a day or else a time.
-data Numbers { first: time.Month, separator: Separator, second: September, meridiem: Meridiem }
+data Numbers { first: time.Month, separator: Separator, second: DayOfMonth, meridiem: Meridiem }
 
 fn Numbers.bare(self) -> Text { "{@first}{@separator.text}{@second}" }
 
@@ -472,7 +473,10 @@ test "with no clear date, AM or PM makes no difference to two numbers" (numbers:
   }
 }
 
-test "with a clear date on either side, they're a time" (numbers: Numbers, style: Style) {
+test "with a clear date on either side, two numbers before AM or PM are a time" (
+  numbers: Numbers,
+  style: Style,
+) {
   terms = fall_to_spring()
   clock = "{numbers.bare()}{numbers.meridiem.text}"
   (from, to) =
@@ -505,7 +509,7 @@ table Bridge | text: Str {
   ordinal    | "th "
 }
 
-data Labeled { label: Label, number: September, bridge: Bridge }
+data Labeled { label: Label, number: DayOfMonth, bridge: Bridge }
 
 test "a label's number makes no difference to the month and year after it" (
   labeled: Labeled,

@@ -25,7 +25,7 @@ test "a mark that's misspelled or misnamed stops the survey" {
   expect survey_of([("Cases/{name}", text)]) fails MarkError { .. }
 }
 
-test "so does a misnamed student mark beside another mark" {
+test "a misnamed student mark stops the survey, even beside another mark" {
   expect survey_of([
     ("Cases/.rollover", "dates by week"),
     ("Cases/.rollover.txt", "student"),
