@@ -2,6 +2,109 @@
 import server/scenarios { CommandResult, run_command, write_file }
 import ./main { decide, roll, with_term }
 
+test "by week, a date keeps its style, and a guess or a leftover is listed" with scenarios {
+  files = [
+    ("Aug 19 Orientation.txt", "0\n"),
+    ("12.22.26 grades.txt", "1\n"),
+    ("September 7th, 2026 sign.txt", "2\n"),
+    ("Nov 24 drop-in.txt", "3\n"),
+    ("Policy 2019-03-01.pdf", "4\n"),
+    ("Sep 15 (2026) notes.txt", "5\n"),
+    ("8TH OF SEPTEMBER.txt", "6\n"),
+  ]
+  with_term(files, () => {
+    expect run_command("{roll} -n -v") == CommandResult {
+      stdout: """
+        Fall 2026 to Spring 2027
+
+        Needs a decision
+          Apr 27 drop-in.txt
+            was Nov 24 drop-in.txt
+            "Nov 24" became Tue 2027-04-27, a guess, since the old date wasn't in a teaching week.
+          Feb 9 (2026) notes.txt
+            was Sep 15 (2026) notes.txt
+            "Sep 15" became Tue 2027-02-09, but the name still says "2026".
+          February 1st, 2027 sign.txt
+            was September 7th, 2026 sign.txt
+            "September 7th, 2026" became Mon 2027-02-01, but the old date was a closure day (Labor Day).
+          Policy 2019-03-01.pdf
+            "2019-03-01" wasn't changed, since it isn't in Fall 2026.
+
+        Renamed
+          05.11.27 grades.txt
+            was 12.22.26 grades.txt
+          2ND OF FEBRUARY.txt
+            was 8TH OF SEPTEMBER.txt
+          Apr 27 drop-in.txt
+            was Nov 24 drop-in.txt
+          Feb 9 (2026) notes.txt
+            was Sep 15 (2026) notes.txt
+          February 1st, 2027 sign.txt
+            was September 7th, 2026 sign.txt
+          Jan 13 Orientation.txt
+            was Aug 19 Orientation.txt
+
+        7 items, 6 renamed, 4 to decide
+        Nothing was created.
+
+        """,
+    }
+  })
+}
+
+test "under a landmark's mark, a date keeps its distance, and its new day is checked"
+    with scenarios {
+  files = [
+    ("Registration/.rollover", "dates from registration\n"),
+    ("Registration/Nov 2 opens.txt", "1\n"),
+    ("Registration/Tues Nov 3 drop-in.txt", "2\n"),
+    ("Registration/Nov 5 help.txt", "3\n"),
+    ("Registration/Oct 12 reminder.txt", "4\n"),
+    ("Registration/Dec 21 late.txt", "5\n"),
+    ("Registration/Weekly/.rollover", "dates by week\n"),
+    ("Registration/Weekly/Nov 3 meeting.txt", "7\n"),
+  ]
+  with_term(files, () => {
+    expect run_command("{roll} -v") == CommandResult {
+      stdout: """
+        Fall 2026 to Spring 2027
+
+        Needs a decision
+          Registration/Apr 10 help.txt
+            was Registration/Nov 5 help.txt
+            "Nov 5" became Sat 2027-04-10, which is on a weekend.
+          Registration/Mar 17 reminder.txt
+            was Registration/Oct 12 reminder.txt
+            "Oct 12" became Wed 2027-03-17, a day without classes (Spring break).
+          Registration/May 26 late.txt
+            was Registration/Dec 21 late.txt
+            "Dec 21" became Wed 2027-05-26, and its place is outside Spring 2027.
+          Registration/Tues Apr 8 drop-in.txt
+            was Registration/Tues Nov 3 drop-in.txt
+            "Nov 3" became Thu 2027-04-08, but the name still says "Tues".
+
+        Renamed
+          Registration/Apr 10 help.txt
+            was Registration/Nov 5 help.txt
+          Registration/Apr 7 opens.txt
+            was Registration/Nov 2 opens.txt
+          Registration/Mar 17 reminder.txt
+            was Registration/Oct 12 reminder.txt
+          Registration/May 26 late.txt
+            was Registration/Dec 21 late.txt
+          Registration/Tues Apr 8 drop-in.txt
+            was Registration/Tues Nov 3 drop-in.txt
+          Registration/Weekly/Apr 6 meeting.txt
+            was Registration/Weekly/Nov 3 meeting.txt
+
+        8 items, 6 renamed, 4 to decide
+        Created spring.
+
+        """,
+    }
+  })
+}
+
 test "a range that moves over a closure is listed" with scenarios {
   files = [
     ("Sep 18 - Sep 22 Transfer week.docx", ""),

@@ -298,6 +298,43 @@ test "an accepted item leaves the list, unless it's on a closure day" with scena
   })
 }
 
+test "an accepted range or a renamed month's folder is listed if it may give a closure day"
+    with scenarios {
+  files = [
+    ("Sep 18-22 Fair.docx", "0\n"),
+    ("09/21 Transfer.docx", "1\n"),
+    ("09/22 Resumes.docx", "2\n"),
+  ]
+  lines = """
+    # Saved on Windows
+    rename Sep 18-22 Fair.docx => Feb 12-16 Fair.docx
+    accept Sep 18-22 Fair.docx
+    rename 09 => 02
+    rename 09/21 Transfer.docx => 15 Transfer.docx
+    rename 09/22 Resumes.docx => 16 Resumes.docx
+
+    """
+  with_term(files, () => {
+    expect decide("\u{feff}" + lines.replace("\n", "\r\n"), "-n") == CommandResult {
+      stdout: """
+        Fall 2026 to Spring 2027
+
+        Needs a decision
+          02/15 Transfer.docx
+            was 09/21 Transfer.docx
+            "02/15" wasn't checked, and may include Mon 2027-02-15, a CLOSURE DAY (Presidents' Day).
+          Feb 12-16 Fair.docx
+            was Sep 18-22 Fair.docx
+            "Feb 12-16 Fair.docx" wasn't checked, and may include Mon 2027-02-15, a CLOSURE DAY (Presidents' Day).
+
+        4 items, 4 renamed, 2 to decide
+        Nothing was created.
+
+        """,
+    }
+  })
+}
+
 test "two numbers before AM or PM can't be accepted onto a closure day" with scenarios {
   with_term([("a", ""), ("b", "")], () => {
     lines = "rename a => 2-15 AM Orientation\naccept a\nrename b => 2-16 AM Orientation\naccept b"

@@ -1,6 +1,39 @@
 // Runs the real main, to see where the term's name is replaced.
-import server/scenarios { CommandResult, read_file, run_command }
+import server/scenarios { CommandResult, read_file, run_command, write_file }
 import ./main { decide, roll, with_term }
+import ./samples
+
+test "the new term's name keeps its brackets, and its slash becomes a dash" with scenarios {
+  files = [
+    ("Fall 2026 hours.txt", "0\n"),
+    ("FALL_2026 Sep 15.txt", "1\n"),
+    ("Fall 26 plan.docx", "2\n"),
+    ("Fall 2026-27 catalog.pdf", "3\n"),
+  ]
+  with_term(files, () => {
+    spring = samples.spring_text.replace("Spring 2027", "Spring 2027 (Session A/B)")
+    write_file("spring.calendar", spring)
+    expect run_command("{roll} -n -v") == CommandResult {
+      stdout: """
+        Fall 2026 to Spring 2027 (Session A/B)
+
+        Needs a decision
+          Fall 2026-27 catalog.pdf
+            "Fall 2026-27" wasn't changed, since it isn't clearly one day.
+
+        Renamed
+          SPRING_2027 (SESSION A-B) Feb 9.txt
+            was FALL_2026 Sep 15.txt
+          Spring 2027 (Session A-B) hours.txt
+            was Fall 2026 hours.txt
+
+        4 items, 2 renamed, 1 to decide
+        Nothing was created.
+
+        """,
+    }
+  })
+}
 
 test "the term is replaced where it has a short year" with scenarios {
   files = [
