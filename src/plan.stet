@@ -12,7 +12,7 @@ import ./report
 import ./survey { Entry, Folder, MarkError, Survey }
 import ./term_paths { Name, is_below, is_within, join, joined, parent_of, paths_down_to }
 
-part plan_decisions, plan_rules, plan_proofs
+part plan_arrivals, plan_decisions, plan_rules, plan_proofs
 
 pub const report_name = "Rollover report.txt"
 
@@ -167,12 +167,10 @@ pub fn make(found: Survey, terms: Terms, decided: Decisions) -> Plan {
     is_emptied: false,
   }
 
-  var arrivals = Set<Text>()
-  arrivals.add("")
-  find_arrivals(found.top, "", false, found, decided, edit arrivals)
-  var plan = plan_folder(
-    found.top, scope, found, terms, decided, arrivals,
-  ) catch NameTooLong(long) {
+  var targets = Set<Text>()
+  targets.add("")  // A link may lead to the top.
+  find_targets(found.top, "", false, found, decided, edit targets)
+  var plan = plan_folder(found.top, scope, found, terms, decided, targets) catch NameTooLong(long) {
     given = decided.name_for(long.path) else fail long
     fail BadDecision {
       line: given.line,
@@ -180,53 +178,11 @@ pub fn make(found: Survey, terms: Terms, decided: Decisions) -> Plan {
     }
   }
 
-  prove are_noted(sources_in_term(found, terms, decided), found, decided, arrivals)
+  prove has_targets_among(sources_in_term(found, terms, decided), found, decided, targets)
   plan.retarget_links()
-  prove every step in plan.steps { step.action is :link_in_term(_) or arrivals.has(step.from) }
+  prove every step in plan.steps { step.action is :link_in_term(_) or targets.has(step.from) }
   check_carried_out(decided, plan)
   plan
-}
-
-// Adds the old path of each item below a folder that arrives, so that a link which can't be made is
-// known before names are chosen. Links within the term are left out, since no link ends at one.
-fn find_arrivals(
-  folder: Folder,
-  folder_path: Str,
-  is_emptied: Bool,
-  found: Survey,
-  decided: Decisions,
-  edit arrivals: Set<Text>,
-) {
-  claim every path in old arrivals { arrivals.has(path) }
-  claim is_folder_noted(folder, folder_path, is_emptied, found, decided, arrivals) by {
-    noted_by_branch(folder, folder_path, is_emptied, found, decided, arrivals)
-  }
-
-  for at, entry in folder.entries {
-    invariant every path in old arrivals { arrivals.has(path) }
-    invariant every done in folder.entries[..at] {
-      is_branch_noted(done, folder_path, is_emptied, found, decided, arrivals)
-    }
-
-    path = join(folder_path, entry.name)
-    if is_emptied
-        and not survives_emptying(entry)
-        and not is_brought_by_keep(entry, path, decided) {
-      continue
-    }
-
-    if fate_of(entry, path, found) is :left(_) | :carried(:link_in_term(_)) { continue }
-    if leads_to_a_drop(entry, decided) or decided.drops(path) { continue }
-    arrivals.add(path)
-    if entry.item is :folder(inner) {
-      find_arrivals(inner, path, is_emptied_in(inner, is_emptied), found, decided, edit arrivals)
-      prove is_branch_noted(entry, folder_path, is_emptied, found, decided, arrivals)
-    }
-  }
-}
-
-fn lacks_its_target(entry: Entry, arrivals: Set<Text>) -> Bool {
-  entry.item is :link(:in_term(target), _) and not arrivals.has(target)
 }
 
 // Points each link within the term at its target's new name.
@@ -251,12 +207,12 @@ fn plan_folder(
   found: Survey,
   terms: Terms,
   decided: Decisions,
-  arrivals: Set<Text>,
+  targets: Set<Text>,
 ) -> Plan {
   spec wanted =
     sources(folder, scope.name, scope.from, scope.rule, scope.is_emptied, terms, decided)
   claim if succeeds {
-    every source in wanted { is_planned(result, source, found, terms, decided, arrivals) }
+    every source in wanted { is_planned(result, source, found, terms, decided, targets) }
   }
 
   claim if succeeds {
@@ -276,21 +232,20 @@ fn plan_folder(
   }
 
   var plan = Plan { top_mark: folder.mark }
-  candidates =
-    find_candidates(folder, scope, found, terms, decided, arrivals, edit plan.left_behind)
+  candidates = find_candidates(folder, scope, found, terms, decided, targets, edit plan.left_behind)
   steps = steps_for(candidates, scope)
   proof sources_by_branch(folder, scope, terms, decided)
   for index, candidate in candidates {
     invariant every entry in folder.entries {
       source = source_of(entry, scope, terms)
-      if is_looked_at(entry, scope, decided) and not is_carried(source, found, decided, arrivals) {
+      if is_looked_at(entry, scope, decided) and not is_carried(source, found, decided, targets) {
         lists(plan.left_behind, source.path)
       }
     }
 
     invariant every done in candidates[..index] {
       every source in branch(done.entry, scope, terms, decided) {
-        is_planned(plan, source, found, terms, decided, arrivals)
+        is_planned(plan, source, found, terms, decided, targets)
       }
     }
 
@@ -330,7 +285,7 @@ fn plan_folder(
       is_emptied: is_emptied_in(inner, scope.is_emptied),
     }
 
-    below = plan_folder(inner, inner_scope, found, terms, decided, arrivals)
+    below = plan_folder(inner, inner_scope, found, terms, decided, targets)
     plan.steps.append(take below.steps)
     plan.left_behind.append(take below.left_behind)
   }
@@ -345,14 +300,14 @@ fn find_candidates(
   found: Survey,
   terms: Terms,
   decided: Decisions,
-  arrivals: Set<Text>,
+  targets: Set<Text>,
   edit left_behind: List<LeftBehind>,
 ) -> List<Candidate> {
   claim if succeeds {
     every entry in folder.entries {
       source = source_of(entry, scope, terms)
       if is_looked_at(entry, scope, decided) {
-        if is_carried(source, found, decided, arrivals) {
+        if is_carried(source, found, decided, targets) {
           any candidate in result { identical(candidate.entry, entry) }
         } else {
           lists(left_behind, source.path)
@@ -372,7 +327,7 @@ fn find_candidates(
     invariant every done in folder.entries[..at] {
       source = source_of(done, scope, terms)
       if is_looked_at(done, scope, decided) {
-        if is_carried(source, found, decided, arrivals) {
+        if is_carried(source, found, decided, targets) {
           any candidate in candidates { identical(candidate.entry, done) }
         } else {
           lists(left_behind, source.path)
@@ -387,17 +342,12 @@ fn find_candidates(
     }
 
     path = join(scope.from, entry.name)
-    is_emptied_out = scope.is_emptied and not survives_emptying(entry)
-    if is_emptied_out and not is_brought_by_keep(entry, path, decided) { continue }
-    match fate_of(entry, path, found) {
+    match fate_of(entry, path, scope.is_emptied, found, decided, targets) {
+      :emptied_out => {}
       :left(reason) => left_behind.push(LeftBehind { path, reason })
-      :carried(_) if leads_to_a_drop(entry, decided) or lacks_its_target(entry, arrivals) =>
-        left_behind.push(LeftBehind { path, reason: :target_left_behind })
-      :carried(_) if decided.drops(path) => left_behind.push(LeftBehind { path, reason: :dropped })
-      :carried(action) => {
+      :carried(action, is_kept) => {
         rule = rule_for(mark_of(entry), path, scope.rule, terms)
         renamed = name_item(scope.name, entry.name, path, rule, terms, decided)
-        is_kept = is_emptied_out and entry.item is not :folder(_)
         candidates.push(Candidate { entry, path, action, is_kept, rule, renaming: renamed })
       }
     }
@@ -468,68 +418,6 @@ fn steps_for(candidates: [Candidate], scope: Scope) -> List<Step> {
   }
 
   steps
-}
-
-fn mark_of(entry: Entry) -> Mark {
-  claim if entry.item is :folder(folder) { result == folder.mark }
-  claim if entry.item is :link(_, mark) { result == mark }
-  claim if entry.item is :file(_) | :special { result.treatment is none and result.dating is none }
-
-  match entry.item {
-    :folder(folder) => folder.mark
-    :link(_, mark) => mark
-    :file(_) | :special => Mark {}
-  }
-}
-
-fn is_emptied_in(folder: Folder, inherited: Bool) -> Bool {
-  match folder.mark.treatment {
-    none => inherited
-    some(:carry) => false
-    some(:empty | :student | :link(_)) => true
-  }
-}
-
-fn why_contents_stay(entry: Entry) -> Reason? {
-  match (mark_of(entry).treatment, entry.item) {
-    (some(:student), _) => :student_material
-    (some(:empty), _) => :emptied
-    (some(:link(_)), :link(:original(original), _)) => :linked(original)
-    else => none
-  }
-}
-
-// Without a keep, an emptied folder has only the folders that have a treatment of their own, and
-// those that lead to them.
-fn survives_emptying(entry: Entry) -> Bool {
-  claim result == leads_to_a_treatment(entry)
-
-  mark_of(entry).treatment is not none
-    or (entry.item is :folder(folder) and folder.entries.any(survives_emptying))
-}
-
-type Fate = carried(Action) | left(Reason)
-
-fn fate_of(entry: Entry, path: Str, found: Survey) -> Fate {
-  // A file is copied only if every one of its names was seen outside the student folders.
-  claim if result is :carried(:copy_file(file)) { found.names_seen.get(file) == file.name_count }
-
-  // Any other file is copied, apart from last term's report.
-  claim if entry.item is :file(file) and found.names_seen.get(file) == file.name_count {
-    path == report_name or result == :carried(:copy_file(file))
-  }
-
-  if path == report_name { return :left(:old_report) }
-  match entry.item {
-    :folder(folder) => :carried(:make_folder(folder.mark))
-    :file(file) if found.names_seen.get(file) == file.name_count => :carried(:copy_file(file))
-    :file(_) => :left(:hard_link)
-    :link(:in_term(target), _) => :carried(:link_in_term(target))
-    :link(:original(original), mark) =>
-      :carried(:link_to_original(original, mark.treatment is not none))
-    :link(:refused(hazard), _) => :left(:refused_link(hazard))
-    :special => :left(:special_file)
-  }
 }
 
 fn rule_for(mark: Mark, folder: Str, inherited: Rule, terms: Terms) -> Rule {

@@ -8,90 +8,105 @@ spec fn is_same_item(before: Step, after: Step) -> Bool {
       or (before.action is :link_in_term(_) and after.action is :link_in_term(_)))
 }
 
-spec fn is_carried(source: Source, found: Survey, decided: Decisions, arrivals: Set<Text>) -> Bool {
-  may_be_carried(source, found, decided) and not lacks_its_target(source.entry, arrivals)
+// Whether a source arrives, given the targets that were found.
+spec fn is_carried(source: Source, found: Survey, decided: Decisions, targets: Set<Text>) -> Bool {
+  may_be_carried(source, found, decided)
+    and if source.entry.item is :link(:in_term(target), _) { targets.has(target) }
 }
 
+// Whether the plan has a step for a source that arrives, or lists one that doesn't.
 spec fn is_planned(
   plan: Plan,
   source: Source,
   found: Survey,
   terms: Terms,
   decided: Decisions,
-  arrivals: Set<Text>,
+  targets: Set<Text>,
 ) -> Bool {
-  if is_carried(source, found, decided, arrivals) {
+  if is_carried(source, found, decided, targets) {
     any step in plan.steps { carries(step, source, terms, decided) }
   } else {
     lists(plan.left_behind, source.path)
   }
 }
 
-// Whether `arrivals` has each of these that may be carried, apart from links within the term.
-spec fn are_noted(all: [Source], found: Survey, decided: Decisions, arrivals: Set<Text>) -> Bool {
+// `make` claims that a link is left behind only if its target has no step, so `find_targets` must
+// miss no target. This says that it has missed none of these sources.
+spec fn has_targets_among(
+  all: [Source],
+  found: Survey,
+  decided: Decisions,
+  targets: Set<Text>,
+) -> Bool {
   every source in all {
     if may_be_carried(source, found, decided) and source.entry.item is not :link(:in_term(_), _) {
-      any path in arrivals { path == source.path }
+      any path in targets { path == source.path }
     }
   }
 }
 
-spec fn is_branch_noted(
+// The invariant of `find_targets`: it has missed nothing in this entry or below it. A source also
+// has a rule for dates and its folder's name, which have no bearing on whether it arrives.
+// `find_targets` doesn't know those, so this is said for all of them.
+spec fn has_targets_of_branch(
   entry: Entry,
   folder_path: [u8],
   is_emptied: Bool,
   found: Survey,
   decided: Decisions,
-  arrivals: Set<Text>,
+  targets: Set<Text>,
 ) -> Bool {
   every scope: Scope {
     every terms: Terms {
       if scope.from == folder_path
           and scope.is_emptied == is_emptied
           and is_looked_at(entry, scope, decided) {
-        are_noted(branch(entry, scope, terms, decided), found, decided, arrivals)
+        has_targets_among(branch(entry, scope, terms, decided), found, decided, targets)
       }
     }
   }
 }
 
-spec fn is_folder_noted(
+// The claim of `find_targets`: it has missed nothing below this folder, again whatever the names
+// and rules.
+spec fn has_targets_below(
   folder: Folder,
   path: [u8],
   is_emptied: Bool,
   found: Survey,
   decided: Decisions,
-  arrivals: Set<Text>,
+  targets: Set<Text>,
 ) -> Bool {
   every name: Text {
     every rule: Rule {
       every terms: Terms {
         all = sources(folder, name, path, rule, is_emptied, terms, decided)
-        are_noted(all, found, decided, arrivals)
+        has_targets_among(all, found, decided, targets)
       }
     }
   }
 }
 
-proof fn noted_by_branch(
+// Leads from that invariant to that claim, since a folder's sources are its entries' branches.
+proof fn targets_by_branch(
   folder: Folder,
   path: Text,
   is_emptied: Bool,
   found: Survey,
   decided: Decisions,
-  arrivals: Set<Text>,
+  targets: Set<Text>,
 ) {
   require every entry in folder.entries {
-    is_branch_noted(entry, path, is_emptied, found, decided, arrivals)
+    has_targets_of_branch(entry, path, is_emptied, found, decided, targets)
   }
 
-  claim is_folder_noted(folder, path, is_emptied, found, decided, arrivals)
+  claim has_targets_below(folder, path, is_emptied, found, decided, targets)
 
   prove every name: Text {
     every rule: Rule {
       every terms: Terms {
         all = sources(folder, name, path, rule, is_emptied, terms, decided)
-        are_noted(all, found, decided, arrivals)
+        has_targets_among(all, found, decided, targets)
       }
     }
   } by {
