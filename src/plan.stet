@@ -1,13 +1,13 @@
 // Decides what goes into the new term, and under what name. It touches no file.
 import system
 import unicode
-import ./calendar { ClosureDay, Day }
+import ./calendar { Day }
 import ./clashes
 import ./decisions { BadDecision, Decision, Decisions }
 import ./links { Hazard, Original }
 import ./marks { Mark }
 import ./moves { Rule, Terms }
-import ./renaming { DateChange, Renaming }
+import ./renaming { Renaming }
 import ./report
 import ./survey { Entry, Folder, MarkError, Survey }
 import ./term_paths { Name, is_below, is_within, join, joined, parent_of, paths_down_to }
@@ -27,19 +27,12 @@ pub data Step {
   from: Text,
   to: Text,
   action: Action,
-  is_kept: Bool,                 // whether it's a file or a link that only a keep brings
-  dates: List<DateChange>,       // those in its own name, or one that it makes with its folder's
-  spanned_closure: ClosureDay?,  // the first one between those dates
-  left_term: Text?,              // the old term as it's written, if it stays beside the new one
-  contested_name: Text?,         // the name that it wanted, if another item wanted it too
+  is_kept: Bool,       // whether it's a file or a link that only a keep brings
+  renaming: Renaming,  // the name that it wanted, and the flags about that name
+  is_contested: Bool,  // whether another item wanted that name too
 }
 
-pub fn Step.needs_decision(self) -> Bool {
-  @contested_name is not none
-    or @spanned_closure is not none
-    or @left_term is not none
-    or @dates.any(date => not date.concerns.is_empty())
-}
+pub fn Step.needs_decision(self) -> Bool { @is_contested or @renaming.needs_decision() }
 
 // Why something isn't carried over.
 pub type Reason =
@@ -115,7 +108,7 @@ pub fn make(found: Survey, terms: Terms, decided: Decisions) -> Plan {
   claim if succeeds {
     every step in result.steps {
       every day: Day {
-        if renaming.spans_closure(step.dates, day, terms) { step.needs_decision() }
+        if renaming.spans_closure(step.renaming.dates, day, terms) { step.needs_decision() }
       }
     }
   }
@@ -123,7 +116,7 @@ pub fn make(found: Survey, terms: Terms, decided: Decisions) -> Plan {
   // Whatever was decided, a date that's on a closure day is flagged as that.
   claim if succeeds {
     every step in result.steps {
-      every date in step.dates { renaming.tells_of_closure(date, terms) }
+      every date in step.renaming.dates { renaming.tells_of_closure(date, terms) }
     }
   }
 
@@ -257,7 +250,7 @@ fn plan_folder(
 
     invariant every done in steps[..index] { plan.steps.has(done) }
     invariant every done in plan.steps {
-      if done.contested_name is not none {
+      if done.is_contested {
         (any other in plan.steps { are_rivals(done, other) })
           or any other in steps { are_rivals(done, other) }
       }
@@ -396,21 +389,18 @@ fn steps_for(candidates: [Candidate], scope: Scope) -> List<Step> {
     (from, to) = (candidate.path, join(scope.to, name))
     if name != candidate.entry.name and is_too_long(name) { fail NameTooLong { path: from } }
 
-    contested_name: Text? = if demand.get(wanted[index]) == 1 { none } else { wanted[index] }
     steps.push(Step {
       from,
       to,
       action: candidate.action,
       is_kept: candidate.is_kept,
-      dates: candidate.renaming.dates,
-      spanned_closure: candidate.renaming.spanned_closure,
-      left_term: candidate.renaming.left_term,
-      contested_name,
+      renaming: candidate.renaming,
+      is_contested: demand.get(wanted[index]) != 1,
     })
   }
 
   prove every at in 0..steps.size {
-    if steps[at].contested_name is not none {
+    if steps[at].is_contested {
       any other in steps { are_rivals(steps[at], other) }
     }
   } by {

@@ -102,7 +102,7 @@ test "two dates that become one are both kept and flagged, and the certain one g
   steps = planned().steps
   expect steps.map(step => "{step.from} > {step.to}")
     == ["Dec 8.txt > May 4.txt", "Dec 15.txt > May 4 (2).txt"]
-  expect steps.all(step => step.contested_name == "May 4.txt")
+  expect steps.all(step => step.is_contested and step.renaming.name == "May 4.txt")
 }
 
 test "a file with a hard link is copied only if all its names are outside student folders" {
@@ -273,7 +273,7 @@ test "each month and day of the old term that's split over a folder is flagged, 
   }
 
   steps = planned().steps
-  flags = steps.flat_map(step => step.dates.map(date => "{date.written} {date.concerns}"))
+  flags = steps.flat_map(step => step.renaming.dates.map(date => "{date.written} {date.concerns}"))
   expect flags.sorted() == expected.sorted()
   expect steps.all(step => step.to == step.from)
 }
@@ -281,6 +281,6 @@ test "each month and day of the old term that's split over a folder is flagged, 
 test "a spread date is left only in an item that has no date of its own" {
   for name in ["6 Fall 2026", "7 recap of Sep 15", "8 October", "(9) notes"] { put("10/{name}") }
   expect new_paths() == "10, 10/(9) notes, 10/6 Spring 2027, 10/7 recap of Feb 9, 10/8 October"
-  expect planned().steps.flat_map(step => step.dates.map(date => date.written)).sorted()
+  expect planned().steps.flat_map(step => step.renaming.dates.map(date => date.written)).sorted()
     == ["10/6", "October", "Sep 15"]
 }

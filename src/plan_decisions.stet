@@ -118,13 +118,13 @@ fn check_carried_out(decided: Decisions, plan: Plan) {
 fn followed_moves(steps: [Step]) -> Set<Int> {
   claim every line in result {
     any step in steps {
-      any date in step.dates { date.move_line == line }
+      any date in step.renaming.dates { date.move_line == line }
     }
   }
 
   var lines = Set<Int>()
   for step in steps {
-    for date in step.dates {
+    for date in step.renaming.dates {
       if date.move_line is some(line) { lines.add(line) }
     }
   }

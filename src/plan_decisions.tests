@@ -26,13 +26,14 @@ test "a chosen day is no guess, but has every other check" {
     move 2026-09-22 to 2027-02-20
     move 2026-09-23 to 2027-02-21
     """
-  expect planned(lines).steps.map(step => "{step.to} {step.dates[0].concerns}").sorted() == [
-    "Apr 20 []",
-    "Apr 22 []",
-    "Feb 20 [lands_on_weekend]",
-    `Feb 21 (2026) [lands_on_closure("every Sunday"), still_says("2026")]`,
-    "May 11 []",
-  ]
+  expect planned(lines).steps.map(step => "{step.to} {step.renaming.dates[0].concerns}").sorted()
+    == [
+      "Apr 20 []",
+      "Apr 22 []",
+      "Feb 20 [lands_on_weekend]",
+      `Feb 21 (2026) [lands_on_closure("every Sunday"), still_says("2026")]`,
+      "May 11 []",
+    ]
 }
 
 test "a move isn't followed by an unclear date, or by a name that stays behind" {
@@ -155,7 +156,7 @@ test "a link to what's dropped takes no name, and no decision can be about it" {
   for path in ["Old", "Dec 15"] { put(path) }
   file_details.make_symlink("Old", "old/Dec 8")
   expect new_paths("drop Old") == "May 4"
-  expect planned("drop Old").steps[0].contested_name is none
+  expect not planned("drop Old").steps[0].is_contested
   line = each("drop Dec 8", "accept Dec 8", "rename Dec 8 => a", "move 2026-12-08 to 2027-05-05")
   expect planned("{line}\ndrop Old") fails BadDecision { line: 1, .. }
 }

@@ -203,14 +203,14 @@ spec fn is_step_for(step: Step, candidate: Candidate) -> Bool {
 
 spec fn is_flagged_if_contested(step: Step, wanted: [Text], index: Int) -> Bool {
   0 <= index < wanted.size
-    and (step.contested_name is not none) == (wanted.count_of(wanted[index]) > 1)
-    and (step.contested_name is none or step.contested_name == wanted[index])
+    and step.is_contested == (wanted.count_of(wanted[index]) > 1)
+    and step.renaming.name == wanted[index]
 }
 
 proof fn has_a_rival(steps: [Step], wanted: [Text], folder: [u8], at: Int) {
   require 0 <= at < steps.size and steps.size == wanted.size and are_branches(steps, folder)
   require every index, step in steps { is_flagged_if_contested(step, wanted, index) }
-  claim if steps[at].contested_name is not none {
+  claim if steps[at].is_contested {
     any other in steps { are_rivals(steps[at], other) }
   }
 }

@@ -5,14 +5,16 @@ spec fn has_distinct_paths(steps: [Step]) -> Bool { steps.all_distinct(step => s
 
 spec fn clashes_are_real(steps: [Step]) -> Bool {
   every step in steps {
-    if step.contested_name is not none {
+    if step.is_contested {
       any other in steps { are_rivals(step, other) }
     }
   }
 }
 
 spec fn are_rivals(one: Step, other: Step) -> Bool {
-  one.contested_name == other.contested_name
+  one.is_contested
+    and other.is_contested
+    and one.renaming.name == other.renaming.name
     and one.to != other.to
     and term_paths.are_siblings(one.to, other.to)
 }
@@ -133,14 +135,11 @@ spec fn carries(step: Step, source: Source, terms: Terms, decided: Decisions) ->
 }
 
 spec fn follows(step: Step, renamed: Renaming) -> Bool {
-  step.dates == renamed.dates
-    and step.spanned_closure == renamed.spanned_closure
-    and step.left_term == renamed.left_term
-    and is_named(step, renamed.name)
+  step.renaming == renamed and is_named(step, renamed.name)
 }
 
 spec fn is_named(step: Step, name: Text) -> Bool {
-  step.contested_name == name or (step.contested_name is none and step.to.ends_with(name))
+  step.renaming.name == name and (step.is_contested or step.to.ends_with(name))
 }
 
 spec fn lists(left_behind: [LeftBehind], path: [u8]) -> Bool {
@@ -172,7 +171,7 @@ spec fn leads_to_no_step(entry: Entry, steps: [Step]) -> Bool {
 spec fn has_its_item(decision: Decision, plan: Plan) -> Bool {
   match decision.choice {
     :move(_, _) => any step in plan.steps {
-      any date in step.dates { date.move_line == decision.line }
+      any date in step.renaming.dates { date.move_line == decision.line }
     }
     :drop => any left in plan.left_behind { left.path == decision.path and left.reason is :dropped }
     :keep => any step in plan.steps { step.from == decision.path and step.is_kept }

@@ -118,10 +118,10 @@ fn section(title: Str, lines: [Text]) -> Text {
 }
 
 spec fn is_flagged(step: Step) -> Bool {
-  step.contested_name is not none
-    or step.spanned_closure is not none
-    or step.left_term is not none
-    or any date in step.dates { date.concerns.size > 0 }
+  step.is_contested
+    or step.renaming.spanned_closure is not none
+    or step.renaming.left_term is not none
+    or any date in step.renaming.dates { date.concerns.size > 0 }
 }
 
 fn decision_list(steps: [Step], terms: Terms) -> Text {
@@ -147,27 +147,27 @@ fn decision_list(steps: [Step], terms: Terms) -> Text {
 fn decision(step: Step, terms: Terms) -> Text {
   // It gives the item's new path, and then a line for each of its flags.
   claim result.starts_with(line("  {step.to}"))
-  claim every date in step.dates {
+  claim every date in step.renaming.dates {
     every concern in date.concerns { result.contains(concern_line(date, concern, terms)) }
   }
 
-  claim if step.left_term is some(written) { result.contains(term_line(written, terms)) }
-  claim if step.spanned_closure is some(closure) { result.contains(span_line(closure)) }
-  claim if step.contested_name is some(name) { result.contains(clash_line(name)) }
+  claim if step.renaming.left_term is some(written) { result.contains(term_line(written, terms)) }
+  claim if step.renaming.spanned_closure is some(closure) { result.contains(span_line(closure)) }
+  claim if step.is_contested { result.contains(clash_line(step.renaming.name)) }
 
   var lines: List<Text> = [line("  {step.to}")]
   if step.from != step.to { lines.push(line("    was {step.from}")) }
-  if step.left_term is some(written) { lines.push(term_line(written, terms)) }
-  for at, date in step.dates {
-    invariant every done in step.dates[..at] {
+  if step.renaming.left_term is some(written) { lines.push(term_line(written, terms)) }
+  for at, date in step.renaming.dates {
+    invariant every done in step.renaming.dates[..at] {
       every concern in done.concerns { lines.has(concern_line(done, concern, terms)) }
     }
 
     lines.append(date.concerns.map(concern => concern_line(date, concern, terms)))
   }
 
-  if step.spanned_closure is some(closure) { lines.push(span_line(closure)) }
-  if step.contested_name is some(name) { lines.push(clash_line(name)) }
+  if step.renaming.spanned_closure is some(closure) { lines.push(span_line(closure)) }
+  if step.is_contested { lines.push(clash_line(step.renaming.name)) }
   concatenate(lines)
 }
 

@@ -13,10 +13,8 @@ fn report_of(take dates: List<DateChange>) -> Text {
     to: "new",
     action: :make_folder(Mark {}),
     is_kept: false,
-    dates,
-    spanned_closure: none,
-    left_term: none,
-    contested_name: none,
+    renaming: renaming.Renaming { name: "new", dates, spanned_closure: none },
+    is_contested: false,
   }
 
   render(Plan { top_mark: Mark {}, steps: [step] }, fall_to_spring(), [], false)
