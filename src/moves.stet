@@ -27,7 +27,7 @@ pub type Concern =
   | still_says(Text)  // a weekday or a year in the name that no longer fits the date
 
 // `to` is none if the date stays as it was.
-pub data Move { from: Day, to: Day?, concerns: List<Concern> }
+pub data Move { to: Day?, concerns: List<Concern> }
 
 // Where a week stands in a term. Teaching weeks are counted from 0.
 type Place =
@@ -92,13 +92,10 @@ pub fn move_as_chosen(choice: ChosenDay, terms: Terms) -> Move {
   claim calendar.is_closed(terms.to.time_off, choice.to)
     == any concern in result.concerns { concern is :lands_on_closure(_) }
 
-  concerns = concerns_about_landing(choice.from, choice.to, terms)
-  Move { from: choice.from, to: choice.to, concerns }
+  Move { to: choice.to, concerns: concerns_about_landing(choice.from, choice.to, terms) }
 }
 
 pub fn move_day(day: Day, rule: Rule, terms: Terms) -> Move {
-  claim result.from == day
-
   // A date that lands on a closure day is flagged for that, and so is one that isn't moved.
   claim if result.to is some(to) {
     calendar.is_closed(terms.to.time_off, to)
@@ -147,18 +144,16 @@ pub fn move_day(day: Day, rule: Rule, terms: Terms) -> Move {
       })
   }
 
-  if not terms.from.term.has(day) {
-    return Move { from: day, to: none, concerns: [:outside_old_term] }
-  }
+  if not terms.from.term.has(day) { return Move { to: none, concerns: [:outside_old_term] } }
 
   (number, doubt) = apply(rule, day, terms)
-  to = Day.of(number) else return Move { from: day, to: none, concerns: [:outside_new_term] }
+  to = Day.of(number) else return Move { to: none, concerns: [:outside_new_term] }
   var concerns = concerns_about_landing(day, to, terms)
 
   // Such an item is often about the holiday itself, like a sign for the door.
   if terms.from.time_off.closure_on(day) is some(reason) { concerns.push(:was_closure(reason)) }
   if doubt is some(concern) { concerns.push(concern) }
-  Move { from: day, to, concerns }
+  Move { to, concerns }
 }
 
 spec fn keeps_its_place(from: Day, to: Day, rule: Rule, terms: Terms) -> Bool {
