@@ -161,6 +161,9 @@ pub data Calendar {
   landmarks: Map<Text, Day>,  // by `unicode.name_key`
 }
 
+// The last two digits of the year in which the term ends.
+pub fn Calendar.short_year(self) -> Int { date_of(@term.last).year % 100 }
+
 test "weekdays and weeks agree with the civil calendar" (day: Day) {
   date = time.Date.from_day_number(day)
   expect weekday_of(day) + 1 == date.weekday()

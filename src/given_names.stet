@@ -101,11 +101,10 @@ fn spread_closure(folder: Str, name: Str, terms: Terms) -> (Text, ClosureDay)? {
 
 fn possible_days_in(name: Str, terms: Terms, skips_hours: Bool = false) -> List<Reading> {
   all = words.split(name).items
-  short_year = date_of(terms.to.term.last).year % 100
   var readings = List<Reading>(), at = 0
   for phrase in find_new_phrases(name, terms) {
     if phrase.meaning is :date(date) and not (skips_hours and date.may_be_hours) {
-      readings.append(written_dates.possible_days(all, at, date, short_year))
+      readings.append(written_dates.possible_days(all, at, date, terms.to.short_year()))
     }
 
     at += phrase.words.size

@@ -2,6 +2,7 @@
 import time
 import ./calendar { ClosureDay, Day, Span, date_of, weekday_of }
 import ./moves { ChosenDay, Concern, Rule, Terms }
+import ./term_days { could_mean, date_at, days_in }
 import ./words { Word, Words }
 import ./written_dates { Part, Reading, WrittenDate }
 
@@ -80,14 +81,6 @@ pub spec fn is_first_spanned(found: ClosureDay?, dates: [DateChange], terms: Ter
   (if found is some(first) { spans_closure(dates, first.day, terms) }) and every day: Day {
     if spans_closure(dates, day, terms) { found is some(first) and first.day <= day }
   }
-}
-
-// Whether a written date could be this day.
-spec fn could_mean(reading: Reading, day: Day) -> Bool {
-  date = date_of(day)
-  reading.month == date.month
-    and (reading.year is none or reading.year == date.year)
-    and (reading.day is none or reading.day == date.day)
 }
 
 // Whether a written date is clearly this day of the term, and no other.
@@ -308,21 +301,20 @@ fn find_phrases(split: Words, terms: Terms) -> List<Phrase> {
 fn read_phrases(split: Words, terms: Terms, new_term: Words?) -> List<Phrase> {
   name = split.items
   old_term = words.split(terms.from.name)
-  short_year = date_of(terms.from.term.last).year % 100
   var kept = name + [Word { gap: split.tail, text: "" }], phrases = List<Phrase>(), at = 0
   while at < name.size {
-    as_old_term = read_term(name, at, old_term, terms, short_year)
+    as_old_term = read_term(name, at, old_term, terms)
 
     // Where both terms' names fit, as "Fall 2026" and "Fall 2026 (B)" may, the longer one counts.
     (size, meaning) = if new_term is some(term)
         and (as_old_term is none or term.items.size > old_term.items.size)
-        and read_term(name, at, term, terms, short_year) is not none {
+        and read_term(name, at, term, terms) is not none {
       (term.items.size, Meaning.new_term)
     } else if new_term is not none and as_old_term is some((_, :term | :short_term)) {
       (old_term.items.size, Meaning.left_term(term_as_written(kept[at..], old_term)))
     } else if as_old_term is some(found) {
       found
-    } else if written_dates.read(name, at, short_year) is some(date) and is_likely(date, terms) {
+    } else if date_at(name, at, terms) is some(date) {
       (date.parts.size, Meaning.date(date))
     } else {
       (1, year_or_other(name[at]))
@@ -365,11 +357,11 @@ fn opens_a_bracket(term: [Word]) -> Bool {
 }
 
 // Reads a term's name at `at`, in any of its forms.
-fn read_term(name: [Word], at: Int, term: Words, terms: Terms, short_year: Int) -> (Int, Meaning)? {
-  if names_term(name, at, term.items, short_year) {
+fn read_term(name: [Word], at: Int, term: Words, terms: Terms) -> (Int, Meaning)? {
+  if names_term(name, at, term.items, terms) {
     term_or_academic_year(name[at..], term.items.size)
   } else {
-    read_short_term(name, at, term, terms, short_year)
+    read_short_term(name, at, term, terms)
   }
 }
 
@@ -397,13 +389,7 @@ fn academic_year(name: [Word], term_size: Int, year: Int) -> (Int, Meaning)? {
 }
 
 // Reads "Fall 26" or "Fall 26-27" at `at`, without taking any digits from a date.
-fn read_short_term(
-  name: [Word],
-  at: Int,
-  term: Words,
-  terms: Terms,
-  short_year: Int,
-) -> (Int, Meaning)? {
+fn read_short_term(name: [Word], at: Int, term: Words, terms: Terms) -> (Int, Meaning)? {
   year = try final_year(term)
   size = term.items.size
   last = at + size - 1
@@ -412,11 +398,11 @@ fn read_short_term(
   if not spells_term(in_full, term.items) or not both_end_in_a_year(terms) { return none }
 
   for start in at..=last {
-    if starts_a_date(name, start, terms, short_year) { return none }
+    if starts_a_date(name, start, terms) { return none }
   }
 
-  if written_dates.may_be_a_day(name, last, short_year) { return none }
-  if starts_a_date(name, last + 1, terms, short_year) { return (size, :short_term) }
+  if written_dates.may_be_a_day(name, last, terms.from.short_year()) { return none }
+  if starts_a_date(name, last + 1, terms) { return (size, :short_term) }
   academic_year(name[at..], size, year) else (size, :short_term)
 }
 
@@ -430,18 +416,8 @@ fn both_end_in_a_year(terms: Terms) -> Bool {
 }
 
 // Whether a date that has a day is read from this word on.
-fn starts_a_date(name: [Word], at: Int, terms: Terms, short_year: Int) -> Bool {
-  at < name.size
-    and written_dates.read(name, at, short_year) is some(date)
-    and date.reading.day is not none
-    and is_likely(date, terms)
-}
-
-// What's only possibly a date, such as "6-7", is taken for one if it falls in either term.
-fn is_likely(date: WrittenDate, terms: Terms) -> Bool {
-  date.certainty is not :possible
-    or not days_in(terms.from.term, date.reading).is_empty()
-    or not days_in(terms.to.term, date.reading).is_empty()
+fn starts_a_date(name: [Word], at: Int, terms: Terms) -> Bool {
+  at < name.size and date_at(name, at, terms) is some(date) and date.reading.day is not none
 }
 
 // `name` is all the phrases of the name.
@@ -482,42 +458,6 @@ fn change_of(
   }
 
   DateChange { written: spelling, to: move.to, concerns: move.concerns, move_line: choice?.line }
-}
-
-// Returns the days of the term that a reading could mean.
-fn days_in(term: Span, reading: Reading) -> List<Day> {
-  claim every day: Day {
-    result.has(day) == (term.has(day) and could_mean(reading, day))
-  }
-
-  claim every i in 0..result.size {
-    every j in 0..i { result[j] != result[i] }
-  }
-
-  first_year = reading.year else date_of(term.first).year
-  last_year = reading.year else date_of(term.last).year
-  var days = List<Day>()
-  for year in first_year..last_year + 1 {
-    for number in (reading.day else 1)..(reading.day else 31) + 1 {
-      invariant are_days_before(days, term, reading, year, number)
-
-      date = time.Date.of(year, reading.month, number) else continue
-      if term.has(date.day_number()) { days.push(date.day_number()) }
-    }
-  }
-
-  days
-}
-
-// Whether `days` has, once each, the days that a reading could mean, up to this year and number.
-spec fn are_days_before(days: [Day], term: Span, reading: Reading, year: Int, number: Int) -> Bool {
-  days.all_distinct(day => day) and every day: Day {
-    date = date_of(day)
-    days.has(day)
-      == (term.has(day)
-        and could_mean(reading, day)
-        and (date.year < year or (date.year == year and date.day < number)))
-  }
 }
 
 fn stale_year(name: [Phrase], to: Day) -> Int? {
@@ -636,13 +576,12 @@ fn spells_term(name: [Word], term: [Word]) -> Bool {
   true
 }
 
-fn names_term(name: [Word], at: Int, term: [Word], short_year: Int) -> Bool {
+fn names_term(name: [Word], at: Int, term: [Word], terms: Terms) -> Bool {
   if not spells_term(name[at..], term) { return false }
 
   // In "Fall 2026-09-15" the year belongs to the date, but "Fall 2026 Sep 15" is both.
   last = at + term.size - 1
-  written_dates.read(name, last, short_year)
-      is not some(WrittenDate { certainty: :sure | :unclear, .. })
+  date_at(name, last, terms) is not some(WrittenDate { certainty: :sure | :unclear, .. })
     or name.get(last + 1)?.number(1, 2) is none
 }
 
