@@ -3,6 +3,7 @@ import time
 import ./calendar { ClosureDay, Day, Span, date_of, weekday_of }
 import ./moves { ChosenDay, Concern, Rule, Terms }
 import ./term_days { could_mean, date_at, days_in }
+import ./term_names { Mention, is_plain_gap, opens_a_bracket }
 import ./words { Word, Words }
 import ./written_dates { Part, Reading, WrittenDate }
 
@@ -303,17 +304,24 @@ fn read_phrases(split: Words, terms: Terms, new_term: Words?) -> List<Phrase> {
   old_term = words.split(terms.from.name)
   var kept = name + [Word { gap: split.tail, text: "" }], phrases = List<Phrase>(), at = 0
   while at < name.size {
-    as_old_term = read_term(name, at, old_term, terms)
+    as_old_term = term_names.read(name, at, old_term, terms)
 
     // Where both terms' names fit, as "Fall 2026" and "Fall 2026 (B)" may, the longer one counts.
     (size, meaning) = if new_term is some(term)
         and (as_old_term is none or term.items.size > old_term.items.size)
-        and read_term(name, at, term, terms) is not none {
+        and term_names.read(name, at, term, terms) is not none {
       (term.items.size, Meaning.new_term)
-    } else if new_term is not none and as_old_term is some((_, :term | :short_term)) {
-      (old_term.items.size, Meaning.left_term(term_as_written(kept[at..], old_term)))
+    } else if new_term is not none and as_old_term is some(Mention { form: :full | :short, .. }) {
+      (old_term.items.size, Meaning.left_term(term_names.as_written(kept[at..], old_term)))
     } else if as_old_term is some(found) {
-      found
+      (
+        found.size,
+        match found.form {
+          :full => Meaning.term
+          :short => :short_term
+          :academic_year(date) => :date(date)
+        },
+      )
     } else if date_at(name, at, terms) is some(date) {
       (date.parts.size, Meaning.date(date))
     } else {
@@ -350,74 +358,6 @@ fn settle_hours(edit name: List<Phrase>) {
       phrase.meaning = year_or_other(phrase.words[0])
     }
   }
-}
-
-fn opens_a_bracket(term: [Word]) -> Bool {
-  term.any(word => word.gap.has('(') or word.gap.has('['))
-}
-
-// Reads a term's name at `at`, in any of its forms.
-fn read_term(name: [Word], at: Int, term: Words, terms: Terms) -> (Int, Meaning)? {
-  if names_term(name, at, term.items, terms) {
-    term_or_academic_year(name[at..], term.items.size)
-  } else {
-    read_short_term(name, at, term, terms)
-  }
-}
-
-// The words start with the term's name. The gap after it may have the last bracket of "Summer (A)".
-fn term_as_written(name: [Word], term: Words) -> Text {
-  size = term.items.size
-  words.spelling(name[..size]) + if name[size].gap.starts_with(term.tail) { term.tail } else { "" }
-}
-
-// The words start with the term's name.
-fn term_or_academic_year(name: [Word], term_size: Int) -> (Int, Meaning) {
-  year = written_dates.full_year(name[term_size - 1]) else return (term_size, :term)
-  academic_year(name, term_size, year) else (term_size, :term)
-}
-
-// The words start with the term's name, which ends in this year. Nothing says what the years of
-// "Fall 2026-27" should become.
-fn academic_year(name: [Word], term_size: Int, year: Int) -> (Int, Meaning)? {
-  next = try name.get(term_size)
-  is_next_year = next.number(4, 4) == year + 1 or next.number(2, 2) == (year + 1) % 100
-  if next.gap == " " or not is_next_year { return none }
-  parts = List.filled(term_size + 1, Part.filler)
-  reading = Reading { year, month: 1, day: none }
-  (parts.size, :date(WrittenDate { parts, reading, certainty: :unclear }))
-}
-
-// Reads "Fall 26" or "Fall 26-27" at `at`, without taking any digits from a date.
-fn read_short_term(name: [Word], at: Int, term: Words, terms: Terms) -> (Int, Meaning)? {
-  year = try final_year(term)
-  size = term.items.size
-  last = at + size - 1
-  if size < 2 or name.get(last)?.number(2, 2) != year % 100 { return none }
-  in_full = name[at..last] + [Word { gap: name[last].cut_apostrophe().0, text: "{year}" }]
-  if not spells_term(in_full, term.items) or not both_end_in_a_year(terms) { return none }
-
-  for start in at..=last {
-    if starts_a_date(name, start, terms) { return none }
-  }
-
-  if written_dates.may_be_a_day(name, last, terms.from.short_year()) { return none }
-  if starts_a_date(name, last + 1, terms) { return (size, :short_term) }
-  academic_year(name[at..], size, year) else (size, :short_term)
-}
-
-fn final_year(term: Words) -> Int? {
-  if term.tail == "" { written_dates.full_year(try term.items.last()) } else { none }
-}
-
-fn both_end_in_a_year(terms: Terms) -> Bool {
-  final_year(words.split(terms.from.name)) is not none
-    and final_year(words.split(terms.to.name)) is not none
-}
-
-// Whether a date that has a day is read from this word on.
-fn starts_a_date(name: [Word], at: Int, terms: Terms) -> Bool {
-  at < name.size and date_at(name, at, terms) is some(date) and date.reading.day is not none
 }
 
 // `name` is all the phrases of the name.
@@ -563,28 +503,6 @@ table ordinal_suffix(day: Int) -> Str {
   else          => "th"
 }
 
-// Whether the words start with the term's name, in any case and with any separators.
-fn spells_term(name: [Word], term: [Word]) -> Bool {
-  if term.is_empty() or term.size > name.size { return false }
-  for index, expected in term {
-    word = name[index]
-    if not word.is_one_of([expected.text]) { return false }
-    is_joined = word.gap == expected.gap or is_plain_gap(word.gap)
-    if index > 0 and not is_joined { return false }
-  }
-
-  true
-}
-
-fn names_term(name: [Word], at: Int, term: [Word], terms: Terms) -> Bool {
-  if not spells_term(name[at..], term) { return false }
-
-  // In "Fall 2026-09-15" the year belongs to the date, but "Fall 2026 Sep 15" is both.
-  last = at + term.size - 1
-  date_at(name, last, terms) is not some(WrittenDate { certainty: :sure | :unclear, .. })
-    or name.get(last + 1)?.number(1, 2) is none
-}
-
 fn respell_term(written: [Word], new_name: Str) -> Words {
   // A slash, as in "Winter 2026/27", would put the item in another folder.
   var term = words.split(new_name.replace("/", "-"))
@@ -615,5 +533,3 @@ fn respell_short_term(written: [Word], new_name: Str) -> Words {
   year.text = "{year.text.last_bytes(2)}"
   term
 }
-
-fn is_plain_gap(gap: Str) -> Bool { gap == "" or written_dates.is_separator(gap) }
