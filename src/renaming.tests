@@ -1,4 +1,6 @@
+import time
 import ./calendar_file
+import ./respelling { ordinal_suffix }
 import ./samples { day, fall, fall_to_spring, spring }
 
 fn shown(name: Str, rule: Rule) -> Text {
