@@ -3,7 +3,7 @@ part of renaming
 
 // Reads a name as one of the new term's.
 fn find_new_phrases(name: Str, terms: Terms) -> List<Phrase> {
-  find_phrases(words.split(name), Terms { from: terms.to, to: terms.from })
+  find_phrases(name, Terms { from: terms.to, to: terms.from })
 }
 
 // A clear day of the new term is flagged just when it's closed or in a recess. Every other date is

@@ -1,10 +1,10 @@
 // Rewrites the dates and the term in one name, each in the style that it was written in.
 import ./calendar { ClosureDay, Day, Span, date_of, weekday_of }
 import ./moves { ChosenDay, Concern, Rule, Terms }
+import ./phrases { Phrase, find_phrases }
 import ./respelling { respell_short_term, respell_term, spell }
-import ./term_days { could_mean, date_at, days_in }
-import ./term_names { Mention, opens_a_bracket }
-import ./words { Word, Words }
+import ./term_days { could_mean, days_in }
+import ./words { Word }
 import ./written_dates { Reading, WrittenDate }
 
 part given_names
@@ -167,7 +167,7 @@ spec fn is_usual_outcome(
 
 // `chosen` has the moves that cover this name, the nearest first.
 pub fn rename(name: Str, rule: Rule, terms: Terms, chosen: [ChosenDay] = []) -> Renaming {
-  spec found = find_phrases(words.split(name), terms)
+  spec found = find_phrases(name, terms)
   claim every date in result.dates {
     is_open_or_flagged(date, terms) and tells_of_closure(date, terms)
   }
@@ -190,7 +190,7 @@ pub fn rename(name: Str, rule: Rule, terms: Terms, chosen: [ChosenDay] = []) -> 
   // No other date is moved or flagged.
   claim result.dates.size == found.count(phrase => phrase.meaning is :date(_))
 
-  phrases = find_phrases(words.split(name), terms)
+  phrases = find_phrases(name, terms)
   var renamed = "", dates = List<DateChange>()
   for at, phrase in phrases {
     invariant every date in dates {
@@ -274,90 +274,6 @@ fn spanned_closure(dates: [DateChange], terms: Terms) -> ClosureDay? {
 
   days = dates.filter_map(date => date.to)
   terms.to.time_off.first_closure_between(try days.min(), try days.max())
-}
-
-type Meaning =
-  | term
-  | short_term                // the term with two digits for its year, as in "Fall '26"
-  | left_term(written: Text)  // the term in either form, in a name that has the new term too
-  | new_term                  // in such a name
-  | date(WrittenDate)
-  | year(Int)  // one that stands apart, as in "Sep 15 (2026)", and may be the date's or a room
-  | other
-
-// One word of a name, or several that belong together.
-data Phrase { words: List<Word>, meaning: Meaning }
-
-// The last phrase is the punctuation that ends the name, if any.
-fn find_phrases(split: Words, terms: Terms) -> List<Phrase> {
-  usual = read_phrases(split, terms, none)
-  if not usual.any(phrase => phrase.meaning is :term | :short_term) { return usual }
-  both = read_phrases(split, terms, words.split(terms.to.name))
-  gives_both = both.any(phrase => phrase.meaning is :left_term(_))
-    and both.any(phrase => phrase.meaning is :new_term)
-  if gives_both { both } else { usual }
-}
-
-// If `new_term` is given, it's looked for too, and the old term is to be left.
-fn read_phrases(split: Words, terms: Terms, new_term: Words?) -> List<Phrase> {
-  name = split.items
-  old_term = words.split(terms.from.name)
-  var kept = name + [Word { gap: split.tail, text: "" }], phrases = List<Phrase>(), at = 0
-  while at < name.size {
-    as_old_term = term_names.read(name, at, old_term, terms)
-
-    // Where both terms' names fit, as "Fall 2026" and "Fall 2026 (B)" may, the longer one counts.
-    (size, meaning) = if new_term is some(term)
-        and (as_old_term is none or term.items.size > old_term.items.size)
-        and term_names.read(name, at, term, terms) is not none {
-      (term.items.size, Meaning.new_term)
-    } else if new_term is not none and as_old_term is some(Mention { form: :full | :short, .. }) {
-      (old_term.items.size, Meaning.left_term(term_names.as_written(kept[at..], old_term)))
-    } else if as_old_term is some(found) {
-      (
-        found.size,
-        match found.form {
-          :full => Meaning.term
-          :short => :short_term
-          :academic_year(date) => :date(date)
-        },
-      )
-    } else if date_at(name, at, terms) is some(date) {
-      (date.parts.size, Meaning.date(date))
-    } else {
-      (1, year_or_other(name[at]))
-    }
-
-    phrases.push(Phrase { words: kept[at..at + size], meaning })
-
-    // The last bracket of "Summer (A)" is replaced along with the term.
-    if meaning is :term and opens_a_bracket(name[at + 1..at + size]) {
-      kept[at + size].gap = kept[at + size].gap.trim_prefix(old_term.tail)
-    }
-
-    at += size
-  }
-
-  phrases.push(Phrase { words: kept[name.size..], meaning: :other })
-  settle_hours(edit phrases)
-  phrases
-}
-
-fn year_or_other(word: Word) -> Meaning {
-  if written_dates.full_year(word) is some(year) { :year(year) } else { :other }
-}
-
-// The numbers of "9-11 AM" are a time only in a name that has a clear date.
-fn settle_hours(edit name: List<Phrase>) {
-  if not name.any(phrase => phrase.meaning is :date(WrittenDate { certainty: :sure, .. })) {
-    return
-  }
-
-  for edit phrase in name {
-    if phrase.meaning is :date(WrittenDate { may_be_hours: true, .. }) {
-      phrase.meaning = year_or_other(phrase.words[0])
-    }
-  }
 }
 
 // `name` is all the phrases of the name.

@@ -584,3 +584,8 @@ test left_term_in {
   "fall_a to Spring 2027", "Fall (A)"            => "fall_a"
   "Fall (A) to Spring 27", "Fall (A)"            => ""
 }
+
+test "the new term's year is kept from a date after it only if the name has both terms" {
+  expect by_week("Fall 2026 to Spring 2027 Sep 15") == "Fall 2026 to Spring 2027 Feb 9"
+  expect by_week("Spring 2027 Sep 15") == "Spring 2027 Sep 15 [outside_old_term]"
+}

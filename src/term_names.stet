@@ -4,13 +4,10 @@ import ./term_days { date_at }
 import ./words { Word, Words }
 import ./written_dates { Part, Reading, WrittenDate }
 
-pub type Form =
+pub type Mention =
   | full
   | short                       // with two digits for its year, as in "Fall '26"
   | academic_year(WrittenDate)  // as in "Fall 2026-27", which is listed like an unclear date
-
-// `size` counts its words.
-pub data Mention { size: Int, form: Form }
 
 // Reads a term's name at `at`, in any of its forms.
 pub fn read(name: [Word], at: Int, term: Words, terms: Terms) -> Mention? {
@@ -23,9 +20,8 @@ pub fn read(name: [Word], at: Int, term: Words, terms: Terms) -> Mention? {
 
 // The words start with the term's name.
 fn term_or_academic_year(name: [Word], term_size: Int) -> Mention {
-  year = written_dates.full_year(name[term_size - 1])
-    else return Mention { size: term_size, form: :full }
-  academic_year(name, term_size, year) else Mention { size: term_size, form: :full }
+  year = written_dates.full_year(name[term_size - 1]) else return :full
+  academic_year(name, term_size, year) else :full
 }
 
 // The words start with the term's name, which ends in this year. Nothing says what the years of
@@ -36,10 +32,7 @@ fn academic_year(name: [Word], term_size: Int, year: Int) -> Mention? {
   if next.gap == " " or not is_next_year { return none }
   parts = List.filled(term_size + 1, Part.filler)
   reading = Reading { year, month: 1, day: none }
-  Mention {
-    size: parts.size,
-    form: :academic_year(WrittenDate { parts, reading, certainty: :unclear }),
-  }
+  :academic_year(WrittenDate { parts, reading, certainty: :unclear })
 }
 
 // Reads "Fall 26" or "Fall 26-27" at `at`, without taking any digits from a date.
@@ -56,8 +49,8 @@ fn read_short(name: [Word], at: Int, term: Words, terms: Terms) -> Mention? {
   }
 
   if written_dates.may_be_a_day(name, last, terms.from.short_year()) { return none }
-  if starts_a_date(name, last + 1, terms) { return Mention { size, form: :short } }
-  academic_year(name[at..], size, year) else Mention { size, form: :short }
+  if starts_a_date(name, last + 1, terms) { return :short }
+  academic_year(name[at..], size, year) else :short
 }
 
 fn final_year(term: Words) -> Int? {
