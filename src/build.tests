@@ -246,7 +246,7 @@ table NoteLine | text: Str             | says_student: Bool {
   page         | "Keep these private." | false  // many times over
 }
 
-// The others don't end a line in UTF-16. marks.tests tries them in UTF-8.
+// The others don't end a line in UTF-16. misnamed_marks.tests tries them in UTF-8.
 type AsciiLineEnd = LineEnd where it.text.is_ascii()
 
 type Encoding = utf8 | utf16_little | utf16_big

@@ -4,6 +4,7 @@ import io
 import system
 import unix
 import ./marks
+import ./misnamed_marks { Setting }
 
 // Why a link can't be allowed. No case names anything that's in a student folder.
 pub type Hazard =
@@ -52,18 +53,12 @@ fn read_mark(folder: Str) -> marks.Mark? {
   marks.parse(bytes) catch bad { fail Hazard.unchecked(path, bad.message) }
 }
 
-const misnamed_mark = "it looks like a misnamed mark"
-
-fn check_for_misnamed_student_mark(folder: Str) {
-  // A folder on the way needn't let anyone list it. Then only the likeliest name is tried.
-  names = io.list_names(on_disk(folder)) catch io.Error { reason: :denied | :not_folder, .. } {
-    ["{marks.file_name}.txt"]
-  }
-
-  for name in names.filter(name => marks.is_misnamed(name)) {
+// Fails if any of these items of a folder counts as a misnamed mark.
+fn refuse_misnamed_marks(folder: Str, names: [Text], setting: Setting) {
+  for name in names.filter(name => misnamed_marks.is_misnamed(name)) {
     path = child(folder, name)
-    if marks.is_student_mark(metadata(path), () => read_file(path)) {
-      fail Hazard.unchecked(path, misnamed_mark)
+    if misnamed_marks.counts(metadata(path)?.kind, setting, () => read_file(path)) {
+      fail Hazard.unchecked(path, "it looks like a misnamed mark")
     }
   }
 }
@@ -71,7 +66,11 @@ fn check_for_misnamed_student_mark(folder: Str) {
 fn Tracer.is_student_folder(edit self, folder: Str) -> Bool {
   @student_folders.get_or_insert_by(folder, () => {
     if read_mark(folder)?.is_student() == true { return true }
-    check_for_misnamed_student_mark(folder)
+    names = io.list_names(on_disk(folder)) catch io.Error { reason: :denied | :not_folder, .. } {
+      [misnamed_marks.likeliest_name]
+    }
+
+    refuse_misnamed_marks(folder, names, :on_the_way)
     false
   })
 }
@@ -161,12 +160,8 @@ fn Tracer.search(edit self, start: Str) {
 fn Tracer.list(edit self, folder: Str) -> List<Text> {
   if @is_student_folder(folder) { fail Hazard.student_material }
   names = if_permitted(folder, () => io.list_names(on_disk(folder)))
-  if not names.has(marks.file_name) {
-    for name in names.filter(name => marks.is_misnamed(name)) {
-      path = child(folder, name)
-      if metadata(path)?.kind != :folder { fail Hazard.unchecked(path, misnamed_mark) }
-    }
-  }
 
+  // A marked folder needs no more than the check that it has just had, as one on the way.
+  if not names.has(marks.file_name) { refuse_misnamed_marks(folder, names, :unmarked) }
   names.map(name => child(folder, name))
 }

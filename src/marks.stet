@@ -1,8 +1,6 @@
 // A mark is a small file in a folder that says what to do with the folder. It goes along when the
 // folder is moved or renamed, and is written again in the new term.
 import system
-import unicode
-import unix
 import ./line_breaks
 
 pub const file_name = ".rollover"
@@ -104,40 +102,4 @@ pub const link_prefix = "/."
 pub fn of_link(target: Str) -> Mark {
   path = target.strip_prefix("{link_prefix}/") else return Mark {}
   Mark { treatment: :link("/{path}") }
-}
-
-// Whether a file was probably meant as a mark, like the ".rollover.txt" that Notepad saves.
-pub fn is_misnamed(name: Str) -> Bool {
-  lower = name.lower_ascii()
-  name != file_name and (lower.starts_with(file_name) or lower is "rollover" | "rollover.txt")
-}
-
-// A marked folder, or one that's only passed through, may well hold something else of such a name,
-// like an editor's backup. So there it counts only if one of its lines says student.
-pub fn is_student_mark<E>(file: unix.Metadata?, read: fn() -> List<u8> fails E) -> Bool {
-  if file?.kind != :file { return false }
-  says_student(read())
-}
-
-fn says_student(bytes: [u8]) -> Bool {
-  // The file may be this program, which has such a line among its texts.
-  if bytes.starts_with("\u{7f}ELF") { return false }
-
-  // Without its NULs, the word is the same in UTF-8 and in UTF-16 of either byte order.
-  bytes.split('\n').any(part => {
-    if not may_have_the_word(part) { return false }
-    text = part.filter(byte => byte != 0).utf8_lossy()
-    unicode.split_where(text, line_breaks.is_break).any(is_student_line)
-  })
-}
-
-// This is quick, even in a large archive.
-fn may_have_the_word(bytes: [u8]) -> Bool {
-  lower = bytes.lower_ascii()
-  lower.contains("student") or lower.contains("s\0t\0u\0d\0e\0n\0t")
-}
-
-// What isn't ASCII is passed over, such as a byte order mark or a no-break space.
-fn is_student_line(line: Str) -> Bool {
-  line.bytes.filter(byte => byte < 0x80).trim().equals_no_case_ascii("student")
 }

@@ -19,22 +19,14 @@ test rewritten {
   "dates from"                         => `refused: expected "dates by week" or "dates from LANDMARK"`
 }
 
-test is_misnamed {
-  ".rollover"           => false
-  ".Rollover"           => true
-  ".rollover.txt"       => true
-  "rollover.txt"        => true
-  "Rollover report.txt" => false
-}
-
-table Line | text: Str {
-  carry    | "carry"
-  empty    | "EMPTY"
-  student  | " Student\r"
-  link     | "link ../student"
-  by_week  | "dates by week"
-  landmark | "dates from student day"
-  blank    | ""
+pub table Line | text: Str {
+  carry        | "carry"
+  empty        | "EMPTY"
+  student      | " Student\r"
+  link         | "link ../student"
+  by_week      | "dates by week"
+  landmark     | "dates from student day"
+  blank        | ""
 }
 
 type Lines = List<Line> where it.size <= 3
@@ -45,7 +37,7 @@ test "the mark that's written in the new term means what the old one did" (lines
   expect parse(mark.text()) == mark
 }
 
-type EndedLines = List<(Line, LineEnd)> where it.size <= 3
+pub type EndedLines = List<(Line, LineEnd)> where it.size <= 3
 
 test "however its lines end, a mark means the same or is refused" (lines: EndedLines) {
   text = lines.map(((line, end)) => "{line.text}{end.text}").join("")
@@ -53,11 +45,4 @@ test "however its lines end, a mark means the same or is refused" (lines: EndedL
   is_usual = lines.all(((_, end)) => end.is_usual)
   expect rewritten(text) == rewritten(plain)
     or (not is_usual and rewritten(text).starts_with("refused"))
-}
-
-test "however its lines end, a misnamed mark says student just if one of them does" (
-  lines: EndedLines,
-) {
-  text = lines.map(((line, end)) => "{line.text}{end.text}").join("")
-  expect says_student(text) == lines.any(((line, _)) => line is :student)
 }

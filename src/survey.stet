@@ -5,6 +5,7 @@ import system
 import unix
 import ./links { Hazard, Original, Route, Tracer }
 import ./marks { Mark }
+import ./misnamed_marks { Setting }
 import ./term_paths { join }
 
 pub type Folder { pub readonly mark: Mark, pub readonly entries: List<Entry> }
@@ -59,23 +60,30 @@ fn Surveyor.read_folder(edit self, folder: io.Folder, path: Str, mark: Mark) -> 
     if name == marks.file_name { continue }
     var way = List<Text>()
     item = @read_item(folder, path, name, edit way)
-    if marks.is_misnamed(name) and item is not :folder(_) {
-      check_misnamed(folder, name, mark, join(path, name))
-    }
-
+    if misnamed_marks.is_misnamed(name) { refuse_misnamed_mark(folder, path, mark, name, item) }
     entries.push(Entry { name, item, leads_to: way })
   }
 
   Folder { mark, entries }
 }
 
-// Fails if a file that's named almost like a mark may have been meant to replace `mark`.
-fn check_misnamed(folder: io.Folder, name: Str, mark: Mark, path: Str) {
-  advice = "if this is a mark, name it {marks.file_name}, and if not,"
-  if mark == Mark {} { fail MarkError { path, message: "{advice} add one" } }
-  if marks.is_student_mark(file_details.metadata_in(folder, name), () => folder.read(name)) {
-    fail MarkError { path, message: "{advice} remove it, since it says student" }
+// Fails if the item called `name` counts as a misnamed mark. `path` and `mark` are its folder's.
+fn refuse_misnamed_mark(folder: io.Folder, path: Str, mark: Mark, name: Str, item: Item) {
+  setting: Setting = if mark == Mark {} { :unmarked } else { :marked }
+  if not misnamed_marks.counts(kind_of(item), setting, () => folder.read(name)) { return }
+  remedy = if setting is :unmarked { "add one" } else { "remove it, since it says student" }
+  fail MarkError {
+    path: join(path, name),
+    message: "if this is a mark, name it {marks.file_name}, and if not, {remedy}",
   }
+}
+
+// A folder with a `link` mark is taken for the link that it becomes.
+table kind_of(item: Item) -> system.FileKind {
+  :folder(_)  => :folder
+  :file(_)    => :file
+  :link(_, _) => :link
+  :special    => :unknown
 }
 
 fn Surveyor.read_item(
