@@ -4,6 +4,7 @@ import system
 import time
 import ./calendar { Calendar, Day }
 import ./decisions { BadDecision, Choice, Decision, Decisions }
+import ./line_breaks
 import ./marks
 import ./moves { Terms }
 import ./plan
@@ -19,8 +20,7 @@ pub fn parse(bytes: [u8], terms: Terms, has_item: fn(Str) -> Bool) -> Decisions 
   text = system.decode_file_name(bytes)  // A path needn't be UTF-8.
   for index, line in text.lines() {
     {
-      // If lines ended with only a carriage return, a comment would hide all that follow it.
-      if line.trim().has('\r') or line.has('\0') {
+      if line_breaks.has_lone_return(line) or line.has('\0') {
         fail BadLine { message: "the line has a carriage return or a NUL in it" }
       }
 

@@ -36,6 +36,11 @@ test "a path is the rest of the line" {
   }
 }
 
+test "a path may have any line break but a carriage return" {
+  path = "a{each("\u{b}", "\u{c}", "\u{85}", "\u{2028}", "\u{2029}")}b"
+  expect read("drop {path}") == "1 [{path}] drop"
+}
+
 test "spaces around a path are kept only if an item has them" {
   expect read("{move} in  Forms ").starts_with("1 [ Forms ]")
   expect read("{move} in Forms ").starts_with("1 [Forms]")
