@@ -12,7 +12,7 @@ import ./plan { Plan, Step }
 import ./privacy { Places }
 import ./report
 import ./survey
-import ./term_paths { join }
+import ./text_paths { join, relative_path }
 
 pub data AlreadyExists {}
 
@@ -189,25 +189,6 @@ fn Copier.copy_file(edit self, surveyed: survey.File, from: Str, to: Str) {
   file_details.set_metadata(target, modified: metadata.modified)
   if not permissions.copy_to_file(source, target) { @regrouped.push(to) }
   target.close()
-}
-
-// Returns what a link at `link` has to hold to reach `target`. Both start from the same folder.
-fn relative_path(link: Str, target: Str) -> Text {
-  var folders = link.split('/').list()
-  _ = folders.pop()
-  names = target.split('/').filter(name => name != "")
-  var common = 0
-  while common < folders.size and names.get(common) == folders[common] { common += 1 }
-  path = "../".repeat(folders.size - common) + names[common..].join("/")
-  if path == "" { "." } else { path.trim_suffix("/") }
-}
-
-test relative_path {
-  "link", "a/b"       => "a/b"
-  "a/b/link", "a/c/d" => "../c/d"
-  "a/b/link", "a/b"   => "."
-  "a/b/link", ""      => "../.."
-  "a/link", "ab/a"    => "../ab/a"
 }
 
 fn link_to(original: Original, is_marked: Bool, new_top: io.Folder, path: Str) {

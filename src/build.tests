@@ -365,7 +365,7 @@ test "in any tree of clashing names, every file and link arrives" (plantings: Li
   decisions = section_in(saved_report(), "Needs a decision")
   var arrived = List<Text>()
   for entry in io.walk("new", _ => true) {
-    name = entry.name.cut_last('/').1 else entry.name
+    name = text_paths.last_name(entry.name)
     if name == plan.report_name { continue }
     if name.starts_with("Feb 15") or name.ends_with("(3)") {
       expect decisions.contains("\n  {entry.name}\n")

@@ -1,7 +1,7 @@
 // The decisions that the user has recorded, found by the old paths that they're about.
 import ./calendar { Day }
 import ./moves { ChosenDay }
-import ./term_paths { is_below, parent_of, paths_down_to }
+import ./text_paths { is_below, parent_of, paths_down_to }
 
 pub type Choice = move(from: Day, to: Day) | rename(name: Text) | drop | accept | keep
 

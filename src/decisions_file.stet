@@ -8,6 +8,7 @@ import ./line_breaks
 import ./marks
 import ./moves { Terms }
 import ./plan
+import ./text_paths { last_name }
 
 data BadLine { message: Text }
 
@@ -100,7 +101,7 @@ fn fault_in(name: Str) -> Text? {
 fn parse_path(written: Str, has_item: fn(Str) -> Bool) -> Text {
   path = if written != written.trim() and has_item(written) { written } else { written.trim() }
   if path == "" { fail BadLine { message: "expected an item's old path" } }
-  if (path.cut_last('/').1 else path) == marks.file_name {
+  if last_name(path) == marks.file_name {
     fail BadLine { message: "\"{path}\" is a mark, and not an item" }
   }
 

@@ -5,6 +5,7 @@ import system
 import unix
 import ./marks
 import ./misnamed_marks { Setting }
+import ./text_paths { last_name, real_join, real_parent }
 
 // Why a link can't be allowed. No case names anything that's in a student folder.
 pub type Hazard =
@@ -25,13 +26,6 @@ pub fn Tracer.new() -> Tracer { Tracer {} }
 // Linux gives up after this many links in one path.
 const max_hops = 40
 
-fn child(folder: Str, name: Str) -> Text { "{folder.trim_suffix("/")}/{name}" }
-
-fn parent(path: Str) -> Text {
-  (folder, _) = path.cut_last('/')
-  if folder == "" { "/" } else { folder }
-}
-
 // The old term's links and marks decide which files are looked at here. None is changed or copied.
 fn on_disk(path: Str) -> Path { system.any_path(path) }
 
@@ -47,7 +41,7 @@ fn metadata(path: Str) -> unix.Metadata? {
 fn read_file(path: Str) -> List<u8> { if_permitted(path, () => io.read(on_disk(path))) }
 
 fn read_mark(folder: Str) -> marks.Mark? {
-  path = child(folder, marks.file_name)
+  path = real_join(folder, marks.file_name)
   if (try metadata(path)).kind is not :file { fail Hazard.unchecked(path, "it isn't a plain file") }
   bytes = read_file(path)
   marks.parse(bytes) catch bad { fail Hazard.unchecked(path, bad.message) }
@@ -56,7 +50,7 @@ fn read_mark(folder: Str) -> marks.Mark? {
 // Fails if any of these items of a folder counts as a misnamed mark.
 fn refuse_misnamed_marks(folder: Str, names: [Text], setting: Setting) {
   for name in names.filter(name => misnamed_marks.is_misnamed(name)) {
-    path = child(folder, name)
+    path = real_join(folder, name)
     if misnamed_marks.counts(metadata(path)?.kind, setting, () => read_file(path)) {
       fail Hazard.unchecked(path, "it looks like a misnamed mark")
     }
@@ -89,12 +83,12 @@ pub fn Tracer.trace(edit self, folder: Str, target: Str) -> Route {
   while names_left.pop() is some(name) {
     if name is "" | "." { continue }
     if name == ".." {
-      at = parent(at)
+      at = real_parent(at)
       continue
     }
 
     if @is_student_folder(at) { fail Hazard.student_material }
-    path = child(at, name)
+    path = real_join(at, name)
     if (metadata(path) else fail Hazard.broken).kind is :link {
       hops.push(path)
       if hops.size > max_hops { fail Hazard.broken }
@@ -138,11 +132,9 @@ fn Tracer.search(edit self, start: Str) {
       :folder => pending.append(@list(path))
 
       // A broken link could come to lead to a student folder, even by the new term's creation.
-      :link => pending.push(
-        @resolve(parent(path), path.cut_last('/').1 else path) catch Hazard.broken {
-          fail Hazard.unchecked(path, "it's a broken link")
-        }
-      )
+      :link => pending.push(@resolve(real_parent(path), last_name(path)) catch Hazard.broken {
+        fail Hazard.unchecked(path, "it's a broken link")
+      })
       else => {
         files.get_or_insert((found.device, found.inode), Names {
           path,
@@ -163,5 +155,5 @@ fn Tracer.list(edit self, folder: Str) -> List<Text> {
 
   // A marked folder needs no more than the check that it has just had, as one on the way.
   if not names.has(marks.file_name) { refuse_misnamed_marks(folder, names, :unmarked) }
-  names.map(name => child(folder, name))
+  names.map(name => real_join(folder, name))
 }

@@ -10,7 +10,7 @@ import ./moves { Rule, Terms }
 import ./renaming { Renaming }
 import ./report
 import ./survey { Entry, Folder, MarkError, Survey }
-import ./term_paths { Name, is_below, is_within, join, joined, parent_of, paths_down_to }
+import ./text_paths { Name, is_below, is_within, join, joined, parent_of, paths_down_to }
 
 part plan_arrivals, plan_decisions, plan_rules, plan_proofs
 

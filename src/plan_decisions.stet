@@ -71,7 +71,7 @@ fn is_brought_by_keep(entry: Entry, path: Str, decided: Decisions) -> Bool {
 
 // A link stays behind with a dropped item even if that's only on its way.
 fn leads_to_a_drop(entry: Entry, decided: Decisions) -> Bool {
-  entry.item is :link(_, _) and entry.leads_to.any(path => decided.leaves_behind(path))
+  entry.item is :link(_, _) and entry.way.any(path => decided.leaves_behind(path))
 }
 
 fn check_carried_out(decided: Decisions, plan: Plan) {

@@ -6,7 +6,7 @@ import ./decisions { BadDecision }
 import ./fake_disk { put, put_file }
 import ./marks { Mark }
 import ./plan { left_behind, new_paths, planned, put_every_kind }
-import ./term_paths { paths_down_to }
+import ./text_paths { paths_down_to }
 
 with Fs, Disk, FileInfo, FileControl = FakeDisk.new()
 

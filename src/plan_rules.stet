@@ -16,7 +16,7 @@ spec fn are_rivals(one: Step, other: Step) -> Bool {
     and other.is_contested
     and one.renaming.name == other.renaming.name
     and one.to != other.to
-    and term_paths.are_siblings(one.to, other.to)
+    and text_paths.are_siblings(one.to, other.to)
 }
 
 // An item of the old term that isn't in a dropped folder, and the rule for the dates in its name.

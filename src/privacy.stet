@@ -3,7 +3,7 @@ import io
 import ./gates { Gate, Right }
 import ./permissions
 import ./report { Names }
-import ./term_paths { parent_of, paths_down_to }
+import ./text_paths { lies_within, parent_of, paths_down_to }
 
 // The real, absolute paths of the old term, and of the folder that the new one is made in.
 pub data Places { old_term: Text, new_parent: Text }
@@ -74,7 +74,7 @@ fn Readers.have_in_parent(self, right: Right, path: Str) -> Bool {
   }
 }
 
-fn Readers.is_on_their_way(self, folder: Str) -> Bool { "{@new_parent}/".starts_with("{folder}/") }
+fn Readers.is_on_their_way(self, folder: Str) -> Bool { lies_within(@new_parent, folder) }
 
 fn gate_at(top: io.Folder, path: Str, right: Right) -> Gate {
   if path == "" { return permissions.gate_of(top, right) }

@@ -5,7 +5,7 @@ import ./links { Hazard }
 import ./moves { Concern, Terms }
 import ./plan { Plan, Reason, Step }
 import ./renaming { DateChange }
-import ./term_paths { paths_down_to }
+import ./text_paths { last_name, paths_down_to }
 
 // The list of everything that was renamed is long, so it's optional. `regrouped` has the new items
 // that couldn't keep their group.
@@ -109,8 +109,6 @@ fn concatenate(parts: [Text]) -> Text {
 
 // A name could otherwise add lines of its own, or hide some on a terminal.
 fn line(text: Str) -> Text { printf.replace_control_chars(text) + "\n" }
-
-fn last_name(path: Str) -> Str { path.cut_last('/').1 else path }
 
 fn section(title: Str, lines: [Text]) -> Text {
   if lines.is_empty() { return "" }

@@ -6,15 +6,15 @@ import unix
 import ./links { Hazard, Original, Route, Tracer }
 import ./marks { Mark }
 import ./misnamed_marks { Setting }
-import ./term_paths { join }
+import ./text_paths { join, lies_within, path_from, real_join }
 
 pub type Folder { pub readonly mark: Mark, pub readonly entries: List<Entry> }
   // Not even the names in a student folder are known to the rest of the program.
   claim if @mark.treatment is some(:student) { @entries.is_empty() }
 
-// For a link, `leads_to` has the other items of the term on its way: any links, and then its
+// For a link, `way` has the other places in the term that it goes by: any links, and then its
 // target.
-pub data Entry { name: Text, item: Item, leads_to: List<Text> }
+pub data Entry { name: Text, item: Item, way: List<Text> }
 
 // A link is either a symbolic link or a folder that's marked to become one.
 pub type Item = folder(Folder) | file(File) | link(Target, Mark) | special
@@ -61,7 +61,7 @@ fn Surveyor.read_folder(edit self, folder: io.Folder, path: Str, mark: Mark) -> 
     var way = List<Text>()
     item = @read_item(folder, path, name, edit way)
     if misnamed_marks.is_misnamed(name) { refuse_misnamed_mark(folder, path, mark, name, item) }
-    entries.push(Entry { name, item, leads_to: way })
+    entries.push(Entry { name, item, way })
   }
 
   Folder { mark, entries }
@@ -116,25 +116,19 @@ fn Surveyor.read_item(
   }
 }
 
-fn Surveyor.real_path(self, path: Str) -> Text {
-  if path == "" { @top_path } else { "{@top_path.trim_suffix("/")}/{path}" }
-}
-
 // Returns the paths in the term that are on a route, apart from the link's own and any below it.
 fn Surveyor.way_from(self, link: Str, route: Route) -> List<Text> {
   (route.links + [route.end])
-    .filter_map(path => path.strip_prefix("{@top_path}/").map(rest => "{rest}"))
-    .filter(path => not "{path}/".starts_with("{link}/"))
+    .filter_map(path => path_from(@top_path, path).map(rest => "{rest}"))
+    .filter(path => not lies_within(path, link))
 }
 
 fn Surveyor.follow_link(edit self, folder: Str, name: Str, edit way: List<Text>) -> Target {
   {
-    route = @tracer.trace(@real_path(folder), name)
+    route = @tracer.trace(real_join(@top_path, folder), name)
     way = @way_from(join(folder, name), route)
-    target = route.end
-    if target == @top_path { return :in_term("") }
-    if target.strip_prefix("{@top_path}/") is some(path) { return :in_term(path) }
-    :original(@tracer.clear(target))
+    if path_from(@top_path, route.end) is some(path) { return :in_term(path) }
+    :original(@tracer.clear(route.end))
   } catch Hazard(hazard) {
     :refused(hazard)
   }
@@ -143,7 +137,7 @@ fn Surveyor.follow_link(edit self, folder: Str, name: Str, edit way: List<Text>)
 // A mark's original stays where it is, even if that's in the old term.
 fn Surveyor.find_original(edit self, folder: Str, original: Str, edit way: List<Text>) -> Target {
   {
-    route = @tracer.trace(@real_path(folder), original)
+    route = @tracer.trace(real_join(@top_path, folder), original)
     way = @way_from(folder, route)
     :original(@tracer.clear(route.end))
   } catch Hazard(hazard) {

@@ -1,4 +1,7 @@
-// Paths from the top of a term, whose own path is "".
+// Takes paths apart and puts them together, as text. A path starts from the top of a term, or else
+// is absolute, and has no ".", ".." or final slash. The top's own path is "". So is the root's, so
+// that most of these work on both kinds. Those with `real` in their names are for paths that go to
+// the disk, and spell the root "/".
 
 // The name of one item in a folder.
 pub type Name = Text where it.size > 0, not it.has('/')
@@ -7,11 +10,19 @@ pub spec fn joined(folder: [u8], name: [u8]) -> [u8] {
   if folder.size == 0 { name } else { folder + "/" + name }
 }
 
+// `folder` is in a term.
 pub fn join(folder: Str, name: Str) -> Text {
   claim result == joined(folder, name)
 
   if folder == "" { name } else { "{folder}/{name}" }
 }
+
+// Returns the absolute path of what `path` names from `folder`.
+pub fn real_join(folder: Str, path: Str) -> Text {
+  if path == "" { folder } else { "{folder.trim_suffix("/")}/{path}" }
+}
+
+pub fn last_name(path: Str) -> Str { path.cut_last('/').1 else path }
 
 // It's "" for an item at the top of a term, or in the root folder.
 pub fn parent_of(path: Str) -> Text {
@@ -20,6 +31,11 @@ pub fn parent_of(path: Str) -> Text {
   }
 
   path.first_bytes(path.find_last('/') else 0)
+}
+
+pub fn real_parent(path: Str) -> Text {
+  folder = parent_of(path)
+  if folder == "" { "/" } else { folder }
 }
 
 // Returns a path and those above it, as "a/b" and "a", but not the top or the root.
@@ -40,6 +56,46 @@ pub fn paths_down_to(path: Str) -> List<Text> {
   }
 
   paths
+}
+
+// Returns the rest of a path after a folder, which is "" for the folder itself, or none if the path
+// is outside it.
+pub fn path_from(folder: Str, path: Str) -> Str? {
+  claim (result is not none) == is_within(path, folder)
+
+  if folder == "" { return path }
+  rest = try path.strip_prefix(folder)
+  if rest == "" { rest } else { rest.strip_prefix("/") }
+}
+
+test path_from {
+  "a", "a"     => ""
+  "a", "a/b/c" => "b/c"
+  "a", "ab"    => none
+  "a/b", "a"   => none
+  "/a", "/a/b" => "b"
+  "", "a/b"    => "a/b"
+}
+
+pub fn lies_within(path: Str, folder: Str) -> Bool { path_from(folder, path) is not none }
+
+// Returns what a link at `link` has to hold to reach `target`. Both start from the same folder.
+pub fn relative_path(link: Str, target: Str) -> Text {
+  var folders = link.split('/').list()
+  _ = folders.pop()
+  names = target.split('/').filter(name => name != "")
+  var common = 0
+  while common < folders.size and names.get(common) == folders[common] { common += 1 }
+  path = "../".repeat(folders.size - common) + names[common..].join("/")
+  if path == "" { "." } else { path.trim_suffix("/") }
+}
+
+test relative_path {
+  "link", "a/b"       => "a/b"
+  "a/b/link", "a/c/d" => "../c/d"
+  "a/b/link", "a/b"   => "."
+  "a/b/link", ""      => "../.."
+  "a/link", "ab/a"    => "../ab/a"
 }
 
 // Whether a path is inside this folder, at any depth.
