@@ -32,12 +32,13 @@ pub fn find_phrases(name: Str, terms: Terms) -> List<Phrase> {
   all.push(Word { gap: tail, text: "" })
   for run in runs {
     meaning = meaning_of(run.sense, all[run.start..], context, old_term)
-    phrases.push(Phrase { words: all[run.start..run.end], meaning })
 
     // The last bracket of "Summer (A)" is replaced along with the term.
     if meaning is :term and opens_a_bracket(all[run.start + 1..run.end]) {
       all[run.end].gap = all[run.end].gap.trim_prefix(old_term.tail)
     }
+
+    phrases.push(Phrase { words: all[run.start..run.end], meaning })
   }
 
   phrases.push(Phrase { words: all.last_items(1), meaning: :other })
