@@ -13,9 +13,6 @@ pub fn render(rollover: Plan, terms: Terms, regrouped: [Text], lists_renames: Bo
   claim result.contains(decision_list(rollover.steps, terms))
 
   steps = rollover.steps
-  var renamed = steps.filter(is_renamed)
-  renamed.sort_by(step => step.to[..])
-
   var parts: List<Text> = [
     line("{terms.from.name} to {terms.to.name}"),
     decision_list(steps, terms),
@@ -24,15 +21,23 @@ pub fn render(rollover: Plan, terms: Terms, regrouped: [Text], lists_renames: Bo
   parts.push(
     section("Check who can use these, since you aren't in their old group", regrouped.sorted())
   )
-  if lists_renames {
-    parts.push(section("Renamed", renamed.flat_map(step => [step.to, "  was {step.from}"])))
-  }
+  if lists_renames { parts.push(section("Renamed", renamed_lines(steps))) }
 
   parts.push(
-    "\n{steps.size.with_noun("item", "items")}, {renamed.size.with_commas()} renamed, "
+    "\n{steps.size.with_noun("item", "items")}, {steps.count(is_renamed).with_commas()} renamed, "
       + "{steps.count(step => step.needs_decision()).with_commas()} to decide\n"
   )
   concatenate(parts)
+}
+
+fn renamed_lines(steps: [Step]) -> List<Text> {
+  var paths = List<(Str, Str)>()
+  for step in steps {
+    if is_renamed(step) { paths.push((step.to, step.from)) }
+  }
+
+  paths.sort()
+  paths.flat_map(((to, from)) => ["{to}", "  was {from}"])
 }
 
 fn left_behind_lines(rollover: Plan) -> List<Text> {
